@@ -1,0 +1,3 @@
+# Procedures Across Short Passes
+
+An HTTP service that guides satellite operators through procedures. SPEC.md has the brief.
