@@ -1,8 +1,9 @@
 // The routes for satellites.
 import error
 import json { Json }
-import server/http { Created, Reply, Request, Response, SignedIn }
+import server/http { Created, Reply, Request, Response }
 import server/verbs { Verbs }
+import ./access { Engineer }
 import ./names { Name }
 import ./state { database, Satellite }
 
@@ -10,8 +11,8 @@ pub fn add_routes(edit router: http.Router<Text>) { router.write("POST /satellit
 
 data NewSatellite is Json { name: Name }
 
-fn create(caller: SignedIn<Text>, request: Request, new: NewSatellite) -> Response {
-  database.write(request, caller, (state, _) => {
+fn create(engineer: Engineer, request: Request, new: NewSatellite) -> Response {
+  database.write(request, engineer.caller, (state, _) => {
     if state.satellites.has(new.name) {
       fail error.conflict("a satellite already has that name", code: "taken")
     }

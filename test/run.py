@@ -28,9 +28,10 @@ def call(method, path, body=None, token=None, status=200):
     return json.loads(text) if text else None
 
 
+os.environ.update(ADMIN_NAME="ann", ADMIN_PASSWORD="a long password")
 server = start()
 try:
-    token = call("POST", "/join", {"name": "ann", "password": "a long password"})["token"]
+    token = call("POST", "/login", {"name": "ann", "password": "a long password"})["token"]
     call("POST", "/satellites", {"name": "aurora"}, token, 201)
 
     # The satellite is really on the disk.
