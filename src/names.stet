@@ -9,3 +9,7 @@ pub type Name = Text
 
 expect Name.of("Aurora-1_b") is not none
 expect Name.of(each("", "a/b", "a b", "..", "é", "a".repeat(65))) is none
+
+// A short text, such as a title or a ground station.
+pub type Label = Text
+  where 1 <= it.size <= 200 and not it.is_blank(), "must be 1 to 200 bytes, and not blank"

@@ -1,23 +1,70 @@
-// The routes for satellites.
+// The routes for satellites and their timetables.
 import error
 import json { Json }
 import server/http { Created, Reply, Request, Response }
 import server/verbs { Verbs }
-import ./access { Engineer }
+import ./access { Engineer, Observer }
+import ./api { large_body, Page, Paging }
 import ./names { Name }
 import ./state { database, Satellite }
+import ./timetable { Pass, Timetable }
 
-pub fn add_routes(edit router: http.Router<Text>) { router.write("POST /satellites", create) }
+pub fn add_routes(edit router: http.Router<Text>) {
+  router.write("POST /satellites", create)
+  router.read("GET /satellites", list)
+  router.read("GET /satellites/:name", show)
+  router.read("GET /satellites/:name/passes", show_passes)
+  router.with(large_body, group => group.write("PUT /satellites/:name/passes", replace_passes))
+}
+
+data SatelliteView { name: Text, contact_ends: Moment? }
+SatelliteView is Json { writes_null = true }
+
+fn view(name: Str, satellite: Satellite, now: Moment) -> SatelliteView {
+  SatelliteView { name, contact_ends: satellite.timetable.contact_end(now) }
+}
 
 data NewSatellite is Json { name: Name }
 
 fn create(engineer: Engineer, request: Request, new: NewSatellite) -> Response {
-  database.write(request, engineer.caller, (state, _) => {
+  database.write(request, engineer.caller, (state, tx) => {
     if state.satellites.has(new.name) {
       fail error.conflict("a satellite already has that name", code: "taken")
     }
 
-    state.satellites.insert(new.name, Satellite {})
-    Created(new).respond()
+    satellite = Satellite { timetable: Timetable.new() }
+    state.satellites.insert(new.name, satellite)
+    Created(view(new.name, satellite, tx.now)).respond()
+  })
+}
+
+fn list(_: Observer, request: Request, paging: Paging) -> Page<SatelliteView> {
+  now = Clock.now()
+  database.read(request, state => {
+    rows = state.satellites.all()
+    api.page(rows.page(paging.from, paging.limit, (name, satellite) => view(name, satellite, now)))
+  })
+}
+
+fn show(_: Observer, request: Request, name: Str) -> SatelliteView {
+  now = Clock.now()
+  database.read(request, state => view(name, error.found(state.satellites.get(name)), now))
+}
+
+type Passes = List<Pass> where it.size <= 2_000, "may have at most 2,000 passes"
+data PassList is Json { passes: Passes }
+
+fn show_passes(_: Observer, request: Request, name: Str) -> PassList {
+  database.read(request, state => {
+    PassList { passes: error.found(state.satellites.get(name)).timetable.passes }
+  })
+}
+
+fn replace_passes(engineer: Engineer, request: Request, name: Str, new: PassList) -> Response {
+  database.write(request, engineer.caller, (state, tx) => {
+    var satellite = error.found(state.satellites.get(name))
+    satellite.timetable.replace_passes(new.passes)
+    state.satellites.put(name, satellite)
+    http.json_of(200, view(name, satellite, tx.now))
   })
 }

@@ -2,8 +2,9 @@
 // is sent. One server is one team's, so all of its members see all of the rows.
 import server/saved_state { Tx }
 import server/store
+import ./timetable { Timetable }
 
-pub data Satellite {}
+pub data Satellite { timetable: Timetable }
 
 pub type State {
   pub satellites: store.Table<Text, Satellite> = store.Table(),  // by name

@@ -1,0 +1,58 @@
+// When one satellite can be reached.
+import json { Json }
+import server/store
+import ./names { Label }
+
+// Contact lasts from `start` up to `end`, and doesn't include `end`.
+pub data Pass { station: Label, start: Moment, end: Moment }
+  where start < end, "must end after it starts"
+
+pub Pass is Json
+
+// Passes may overlap, but they're never joined, since a handover between stations may fail.
+pub type Timetable { pub readonly passes: List<Pass> = [] }
+  claim every i in 1..@passes.size { @passes[i - 1].start <= @passes[i].start }
+
+pub Timetable is store.Row
+
+pub fn Timetable.new() -> Timetable { Timetable {} }
+
+// Whether work that begins at `begin` and takes `length` is over before its pass ends.
+pub spec fn Timetable.has_room(self, begin: Moment, length: Duration) -> Bool {
+  any pass in @passes { pass.start <= begin and begin + length < pass.end }
+}
+
+pub spec fn Timetable.is_in_contact(self, now: Moment) -> Bool { @has_room(now, 0s) }
+
+pub fn Timetable.replace_passes(edit self, passes: [Pass]) {
+  claim is_permutation(@passes, passes)
+
+  @passes = passes.sorted_by(pass => pass.start)
+}
+
+// The end of the pass in progress. If there are several, it's that of the one that lasts longest.
+pub fn Timetable.contact_end(self, now: Moment) -> Moment? {
+  claim (result is not none) == @is_in_contact(now)
+  claim if result is some(end) {
+    now < end and every length: Duration {
+      if length >= 0s { @has_room(now, length) == (now + length < end) }
+    }
+  }
+
+  @passes.filter(pass => pass.start <= now < pass.end).map(pass => pass.end).max()
+}
+
+// The first moment from `earliest` on at which there's room for work that takes `length`.
+pub fn Timetable.first_slot(self, earliest: Moment, length: Duration) -> Moment? {
+  claim if result is some(slot) { slot >= earliest and @has_room(slot, length) }
+  claim every other: Moment {
+    if other >= earliest and @has_room(other, length) { result is some(slot) and slot <= other }
+  }
+
+  for pass in @passes {
+    slot = max(pass.start, earliest)
+    if slot + length < pass.end { return slot }
+  }
+
+  none
+}

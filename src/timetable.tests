@@ -1,0 +1,27 @@
+import ./samples { at, timetable_of }
+
+test "contact includes a pass's start but not its end" {
+  timetable = timetable_of([(100, 200)])
+  expect timetable.contact_end(at(100) - 1ms) is none
+  expect timetable.contact_end(at(100)) == at(200)
+  expect timetable.contact_end(at(200) - 1ms) == at(200)
+  expect timetable.contact_end(at(200)) is none
+}
+
+test "a slot is in the first pass with room, however the passes were listed" {
+  timetable = timetable_of([(900, 1500), (100, 200), (400, 700)])
+  expect timetable.first_slot(at(0), 99s) == at(100)
+  expect timetable.first_slot(at(0), 100s) == at(400)
+  expect timetable.first_slot(at(450), 100s) == at(450)
+  expect timetable.first_slot(at(650), 100s) == at(900)
+  expect timetable.first_slot(at(0), 600s) is none
+  expect timetable_of([]).first_slot(at(0), 0s) is none
+}
+
+test "overlapping passes aren't joined" {
+  timetable = timetable_of([(100, 200), (150, 300), (160, 170)])
+  expect timetable.contact_end(at(120)) == at(200)
+  expect timetable.contact_end(at(165)) == at(300)
+  expect timetable.first_slot(at(100), 120s) == at(150)
+  expect timetable.first_slot(at(100), 150s) is none
+}
