@@ -13,3 +13,7 @@ expect Name.of(each("", "a/b", "a b", "..", "é", "a".repeat(65))) is none
 // A short text, such as a title or a ground station.
 pub type Label = Text
   where 1 <= it.size <= 200 and not it.is_blank(), "must be 1 to 200 bytes, and not blank"
+
+// A few paragraphs, such as a step's instruction.
+pub type Prose = Text
+  where 1 <= it.size <= 4_000 and not it.is_blank(), "must be 1 to 4,000 bytes, and not blank"

@@ -1,4 +1,6 @@
 // Values that several modules' tests start from. Times are in seconds since 1970.
+import ./readings { YesNo }
+import ./steps { Step }
 import ./timetable { Pass, Timetable }
 
 pub fn at(seconds: Int) -> Moment { Moment.from_seconds(seconds) }
@@ -11,4 +13,24 @@ pub fn timetable_of(spans: [(Int, Int)]) -> Timetable {
   var timetable = Timetable.new()
   timetable.replace_passes(passes_of(spans))
   timetable
+}
+
+pub fn step(name: Str, seconds: Int) -> Step {
+  Step { name, instruction: "Do {name}.", duration_seconds: seconds }
+}
+
+// Heats for ten minutes, which is safe, and then vents, which isn't. The stretch from "open" takes
+// 110 s if the valve closes, and 200 s if it has to be forced.
+pub fn venting() -> List<Step> {
+  [
+    step("heat", 30),
+    Step { ..step("open", 20), wait_before_seconds: 600, safe_before: true },
+    Step {
+      ..step("close", 30),
+      wait_before_seconds: 60,
+      reading: :yes_no(YesNo { if_yes: "report" }),
+    },
+    step("force", 90),
+    Step { ..step("report", 10), safe_before: true },
+  ]
 }
