@@ -11,11 +11,13 @@ import server/members
 import server/saved_state
 import ./access { Role }
 import ./accounts
+import ./procedures
 import ./satellites
 import ./state { database }
 
 fn add_routes(edit router: http.Router<Text>) {
   accounts.add_routes(edit router)
+  procedures.add_routes(edit router)
   satellites.add_routes(edit router)
   router.health("/healthz", () => true)
 }

@@ -2,6 +2,7 @@
 import json
 import server/scenarios { TestClient, anonymous, as_user }
 import ./main
+import ./steps { Step }
 
 pub fn with_server(scene: fn()) {
   scenarios.run(main.main, settings: ["ADMIN_NAME=root", "ADMIN_PASSWORD=root password"], scene)
@@ -21,4 +22,8 @@ pub fn add_member(name: Str, role: Str) -> Text {
 pub fn member(name: Str, role: Str) -> TestClient {
   _ = add_member(name, role)
   signed_in(name)
+}
+
+pub fn procedure_json(steps: List<Step>) -> Text {
+  json.object().put("title", "Vent the tank").put("steps", steps).finish()
 }

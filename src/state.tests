@@ -1,0 +1,33 @@
+// These tests break each rule in `State.rules` on purpose. The routes never do, so nothing else
+// would notice if a rule were weakened or removed.
+import ./samples { step, venting }
+
+fn sample_state() -> State {
+  var state = State {}
+  state.satellites.insert("aurora", Satellite { timetable: Timetable.new() })
+  state.procedures.insert("vent", Procedure.new("Vent", venting()))
+  state
+}
+
+fn is_allowed<E>(make_edit: fn(edit State) fails E) -> Bool {
+  before = sample_state()
+  var after = copy before, tx = saved_state.fake_tx("ann", Moment.epoch())
+  make_edit(edit after)
+  saved_state.run_rules(before, after, edit tx)
+  tx.broken_rule is none
+}
+
+test "a satellite is never removed" {
+  expect is_allowed(state => state.satellites.put("boreal", Satellite {
+    timetable: Timetable.new(),
+  }))
+
+  expect not is_allowed(state => state.satellites.remove("aurora"))
+}
+
+test "a procedure never changes" {
+  other = Procedure.new("Vent", [step("heat", 1)])
+  expect is_allowed(state => state.procedures.put("other", other))
+  expect not is_allowed(state => state.procedures.put("vent", other))
+  expect not is_allowed(state => state.procedures.remove("vent"))
+}
