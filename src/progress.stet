@@ -1,0 +1,205 @@
+// One satellite's place in a procedure, and what its operator should do next.
+//
+// Nothing has to run when a pass or a wait ends. Each answer follows from what's stored and the
+// time.
+import server/store
+import ./procedure { Procedure }
+import ./readings { Reading }
+import ./timetable { Timetable }
+
+// A step stays `begun`, with the time that it began, until it's confirmed or verified.
+pub type Phase = waiting | begun(Moment) | finished
+
+pub type Progress {
+  pub readonly place: Size = 0,
+  pub readonly arrived_at: Moment,  // when the previous step was passed, or the run was started
+  pub readonly phase: Phase = :waiting,
+  pub readonly contact_ends: Moment? = none,  // the end of the contact in which a step last began
+}
+
+pub Progress is store.Row
+
+pub fn Progress.new(now: Moment) -> Progress {
+  claim result.place == 0 and result.arrived_at == now and result.phase is :waiting
+
+  Progress { arrived_at: now }
+}
+
+pub fn Progress.is_over(self) -> Bool { @phase is :finished }
+
+// Whether this could be a place in that procedure.
+pub fn Progress.is_in(self, procedure: Procedure) -> Bool { @is_over() or @place < procedure.end() }
+
+// Whether the spacecraft can be left as it is.
+pub fn Progress.is_safe(self, procedure: Procedure) -> Bool {
+  @phase is not :begun(_) and procedure.is_safe(@place)
+}
+
+// When the required wait before the current step ends.
+pub fn Progress.wait_ends(self, procedure: Procedure) -> Moment {
+  @arrived_at + procedure.wait_at(@place)
+}
+
+pub fn Progress.is_same_contact(self, now: Moment) -> Bool {
+  @contact_ends is some(end) and now < end
+}
+
+// `begin` and `confirm` hold the time at which contact ends. A hold has no `until` if the timetable
+// has no pass that will do.
+pub type Advice = begin(Moment) | confirm(Moment) | hold(Hold) | nothing
+pub data Hold { reason: HoldReason, until: Moment? }
+pub type HoldReason = required_wait | no_contact | too_little_time
+
+// The rule for beginning a step. A stretch that's under way goes on for as long as its contact
+// does, even if it has fallen behind, because stopping would be sure to leave the spacecraft
+// unsafe.
+pub spec fn Progress.may_begin(
+  self,
+  procedure: Procedure,
+  timetable: Timetable,
+  now: Moment,
+) -> Bool {
+  if @phase is not :waiting or @place >= procedure.steps.size { return false }
+  step = procedure.steps[@place]
+  is_under_way = @place > 0 and not step.safe_before and @contact_ends is some(end) and now < end
+  now >= @arrived_at + step.wait_before_seconds * 1s
+    and timetable.has_room(now, if is_under_way { 0s } else { procedure.longest[@place] })
+}
+
+// The first moment from `now` on at which the current step may begin.
+pub fn Progress.next_begin(
+  self,
+  procedure: Procedure,
+  timetable: Timetable,
+  now: Moment,
+) -> Moment? {
+  require @phase is :waiting and @is_in(procedure)
+  claim if result is some(begin) { begin >= now and @may_begin(procedure, timetable, begin) }
+  claim every other: Moment {
+    if other >= now and @may_begin(procedure, timetable, other) {
+      result is some(begin) and begin <= other
+    }
+  }
+
+  earliest = max(now, @wait_ends(procedure))
+  if not procedure.is_safe(@place)
+      and timetable.first_slot(earliest, 0s) is some(slot)
+      and @is_same_contact(slot) {
+    return slot
+  }
+
+  timetable.first_slot(earliest, procedure.longest[@place])
+}
+
+pub fn Progress.advise(self, procedure: Procedure, timetable: Timetable, now: Moment) -> Advice {
+  require @is_in(procedure)
+  claim (result is :begin(_)) == @may_begin(procedure, timetable, now)
+  claim (result is :confirm(_))
+    == (@phase is :begun(_) and @is_same_contact(now) and timetable.is_in_contact(now))
+
+  contact = timetable.contact_end(now)
+  match @phase {
+    :finished => :nothing
+    :begun(_) => {
+      if contact is not none and @contact_ends is some(end) and now < end { return :confirm(end) }
+      :hold(Hold { reason: :no_contact, until: none })
+    }
+    :waiting => {
+      until = @next_begin(procedure, timetable, now)
+      if until == now and contact is some(end) { return :begin(end) }
+      reason: HoldReason = if now < @wait_ends(procedure) {
+        :required_wait
+      } else if contact is none {
+        :no_contact
+      } else {
+        :too_little_time
+      }
+
+      :hold(Hold { reason, until })
+    }
+  }
+}
+
+// An action that was refused, with what the operator should do in its place.
+pub data NotNow { advice: Advice }
+
+pub fn Progress.begin(edit self, procedure: Procedure, timetable: Timetable, now: Moment) {
+  require @is_in(procedure)
+  claim succeeds == (old self).may_begin(procedure, timetable, now)
+  claim if succeeds {
+    @phase == :begun(now) and @contact_ends == timetable.contact_end(now)
+  }
+
+  claim if fails { self == old self }
+
+  advice = @advise(procedure, timetable, now)
+  :begin(end) = advice else fail NotNow { advice }
+  @phase = :begun(now)
+  @contact_ends = end
+}
+
+pub fn Progress.confirm(
+  edit self,
+  procedure: Procedure,
+  timetable: Timetable,
+  now: Moment,
+  reading: Reading?,
+) {
+  require @is_in(procedure)
+  claim if succeeds {
+    (old self).phase is :begun(_)
+      and (old self).is_same_contact(now)
+      and timetable.is_in_contact(now)
+  }
+
+  claim if succeeds { @has_passed(old self, procedure, now) } else { self == old self }
+
+  advice = @advise(procedure, timetable, now)
+  if advice is not :confirm(_) { fail NotNow { advice } }
+  self = @moved_to(procedure, procedure.place_after(@place, reading), now)
+}
+
+fn Progress.moved_to(self, procedure: Procedure, place: Size, now: Moment) -> Progress {
+  phase: Phase = if place == procedure.end() { :finished } else { :waiting }
+  Progress { place, arrived_at: now, phase, contact_ends: @contact_ends }
+}
+
+// Whether this is just past the step that `before` was at, with the next wait counting from `now`.
+spec fn Progress.has_passed(self, before: Progress, procedure: Procedure, now: Moment) -> Bool {
+  before.place < procedure.steps.size
+    and procedure.exits[before.place].has(@place)
+    and @arrived_at == now
+    and @contact_ends == before.contact_ends
+    and if @place == procedure.steps.size { @phase is :finished } else { @phase is :waiting }
+}
+
+// Whatever the readings turn out to be, a stretch that's offered at a safe point, or resumed after
+// its contact ended, is over before the pass is.
+pub proof fn offered_stretch_ends_in_contact(
+  progress: Progress,
+  plan: Procedure,
+  timetable: Timetable,
+  now: Moment,
+  path: [Size],
+) {
+  require progress.is_in(plan), progress.is_safe(plan) or not progress.is_same_contact(now)
+  require plan.is_branch(path), path[0] == progress.place
+  claim if progress.advise(plan, timetable, now) is :begin(_) {
+    any pass in timetable.passes { pass.start <= now and now + plan.time_along(path) < pass.end }
+  }
+
+  procedure.no_branch_is_longer(plan, path)
+}
+
+// Short of a safe point, and while the stretch's contact lasts, only a required wait stops a step.
+pub proof fn stretch_is_never_abandoned(
+  progress: Progress,
+  procedure: Procedure,
+  timetable: Timetable,
+  now: Moment,
+) {
+  require progress.is_in(procedure), progress.phase is :waiting, not progress.is_safe(procedure)
+  require progress.is_same_contact(now), timetable.is_in_contact(now)
+  claim progress.advise(procedure, timetable, now) is :begin(_)
+    or now < progress.wait_ends(procedure)
+}

@@ -1,0 +1,77 @@
+import ./readings { BadReading }
+import ./samples { at, timetable_of, venting }
+
+// A run of the sample procedure, with times in seconds.
+type Flight { procedure: Procedure, timetable: Timetable, progress: Progress }
+
+fn flight(spans: [(Int, Int)]) -> Flight {
+  procedure = Procedure.new("Vent", venting())
+  Flight { procedure, timetable: timetable_of(spans), progress: Progress.new(at(0)) }
+}
+
+fn Flight.advice(self, now: Moment) -> Advice { @progress.advise(@procedure, @timetable, now) }
+
+fn Flight.begin(edit self, now: Int) { @progress.begin(@procedure, @timetable, at(now)) }
+
+fn Flight.confirm(edit self, now: Int, reading: Reading? = none) {
+  @progress.confirm(@procedure, @timetable, at(now), reading)
+}
+
+// The heater is confirmed at 30, so its wait ends at 630.
+fn heated(spans: [(Int, Int)]) -> Flight {
+  var run = flight(spans)
+  run.begin(0)
+  run.confirm(30)
+  run
+}
+
+fn hold(reason: HoldReason, until: Int?) -> Advice { :hold(Hold { reason, until: until.map(at) }) }
+
+test "nothing begins outside a pass" {
+  var run = flight([(100, 200)])
+  expect run.advice(at(99)) == hold(:no_contact, 100)
+  expect run.begin(99) fails NotNow { .. }
+  expect run.advice(at(100)) == :begin(at(200))
+  expect run.advice(at(200)) == hold(:no_contact, none)
+}
+
+test "a stretch is held unless its longest branch ends before contact does" {
+  // The short branch would fit in the second pass, and the long one would end just as it does.
+  run = heated([(0, 100), (1000, 1200), (2000, 2201)])
+  expect run.advice(at(1000)) == hold(:too_little_time, 2000)
+  expect run.advice(at(2001) - 1ms) == :begin(at(2201))
+  expect run.advice(at(2001)) == hold(:too_little_time, none)
+}
+
+test "a wait runs on between passes, and ends exactly on time" {
+  run = heated([(0, 100), (600, 1200)])
+  expect run.advice(at(30)) == hold(:required_wait, 630)
+  expect run.advice(at(630) - 1ms) == hold(:required_wait, 630)
+  expect run.advice(at(630)) == :begin(at(1200))
+}
+
+test "a stretch that has fallen behind goes on while its contact lasts" {
+  var run = heated([(0, 100), (1000, 1201), (2000, 2100), (3000, 3600)])
+  run.begin(1000)
+  run.confirm(1100)
+  expect run.advice(at(1100)) == hold(:required_wait, 1160)
+  expect run.advice(at(1200)) == :begin(at(1201))
+
+  // After that, what's left has to fit a pass.
+  expect not run.progress.is_safe(run.procedure)
+  expect run.advice(at(2000)) == hold(:too_little_time, 3000)
+}
+
+test "a run follows its readings to the end" {
+  var run = heated([(0, 2000)])
+  run.begin(630)
+  run.confirm(650)
+  run.begin(710)
+  expect run.confirm(740) fails BadReading.missing
+  run.confirm(740, :yes_no(true))
+  expect run.confirm(741) fails NotNow { advice: :begin(_) }
+  run.begin(741)
+  expect run.begin(742) fails NotNow { advice: :confirm(_) }
+  run.confirm(750)
+  expect run.progress.phase is :finished and run.advice(at(751)) is :nothing
+}
