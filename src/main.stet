@@ -12,12 +12,16 @@ import server/saved_state
 import ./access { Role }
 import ./accounts
 import ./procedures
+import ./rollouts
+import ./runs
 import ./satellites
 import ./state { database }
 
 fn add_routes(edit router: http.Router<Text>) {
   accounts.add_routes(edit router)
   procedures.add_routes(edit router)
+  rollouts.add_routes(edit router)
+  runs.add_routes(edit router)
   satellites.add_routes(edit router)
   router.health("/healthz", () => true)
 }

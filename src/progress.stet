@@ -2,9 +2,11 @@
 //
 // Nothing has to run when a pass or a wait ends. Each answer follows from what's stored and the
 // time.
+import json { Json }
 import server/store
 import ./procedure { Procedure }
 import ./readings { Reading }
+import ./steps { Step }
 import ./timetable { Timetable }
 
 // A step stays `begun`, with the time that it began, until it's confirmed or verified.
@@ -30,6 +32,11 @@ pub fn Progress.is_over(self) -> Bool { @phase is :finished }
 // Whether this could be a place in that procedure.
 pub fn Progress.is_in(self, procedure: Procedure) -> Bool { @is_over() or @place < procedure.end() }
 
+// The step that's next or in progress.
+pub fn Progress.step(self, procedure: Procedure) -> read Step? {
+  if @is_over() { none } else { procedure.steps[@place] }
+}
+
 // Whether the spacecraft can be left as it is.
 pub fn Progress.is_safe(self, procedure: Procedure) -> Bool {
   @phase is not :begun(_) and procedure.is_safe(@place)
@@ -48,6 +55,7 @@ pub fn Progress.is_same_contact(self, now: Moment) -> Bool {
 // has no pass that will do.
 pub type Advice = begin(Moment) | confirm(Moment) | hold(Hold) | nothing
 pub data Hold { reason: HoldReason, until: Moment? }
+pub Hold is Json { writes_null = true }
 pub type HoldReason = required_wait | no_contact | too_little_time
 
 // The rule for beginning a step. A stretch that's under way goes on for as long as its contact

@@ -6,7 +6,7 @@ import server/verbs { Verbs }
 import ./access { Engineer, Observer }
 import ./api { large_body, Page, Paging }
 import ./names { Name }
-import ./state { database, Satellite }
+import ./state { database, Satellite, State }
 import ./timetable { Pass, Timetable }
 
 pub fn add_routes(edit router: http.Router<Text>) {
@@ -17,11 +17,12 @@ pub fn add_routes(edit router: http.Router<Text>) {
   router.with(large_body, group => group.write("PUT /satellites/:name/passes", replace_passes))
 }
 
-data SatelliteView { name: Text, contact_ends: Moment? }
+data SatelliteView { name: Text, contact_ends: Moment?, run: Text? }
 SatelliteView is Json { writes_null = true }
 
-fn view(name: Str, satellite: Satellite, now: Moment) -> SatelliteView {
-  SatelliteView { name, contact_ends: satellite.timetable.contact_end(now) }
+fn view(state: State, name: Str, satellite: Satellite, now: Moment) -> SatelliteView {
+  contact_ends = satellite.timetable.contact_end(now)
+  SatelliteView { name, contact_ends, run: state.active_run(name).map(((id, _)) => id) }
 }
 
 data NewSatellite is Json { name: Name }
@@ -34,7 +35,7 @@ fn create(engineer: Engineer, request: Request, new: NewSatellite) -> Response {
 
     satellite = Satellite { timetable: Timetable.new() }
     state.satellites.insert(new.name, satellite)
-    Created(view(new.name, satellite, tx.now)).respond()
+    Created(view(state, new.name, satellite, tx.now)).respond()
   })
 }
 
@@ -42,13 +43,15 @@ fn list(_: Observer, request: Request, paging: Paging) -> Page<SatelliteView> {
   now = Clock.now()
   database.read(request, state => {
     rows = state.satellites.all()
-    api.page(rows.page(paging.from, paging.limit, (name, satellite) => view(name, satellite, now)))
+    api.page(
+      rows.page(paging.from, paging.limit, (name, satellite) => view(state, name, satellite, now))
+    )
   })
 }
 
 fn show(_: Observer, request: Request, name: Str) -> SatelliteView {
   now = Clock.now()
-  database.read(request, state => view(name, error.found(state.satellites.get(name)), now))
+  database.read(request, state => view(state, name, error.found(state.satellites.get(name)), now))
 }
 
 type Passes = List<Pass> where it.size <= 2_000, "may have at most 2,000 passes"
@@ -65,6 +68,6 @@ fn replace_passes(engineer: Engineer, request: Request, name: Str, new: PassList
     var satellite = error.found(state.satellites.get(name))
     satellite.timetable.replace_passes(new.passes)
     state.satellites.put(name, satellite)
-    http.json_of(200, view(name, satellite, tx.now))
+    http.json_of(200, view(state, name, satellite, tx.now))
   })
 }

@@ -1,8 +1,11 @@
 // Helpers for the tests that run the real server on a simulated network, disk and clock.
 import json
-import server/scenarios { TestClient, anonymous, as_user }
+import time
+import server/scenarios { Reply, TestClient, anonymous, as_user, move_clock }
 import ./main
+import ./samples { venting }
 import ./steps { Step }
+import ./timetable { Pass }
 
 pub fn with_server(scene: fn()) {
   scenarios.run(main.main, settings: ["ADMIN_NAME=root", "ADMIN_PASSWORD=root password"], scene)
@@ -26,4 +29,51 @@ pub fn member(name: Str, role: Str) -> TestClient {
 
 pub fn procedure_json(steps: List<Step>) -> Text {
   json.object().put("title", "Vent the tank").put("steps", steps).finish()
+}
+
+// A scene's times are in seconds from 10:00, which is about an hour after it starts.
+pub fn moment(seconds: Int) -> Moment {
+  (time.parse("2027-03-01T10:00:00Z") else panic("that's a time")) + seconds * 1s
+}
+
+pub fn jump_to(when: Moment) { move_clock(when - Moment.from_ms(scenarios.checkpoint().at)) }
+
+pub fn set_passes(engineer: TestClient, satellite: Str, spans: [(Int, Int)]) {
+  passes =
+    spans.map(((start, end)) => Pass { station: "Troll", start: moment(start), end: moment(end) })
+  body = json.object().put("passes", passes).finish()
+  expect engineer.put("/satellites/{satellite}/passes", body).status() == 200
+}
+
+pub fn add_satellite(engineer: TestClient, name: Str, spans: [(Int, Int)]) {
+  expect engineer.post("/satellites", json.object().put("name", name).finish()).status() == 201
+  set_passes(engineer, name, spans)
+}
+
+// Rolls the sample procedure out.
+pub fn roll_out(engineer: TestClient, satellites: List<Text>) -> Reply {
+  id = engineer.post("/procedures", procedure_json(venting())).text_at("id")
+  engineer.post(
+    "/rollouts",
+    json.object().put("procedure", id).put("satellites", satellites).finish(),
+  )
+}
+
+// An operator's desk for one run.
+pub data Desk { client: TestClient, run: Text }
+
+// Starts the sample procedure on a satellite named aurora, and moves the clock to 0.
+pub fn open_desk(engineer: TestClient, spans: [(Int, Int)]) -> Desk {
+  add_satellite(engineer, "aurora", spans)
+  run = roll_out(engineer, ["aurora"]).text_at("runs.0.id")
+  client = member("bo", "operator")
+  jump_to(moment(0))
+  Desk { client, run }
+}
+
+pub fn Desk.show(self) -> Reply { @client.get("/runs/{@run}") }
+
+// `more` is any other fields of the body, each after a comma.
+pub fn Desk.send(self, action: Str, step: Str, more: Str = "") -> Reply {
+  @client.post("/runs/{@run}/{action}", "\{\"step\":\"{step}\"{more}}")
 }

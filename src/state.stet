@@ -3,18 +3,50 @@
 import server/saved_state { Tx }
 import server/store
 import ./procedure { Procedure }
+import ./progress { Progress }
 import ./timetable { Timetable }
 
 pub data Satellite { timetable: Timetable }
 
+pub data Rollout { procedure: Text, started_at: Moment }
+pub data Run { rollout: Text, procedure: Text, satellite: Text, progress: Progress }
+
+pub data RunIndexes { rollout: store.Index<Text>, busy_satellite: store.Index<Text> }
+
+pub RunIndexes is store.Indexes<Text, Run> {
+  fn add_keys(edit self, _id: Text, run: Run) {
+    @rollout.add(run.rollout)
+
+    // So the store refuses any change that gives a satellite two runs at once.
+    if not run.progress.is_over() { @busy_satellite.add_unique(run.satellite) }
+  }
+}
+
 pub type State {
   pub satellites: store.Table<Text, Satellite> = store.Table(),  // by name
   pub procedures: store.Table<Text, Procedure> = store.Table(),
+  pub rollouts: store.Table<Text, Rollout> = store.Table(),
+  pub runs: store.Table<Text, Run, store.InMemory, RunIndexes> = store.Table(),
 }
 
 pub State is store.Tables
 
 pub const database = saved_state.Database<State>.new()
+
+// Looks up an id from a stored row.
+pub fn State.procedure(self, id: Str) -> Procedure {
+  @procedures.get(id) else panic("a procedure is never removed")
+}
+
+// Looks up a satellite's name from a stored row.
+pub fn State.timetable(self, name: Str) -> Timetable {
+  (@satellites.get(name) else panic("a satellite is never removed")).timetable
+}
+
+// The satellite's run that isn't over, with its id.
+pub fn State.active_run(self, satellite: Str) -> (Text, Run)? {
+  @runs.find(it => it.busy_satellite, satellite)
+}
 
 pub State is saved_state.Stored {
   keeps_members = true
@@ -22,7 +54,7 @@ pub State is saved_state.Stored {
   // This runs after every change, whichever route made it. If a rule is broken, nothing is saved.
   fn rules(before: State, after: State, edit tx: Tx) {
     // A new table won't compile until it's listed here.
-    State { satellites, procedures } = after
+    State { satellites, procedures, rollouts: _, runs } = after
 
     none_removed = satellites.all_changes(before.satellites, (_, _, row) => row is not none)
     tx.guard_rule("a satellite is never removed", none_removed)
@@ -31,5 +63,15 @@ pub State is saved_state.Stored {
       "a procedure never changes",
       procedures.all_old_rows(before.procedures, _ => false),
     )
+
+    keeps_place = runs.all_changes(before.runs, (_, old_run, new_run) => {
+      was = old_run else return true
+      new_run is some(run)
+        and run.satellite == was.satellite
+        and run.procedure == was.procedure
+        and run.progress.place >= was.progress.place
+    })
+
+    tx.guard_rule("a run keeps its satellite and its procedure, and never goes back", keeps_place)
   }
 }

@@ -1,11 +1,21 @@
 // These tests break each rule in `State.rules` on purpose. The routes never do, so nothing else
 // would notice if a rule were weakened or removed.
-import ./samples { step, venting }
+import ./samples { at, step, timetable_of, venting }
+
+// It's past its first step.
+fn sample_run() -> Run {
+  (procedure, timetable) = (Procedure.new("Vent", venting()), timetable_of([(0, 100)]))
+  var progress = Progress.new(at(0))
+  progress.begin(procedure, timetable, at(0))
+  progress.confirm(procedure, timetable, at(30), none)
+  Run { rollout: "rollout", procedure: "vent", satellite: "aurora", progress }
+}
 
 fn sample_state() -> State {
   var state = State {}
   state.satellites.insert("aurora", Satellite { timetable: Timetable.new() })
   state.procedures.insert("vent", Procedure.new("Vent", venting()))
+  state.runs.insert("run", sample_run())
   state
 }
 
@@ -30,4 +40,15 @@ test "a procedure never changes" {
   expect is_allowed(state => state.procedures.put("other", other))
   expect not is_allowed(state => state.procedures.put("vent", other))
   expect not is_allowed(state => state.procedures.remove("vent"))
+}
+
+test "a run keeps its satellite and its procedure, and never goes back" {
+  run = sample_run()
+  expect not is_allowed(state => state.runs.remove("run"))
+  expect not is_allowed(state => state.runs.put("run", Run { ..run, satellite: "boreal" }))
+  expect not is_allowed(state => state.runs.put("run", Run { ..run, procedure: "other" }))
+  expect not is_allowed(state => state.runs.put("run", Run {
+    ..run,
+    progress: Progress.new(at(0)),
+  }))
 }

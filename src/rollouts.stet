@@ -1,0 +1,90 @@
+// The routes for rollouts. A rollout is one procedure on some satellites, each of which has a run.
+import error
+import json { Json }
+import server/http { Created, Reply, Request, Response }
+import server/verbs { Verbs }
+import ./access { Engineer, Observer }
+import ./api { large_body, Page, Paging }
+import ./guidance { Guidance }
+import ./names { Name }
+import ./progress { Progress }
+import ./state { database, Rollout, Run, State }
+
+pub fn add_routes(edit router: http.Router<Text>) {
+  router.with(large_body, group => group.write("POST /rollouts", create))
+  router.read("GET /rollouts", list)
+  router.read("GET /rollouts/:id", show)
+}
+
+type Satellites = List<Name> where 1 <= it.size <= 1_000, "must name 1 to 1,000 satellites"
+data NewRollout is Json { procedure: Text, satellites: Satellites }
+data StartedRun { id: Text, satellite: Text }
+data Started is Json { id: Text, runs: List<StartedRun> }
+
+fn create(engineer: Engineer, request: Request, new: NewRollout) -> Response {
+  database.write(request, engineer.caller, (state, tx) => {
+    if not state.procedures.has(new.procedure) {
+      fail error.with_field(error.bad_request("doesn't exist", code: "unknown"), "procedure")
+    }
+
+    rollout = tx.new_id()
+    state.rollouts.insert(rollout, Rollout { procedure: new.procedure, started_at: tx.now })
+    var runs = List<StartedRun>()
+    for at, satellite in new.satellites {
+      check_is_free(state, satellite) catch e { fail error.with_field(e, "satellites[{at}]") }
+      id = tx.new_id()
+      progress = Progress.new(tx.now)
+      state.runs.insert(id, Run { rollout, procedure: new.procedure, satellite, progress })
+      runs.push(StartedRun { id, satellite })
+    }
+
+    Created(Started { id: rollout, runs }).respond()
+  })
+}
+
+fn check_is_free(state: State, satellite: Str) {
+  if not state.satellites.has(satellite) {
+    fail error.bad_request("doesn't exist", code: "unknown")
+  }
+
+  if state.active_run(satellite) is not none {
+    fail error.conflict("already has a run that isn't over, or is listed twice", code: "busy")
+  }
+}
+
+data Summary is Json { id: Text, procedure: Text, started_at: Moment }
+
+// The newest come first.
+fn list(_: Observer, request: Request, paging: Paging) -> Page<Summary> {
+  database.read(request, state => {
+    api.page(state.rollouts.all().reversed().page(paging.from, paging.limit, (id, rollout) => {
+      Summary { id, procedure: rollout.procedure, started_at: rollout.started_at }
+    }))
+  })
+}
+
+data Place { id: Text, satellite: Text, step: Text?, safe: Bool, advice: Guidance }
+data RolloutView { id: Text, procedure: Text, as_of: Moment, runs: List<Place> }
+RolloutView is Json { writes_null = true }
+
+fn show(_: Observer, request: Request, id: Str) -> RolloutView {
+  now = Clock.now()
+  database.read(request, state => {
+    rollout = error.found(state.rollouts.get(id))
+    procedure = state.procedure(rollout.procedure)
+    var runs = List<Place>()
+    for row in state.runs.all_with_key(it => it.rollout, id) {
+      Run { satellite, progress, .. } = row.value()
+      timetable = state.timetable(satellite)
+      runs.push(Place {
+        id: row.key(),
+        satellite,
+        step: progress.step(procedure)?.name,
+        safe: progress.is_safe(procedure),
+        advice: guidance.of(progress, procedure, timetable, now),
+      })
+    }
+
+    RolloutView { id, procedure: rollout.procedure, as_of: now, runs }
+  })
+}

@@ -1,0 +1,31 @@
+import tasks
+import server/scenarios
+import ./scenes { add_satellite, member, roll_out, with_server }
+
+with scenarios
+
+test "a rollout starts on all of its satellites or on none" {
+  with_server(() => {
+    ann = member("ann", "engineer")
+    for name in ["aurora", "boreal"] { add_satellite(ann, name, []) }
+    expect ann.post("/rollouts", `{"procedure":"x","satellites":["aurora"]}`).status() == 400
+    expect roll_out(ann, ["aurora", "nobody"]).text_at("field") == "satellites[1]"
+    expect roll_out(ann, ["aurora", "aurora"]).text_at("error") == "busy"
+    expect ann.get("/rollouts").int_at("items.size") == 0
+
+    started = roll_out(ann, ["aurora", "boreal"])
+    expect ann.get("/satellites/boreal").text_at("run") == started.text_at("runs.1.id")
+    shown = ann.get("/rollouts/{started.text_at("id")}")
+    expect shown.text_at("runs.1.satellite") == "boreal" and shown.text_at("runs.1.step") == "heat"
+    expect shown.json_at("runs.1.advice") == `{"action":"hold","reason":"no_contact","until":null}`
+  })
+}
+
+test "of the rollouts that want a satellite at once, only one gets it" {
+  with_server(() => {
+    ann = member("ann", "engineer")
+    add_satellite(ann, "aurora", [])
+    replies = simulate(only: [], () => tasks.map_index(3, _ => roll_out(ann, ["aurora"])))
+    expect replies.map(reply => reply.status()).sorted() == [201, 409, 409]
+  })
+}

@@ -1,0 +1,126 @@
+// The routes by which an operator takes one satellite through a procedure.
+import error
+import json { Json }
+import server/http { Request, Response }
+import server/verbs { Verbs }
+import ./access { Observer, Operator }
+import ./guidance { Guidance }
+import ./names { Name }
+import ./procedure { Procedure }
+import ./progress { Advice, NotNow, Progress }
+import ./readings { BadReading, Reading }
+import ./state { database, Run, State }
+import ./steps { Step }
+import ./timetable { Timetable }
+
+pub fn add_routes(edit router: http.Router<Text>) {
+  router.read("GET /runs/:id", show)
+  router.write("POST /runs/:id/begin", begin)
+  router.write("POST /runs/:id/confirm", confirm)
+}
+
+data RunView {
+  id: Text,
+  rollout: Text,
+  satellite: Text,
+  as_of: Moment,
+  safe: Bool,
+  advice: Guidance,
+  step: Step?,
+}
+
+RunView is Json { writes_null = true }
+
+fn view(state: State, id: Str, now: Moment) -> RunView {
+  run = error.found(state.runs.get(id))
+  (procedure, timetable) = (state.procedure(run.procedure), state.timetable(run.satellite))
+  RunView {
+    id,
+    rollout: run.rollout,
+    satellite: run.satellite,
+    as_of: now,
+    safe: run.progress.is_safe(procedure),
+    advice: guidance.of(run.progress, procedure, timetable, now),
+    step: run.progress.step(procedure),
+  }
+}
+
+fn show(_: Observer, request: Request, id: Str) -> RunView {
+  now = Clock.now()
+  database.read(request, state => view(state, id, now))
+}
+
+data Begin is Json { step: Name }
+data Confirm is Json { step: Name, reading: Reading? = none }
+
+fn begin(operator: Operator, request: Request, id: Str, sent: Begin) -> Response {
+  act(operator, request, id, sent.step, :begin)
+}
+
+fn confirm(operator: Operator, request: Request, id: Str, sent: Confirm) -> Response {
+  act(operator, request, id, sent.step, :confirm(sent.reading))
+}
+
+type Action = begin | confirm(Reading?)
+
+// Each action names its step, so that a late or repeated request can't be taken for the next one.
+fn act(operator: Operator, request: Request, id: Str, step: Str, action: Action) -> Response {
+  database.write(request, operator.caller, (state, tx) => {
+    var run = error.found(state.runs.get(id))
+    (procedure, timetable) = (state.procedure(run.procedure), state.timetable(run.satellite))
+    if run.progress.step(procedure) is some(current) and current.name != step {
+      fail error.conflict("the run is at another step", code: "wrong_step")
+    }
+
+    apply(edit run.progress, action, procedure, timetable, tx.now) catch refusal {
+      match refusal {
+        NotNow(not_now) => fail not_now_error(not_now.advice)
+        BadReading(bad) => fail bad_reading_error(bad)
+      }
+    }
+
+    state.runs.put(id, run)
+    http.json_of(200, view(state, id, tx.now))
+  })
+}
+
+fn apply(
+  edit progress: Progress,
+  action: Action,
+  procedure: Procedure,
+  timetable: Timetable,
+  now: Moment,
+) {
+  match action {
+    :begin => progress.begin(procedure, timetable, now)
+    :confirm(reading) => progress.confirm(procedure, timetable, now, reading)
+  }
+}
+
+fn not_now_error(advice: Advice) -> error.Error {
+  match advice {
+    :begin(_) => error.conflict("the step hasn't begun", code: "not_begun")
+    :confirm(_) => error.conflict("the step is in progress", code: "in_progress")
+    :nothing => error.conflict("the run is over", code: "run_over")
+    :hold(hold) => match hold.reason {
+      :required_wait => error.conflict("hold: a required wait isn't over", code: "required_wait")
+      :no_contact => error.conflict("hold: the satellite is out of contact", code: "no_contact")
+      :too_little_time => error.conflict(
+        "hold: contact could end before the next safe point",
+        code: "too_little_time",
+      )
+    }
+  }
+}
+
+fn bad_reading_error(bad: BadReading) -> error.Error {
+  reason: error.Sentence = match bad {
+    :missing => "is needed for this step"
+    :not_asked_for => "isn't taken by this step"
+    :wrong_type => "isn't of the type that this step takes"
+    :out_of_range => "is outside this step's min and max"
+    :unknown_option => "isn't one of this step's options"
+  }
+
+  error.with_field(error.bad_request(reason, code: "bad_reading"), "reading")
+}

@@ -1,0 +1,70 @@
+import tasks
+import server/scenarios { kill, power_loss, start }
+import ./scenes { Desk, jump_to, member, moment, open_desk, with_server }
+
+with scenarios
+
+test "an operator is guided through a procedure over three passes" {
+  with_server(() => {
+    desk = open_desk(member("ann", "engineer"), [(0, 100), (1000, 1200), (2000, 2600)])
+    expect desk.show().text_at("step.instruction") == "Do heat."
+    expect desk.send("confirm", "heat").text_at("error") == "not_begun"
+    expect desk.send("begin", "open").text_at("error") == "wrong_step"
+    expect desk.send("begin", "heat").json_at("safe") == "false"
+    held = desk.send("confirm", "heat")
+    expect held.json_at("safe") == "true"
+    expect held.json_at("advice")
+      == `{"action":"hold","reason":"required_wait","until":"2027-03-01T10:33:20.000Z"}`
+
+    jump_to(moment(900))
+    expect desk.send("begin", "open").text_at("error") == "no_contact"
+    jump_to(moment(1000))
+    expect desk.send("begin", "open").text_at("error") == "too_little_time"
+
+    jump_to(moment(2000))
+    expect desk.show().json_at("advice.at_risk") == "false"
+    expect desk.send("begin", "open").status() == 200
+      and desk.send("confirm", "open").status() == 200
+    expect desk.send("begin", "close").text_at("error") == "required_wait"
+
+    jump_to(moment(2490))
+    expect desk.show().json_at("advice.at_risk") == "true"
+    expect desk.send("begin", "close").status() == 200
+    expect desk.send("confirm", "close", `,"reading":1`).text_at("error") == "bad_reading"
+    expect desk.send("confirm", "close", `,"reading":true`).text_at("step.name") == "report"
+    expect desk.send("begin", "report").status() == 200
+    expect desk.send("confirm", "report").text_at("advice.action") == "finished"
+    expect desk.send("begin", "report").text_at("error") == "run_over"
+  })
+}
+
+test "a wait holds to the second through a power failure" {
+  with_server(() => {
+    desk = open_desk(member("ann", "engineer"), [(0, 100), (500, 1200)])
+    _ = desk.send("begin", "heat")
+    confirmed = json.decode<Moment>(desk.send("confirm", "heat").json_at("as_of"))
+    power_loss()
+    start([])
+
+    expect json.decode<Moment>(desk.show().json_at("advice.until")) == confirmed + 600s
+    jump_to(confirmed + 599s)
+    expect desk.send("begin", "open").text_at("error") == "required_wait"
+    jump_to(confirmed + 600s)
+    expect desk.send("begin", "open").status() == 200
+  })
+}
+
+test "when several operators act at once, a step is begun once and passed once" {
+  with_server(() => {
+    desk = open_desk(member("ann", "engineer"), [(0, 600)])
+    desks = [desk, Desk { ..desk, client: member("cy", "operator") }, desk]
+    simulate(only: [], () => {
+      for action in ["begin", "confirm"] {
+        statuses = tasks.map(desks, it => it.send(action, "heat").status())
+        expect statuses.sorted() == [200, 409, 409]
+      }
+    })
+
+    expect desk.show().text_at("step.name") == "open"
+  })
+}
