@@ -4,7 +4,7 @@ import ./procedure { Procedure }
 import ./progress { Hold, Progress }
 import ./timetable { Timetable }
 
-pub type Guidance = begin(Offer) | confirm(Contact) | hold(Hold) | finished(Ended)
+pub type Guidance = begin(Offer) | confirm(Contact) | verify(Contact) | hold(Hold) | finished(Ended)
 
 pub Guidance is Json { tag = :member("action") }
 
@@ -20,6 +20,7 @@ pub fn of(progress: Progress, procedure: Procedure, timetable: Timetable, now: M
       :begin(Offer { contact_ends, safe_point_by, at_risk: safe_point_by >= contact_ends })
     }
     :confirm(contact_ends) => :confirm(Contact { contact_ends })
+    :verify(contact_ends) => :verify(Contact { contact_ends })
     :hold(hold) => :hold(hold)
     :nothing => :finished(Ended { at: progress.arrived_at })
   }

@@ -16,8 +16,19 @@ pub type Progress {
   pub readonly place: Size = 0,
   pub readonly arrived_at: Moment,  // when the previous step was passed, or the run was started
   pub readonly phase: Phase = :waiting,
+  pub readonly repeats: Int = 0,  // how many times this step has been verified as not done
   pub readonly contact_ends: Moment? = none,  // the end of the contact in which a step last began
 }
+  // Nothing else passes a step, restarts a wait or forgets that a step began.
+  claim every method except [confirm, verify] {
+    @place == old @place
+      and @arrived_at == old @arrived_at
+      and if (old @phase) is :begun(_) { @phase == old @phase }
+  }
+  // Nothing else begins a step.
+  claim every method except [begin] {
+    if @phase is :begun(_) { @phase == old @phase }
+  }
 
 pub Progress is store.Row
 
@@ -31,6 +42,9 @@ pub fn Progress.is_over(self) -> Bool { @phase is :finished }
 
 // Whether this could be a place in that procedure.
 pub fn Progress.is_in(self, procedure: Procedure) -> Bool { @is_over() or @place < procedure.end() }
+
+// Which try at the current step this is, counting from 1.
+pub fn Progress.attempt(self) -> Int { @repeats + 1 }
 
 // The step that's next or in progress.
 pub fn Progress.step(self, procedure: Procedure) -> read Step? {
@@ -51,12 +65,12 @@ pub fn Progress.is_same_contact(self, now: Moment) -> Bool {
   @contact_ends is some(end) and now < end
 }
 
-// `begin` and `confirm` hold the time at which contact ends. A hold has no `until` if the timetable
-// has no pass that will do.
-pub type Advice = begin(Moment) | confirm(Moment) | hold(Hold) | nothing
+// `begin`, `confirm` and `verify` hold the time at which contact ends. A hold has no `until` if the
+// timetable has no pass that will do.
+pub type Advice = begin(Moment) | confirm(Moment) | verify(Moment) | hold(Hold) | nothing
 pub data Hold { reason: HoldReason, until: Moment? }
 pub Hold is Json { writes_null = true }
-pub type HoldReason = required_wait | no_contact | too_little_time
+pub type HoldReason = required_wait | no_contact | too_little_time | unconfirmed
 
 // The rule for beginning a step. A stretch that's under way goes on for as long as its contact
 // does, even if it has fallen behind, because stopping would be sure to leave the spacecraft
@@ -104,13 +118,19 @@ pub fn Progress.advise(self, procedure: Procedure, timetable: Timetable, now: Mo
   claim (result is :begin(_)) == @may_begin(procedure, timetable, now)
   claim (result is :confirm(_))
     == (@phase is :begun(_) and @is_same_contact(now) and timetable.is_in_contact(now))
+  claim (result is :verify(_))
+    == (@phase is :begun(_) and not @is_same_contact(now) and timetable.is_in_contact(now))
+  claim if @phase is :waiting and result is :hold(hold) {
+    hold.until == @next_begin(procedure, timetable, now)
+  }
 
   contact = timetable.contact_end(now)
   match @phase {
     :finished => :nothing
     :begun(_) => {
-      if contact is not none and @contact_ends is some(end) and now < end { return :confirm(end) }
-      :hold(Hold { reason: :no_contact, until: none })
+      pass_ends = contact
+        else return :hold(Hold { reason: :unconfirmed, until: timetable.first_slot(now, 0s) })
+      if @contact_ends is some(end) and now < end { :confirm(end) } else { :verify(pass_ends) }
     }
     :waiting => {
       until = @next_begin(procedure, timetable, now)
@@ -165,6 +185,38 @@ pub fn Progress.confirm(
   advice = @advise(procedure, timetable, now)
   if advice is not :confirm(_) { fail NotNow { advice } }
   self = @moved_to(procedure, procedure.place_after(@place, reading), now)
+}
+
+// What an operator found on checking a step that was left unconfirmed.
+pub type Finding = done(Reading?) | not_done
+
+// A step that was done is passed. Nobody knows when it took effect, so the next wait counts from
+// now. One that wasn't done goes back to waiting, and is offered again once its stretch fits.
+pub fn Progress.verify(
+  edit self,
+  procedure: Procedure,
+  timetable: Timetable,
+  now: Moment,
+  finding: Finding,
+) {
+  require @is_in(procedure)
+  claim if succeeds { (old self).advise(procedure, timetable, now) is :verify(_) }
+  claim if succeeds and finding is :done(_) { @has_passed(old self, procedure, now) }
+  claim if succeeds and finding is :not_done {
+    self == Progress { ..old self, phase: :waiting, repeats: @repeats } and @repeats > old @repeats
+  }
+
+  claim if fails { self == old self }
+
+  advice = @advise(procedure, timetable, now)
+  if advice is not :verify(_) { fail NotNow { advice } }
+  match finding {
+    :done(reading) => self = @moved_to(procedure, procedure.place_after(@place, reading), now)
+    :not_done => {
+      @phase = :waiting
+      @repeats += 1
+    }
+  }
 }
 
 fn Progress.moved_to(self, procedure: Procedure, place: Size, now: Moment) -> Progress {

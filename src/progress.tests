@@ -17,6 +17,10 @@ fn Flight.confirm(edit self, now: Int, reading: Reading? = none) {
   @progress.confirm(@procedure, @timetable, at(now), reading)
 }
 
+fn Flight.verify(edit self, now: Int, finding: Finding) {
+  @progress.verify(@procedure, @timetable, at(now), finding)
+}
+
 // The heater is confirmed at 30, so its wait ends at 630.
 fn heated(spans: [(Int, Int)]) -> Flight {
   var run = flight(spans)
@@ -74,4 +78,33 @@ test "a run follows its readings to the end" {
   expect run.begin(742) fails NotNow { advice: :confirm(_) }
   run.confirm(750)
   expect run.progress.phase is :finished and run.advice(at(751)) is :nothing
+}
+
+test "a step that outlasts its contact can only be verified, and only in contact" {
+  var run = flight([(0, 100), (100, 200), (1000, 1200)])
+  run.begin(0)
+  expect run.verify(99, :not_done) fails NotNow { advice: :confirm(_) }
+  expect run.confirm(each(100, 200, 1000)) fails NotNow { .. }
+  expect run.begin(each(100, 1000)) fails NotNow { advice: :verify(_) }
+  expect run.advice(at(200)) == hold(:unconfirmed, 1000)
+  expect run.verify(200, :done(none)) fails NotNow { advice: :hold(_) }
+  expect not run.progress.is_safe(run.procedure)
+}
+
+test "after a step is verified as done, the next wait counts from then" {
+  var run = flight([(0, 100), (1000, 2000)])
+  run.begin(0)
+  run.verify(1010, :done(none))
+  expect run.advice(at(1010)) == hold(:required_wait, 1610)
+}
+
+test "a step that's verified as not done is repeated once its stretch fits" {
+  var run = heated([(0, 1000), (2000, 2200), (3000, 3600)])
+  run.begin(700)
+  run.verify(2000, :not_done)
+  expect run.progress.is_safe(run.procedure) and run.progress.attempt() == 2
+  expect run.advice(at(2000)) == hold(:too_little_time, 3000)
+  run.begin(3000)
+  run.confirm(3020)
+  expect run.progress.attempt() == 1
 }

@@ -7,7 +7,7 @@ import ./access { Observer, Operator }
 import ./guidance { Guidance }
 import ./names { Name }
 import ./procedure { Procedure }
-import ./progress { Advice, NotNow, Progress }
+import ./progress { Advice, Finding, NotNow, Progress }
 import ./readings { BadReading, Reading }
 import ./state { database, Run, State }
 import ./steps { Step }
@@ -17,6 +17,7 @@ pub fn add_routes(edit router: http.Router<Text>) {
   router.read("GET /runs/:id", show)
   router.write("POST /runs/:id/begin", begin)
   router.write("POST /runs/:id/confirm", confirm)
+  router.write("POST /runs/:id/verify", verify)
 }
 
 data RunView {
@@ -27,6 +28,7 @@ data RunView {
   safe: Bool,
   advice: Guidance,
   step: Step?,
+  attempt: Int,
 }
 
 RunView is Json { writes_null = true }
@@ -42,6 +44,7 @@ fn view(state: State, id: Str, now: Moment) -> RunView {
     safe: run.progress.is_safe(procedure),
     advice: guidance.of(run.progress, procedure, timetable, now),
     step: run.progress.step(procedure),
+    attempt: run.progress.attempt(),
   }
 }
 
@@ -50,26 +53,41 @@ fn show(_: Observer, request: Request, id: Str) -> RunView {
   database.read(request, state => view(state, id, now))
 }
 
-data Begin is Json { step: Name }
-data Confirm is Json { step: Name, reading: Reading? = none }
+data Begin is Json { step: Name, attempt: Int = 1 }
+data Confirm is Json { step: Name, attempt: Int = 1, reading: Reading? = none }
+data Verify is Json { step: Name, attempt: Int = 1, done: Bool, reading: Reading? = none }
 
 fn begin(operator: Operator, request: Request, id: Str, sent: Begin) -> Response {
-  act(operator, request, id, sent.step, :begin)
+  act(operator, request, id, (sent.step, sent.attempt), :begin)
 }
 
 fn confirm(operator: Operator, request: Request, id: Str, sent: Confirm) -> Response {
-  act(operator, request, id, sent.step, :confirm(sent.reading))
+  act(operator, request, id, (sent.step, sent.attempt), :confirm(sent.reading))
 }
 
-type Action = begin | confirm(Reading?)
+fn verify(operator: Operator, request: Request, id: Str, sent: Verify) -> Response {
+  if not sent.done and sent.reading is not none { fail bad_reading_error(:not_asked_for) }
+  finding: Finding = if sent.done { :done(sent.reading) } else { :not_done }
+  act(operator, request, id, (sent.step, sent.attempt), :verify(finding))
+}
 
-// Each action names its step, so that a late or repeated request can't be taken for the next one.
-fn act(operator: Operator, request: Request, id: Str, step: Str, action: Action) -> Response {
+type Action = begin | confirm(Reading?) | verify(Finding)
+
+// Each action names its step and attempt, so that a late or repeated request can't be taken for the
+// next one.
+fn act(
+  operator: Operator,
+  request: Request,
+  id: Str,
+  turn: (Str, Int),
+  action: Action,
+) -> Response {
   database.write(request, operator.caller, (state, tx) => {
     var run = error.found(state.runs.get(id))
     (procedure, timetable) = (state.procedure(run.procedure), state.timetable(run.satellite))
-    if run.progress.step(procedure) is some(current) and current.name != step {
-      fail error.conflict("the run is at another step", code: "wrong_step")
+    if run.progress.step(procedure) is some(step)
+        and turn != (step.name[..], run.progress.attempt()) {
+      fail error.conflict("the run is at another step or attempt", code: "wrong_step")
     }
 
     apply(edit run.progress, action, procedure, timetable, tx.now) catch refusal {
@@ -94,6 +112,7 @@ fn apply(
   match action {
     :begin => progress.begin(procedure, timetable, now)
     :confirm(reading) => progress.confirm(procedure, timetable, now, reading)
+    :verify(finding) => progress.verify(procedure, timetable, now, finding)
   }
 }
 
@@ -101,10 +120,12 @@ fn not_now_error(advice: Advice) -> error.Error {
   match advice {
     :begin(_) => error.conflict("the step hasn't begun", code: "not_begun")
     :confirm(_) => error.conflict("the step is in progress", code: "in_progress")
+    :verify(_) => error.conflict("contact was lost, so verify the step", code: "unconfirmed")
     :nothing => error.conflict("the run is over", code: "run_over")
     :hold(hold) => match hold.reason {
       :required_wait => error.conflict("hold: a required wait isn't over", code: "required_wait")
       :no_contact => error.conflict("hold: the satellite is out of contact", code: "no_contact")
+      :unconfirmed => error.conflict("hold: verify the step in contact", code: "unconfirmed")
       :too_little_time => error.conflict(
         "hold: contact could end before the next safe point",
         code: "too_little_time",

@@ -68,3 +68,28 @@ test "when several operators act at once, a step is begun once and passed once" 
     expect desk.show().text_at("step.name") == "open"
   })
 }
+
+test "a step that was cut off is verified before it's repeated or passed" {
+  with_server(() => {
+    desk = open_desk(member("ann", "engineer"), [(0, 100), (1000, 1100), (2000, 2100)])
+    _ = desk.send("begin", "heat")
+    kill()
+    start([])
+    jump_to(moment(100))
+    expect desk.send("confirm", "heat").text_at("error") == "unconfirmed"
+    expect desk.send("verify", "heat", `,"done":true`).text_at("error") == "unconfirmed"
+
+    jump_to(moment(1000))
+    expect desk.show().text_at("advice.action") == "verify"
+    expect desk.send("begin", "heat").text_at("error") == "unconfirmed"
+    expect desk.send("verify", "heat").status() == 400
+    expect desk.send("verify", "heat", `,"done":false,"reading":1`).status() == 400
+    expect desk.send("verify", "heat", `,"done":false`).int_at("attempt") == 2
+    expect desk.send("begin", "heat", `,"attempt":2`).status() == 200
+
+    // What was found of the first attempt says nothing about the second.
+    jump_to(moment(2000))
+    expect desk.send("verify", "heat", `,"done":false`).text_at("error") == "wrong_step"
+    expect desk.send("verify", "heat", `,"attempt":2,"done":true`).text_at("step.name") == "open"
+  })
+}
