@@ -9,25 +9,26 @@ import ./readings { Reading }
 import ./steps { Step }
 import ./timetable { Timetable }
 
-// A step stays `begun`, with the time that it began, until it's confirmed or verified.
-pub type Phase = waiting | begun(Moment) | finished
+// A step stays `begun` until it's confirmed or verified.
+pub type Phase = waiting | begun | finished
 
 pub type Progress {
   pub readonly place: Size = 0,
   pub readonly arrived_at: Moment,  // when the previous step was passed, or the run was started
   pub readonly phase: Phase = :waiting,
   pub readonly repeats: Int = 0,  // how many times this step has been verified as not done
-  pub readonly contact_ends: Moment? = none,  // the end of the contact in which a step last began
+  pub readonly began_at: Moment,  // when a step last began
+  pub readonly contact_ends: Moment? = none,  // the end of the contact in which it did
 }
   // Nothing else passes a step, restarts a wait or forgets that a step began.
   claim every method except [confirm, verify] {
     @place == old @place
       and @arrived_at == old @arrived_at
-      and if (old @phase) is :begun(_) { @phase == old @phase }
+      and if (old @phase) is :begun { @phase == old @phase }
   }
   // Nothing else begins a step.
   claim every method except [begin] {
-    if @phase is :begun(_) { @phase == old @phase }
+    if @phase is :begun { @phase == old @phase }
   }
 
 pub Progress is store.Row
@@ -35,7 +36,7 @@ pub Progress is store.Row
 pub fn Progress.new(now: Moment) -> Progress {
   claim result.place == 0 and result.arrived_at == now and result.phase is :waiting
 
-  Progress { arrived_at: now }
+  Progress { arrived_at: now, began_at: now }
 }
 
 pub fn Progress.is_over(self) -> Bool { @phase is :finished }
@@ -53,7 +54,7 @@ pub fn Progress.step(self, procedure: Procedure) -> read Step? {
 
 // Whether the spacecraft can be left as it is.
 pub fn Progress.is_safe(self, procedure: Procedure) -> Bool {
-  @phase is not :begun(_) and procedure.is_safe(@place)
+  @phase is not :begun and procedure.is_safe(@place)
 }
 
 // When the required wait before the current step ends.
@@ -117,9 +118,9 @@ pub fn Progress.advise(self, procedure: Procedure, timetable: Timetable, now: Mo
   require @is_in(procedure)
   claim (result is :begin(_)) == @may_begin(procedure, timetable, now)
   claim (result is :confirm(_))
-    == (@phase is :begun(_) and @is_same_contact(now) and timetable.is_in_contact(now))
+    == (@phase is :begun and @is_same_contact(now) and timetable.is_in_contact(now))
   claim (result is :verify(_))
-    == (@phase is :begun(_) and not @is_same_contact(now) and timetable.is_in_contact(now))
+    == (@phase is :begun and not @is_same_contact(now) and timetable.is_in_contact(now))
   claim if @phase is :waiting and result is :hold(hold) {
     hold.until == @next_begin(procedure, timetable, now)
   }
@@ -127,7 +128,7 @@ pub fn Progress.advise(self, procedure: Procedure, timetable: Timetable, now: Mo
   contact = timetable.contact_end(now)
   match @phase {
     :finished => :nothing
-    :begun(_) => {
+    :begun => {
       pass_ends = contact
         else return :hold(Hold { reason: :unconfirmed, until: timetable.first_slot(now, 0s) })
       if @contact_ends is some(end) and now < end { :confirm(end) } else { :verify(pass_ends) }
@@ -155,14 +156,15 @@ pub fn Progress.begin(edit self, procedure: Procedure, timetable: Timetable, now
   require @is_in(procedure)
   claim succeeds == (old self).may_begin(procedure, timetable, now)
   claim if succeeds {
-    @phase == :begun(now) and @contact_ends == timetable.contact_end(now)
+    @phase is :begun and @began_at == now and @contact_ends == timetable.contact_end(now)
   }
 
   claim if fails { self == old self }
 
   advice = @advise(procedure, timetable, now)
   :begin(end) = advice else fail NotNow { advice }
-  @phase = :begun(now)
+  @phase = :begun
+  @began_at = now
   @contact_ends = end
 }
 
@@ -175,9 +177,7 @@ pub fn Progress.confirm(
 ) {
   require @is_in(procedure)
   claim if succeeds {
-    (old self).phase is :begun(_)
-      and (old self).is_same_contact(now)
-      and timetable.is_in_contact(now)
+    (old self).phase is :begun and (old self).is_same_contact(now) and timetable.is_in_contact(now)
   }
 
   claim if succeeds { @has_passed(old self, procedure, now) } else { self == old self }
@@ -219,9 +219,20 @@ pub fn Progress.verify(
   }
 }
 
+// Call this whenever the timetable changes. The contact in which a step began may get shorter or
+// longer, but once it has ended, nothing brings it back.
+pub fn Progress.follow_timetable(edit self, timetable: Timetable, now: Moment) {
+  claim if not (old self).is_same_contact(now) { @contact_ends is none }
+  claim every later: Moment {
+    if later >= @began_at and @is_same_contact(later) { timetable.is_in_contact(later) }
+  }
+
+  @contact_ends = if @is_same_contact(now) { timetable.contact_end(@began_at) } else { none }
+}
+
 fn Progress.moved_to(self, procedure: Procedure, place: Size, now: Moment) -> Progress {
   phase: Phase = if place == procedure.end() { :finished } else { :waiting }
-  Progress { place, arrived_at: now, phase, contact_ends: @contact_ends }
+  Progress { place, arrived_at: now, phase, began_at: @began_at, contact_ends: @contact_ends }
 }
 
 // Whether this is just past the step that `before` was at, with the next wait counting from `now`.

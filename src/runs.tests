@@ -1,6 +1,6 @@
 import tasks
 import server/scenarios { kill, power_loss, start }
-import ./scenes { Desk, jump_to, member, moment, open_desk, with_server }
+import ./scenes { Desk, jump_to, member, moment, open_desk, set_passes, with_server }
 
 with scenarios
 
@@ -91,5 +91,36 @@ test "a step that was cut off is verified before it's repeated or passed" {
     jump_to(moment(2000))
     expect desk.send("verify", "heat", `,"done":false`).text_at("error") == "wrong_step"
     expect desk.send("verify", "heat", `,"attempt":2,"done":true`).text_at("step.name") == "open"
+  })
+}
+
+test "contact that's lost early leaves the step unconfirmed, even once it's regained" {
+  with_server(() => {
+    desk = open_desk(member("ann", "engineer"), [(0, 600), (2000, 2600)])
+    _ = desk.send("begin", "heat")
+    lost = desk.client.post("/satellites/aurora/contact/lost", "")
+    expect lost.json_at("contact_ends") == "null"
+    expect desk.show().json_at("advice.until") == json.encode(moment(2000))
+
+    expect desk.client.post("/satellites/aurora/contact/regained", "").status() == 200
+    expect desk.send("confirm", "heat").text_at("error") == "unconfirmed"
+    expect desk.send("verify", "heat", `,"done":true`).status() == 200
+  })
+}
+
+test "a new timetable moves the end of a step's contact, but can't undo it" {
+  with_server(() => {
+    ann = member("ann", "engineer")
+    desk = open_desk(ann, [(0, 100)])
+    _ = desk.send("begin", "heat")
+    set_passes(ann, "aurora", [(0, 300), (150, 900)])
+    jump_to(moment(200))
+    expect desk.show().json_at("advice.contact_ends") == json.encode(moment(300))
+
+    // The second pass is in progress, but the step didn't begin in it.
+    set_passes(ann, "aurora", [(0, 190), (150, 900)])
+    expect desk.show().text_at("advice.action") == "verify"
+    set_passes(ann, "aurora", [(0, 900)])
+    expect desk.show().text_at("advice.action") == "verify"
   })
 }

@@ -1,9 +1,9 @@
 // The routes for satellites and their timetables.
 import error
 import json { Json }
-import server/http { Created, Reply, Request, Response }
+import server/http { Created, Reply, Request, Response, SignedIn }
 import server/verbs { Verbs }
-import ./access { Engineer, Observer }
+import ./access { Engineer, Observer, Operator }
 import ./api { large_body, Page, Paging }
 import ./names { Name }
 import ./state { database, Satellite, State }
@@ -15,6 +15,8 @@ pub fn add_routes(edit router: http.Router<Text>) {
   router.read("GET /satellites/:name", show)
   router.read("GET /satellites/:name/passes", show_passes)
   router.with(large_body, group => group.write("PUT /satellites/:name/passes", replace_passes))
+  router.write("POST /satellites/:name/contact/lost", lose_contact)
+  router.write("POST /satellites/:name/contact/regained", regain_contact)
 }
 
 data SatelliteView { name: Text, contact_ends: Moment?, run: Text? }
@@ -64,10 +66,33 @@ fn show_passes(_: Observer, request: Request, name: Str) -> PassList {
 }
 
 fn replace_passes(engineer: Engineer, request: Request, name: Str, new: PassList) -> Response {
-  database.write(request, engineer.caller, (state, tx) => {
-    var satellite = error.found(state.satellites.get(name))
-    satellite.timetable.replace_passes(new.passes)
-    state.satellites.put(name, satellite)
-    http.json_of(200, view(state, name, satellite, tx.now))
+  change_timetable(engineer.caller, request, name, :replace(new.passes))
+}
+
+fn lose_contact(operator: Operator, request: Request, name: Str) -> Response {
+  change_timetable(operator.caller, request, name, :lose_contact)
+}
+
+fn regain_contact(operator: Operator, request: Request, name: Str) -> Response {
+  change_timetable(operator.caller, request, name, :regain_contact)
+}
+
+type Change = replace(Passes) | lose_contact | regain_contact
+
+fn change_timetable(
+  caller: SignedIn<Text>,
+  request: Request,
+  name: Str,
+  change: Change,
+) -> Response {
+  database.write(request, caller, (state, tx) => {
+    if not state.satellites.has(name) { fail error.not_found() }
+    state.edit_timetable(name, tx.now, timetable => match change {
+      :replace(passes) => timetable.replace_passes(passes)
+      :lose_contact => timetable.lose_contact(tx.now)
+      :regain_contact => timetable.regain_contact()
+    })
+
+    http.json_of(200, view(state, name, error.found(state.satellites.get(name)), tx.now))
   })
 }

@@ -48,6 +48,17 @@ pub fn State.active_run(self, satellite: Str) -> (Text, Run)? {
   @runs.find(it => it.busy_satellite, satellite)
 }
 
+// Edits a satellite's timetable, and tells its run.
+pub fn State.edit_timetable(edit self, name: Str, now: Moment, change: fn(edit Timetable)) {
+  var timetable = @timetable(name)
+  change(edit timetable)
+  if @active_run(name) is some((id, _)) {
+    _ = @runs.update(id, run => run.progress.follow_timetable(timetable, now))
+  }
+
+  @satellites.put(name, Satellite { timetable })
+}
+
 pub State is saved_state.Stored {
   keeps_members = true
 
@@ -73,5 +84,13 @@ pub State is saved_state.Stored {
     })
 
     tx.guard_rule("a run keeps its satellite and its procedure, and never goes back", keeps_place)
+
+    follows_timetable = satellites.all_changes(before.satellites, (name, _, row) => {
+      (some(satellite), some((_, run))) = (row, after.active_run(name)) else return true
+      not run.progress.is_same_contact(tx.now)
+        or run.progress.contact_ends == satellite.timetable.contact_end(run.progress.began_at)
+    })
+
+    tx.guard_rule("a run's contact ends when its timetable says", follows_timetable)
   }
 }

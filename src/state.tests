@@ -52,3 +52,9 @@ test "a run keeps its satellite and its procedure, and never goes back" {
     progress: Progress.new(at(0)),
   }))
 }
+
+test "a run's contact ends when its timetable says" {
+  shorter = Satellite { timetable: timetable_of([(0, 50)]) }
+  expect not is_allowed(state => state.satellites.put("aurora", shorter))
+  expect is_allowed(state => state.edit_timetable("aurora", at(0), it => it = shorter.timetable))
+}

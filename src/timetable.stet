@@ -10,7 +10,10 @@ pub data Pass { station: Label, start: Moment, end: Moment }
 pub Pass is Json
 
 // Passes may overlap, but they're never joined, since a handover between stations may fail.
-pub type Timetable { pub readonly passes: List<Pass> = [] }
+pub type Timetable {
+  pub readonly passes: List<Pass> = [],
+  pub readonly lost_at: Moment? = none,  // No pass that had started by then can be used.
+}
   claim every i in 1..@passes.size { @passes[i - 1].start <= @passes[i].start }
 
 pub Timetable is store.Row
@@ -19,15 +22,32 @@ pub fn Timetable.new() -> Timetable { Timetable {} }
 
 // Whether work that begins at `begin` and takes `length` is over before its pass ends.
 pub spec fn Timetable.has_room(self, begin: Moment, length: Duration) -> Bool {
-  any pass in @passes { pass.start <= begin and begin + length < pass.end }
+  any pass in @passes {
+    pass.start <= begin
+      and begin + length < pass.end
+      and not (@lost_at is some(lost_at) and pass.start <= lost_at)
+  }
 }
 
 pub spec fn Timetable.is_in_contact(self, now: Moment) -> Bool { @has_room(now, 0s) }
 
 pub fn Timetable.replace_passes(edit self, passes: [Pass]) {
-  claim is_permutation(@passes, passes)
+  claim is_permutation(@passes, passes) and @lost_at == old @lost_at
 
   @passes = passes.sorted_by(pass => pass.start)
+}
+
+// Gives up the passes that are in progress. Later ones are used as usual.
+pub fn Timetable.lose_contact(edit self, now: Moment) {
+  claim not @is_in_contact(now)
+
+  @lost_at = now
+}
+
+pub fn Timetable.regain_contact(edit self) { @lost_at = none }
+
+fn Timetable.is_lost(self, pass: Pass) -> Bool {
+  @lost_at is some(lost_at) and pass.start <= lost_at
 }
 
 // The end of the pass in progress. If there are several, it's that of the one that lasts longest.
@@ -39,7 +59,8 @@ pub fn Timetable.contact_end(self, now: Moment) -> Moment? {
     }
   }
 
-  @passes.filter(pass => pass.start <= now < pass.end).map(pass => pass.end).max()
+  in_progress = @passes.filter(pass => pass.start <= now < pass.end and not @is_lost(pass))
+  in_progress.map(pass => pass.end).max()
 }
 
 // The first moment from `earliest` on at which there's room for work that takes `length`.
@@ -51,7 +72,7 @@ pub fn Timetable.first_slot(self, earliest: Moment, length: Duration) -> Moment?
 
   for pass in @passes {
     slot = max(pass.start, earliest)
-    if slot + length < pass.end { return slot }
+    if slot + length < pass.end and not @is_lost(pass) { return slot }
   }
 
   none

@@ -25,3 +25,12 @@ test "overlapping passes aren't joined" {
   expect timetable.first_slot(at(100), 120s) == at(150)
   expect timetable.first_slot(at(100), 150s) is none
 }
+
+test "a lost pass isn't used until contact is regained, but a later one is" {
+  var timetable = timetable_of([(100, 200), (150, 300)])
+  timetable.lose_contact(at(each(100, 120)))
+  expect timetable.contact_end(at(130)) is none
+  expect timetable.first_slot(at(130), 10s) == at(150)
+  timetable.regain_contact()
+  expect timetable.contact_end(at(130)) == at(200)
+}
