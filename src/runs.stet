@@ -4,17 +4,19 @@ import json { Json }
 import server/http { Request, Response }
 import server/verbs { Verbs }
 import ./access { Observer, Operator }
+import ./api { Page, Paging }
 import ./guidance { Guidance }
 import ./names { Name }
 import ./procedure { Procedure }
 import ./progress { Advice, Finding, NotNow, Progress }
 import ./readings { BadReading, Reading }
-import ./state { database, Run, State }
+import ./state { database, Entry, Event, Run, State }
 import ./steps { Step }
 import ./timetable { Timetable }
 
 pub fn add_routes(edit router: http.Router<Text>) {
   router.read("GET /runs/:id", show)
+  router.read("GET /runs/:id/log", show_log)
   router.write("POST /runs/:id/begin", begin)
   router.write("POST /runs/:id/confirm", confirm)
   router.write("POST /runs/:id/verify", verify)
@@ -53,6 +55,13 @@ fn show(_: Observer, request: Request, id: Str) -> RunView {
   database.read(request, state => view(state, id, now))
 }
 
+fn show_log(_: Observer, request: Request, id: Str, paging: Paging) -> Page<Entry> {
+  database.read(request, state => {
+    if not state.runs.has(id) { fail error.not_found() }
+    api.page(state.log.all().under(id).page(paging.from, paging.limit, (_, entry) => entry))
+  })
+}
+
 data Begin is Json { step: Name, attempt: Int = 1 }
 data Confirm is Json { step: Name, attempt: Int = 1, reading: Reading? = none }
 data Verify is Json { step: Name, attempt: Int = 1, done: Bool, reading: Reading? = none }
@@ -72,6 +81,15 @@ fn verify(operator: Operator, request: Request, id: Str, sent: Verify) -> Respon
 }
 
 type Action = begin | confirm(Reading?) | verify(Finding)
+
+fn Action.logged_as(self) -> (Event, Reading?) {
+  match self {
+    :begin => (:begun, none)
+    :confirm(reading) => (:confirmed, reading)
+    :verify(:done(reading)) => (:verified_done, reading)
+    :verify(:not_done) => (:verified_not_done, none)
+  }
+}
 
 // Each action names its step and attempt, so that a late or repeated request can't be taken for the
 // next one.
@@ -98,6 +116,11 @@ fn act(
     }
 
     state.runs.put(id, run)
+    by = (tx.members.get(tx.user_id) else panic("the caller is a member")).name
+    (step, attempt) = turn
+    (event, reading) = action.logged_as()
+    entry = Entry { at: tx.now, by, step, attempt, event, reading }
+    state.log.insert((id, state.log.count_under(id)), entry)
     http.json_of(200, view(state, id, tx.now))
   })
 }

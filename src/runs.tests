@@ -35,6 +35,11 @@ test "an operator is guided through a procedure over three passes" {
     expect desk.send("begin", "report").status() == 200
     expect desk.send("confirm", "report").text_at("advice.action") == "finished"
     expect desk.send("begin", "report").text_at("error") == "run_over"
+
+    // The log has what was done, and nothing that was refused.
+    log = desk.client.get("/runs/{desk.run}/log")
+    expect log.int_at("items.size") == 8 and log.text_at("items.5.by") == "bo"
+    expect log.text_at("items.5.event") == "confirmed" and log.json_at("items.5.reading") == "true"
   })
 }
 
@@ -122,5 +127,22 @@ test "a new timetable moves the end of a step's contact, but can't undo it" {
     expect desk.show().text_at("advice.action") == "verify"
     set_passes(ann, "aurora", [(0, 900)])
     expect desk.show().text_at("advice.action") == "verify"
+  })
+}
+
+test "whatever fails, an acknowledged step is kept and a retry doesn't pass it twice" {
+  with_server(() => {
+    desk = open_desk(member("ann", "engineer"), [(0, 3600)])
+    keyed = ["begin", "confirm"].map(action => {
+      (action, Desk { ..desk, client: desk.client.with_header("idempotency-key", action) })
+    })
+
+    replies = simulate(() => keyed.map(((action, it)) => it.send(action, "heat")))
+    if replies[0].end is :status(200) { expect desk.show().text_at("advice.action") != "begin" }
+    if replies[1].end is :status(200) { expect desk.show().text_at("step.name") == "open" }
+
+    for (action, it) in keyed { expect it.send(action, "heat").status() == 200 }
+    expect desk.show().text_at("step.name") == "open"
+    expect desk.client.get("/runs/{desk.run}/log").int_at("items.size") == 2
   })
 }

@@ -1,9 +1,11 @@
 // The stored data, and the rules that it follows. Each change is synced to disk before its response
 // is sent. One server is one team's, so all of its members see all of the rows.
+import json { Json }
 import server/saved_state { Tx }
 import server/store
 import ./procedure { Procedure }
 import ./progress { Progress }
+import ./readings { Reading }
 import ./timetable { Timetable }
 
 pub data Satellite { timetable: Timetable }
@@ -22,11 +24,18 @@ pub RunIndexes is store.Indexes<Text, Run> {
   }
 }
 
+// One thing that someone did in a run. `by` is their name, so it outlasts their account.
+pub data Entry { at: Moment, by: Text, step: Text, attempt: Int, event: Event, reading: Reading? }
+pub Entry is Json
+
+pub type Event = begun | confirmed | verified_done | verified_not_done
+
 pub type State {
   pub satellites: store.Table<Text, Satellite> = store.Table(),  // by name
   pub procedures: store.Table<Text, Procedure> = store.Table(),
   pub rollouts: store.Table<Text, Rollout> = store.Table(),
   pub runs: store.Table<Text, Run, store.InMemory, RunIndexes> = store.Table(),
+  pub log: store.Table<(Text, Int), Entry> = store.Table(),  // by run, and then in order
 }
 
 pub State is store.Tables
@@ -65,7 +74,7 @@ pub State is saved_state.Stored {
   // This runs after every change, whichever route made it. If a rule is broken, nothing is saved.
   fn rules(before: State, after: State, edit tx: Tx) {
     // A new table won't compile until it's listed here.
-    State { satellites, procedures, rollouts: _, runs } = after
+    State { satellites, procedures, rollouts: _, runs, log } = after
 
     none_removed = satellites.all_changes(before.satellites, (_, _, row) => row is not none)
     tx.guard_rule("a satellite is never removed", none_removed)
@@ -92,5 +101,7 @@ pub State is saved_state.Stored {
     })
 
     tx.guard_rule("a run's contact ends when its timetable says", follows_timetable)
+
+    tx.guard_rule("the log is never rewritten", log.all_old_rows(before.log, _ => false))
   }
 }

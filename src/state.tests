@@ -11,11 +11,16 @@ fn sample_run() -> Run {
   Run { rollout: "rollout", procedure: "vent", satellite: "aurora", progress }
 }
 
+fn sample_entry(by: Str) -> Entry {
+  Entry { at: at(0), by, step: "heat", attempt: 1, event: :begun, reading: none }
+}
+
 fn sample_state() -> State {
   var state = State {}
   state.satellites.insert("aurora", Satellite { timetable: Timetable.new() })
   state.procedures.insert("vent", Procedure.new("Vent", venting()))
   state.runs.insert("run", sample_run())
+  state.log.insert(("run", 0), sample_entry("ann"))
   state
 }
 
@@ -57,4 +62,10 @@ test "a run's contact ends when its timetable says" {
   shorter = Satellite { timetable: timetable_of([(0, 50)]) }
   expect not is_allowed(state => state.satellites.put("aurora", shorter))
   expect is_allowed(state => state.edit_timetable("aurora", at(0), it => it = shorter.timetable))
+}
+
+test "the log is never rewritten" {
+  expect is_allowed(state => state.log.put(("run", 1), sample_entry("bo")))
+  expect not is_allowed(state => state.log.put(("run", 0), sample_entry("bo")))
+  expect not is_allowed(state => state.log.remove(("run", 0)))
 }
