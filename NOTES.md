@@ -11,6 +11,8 @@ SPEC.md is silent on these. Each says what the service does until the owner deci
 - **Are overlapping passes one contact?** No. A handover may fail, so a stretch has to fit one pass.
 - **When does a wait start after a step that was verified as done?** At the verification, since nobody
   knows when the step took effect.
+- **May a run be given up short of a safe point?** Only by an engineer who states that the spacecraft
+  has been made safe in some other way. That's logged, and taken on trust.
 - **May a procedure loop?** No. A loop has no longest branch, so branches only lead to later steps.
 
 ## Rules that must always hold

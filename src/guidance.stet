@@ -4,7 +4,13 @@ import ./procedure { Procedure }
 import ./progress { Hold, Progress }
 import ./timetable { Timetable }
 
-pub type Guidance = begin(Offer) | confirm(Contact) | verify(Contact) | hold(Hold) | finished(Ended)
+pub type Guidance =
+  | begin(Offer)
+  | confirm(Contact)
+  | verify(Contact)
+  | hold(Hold)
+  | finished(Ended)
+  | canceled(Ended)
 
 pub Guidance is Json { tag = :member("action") }
 
@@ -22,6 +28,10 @@ pub fn of(progress: Progress, procedure: Procedure, timetable: Timetable, now: M
     :confirm(contact_ends) => :confirm(Contact { contact_ends })
     :verify(contact_ends) => :verify(Contact { contact_ends })
     :hold(hold) => :hold(hold)
-    :nothing => :finished(Ended { at: progress.arrived_at })
+    :nothing => if progress.phase is :canceled(at) {
+      :canceled(Ended { at })
+    } else {
+      :finished(Ended { at: progress.arrived_at })
+    }
   }
 }

@@ -10,7 +10,7 @@ import ./steps { Step }
 import ./timetable { Timetable }
 
 // A step stays `begun` until it's confirmed or verified.
-pub type Phase = waiting | begun | finished
+pub type Phase = waiting | begun | finished | canceled(Moment)
 
 pub type Progress {
   pub readonly place: Size = 0,
@@ -39,7 +39,7 @@ pub fn Progress.new(now: Moment) -> Progress {
   Progress { arrived_at: now, began_at: now }
 }
 
-pub fn Progress.is_over(self) -> Bool { @phase is :finished }
+pub fn Progress.is_over(self) -> Bool { @phase is :finished | :canceled(_) }
 
 // Whether this could be a place in that procedure.
 pub fn Progress.is_in(self, procedure: Procedure) -> Bool { @is_over() or @place < procedure.end() }
@@ -127,7 +127,7 @@ pub fn Progress.advise(self, procedure: Procedure, timetable: Timetable, now: Mo
 
   contact = timetable.contact_end(now)
   match @phase {
-    :finished => :nothing
+    :finished | :canceled(_) => :nothing
     :begun => {
       pass_ends = contact
         else return :hold(Hold { reason: :unconfirmed, until: timetable.first_slot(now, 0s) })
@@ -217,6 +217,21 @@ pub fn Progress.verify(
       @repeats += 1
     }
   }
+}
+
+pub type CantCancel = is_over | step_is_open | not_safe
+
+// A step that has begun is settled first, or another run could repeat it without verifying it. Away
+// from a safe point, an engineer has to say that the spacecraft has been made safe in some other
+// way.
+pub fn Progress.cancel(edit self, procedure: Procedure, now: Moment, was_made_safe: Bool) {
+  claim succeeds == ((old @phase) is :waiting and (was_made_safe or procedure.is_safe(@place)))
+  claim if succeeds { @phase == :canceled(now) } else { self == old self }
+
+  if @is_over() { fail CantCancel.is_over }
+  if @phase is :begun { fail CantCancel.step_is_open }
+  if not was_made_safe and not procedure.is_safe(@place) { fail CantCancel.not_safe }
+  @phase = :canceled(now)
 }
 
 // Call this whenever the timetable changes. The contact in which a step began may get shorter or

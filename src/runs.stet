@@ -2,13 +2,14 @@
 import error
 import json { Json }
 import server/http { Request, Response }
+import server/saved_state { Tx }
 import server/verbs { Verbs }
-import ./access { Observer, Operator }
+import ./access { Engineer, Observer, Operator }
 import ./api { Page, Paging }
 import ./guidance { Guidance }
-import ./names { Name }
+import ./names { Name, Prose }
 import ./procedure { Procedure }
-import ./progress { Advice, Finding, NotNow, Progress }
+import ./progress { Advice, CantCancel, Finding, NotNow, Progress }
 import ./readings { BadReading, Reading }
 import ./state { database, Entry, Event, Run, State }
 import ./steps { Step }
@@ -20,6 +21,7 @@ pub fn add_routes(edit router: http.Router<Text>) {
   router.write("POST /runs/:id/begin", begin)
   router.write("POST /runs/:id/confirm", confirm)
   router.write("POST /runs/:id/verify", verify)
+  router.write("POST /runs/:id/cancel", cancel)
 }
 
 data RunView {
@@ -116,11 +118,9 @@ fn act(
     }
 
     state.runs.put(id, run)
-    by = (tx.members.get(tx.user_id) else panic("the caller is a member")).name
     (step, attempt) = turn
     (event, reading) = action.logged_as()
-    entry = Entry { at: tx.now, by, step, attempt, event, reading }
-    state.log.insert((id, state.log.count_under(id)), entry)
+    state.add_to_log(id, Entry { at: tx.now, by: caller_name(tx), step, attempt, event, reading })
     http.json_of(200, view(state, id, tx.now))
   })
 }
@@ -136,6 +136,39 @@ fn apply(
     :begin => progress.begin(procedure, timetable, now)
     :confirm(reading) => progress.confirm(procedure, timetable, now, reading)
     :verify(finding) => progress.verify(procedure, timetable, now, finding)
+  }
+}
+
+data Cancel is Json { reason: Prose, made_safe: Bool = false }
+
+fn cancel(engineer: Engineer, request: Request, id: Str, sent: Cancel) -> Response {
+  database.write(request, engineer.caller, (state, tx) => {
+    var run = error.found(state.runs.get(id))
+    procedure = state.procedure(run.procedure)
+    run.progress.cancel(procedure, tx.now, sent.made_safe) catch why { fail cant_cancel_error(why) }
+    state.runs.put(id, run)
+    state.add_to_log(id, Entry {
+      at: tx.now,
+      by: caller_name(tx),
+      step: procedure.steps[run.progress.place].name,
+      attempt: run.progress.attempt(),
+      event: if sent.made_safe { :canceled_as_made_safe } else { :canceled },
+      reason: sent.reason,
+    })
+
+    http.json_of(200, view(state, id, tx.now))
+  })
+}
+
+fn caller_name(tx: Tx) -> Text {
+  (tx.members.get(tx.user_id) else panic("the caller is a member")).name
+}
+
+fn cant_cancel_error(why: CantCancel) -> error.Error {
+  match why {
+    :is_over => not_now_error(:nothing)
+    :step_is_open => error.conflict("confirm or verify the step first", code: "step_open")
+    :not_safe => error.conflict("the spacecraft isn't at a safe point", code: "not_safe")
   }
 }
 

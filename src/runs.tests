@@ -1,6 +1,6 @@
 import tasks
 import server/scenarios { kill, power_loss, start }
-import ./scenes { Desk, jump_to, member, moment, open_desk, set_passes, with_server }
+import ./scenes { Desk, jump_to, member, moment, open_desk, roll_out, set_passes, with_server }
 
 with scenarios
 
@@ -144,5 +144,42 @@ test "whatever fails, an acknowledged step is kept and a retry doesn't pass it t
     for (action, it) in keyed { expect it.send(action, "heat").status() == 200 }
     expect desk.show().text_at("step.name") == "open"
     expect desk.client.get("/runs/{desk.run}/log").int_at("items.size") == 2
+  })
+}
+
+test "canceling at a safe point frees the satellite, but can't get round verifying" {
+  with_server(() => {
+    ann = member("ann", "engineer")
+    desk = open_desk(ann, [(0, 100), (1000, 1100)])
+    (path, body) = ("/runs/{desk.run}/cancel", `{"reason":"Wrong tank."}`)
+    expect desk.client.post(path, body).status() == 403
+    _ = desk.send("begin", "heat")
+    jump_to(moment(each(10, 100)))
+    expect ann.post(path, `{"reason":"Trust me.","made_safe":true}`).text_at("error") == "step_open"
+
+    jump_to(moment(1000))
+    _ = desk.send("verify", "heat", `,"done":false`)
+    expect ann.post(path, body).text_at("advice.action") == "canceled"
+    expect ann.post(path, body).text_at("error") == "run_over"
+    expect desk.send("begin", "heat", `,"attempt":2`).text_at("error") == "run_over"
+    expect roll_out(ann, ["aurora"]).status() == 201
+  })
+}
+
+test "a run isn't canceled inside a stretch until the spacecraft has been made safe" {
+  with_server(() => {
+    ann = member("ann", "engineer")
+    desk = open_desk(ann, [(0, 2000)])
+    for (time, step) in [(0, "heat"), (700, "open")] {
+      jump_to(moment(time))
+      for action in ["begin", "confirm"] { expect desk.send(action, step).status() == 200 }
+    }
+
+    path = "/runs/{desk.run}/cancel"
+    expect ann.post(path, `{"reason":"Leak."}`).text_at("error") == "not_safe"
+    expect ann.post(path, `{"reason":"Closed by hand.","made_safe":true}`).status() == 200
+    log = ann.get("/runs/{desk.run}/log")
+    expect log.text_at("items.4.event") == "canceled_as_made_safe"
+    expect log.text_at("items.4.reason") == "Closed by hand." and log.text_at("items.4.by") == "ann"
   })
 }

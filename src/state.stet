@@ -25,10 +25,25 @@ pub RunIndexes is store.Indexes<Text, Run> {
 }
 
 // One thing that someone did in a run. `by` is their name, so it outlasts their account.
-pub data Entry { at: Moment, by: Text, step: Text, attempt: Int, event: Event, reading: Reading? }
+pub data Entry {
+  at: Moment,
+  by: Text,
+  step: Text,
+  attempt: Int,
+  event: Event,
+  reading: Reading? = none,
+  reason: Text? = none,
+}
+
 pub Entry is Json
 
-pub type Event = begun | confirmed | verified_done | verified_not_done
+pub type Event =
+  | begun
+  | confirmed
+  | verified_done
+  | verified_not_done
+  | canceled
+  | canceled_as_made_safe
 
 pub type State {
   pub satellites: store.Table<Text, Satellite> = store.Table(),  // by name
@@ -55,6 +70,10 @@ pub fn State.timetable(self, name: Str) -> Timetable {
 // The satellite's run that isn't over, with its id.
 pub fn State.active_run(self, satellite: Str) -> (Text, Run)? {
   @runs.find(it => it.busy_satellite, satellite)
+}
+
+pub fn State.add_to_log(edit self, run: Str, take entry: Entry) {
+  @log.insert((run, @log.count_under(run)), entry)
 }
 
 // Edits a satellite's timetable, and tells its run.
