@@ -5,6 +5,7 @@ import server/http { Created, Reply, Request, Response }
 import server/verbs { Verbs }
 import ./access { Engineer, Observer }
 import ./api { large_body, Page, Paging }
+import ./forecast { Forecast }
 import ./guidance { Guidance }
 import ./names { Name }
 import ./progress { Progress }
@@ -63,8 +64,28 @@ fn list(_: Observer, request: Request, paging: Paging) -> Page<Summary> {
   })
 }
 
-data Place { id: Text, satellite: Text, step: Text?, safe: Bool, advice: Guidance }
-data RolloutView { id: Text, procedure: Text, as_of: Moment, runs: List<Place> }
+data Place {
+  id: Text,
+  satellite: Text,
+  step: Text?,
+  safe: Bool,
+  advice: Guidance,
+  forecast: Forecast?,
+}
+
+Place is Json { writes_null = true }
+
+// `forecast` is when the last of the runs finishes, leaving out any that were canceled.
+data RolloutView {
+  id: Text,
+  procedure: Text,
+  as_of: Moment,
+  finished: Int,
+  canceled: Int,
+  forecast: Forecast?,
+  runs: List<Place>,
+}
+
 RolloutView is Json { writes_null = true }
 
 fn show(_: Observer, request: Request, id: Str) -> RolloutView {
@@ -82,9 +103,18 @@ fn show(_: Observer, request: Request, id: Str) -> RolloutView {
         step: progress.step(procedure)?.name,
         safe: progress.is_safe(procedure),
         advice: guidance.of(progress, procedure, timetable, now),
+        forecast: forecast.of(progress, procedure, timetable, now),
       })
     }
 
-    RolloutView { id, procedure: rollout.procedure, as_of: now, runs }
+    RolloutView {
+      id,
+      procedure: rollout.procedure,
+      as_of: now,
+      finished: runs.count(run => run.advice is :finished(_)),
+      canceled: runs.count(run => run.advice is :canceled(_)),
+      forecast: forecast.of_all(runs.filter_map(run => run.forecast)),
+      runs,
+    }
   })
 }

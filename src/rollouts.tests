@@ -1,6 +1,7 @@
 import tasks
 import server/scenarios
-import ./scenes { add_satellite, member, roll_out, with_server }
+import ./forecast { Forecast }
+import ./scenes { add_satellite, member, moment, set_passes, roll_out, with_server }
 
 with scenarios
 
@@ -27,5 +28,26 @@ test "of the rollouts that want a satellite at once, only one gets it" {
     add_satellite(ann, "aurora", [])
     replies = simulate(only: [], () => tasks.map_index(3, _ => roll_out(ann, ["aurora"])))
     expect replies.map(reply => reply.status()).sorted() == [201, 409, 409]
+  })
+}
+
+test "a rollout finishes when its last satellite does" {
+  with_server(() => {
+    ann = member("ann", "engineer")
+    add_satellite(ann, "aurora", [(0, 1000)])
+    add_satellite(ann, "boreal", [(0, 100)])
+    started = roll_out(ann, ["aurora", "boreal"])
+    path = "/rollouts/{started.text_at("id")}"
+    aurora = json.encode(Forecast { earliest: moment(750), latest: moment(840) })
+    expect ann.get(path).json_at("runs.0.forecast") == aurora
+    expect ann.get(path).json_at("forecast") == `{"earliest":null,"latest":null}`
+
+    set_passes(ann, "boreal", [(0, 100), (5000, 5600)])
+    boreal = json.encode(Forecast { earliest: moment(5120), latest: moment(5210) })
+    expect ann.get(path).json_at("forecast") == boreal
+    expect ann.get("/runs/{started.text_at("runs.1.id")}").json_at("forecast") == boreal
+
+    _ = ann.post("/runs/{started.text_at("runs.1.id")}/cancel", `{"reason":"Not needed."}`)
+    expect ann.get(path).json_at("forecast") == aurora and ann.get(path).int_at("canceled") == 1
   })
 }

@@ -6,6 +6,7 @@ import server/saved_state { Tx }
 import server/verbs { Verbs }
 import ./access { Engineer, Observer, Operator }
 import ./api { Page, Paging }
+import ./forecast { Forecast }
 import ./guidance { Guidance }
 import ./names { Name, Prose }
 import ./procedure { Procedure }
@@ -33,6 +34,7 @@ data RunView {
   advice: Guidance,
   step: Step?,
   attempt: Int,
+  forecast: Forecast?,
 }
 
 RunView is Json { writes_null = true }
@@ -49,6 +51,7 @@ fn view(state: State, id: Str, now: Moment) -> RunView {
     advice: guidance.of(run.progress, procedure, timetable, now),
     step: run.progress.step(procedure),
     attempt: run.progress.attempt(),
+    forecast: forecast.of(run.progress, procedure, timetable, now),
   }
 }
 

@@ -1,0 +1,135 @@
+// When a run will finish, if each step takes its stated time and begins as soon as it's offered.
+import json { Json }
+import ./procedure { Procedure }
+import ./progress { Progress }
+import ./timetable { Timetable }
+
+// When something happens, by the quickest branches and by the slowest. None means that the
+// timetable runs out first, so it's later than any time.
+pub data Forecast { earliest: Moment?, latest: Moment? }
+pub Forecast is Json { writes_null = true }
+
+fn exactly(when: Moment?) -> Forecast { Forecast { earliest: when, latest: when } }
+
+fn sooner(a: Moment?, b: Moment?) -> Moment? { min(a else return b, b else return a) }
+
+fn later(a: Moment?, b: Moment?) -> Moment? { max(try a, try b) }
+
+// When it happens, if it could come about in this way or the other.
+fn Forecast.either(self, other: Forecast) -> Forecast {
+  Forecast { earliest: sooner(@earliest, other.earliest), latest: later(@latest, other.latest) }
+}
+
+// When all of them have happened, or none if the list is empty.
+pub fn of_all(forecasts: [Forecast]) -> Forecast? {
+  var last = try forecasts.first()
+  for other in forecasts {
+    last.earliest = later(last.earliest, other.earliest)
+    last.latest = later(last.latest, other.latest)
+  }
+
+  last
+}
+
+fn Forecast.map(self, f: fn(Moment) -> Moment?) -> Forecast {
+  Forecast {
+    earliest: if @earliest is some(time) { f(time) } else { none },
+    latest: if @latest is some(time) { f(time) } else { none },
+  }
+}
+
+// Returns none for a run that was canceled.
+pub fn of(
+  progress: Progress,
+  procedure: Procedure,
+  timetable: Timetable,
+  now: Moment,
+) -> Forecast? {
+  match progress.phase {
+    :canceled(_) => none
+    :finished => exactly(progress.arrived_at)
+    :waiting | :begun =>
+      finish(first_steps(progress, procedure, timetable, now), procedure, timetable)
+  }
+}
+
+// The places that the run may go on from, and when it does so at each.
+fn first_steps(
+  progress: Progress,
+  procedure: Procedure,
+  timetable: Timetable,
+  now: Moment,
+) -> List<(Size, Forecast)> {
+  place = progress.place
+  if progress.phase is :waiting {
+    begin = progress.next_begin(procedure, timetable, now) else return [(place, exactly(none))]
+    contact_ends = timetable.contact_end(begin) else panic("a step begins in contact")
+    return [(place, under_way(begin, contact_ends, procedure.longest[place], timetable))]
+  }
+
+  if progress.advise(procedure, timetable, now) is :confirm(contact_ends) {
+    // A step that's overdue is taken to end now.
+    begin = max(progress.began_at, now - procedure.steps[place].duration())
+    return [(place, under_way(begin, contact_ends, procedure.longest[place], timetable))]
+  }
+
+  // The step is verified as soon as there's contact, and then it's either repeated or passed.
+  verified = timetable.first_slot(now, 0s) else return [(place, exactly(none))]
+  var ways = List<(Size, Forecast)>()
+  ways.push((place, exactly(resume(place, verified, procedure, timetable))))
+  for to in procedure.exits[place] {
+    ways.push((to, exactly(resume(to, verified + procedure.wait_at(to), procedure, timetable))))
+  }
+
+  ways
+}
+
+// A stretch that has fallen behind may be cut off at any step. Its forecast is then only a bound:
+// at best it's never cut off, and at worst all that's left of it is done again.
+fn under_way(
+  begin: Moment,
+  contact_ends: Moment,
+  needed: Duration,
+  timetable: Timetable,
+) -> Forecast {
+  if begin + needed < contact_ends { return exactly(begin) }
+  Forecast { earliest: begin, latest: timetable.first_slot(begin + needed, needed) }
+}
+
+// When a run that's ready at a place can begin a stretch there. The end needs no contact.
+fn resume(place: Size, ready: Moment, procedure: Procedure, timetable: Timetable) -> Moment? {
+  if place == procedure.end() {
+    ready
+  } else {
+    timetable.first_slot(ready, procedure.longest[place])
+  }
+}
+
+// Reaching a place later never lets a run leave it sooner. So it's enough to keep the first and the
+// last time at each place, however many branches lead there.
+fn finish(starts: [(Size, Forecast)], procedure: Procedure, timetable: Timetable) -> Forecast {
+  var ready = List<Forecast?>.filled(procedure.end() + 1, none)
+  var begins: Forecast? = none
+  for place in 0..=procedure.end() {
+    begins = copy ready[place]
+    if begins is some(when) and procedure.is_safe(place) {
+      begins = when.map(time => resume(place, time, procedure, timetable))
+    }
+
+    // These have been fitted to a pass already, and may be in the past.
+    for (start, when) in starts {
+      if start == place { add_way(edit begins, when) }
+    }
+
+    (some(when), some(step)) = (begins, procedure.steps.get(place)) else continue
+    for to in procedure.exits[place] {
+      add_way(edit ready[to], when.map(time => time + step.duration() + procedure.wait_at(to)))
+    }
+  }
+
+  begins else panic("every branch leads to the end")
+}
+
+fn add_way(edit known: Forecast?, way: Forecast) {
+  known = if known is some(others) { others.either(way) } else { way }
+}

@@ -1,0 +1,42 @@
+import ./samples { at, timetable_of, venting }
+
+fn between(earliest: Int?, latest: Int?) -> Forecast {
+  Forecast { earliest: earliest.map(at), latest: latest.map(at) }
+}
+
+// The forecast at `now` for the sample procedure, whose first step began at 0.
+fn once_begun(spans: [(Int, Int)], now: Int) -> Forecast? {
+  (procedure, timetable) = (Procedure.new("Vent", venting()), timetable_of(spans))
+  var progress = Progress.new(at(0))
+  progress.begin(procedure, timetable, at(0))
+  of(progress, procedure, timetable, at(now))
+}
+
+test "a slow branch can push the last stretch to another pass, or off the timetable" {
+  expect once_begun([(0, 100), (1000, 1205), (2000, 2100)], 10) == between(1120, 2010)
+  expect once_begun([(0, 100), (1000, 1205)], 10) == between(1120, none)
+}
+
+test "a step that's overdue delays the finish" {
+  expect once_begun([(0, 2000)], 30) == between(750, 840)
+  expect once_begun([(0, 2000)], 50) == between(770, 860)
+}
+
+test "an unconfirmed step may have been done, or may have to be repeated" {
+  expect once_begun([(0, 100), (1000, 3000)], 500) == between(1720, 1840)
+  expect once_begun([(0, 100)], 500) == between(none, none)
+}
+
+test "all of them finish when the last does" {
+  expect of_all([]) is none
+  expect of_all([between(1, 9), between(3, 5)]) == between(3, 9)
+  expect of_all([between(1, none), between(3, 5)]) == between(3, none)
+}
+
+test "a stretch whose first step is overdue may still finish in this pass by its quicker branch" {
+  procedure = Procedure.new("Vent", copy venting()[1..])
+  timetable = timetable_of([(600, 810), (2000, 2600)])
+  var progress = Progress.new(at(0))
+  progress.begin(procedure, timetable, at(600))
+  expect of(progress, procedure, timetable, at(650)) == between(750, 2210)
+}
