@@ -121,7 +121,8 @@ fn finish(starts: [(Size, Forecast)], procedure: Procedure, timetable: Timetable
       if start == place { add_way(edit begins, when) }
     }
 
-    (some(when), some(step)) = (begins, procedure.steps.get(place)) else continue
+    when = begins else continue
+    step = procedure.steps.get(place) else break
     for to in procedure.exits[place] {
       add_way(edit ready[to], when.map(time => time + step.duration() + procedure.wait_at(to)))
     }

@@ -1,0 +1,254 @@
+// Compares the guide with a slow model that's written from SPEC.md and NOTES.md. The model counts
+// in whole seconds, tries every branch and every second, and calls nothing of the code's.
+import random
+import ./forecast
+import ./procedure { Procedure }
+import ./progress { Advice, Finding, Progress }
+import ./readings { Reading, YesNo }
+import ./samples { at, passes_of }
+import ./steps { Step }
+import ./timetable { Timetable }
+
+const horizon = 300  // Every pass has ended by then.
+
+data ModelStep { duration: Int, wait: Int, is_safe: Bool, if_yes: Int, if_no: Int }
+
+data Model {
+  steps: List<ModelStep>,
+  passes: List<(Int, Int)> = [],
+  lost_at: Int? = none,
+  now: Int = 0,
+  place: Int = 0,
+  passed_at: Int = 0,
+  is_open: Bool = false,  // a step has begun, and hasn't been confirmed or verified
+  began_at: Int = 0,
+  is_linked: Bool = false,  // contact hasn't broken since then
+}
+
+fn Model.is_safe(self, place: Int) -> Bool {
+  place == 0 or place == @steps.size or @steps[place].is_safe
+}
+
+// The time that each branch from a step takes to reach a safe point.
+fn Model.branches(self, place: Int) -> List<Int> {
+  step = @steps[place]
+  var times = List<Int>()
+  for to in [step.if_yes, step.if_no] {
+    if @is_safe(to) {
+      times.push(step.duration)
+    } else {
+      times.append(@branches(to).map(rest => step.duration + @steps[to].wait + rest))
+    }
+  }
+
+  times
+}
+
+// Whether one pass lasts from `first` through `last`.
+fn Model.covers(self, first: Int, last: Int) -> Bool {
+  @passes.any(((start, end)) => start <= first and last < end and start > (@lost_at else -1))
+}
+
+fn Model.may_begin(self, time: Int) -> Bool {
+  if time < @passed_at + @steps[@place].wait { return false }
+  if not @is_safe(@place) and @is_linked and @covers(@began_at, time) { return true }
+  @branches(@place).all(length => @covers(time, time + length))
+}
+
+// The action, and for a hold, when it ends.
+fn Model.advice(self) -> (Text, Int?) {
+  if @place == @steps.size { return ("nothing", none) }
+  if @is_open and @is_linked { return ("confirm", none) }
+  for time in @now..horizon {
+    is_possible = if @is_open { @covers(time, time) } else { @may_begin(time) }
+    if not is_possible { continue }
+    if time > @now { return ("hold", time) }
+    return (if @is_open { "verify" } else { "begin" }, none)
+  }
+
+  ("hold", none)
+}
+
+fn Model.check_link(edit self) { @is_linked = @is_linked and @covers(@began_at, @now) }
+
+fn Model.move_to(edit self, time: Int) {
+  @now = time
+  @check_link()
+}
+
+fn Model.begin(edit self) {
+  self = Model { ..self, is_open: true, began_at: @now, is_linked: true }
+}
+
+fn Model.pass(edit self, is_yes: Bool) {
+  place = if is_yes { @steps[@place].if_yes } else { @steps[@place].if_no }
+  self = Model { ..self, place, passed_at: @now, is_open: false }
+}
+
+const unfinished = 1_000_000
+
+// When the run finishes for a prompt operator, for every set of readings and findings. Also counts
+// the ways in which a step or a stretch is cut off.
+fn Model.finishes(self, edit times: List<Int>, edit cut_off: Int) {
+  var next = copy self
+  match @advice() {
+    ("nothing", _) => return times.push(@passed_at)
+    ("hold", none) => return times.push(unfinished)
+    ("hold", some(until)) => next.move_to(until)
+    ("begin", _) => next.begin()
+    ("confirm", _) => next.move_to(max(@now, @began_at + @steps[@place].duration))
+    else => next.is_open = false
+  }
+
+  if @is_linked and not next.is_linked and (@is_open or not @is_safe(@place)) { cut_off += 1 }
+  (action, _) = @advice()
+  is_passed = action == "verify" or (action == "confirm" and next.is_linked)
+  if not is_passed or action == "verify" { next.finishes(edit times, edit cut_off) }
+  if not is_passed { return }
+  for is_yes in [true, false] {
+    var passed = copy next
+    passed.pass(is_yes)
+    passed.finishes(edit times, edit cut_off)
+  }
+}
+
+fn draw_steps(edit rng: random.Rng) -> List<ModelStep> {
+  count = 1 + rng.below(6)
+  List.filled_by(count, place => ModelStep {
+    duration: 1 + rng.below(6),
+    wait: if rng.below(3) == 0 { rng.below(15) } else { 0 },
+    is_safe: rng.below(3) == 0,
+    if_yes: place + 1 + rng.below(count - place),
+    if_no: place + 1,
+  })
+}
+
+// In no order, and often overlapping.
+fn draw_passes(edit rng: random.Rng) -> List<(Int, Int)> {
+  List.filled_by(rng.below(16), _ => {
+    start = rng.below(horizon - 50)
+    (start, start + 1 + rng.below(45))
+  })
+}
+
+fn procedure_of(steps: [ModelStep]) -> Procedure {
+  Procedure.new("Drawn", List.filled_by(steps.size, place => {
+    step = steps[place]
+    Step {
+      ..samples.step("s{place}", step.duration),
+      wait_before_seconds: step.wait,
+      safe_before: step.is_safe,
+      reading: :yes_no(YesNo {
+        if_yes: if step.if_yes == steps.size { "end" } else { "s{step.if_yes}" },
+      }),
+    }
+  }))
+}
+
+fn in_model_terms(advice: Advice) -> (Text, Int?) {
+  match advice {
+    :begin(_) => ("begin", none)
+    :confirm(_) => ("confirm", none)
+    :verify(_) => ("verify", none)
+    :hold(hold) => ("hold", hold.until.map(time => time.seconds()))
+    :nothing => ("nothing", none)
+  }
+}
+
+fn check_forecast(model: Model, progress: Progress, procedure: Procedure, timetable: Timetable) {
+  found = forecast.of(progress, procedure, timetable, at(model.now)) else panic("it's not canceled")
+  earliest = found.earliest?.seconds() else unfinished
+  latest = found.latest?.seconds() else unfinished
+  var times = List<Int>(), cut_off = 0
+  model.finishes(edit times, edit cut_off)
+  expect times.all(time => earliest <= time <= latest)
+
+  // It's exact, unless the stretch has fallen behind the pass that it's in.
+  if not model.is_behind() {
+    expect cut_off == 0
+    expect times.min() == earliest and times.max() == latest
+  }
+}
+
+fn Model.is_behind(self) -> Bool {
+  if @place == @steps.size or not @is_linked or (@is_safe(@place) and not @is_open) { return false }
+  step = @steps[@place]
+  begin = if @is_open {
+    max(@began_at, @now - step.duration)
+  } else {
+    max(@now, @passed_at + step.wait)
+  }
+
+  @branches(@place).any(length => not @covers(@began_at, begin + length))
+}
+
+test "advice and forecasts agree with the model, whatever operators and timetables do" (seed: u64) {
+  var rng = random.new(seed)
+  for _ in 0..10 { compare_one_run(edit rng) }
+}
+
+fn compare_one_run(edit rng: random.Rng) {
+  var model = Model { steps: draw_steps(edit rng), passes: draw_passes(edit rng) }
+  procedure = procedure_of(model.steps)
+  var timetable = Timetable.new(), progress = Progress.new(at(0))
+  timetable.replace_passes(passes_of(model.passes))
+
+  for _ in 0..60 {
+    (action, until) = model.advice()
+    now = at(model.now)
+    expect in_model_terms(progress.advise(procedure, timetable, now)) == (action, until)
+    expect progress.is_safe(procedure) == (model.is_safe(model.place) and not model.is_open)
+    expect progress.place == model.place
+    check_forecast(model, progress, procedure, timetable)
+    if action == "nothing" { break }
+
+    is_yes = rng.below(2) == 0
+    reading: Reading = :yes_no(is_yes)
+    match rng.below(24) {
+      0..=4 => if action == "begin" {
+        progress.begin(procedure, timetable, now)
+        model.begin()
+      } else {
+        expect progress.begin(procedure, timetable, now) fails _
+      }
+      5..=8 => if action == "confirm" {
+        progress.confirm(procedure, timetable, now, reading)
+        model.pass(is_yes)
+      } else {
+        expect progress.confirm(procedure, timetable, now, reading) fails _
+      }
+      9..=11 => {
+        finding: Finding = if rng.below(2) == 0 { :done(reading) } else { :not_done }
+        if action == "verify" {
+          progress.verify(procedure, timetable, now, finding)
+          if finding is :not_done { model.is_open = false } else { model.pass(is_yes) }
+        } else {
+          expect progress.verify(procedure, timetable, now, finding) fails _
+        }
+      }
+      12..=20 => model.move_to(until else (model.now + rng.below(9)))
+      else => {
+        change_timetable(edit rng, edit model, edit timetable)
+        progress.follow_timetable(timetable, now)
+        model.check_link()
+      }
+    }
+  }
+}
+
+fn change_timetable(edit rng: random.Rng, edit model: Model, edit timetable: Timetable) {
+  match rng.below(3) {
+    0 => {
+      model.lost_at = model.now
+      timetable.lose_contact(at(model.now))
+    }
+    1 => {
+      model.lost_at = none
+      timetable.regain_contact()
+    }
+    else => {
+      model.passes = draw_passes(edit rng)
+      timetable.replace_passes(passes_of(model.passes))
+    }
+  }
+}
