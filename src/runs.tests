@@ -138,6 +138,9 @@ test "whatever fails, an acknowledged step is kept and a retry doesn't pass it t
     })
 
     replies = simulate(() => keyed.map(((action, it)) => it.send(action, "heat")))
+
+    // A fault may have set the clock to a time outside the pass, when every action is refused.
+    jump_to(moment(60))
     if replies[0].end is :status(200) { expect desk.show().text_at("advice.action") != "begin" }
     if replies[1].end is :status(200) { expect desk.show().text_at("step.name") == "open" }
 
