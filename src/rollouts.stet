@@ -14,7 +14,9 @@ import ./state { database, Rollout, Run, State }
 pub fn add_routes(edit router: http.Router<Text>) {
   router.with(large_body, group => group.write("POST /rollouts", create))
   router.read("GET /rollouts", list)
-  router.read("GET /rollouts/:id", show)
+
+  // The largest forecasts take seconds, and a busy server would otherwise stop them.
+  router.with(http.Options { slow: :finish }, group => group.read("GET /rollouts/:id", show))
 }
 
 type Satellites = List<Name> where 1 <= it.size <= 1_000, "must name 1 to 1,000 satellites"

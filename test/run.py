@@ -1,10 +1,15 @@
 #!/usr/bin/env python3
-"""Runs the built server on real sockets and files. PROGRAM, PORT and URL say where it is."""
+"""Runs the built server on real sockets, files and time. PROGRAM, PORT and URL say where it is."""
 import json
 import os
 import subprocess
+import time
 import urllib.error
 import urllib.request
+from datetime import datetime, timezone
+
+MOST_STEPS, MOST_OPTIONS, MOST_PASSES, MOST_SATELLITES = 500, 50, 2000, 1000
+token = ""
 
 
 def start():
@@ -13,11 +18,11 @@ def start():
     return server
 
 
-def call(method, path, body=None, token=None, status=200):
+def call(method, path, body=None, status=200):
     headers = {"content-type": "application/json"}
     if token:
         headers["authorization"] = f"Bearer {token}"
-    data = None if body is None else json.dumps(body).encode()
+    data = None if body is None else json.dumps(body, separators=(",", ":")).encode()
     request = urllib.request.Request(os.environ["URL"] + path, data, headers, method=method)
     try:
         reply = urllib.request.urlopen(request, timeout=60)
@@ -28,17 +33,89 @@ def call(method, path, body=None, token=None, status=200):
     return json.loads(text) if text else None
 
 
+def timestamp(seconds):
+    return datetime.fromtimestamp(int(seconds), timezone.utc).isoformat()
+
+
+def seconds_of(text):
+    return datetime.fromisoformat(text.replace("Z", "+00:00")).timestamp()
+
+
+def timetable(spans):
+    return {"passes": [{"station": "Troll", "start": timestamp(a), "end": timestamp(b)} for a, b in spans]}
+
+
+def roll_out(steps, satellites):
+    procedure = call("POST", "/procedures", {"title": "Test", "steps": steps}, 201)
+    return call("POST", "/rollouts", {"procedure": procedure["id"], "satellites": satellites}, 201)
+
+
+def begin_after_a_real_wait():
+    """Returns the path of a run whose second step has begun."""
+    call("POST", "/satellites", {"name": "aurora"}, 201)
+    call("PUT", "/satellites/aurora/passes", timetable([(time.time() - 5, time.time() + 3600)]))
+    steps = [
+        {"name": "heat", "instruction": "Heat.", "duration_seconds": 5},
+        {"name": "open", "instruction": "Open.", "duration_seconds": 5, "wait_before_seconds": 2},
+    ]
+    run = "/runs/" + roll_out(steps, ["aurora"])["runs"][0]["id"]
+    call("POST", run + "/begin", {"step": "heat"})
+    held = call("POST", run + "/confirm", {"step": "heat"})
+    until = seconds_of(held["advice"]["until"])
+    assert round(until - seconds_of(held["as_of"]), 3) == 2
+    time.sleep(max(until - time.time(), 0) + 0.01)
+    call("POST", run + "/begin", {"step": "open"})
+    return run
+
+
+def forecast_the_largest_rollout():
+    """Every step has the most branches, and only each satellite's last pass is long enough."""
+    steps = []
+    for i in range(MOST_STEPS):
+        targets = [f"s{to}" if to < MOST_STEPS else "end" for to in range(i + 1, i + 1 + MOST_OPTIONS)]
+        options = [{"value": f"v{n}", "next": target} for n, target in enumerate(targets)]
+        steps.append({
+            "name": f"s{i}",
+            "instruction": "x" * 2000,
+            "duration_seconds": 60,
+            "safe_before": True,
+            "reading": {"type": "choice", "options": options},
+        })
+
+    first = int(time.time()) + 3600
+    spans = [(first + 100 * i, first + 100 * i + 30) for i in range(MOST_PASSES - 1)]
+    last = first + 100 * MOST_PASSES
+    spans.append((last, last + 86400))
+    passes = timetable(spans)
+    names = [f"satellite-{i}" for i in range(MOST_SATELLITES)]
+    for name in names:
+        call("POST", "/satellites", {"name": name}, 201)
+        call("PUT", f"/satellites/{name}/passes", passes)
+
+    path = "/rollouts/" + roll_out(steps, names)["id"]
+    asked = time.monotonic()
+    rollout = call("GET", path)
+    print(f"the largest forecast took {time.monotonic() - asked:.2f} s")
+    assert len(rollout["runs"]) == MOST_SATELLITES
+    assert seconds_of(rollout["forecast"]["earliest"]) == last + 60 * MOST_STEPS // MOST_OPTIONS
+    assert seconds_of(rollout["forecast"]["latest"]) == last + 60 * MOST_STEPS
+    assert len(call("GET", "/satellites?limit=200")["items"]) == 200
+    assert len(call("GET", "/satellites/satellite-0/passes")["passes"]) == MOST_PASSES
+
+
 os.environ.update(ADMIN_NAME="ann", ADMIN_PASSWORD="a long password")
 server = start()
 try:
     token = call("POST", "/login", {"name": "ann", "password": "a long password"})["token"]
-    call("POST", "/satellites", {"name": "aurora"}, token, 201)
+    run = begin_after_a_real_wait()
 
-    # The satellite is really on the disk.
+    # The run's place is really on the disk.
     server.kill()
     server.wait()
     server = start()
-    call("POST", "/satellites", {"name": "aurora"}, token, 409)
+    assert call("POST", run + "/confirm", {"step": "open"})["advice"]["action"] == "finished"
+
+    forecast_the_largest_rollout()
 
     server.terminate()
     assert server.wait(10) == 0, "the server didn't stop cleanly"
