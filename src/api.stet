@@ -16,3 +16,7 @@ pub Page<Item: Json> is Json { writes_null = true }
 pub fn page<Item: Owned>(take found: store.Page<Item>) -> Page<Item> {
   Page { items: take found.items, next: take found.next }
 }
+
+// The time for a read. It's in whole milliseconds, as a change's is, so that the two give the same
+// advice.
+pub fn now() -> Moment { Clock.now().round_down(1ms) }

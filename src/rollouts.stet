@@ -91,7 +91,7 @@ data RolloutView {
 RolloutView is Json { writes_null = true }
 
 fn show(_: Observer, request: Request, id: Str) -> RolloutView {
-  now = Clock.now()
+  now = api.now()
   database.read(request, state => {
     rollout = error.found(state.rollouts.get(id))
     procedure = state.procedure(rollout.procedure)

@@ -56,7 +56,7 @@ fn view(state: State, id: Str, now: Moment) -> RunView {
 }
 
 fn show(_: Observer, request: Request, id: Str) -> RunView {
-  now = Clock.now()
+  now = api.now()
   database.read(request, state => view(state, id, now))
 }
 

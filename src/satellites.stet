@@ -42,7 +42,7 @@ fn create(engineer: Engineer, request: Request, new: NewSatellite) -> Response {
 }
 
 fn list(_: Observer, request: Request, paging: Paging) -> Page<SatelliteView> {
-  now = Clock.now()
+  now = api.now()
   database.read(request, state => {
     rows = state.satellites.all()
     api.page(
@@ -52,7 +52,7 @@ fn list(_: Observer, request: Request, paging: Paging) -> Page<SatelliteView> {
 }
 
 fn show(_: Observer, request: Request, name: Str) -> SatelliteView {
-  now = Clock.now()
+  now = api.now()
   database.read(request, state => view(state, name, error.found(state.satellites.get(name)), now))
 }
 
