@@ -26,6 +26,8 @@ pub type Progress {
       and @arrived_at == old @arrived_at
       and if (old @phase) is :begun { @phase == old @phase }
   }
+  // Nothing else moves the end of a step's contact.
+  claim every method except [begin, follow_timetable] { @contact_ends == old @contact_ends }
   // Nothing else begins a step.
   claim every method except [begin] {
     if @phase is :begun { @phase == old @phase }
@@ -180,6 +182,10 @@ pub fn Progress.confirm(
     (old self).phase is :begun and (old self).is_same_contact(now) and timetable.is_in_contact(now)
   }
 
+  claim if fails NotNow {
+    (old self).advise(procedure, timetable, now) is not :confirm(_)
+  }
+
   claim if succeeds { @has_passed(old self, procedure, now) } else { self == old self }
 
   advice = @advise(procedure, timetable, now)
@@ -201,6 +207,10 @@ pub fn Progress.verify(
 ) {
   require @is_in(procedure)
   claim if succeeds { (old self).advise(procedure, timetable, now) is :verify(_) }
+  claim if fails NotNow {
+    (old self).advise(procedure, timetable, now) is not :verify(_)
+  }
+
   claim if succeeds and finding is :done(_) { @has_passed(old self, procedure, now) }
   claim if succeeds and finding is :not_done {
     self == Progress { ..old self, phase: :waiting, repeats: @repeats } and @repeats > old @repeats
