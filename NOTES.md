@@ -25,3 +25,27 @@ SPEC.md is silent on these. Each says what the service does until the owner deci
 6. A satellite keeps its place: it runs one procedure at a time, that procedure doesn't change under
    it, and a step that was acknowledged is never lost or counted twice.
 7. Only the team sees anything, and only those with the role command a satellite or write procedures.
+
+## Other rules
+- One server is one team's, and every member sees everything. Only admins add members. They may remove
+  each other, but not themselves. To change someone's role, remove them and add them again.
+- The machine's clock is trusted. If it's set forward or back, waits and passes move with it.
+- A pass includes its start but not its end. Each satellite's timetable is taken as given, so two
+  satellites never compete for a station or an operator.
+- A new timetable replaces the old one whole. If none of its passes covers the time from when the last
+  step began until now, that contact counts as lost.
+- Reporting lost contact gives up the passes in progress, until it's reported regained. A step that
+  had begun still has to be verified, and what's left of its stretch has to fit again.
+- A step may be confirmed sooner or later than its duration, as long as its contact lasts.
+- Verifying needs contact. A step that's verified as not done is taken to have had no effect, and its
+  wait isn't served again.
+- A first step's wait counts from the start of the rollout. No wait carries over to another run.
+- A procedure is refused if it has a step that can't be reached, or a branch that no reading could
+  take. It can't be edited or deleted, so a revision is a new procedure.
+- A number has at most six decimal places. One that equals a limit isn't below or above it, and one
+  outside `min` to `max` is refused.
+- A rollout starts on all of its satellites or on none, even if their timetables have no room for it.
+  Its forecast leaves out canceled runs, and is null if all were canceled.
+- A run can't be canceled while a step is in progress or unconfirmed.
+- A forecast takes verifying to need no time. For a stretch that has fallen behind it's only a bound:
+  `earliest` supposes that it's never cut off, and `latest` that what's left of it is done again.

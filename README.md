@@ -1,3 +1,117 @@
 # Procedures Across Short Passes
 
-An HTTP service that guides satellite operators through procedures. SPEC.md has the brief.
+An HTTP service that guides satellite operators through branching procedures. It fits steps into
+brief radio contacts, and either offers the next step or says to hold, why, and until when. It keeps
+each satellite's place, and forecasts when a procedure will finish across the constellation.
+
+## Running it
+
+    stet build
+    ADMIN_NAME=ann ADMIN_PASSWORD='a long password' tmp/main
+
+It listens on 127.0.0.1:8080 (`HOST`, `PORT`) and saves in data/ (`DATA`). Waits and passes go by the
+machine's clock, so keep that synchronized. Then, in another shell:
+
+```sh
+api() { curl -s "127.0.0.1:8080$1" -H "Authorization: Bearer $TOKEN" -X "${2:-GET}" ${3:+--json "$3"}; echo; }
+field() { python3 -c "import json, sys; print(json.load(sys.stdin)$1)"; }
+utc() { date -u -d "$1" +%FT%TZ; }
+
+TOKEN=$(curl -s 127.0.0.1:8080/login --json '{"name": "ann", "password": "a long password"}' | field '["token"]')
+api /satellites POST '{"name": "aurora"}'
+api /satellites/aurora/passes PUT '{"passes": [
+  {"station": "Svalbard", "start": "'$(utc now)'", "end": "'$(utc '8 minutes')'"},
+  {"station": "Troll", "start": "'$(utc '50 minutes')'", "end": "'$(utc '59 minutes')'"}]}'
+
+PROCEDURE=$(api /procedures POST '{"title": "Vent the tank", "steps": [
+  {"name": "check", "instruction": "Read the valve temperature.", "duration_seconds": 20,
+   "reading": {"type": "number", "unit": "C", "if_below": {"limit": 5, "next": "heat"}}, "next": "open"},
+  {"name": "heat", "instruction": "Run the heater.", "duration_seconds": 120},
+  {"name": "open", "instruction": "Open the valve.", "duration_seconds": 30,
+   "safe_before": true, "wait_before_seconds": 600},
+  {"name": "close", "instruction": "Close the valve.", "duration_seconds": 30,
+   "wait_before_seconds": 90, "how_to_verify": "The tank pressure is steady."}]}' | field '["id"]')
+RUN=$(api /rollouts POST '{"procedure": "'$PROCEDURE'", "satellites": ["aurora"]}' | field '["runs"][0]["id"]')
+
+api /runs/$RUN                                                # the advice is to begin
+api /runs/$RUN/begin POST '{"step": "check"}'
+api /runs/$RUN/confirm POST '{"step": "check", "reading": 12.5}'  # hold until the pass over Troll
+```
+
+## Procedures
+
+A step has a `name`, an `instruction` and `duration_seconds`, the longest that it takes. It may have:
+
+| Field | Meaning |
+|-|-|
+| `safe_before` | It's safe to pause just before this step. The start and the end always are. A *stretch* is the steps from one safe point to the next |
+| `wait_before_seconds` | A required wait, from when the previous step was confirmed |
+| `next` | A later step's name, or `end`. By default it's the following step |
+| `how_to_verify` | What to check if contact is lost during the step |
+| `reading` | What the operator has to type, as below. A branch that names no step goes to `next` |
+
+    {"type": "number", "unit": "V", "min": 0, "max": 40,
+     "if_below": {"limit": 24, "next": "charge"}, "if_above": {"limit": 30, "next": "shed"}}
+    {"type": "yes_no", "if_yes": "report", "if_no": "force"}
+    {"type": "choice", "options": [{"value": "sun"}, {"value": "tumbling", "next": "detumble"}]}
+
+## Runs
+
+A *rollout* starts one procedure on some satellites, each of which has a *run*. A run shows its `step`
+and `attempt`, whether the spacecraft is `safe` to leave, a `forecast`, and `advice`:
+
+| `advice.action` | The operator |
+|-|-|
+| `begin` | Sends begin, and then does the step. `at_risk` warns that the stretch has fallen behind |
+| `confirm` | Sends confirm, with any reading, before `contact_ends` |
+| `verify` | Checks whether the step that was cut off was done, and sends verify |
+| `hold` | Waits `until` then, which is null if no pass in the timetable will do. The `reason` is `required_wait`, `no_contact`, `too_little_time` or `unconfirmed` |
+| `finished`, `canceled` | Has nothing more to do |
+
+A forecast has the `earliest` and `latest` finish over all branches, if each step takes its stated
+time and begins as soon as it may. A null means that the timetable runs out first.
+
+## Routes
+
+Each role may also do what those above it in this table may. A body's optional fields have a `?`.
+
+| Role | Route | Body |
+|-|-|-|
+| anyone | `POST /login`, `GET /healthz` | `name`, `password` |
+| observer | `GET /satellites`, `/satellites/:name`, `/satellites/:name/passes` | |
+| | `GET /procedures`, `/procedures/:id`, `/rollouts`, `/rollouts/:id`, `/runs/:id`, `/runs/:id/log` | |
+| | `POST /me/password` | `old_password`, `new_password` |
+| | `POST /logout` | |
+| operator | `POST /runs/:id/begin` | `step`, `attempt?` (1 by default) |
+| | `POST /runs/:id/confirm` | `step`, `attempt?`, `reading?` |
+| | `POST /runs/:id/verify` | `step`, `attempt?`, `done`, `reading?` |
+| | `POST /satellites/:name/contact/lost`, `…/contact/regained` | |
+| engineer | `POST /satellites` | `name` |
+| | `PUT /satellites/:name/passes` | up to 2,000 `passes` |
+| | `POST /procedures` | `title`, up to 500 `steps` in 2 MB |
+| | `POST /rollouts` | `procedure`, up to 1,000 `satellites` |
+| | `POST /runs/:id/cancel` | `reason`, `made_safe?` |
+| admin | `POST /members`, `GET /members`, `DELETE /members/:id` | `name`, `password`, `role` |
+
+Lists of satellites, procedures, rollouts and log entries take `?limit=` and `?from=`, which is the
+last page's `next`. A refusal looks like `{"error": "required_wait", "message": "…"}`. To retry a
+write safely, send it with an `idempotency-key` header.
+
+## What's proved, and what isn't
+
+**Proved,** of the code that advises and moves one run, for any procedure, timetable and time:
+- A stretch begins only if every branch of it reaches a safe point before the pass ends. The time
+  that it's allowed is exactly its longest branch's.
+- A step is begun, confirmed or verified only during a pass that hasn't been reported lost.
+- A step is offered exactly when its wait is over and its stretch fits or is under way. A hold before
+  a step names the first such moment.
+- A step that has begun is confirmed only in the contact that it began in. After that, only verifying
+  it lets it be repeated or passed. Canceling can't, and nor can a new timetable.
+- While a stretch's contact lasts, only a required wait holds it.
+
+**Checked on every change:** a satellite has one run at a time, a run never goes back or changes its
+procedure, a run's contact follows the timetable, and procedures and logs are never rewritten.
+
+**Only tested:** forecasts (against a slow model), which branch a reading or a step's name leads to,
+`at_risk`, the routes and their JSON, roles, operators who act at once, and surviving crashes and
+power failures.
