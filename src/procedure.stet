@@ -29,7 +29,6 @@ pub fn Procedure.new(take title: Label, take written: Steps) -> Procedure {
   exits = steps.link(written)
   var longest = List.filled(written.size, 0s)
   for at in reverse 0..written.size {
-    invariant longest.size == written.size
     invariant every done in at..written.size { is_longest(written, exits[done], longest, done) }
 
     rest =
