@@ -33,3 +33,15 @@ test "a branch that no reading could take is noticed" {
   expect not json.decode<Question>(voltage.replace("24.1", each("0", "31"))).can_take_each_branch()
   expect not json.decode<Question>(voltage.replace("30", each("40", "41"))).can_take_each_branch()
 }
+
+test "no reading is below the least number, or above the greatest" {
+  unbounded = voltage.replace(`"min":0,"max":40,`, "")
+  expect json.decode<Question>(unbounded).can_take_each_branch()
+
+  extreme = each(
+    unbounded.replace("24.1", "-9223372036854.775808"),
+    unbounded.replace("30", "9223372036854.775807"),
+  )
+
+  expect not json.decode<Question>(extreme).can_take_each_branch()
+}
