@@ -3,9 +3,9 @@
 // A place is the moment before a step, and is known by that step's position. The end is the place
 // after the last step. A stretch is the steps from one safe point to the next.
 import server/store
-import ./names { Label }
+import ./names { Label, Name }
 import ./readings { Reading }
-import ./steps { Step, Steps }
+import ./steps { are_exits, has_distinct_names, leads_to, Step, Steps }
 
 pub type Procedure {
   pub readonly title: Label,
@@ -20,11 +20,16 @@ pub type Procedure {
   }
   // allow(slow-guard): the same.
   claim every at in 0..@steps.size { is_longest(@steps, @exits[at], @longest, at) }
+  // allow(slow-guard): the same.
+  claim every at in 0..@steps.size { are_exits(@steps, at, @exits[at]) }
 
 pub Procedure is store.Row
 
 pub fn Procedure.new(take title: Label, take written: Steps) -> Procedure {
-  claim if succeeds { result.steps == written }
+  claim if succeeds { result.steps == written and has_distinct_names(written) }
+  claim if succeeds {
+    every step in written { step.can_take_each_branch() }
+  }
 
   exits = steps.link(written)
   var longest = List.filled(written.size, 0s)
@@ -68,9 +73,35 @@ pub fn Procedure.wait_at(self, place: Size) -> Duration {
 // Where the step at `at` leads with this reading.
 pub fn Procedure.place_after(self, at: Size, reading: Reading?) -> Size {
   require at < @end()
+  claim succeeds == @steps[at].accepts(reading)
+  claim if succeeds { leads_to(@steps, at, reading, result) }
   claim if succeeds { @exits[at].has(result) and at < result <= @end() }
 
   @exits[at][@steps[at].branch_for(reading)]
+}
+
+// The exits are just the places to which the written steps could send some reading. So what's
+// proved below about branches holds of the procedure that the engineer wrote.
+pub proof fn no_reading_leaves_the_exits(plan: Procedure, at: Size, reading: Reading?, to: Size) {
+  require has_distinct_names(plan.steps), leads_to(plan.steps, at, reading, to)
+  claim plan.exits[at].has(to)
+
+  prove every target: Name? {
+    if plan.steps[at].names(reading, target) { plan.steps[at].targets().has(target) }
+  }
+}
+
+pub proof fn each_exit_has_a_reading(plan: Procedure, at: Size, branch: Size) {
+  require at < plan.end(), branch < plan.exits[at].size, plan.steps[at].can_take_each_branch()
+
+  spec reading = plan.steps[at].reading_for(branch)
+  claim leads_to(plan.steps, at, reading, plan.exits[at][branch])
+
+  if plan.steps[at].reading is some(question) {
+    readings.each_branch_has_a_reading(question, branch)
+  }
+
+  prove plan.steps[at].names(reading, plan.steps[at].targets()[branch])
 }
 
 // Whether readings could lead through these steps in turn, with no safe point between them.
