@@ -6,7 +6,7 @@ import json { Json }
 import server/store
 import ./procedure { Procedure }
 import ./readings { Reading }
-import ./steps { Step }
+import ./steps { leads_to, Step }
 import ./timetable { Timetable }
 
 // A step stays `begun` until it's confirmed or verified.
@@ -23,6 +23,7 @@ pub type Progress {
   // Nothing else passes a step, restarts a wait or forgets that a step began.
   claim every method except [confirm, verify] {
     @place == old @place
+      and @repeats == old @repeats
       and @arrived_at == old @arrived_at
       and if (old @phase) is :begun { @phase == old @phase }
   }
@@ -30,13 +31,14 @@ pub type Progress {
   claim every method except [begin, follow_timetable] { @contact_ends == old @contact_ends }
   // Nothing else begins a step.
   claim every method except [begin] {
-    if @phase is :begun { @phase == old @phase }
+    @began_at == old @began_at and if @phase is :begun { @phase == old @phase }
   }
 
 pub Progress is store.Row
 
 pub fn Progress.new(now: Moment) -> Progress {
   claim result.place == 0 and result.arrived_at == now and result.phase is :waiting
+  claim result.repeats == 0 and result.contact_ends is none
 
   Progress { arrived_at: now, began_at: now }
 }
@@ -178,15 +180,17 @@ pub fn Progress.confirm(
   reading: Reading?,
 ) {
   require @is_in(procedure)
-  claim if succeeds {
-    (old self).phase is :begun and (old self).is_same_contact(now) and timetable.is_in_contact(now)
-  }
+  claim succeeds
+    == ((old self).phase is :begun
+      and (old self).is_same_contact(now)
+      and timetable.is_in_contact(now)
+      and procedure.steps[old @place].accepts(reading))
 
   claim if fails NotNow {
     (old self).advise(procedure, timetable, now) is not :confirm(_)
   }
 
-  claim if succeeds { @has_passed(old self, procedure, now) } else { self == old self }
+  claim if succeeds { @has_passed(old self, procedure, now, reading) } else { self == old self }
 
   advice = @advise(procedure, timetable, now)
   if advice is not :confirm(_) { fail NotNow { advice } }
@@ -206,14 +210,17 @@ pub fn Progress.verify(
   finding: Finding,
 ) {
   require @is_in(procedure)
-  claim if succeeds { (old self).advise(procedure, timetable, now) is :verify(_) }
+  claim succeeds
+    == ((old self).advise(procedure, timetable, now) is :verify(_)
+      and if finding is :done(reading) { procedure.steps[old @place].accepts(reading) })
   claim if fails NotNow {
     (old self).advise(procedure, timetable, now) is not :verify(_)
   }
 
-  claim if succeeds and finding is :done(_) { @has_passed(old self, procedure, now) }
+  claim if succeeds and finding is :done(reading) { @has_passed(old self, procedure, now, reading) }
   claim if succeeds and finding is :not_done {
-    self == Progress { ..old self, phase: :waiting, repeats: @repeats } and @repeats > old @repeats
+    self == Progress { ..old self, phase: :waiting, repeats: @repeats }
+      and @repeats == old @repeats + 1
   }
 
   claim if fails { self == old self }
@@ -260,10 +267,18 @@ fn Progress.moved_to(self, procedure: Procedure, place: Size, now: Moment) -> Pr
   Progress { place, arrived_at: now, phase, began_at: @began_at, contact_ends: @contact_ends }
 }
 
-// Whether this is just past the step that `before` was at, with the next wait counting from `now`.
-spec fn Progress.has_passed(self, before: Progress, procedure: Procedure, now: Moment) -> Bool {
-  before.place < procedure.steps.size
+// Whether this is where the reading leads from the step that `before` was at, with the next wait
+// counting from `now`.
+spec fn Progress.has_passed(
+  self,
+  before: Progress,
+  procedure: Procedure,
+  now: Moment,
+  reading: Reading?,
+) -> Bool {
+  leads_to(procedure.steps, before.place, reading, @place)
     and procedure.exits[before.place].has(@place)
+    and @repeats == 0
     and @arrived_at == now
     and @contact_ends == before.contact_ends
     and if @place == procedure.steps.size { @phase is :finished } else { @phase is :waiting }
