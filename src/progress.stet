@@ -254,9 +254,24 @@ pub fn Progress.cancel(edit self, procedure: Procedure, now: Moment, was_made_sa
 // Call this whenever the timetable changes. The contact in which a step began may get shorter or
 // longer, but once it has ended, nothing brings it back.
 pub fn Progress.follow_timetable(edit self, timetable: Timetable, now: Moment) {
+  claim self == Progress { ..old self, contact_ends: @contact_ends }
   claim if not (old self).is_same_contact(now) { @contact_ends is none }
   claim every later: Moment {
     if later >= @began_at and @is_same_contact(later) { timetable.is_in_contact(later) }
+  }
+
+  // A contact that hadn't ended lasts just as long as one pass covers it without a break.
+  claim every later: Moment {
+    if later >= @began_at and (old self).is_same_contact(now) {
+      @is_same_contact(later) == timetable.has_room(@began_at, later - @began_at)
+    }
+  }
+
+  // So nobody has to verify a step, or leave a stretch, while its pass goes on.
+  claim if (old self).is_same_contact(now) and timetable.lost_at is none {
+    every pass in timetable.passes {
+      if pass.start <= @began_at <= now < pass.end { @is_same_contact(now) }
+    }
   }
 
   @contact_ends = if @is_same_contact(now) { timetable.contact_end(@began_at) } else { none }

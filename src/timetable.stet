@@ -20,12 +20,15 @@ pub Timetable is store.Row
 
 pub fn Timetable.new() -> Timetable { Timetable {} }
 
-// Whether work that begins at `begin` and takes `length` is over before its pass ends.
+// Whether work that begins at `begin` and takes `length` is over before this pass ends.
+pub spec fn Pass.has_room(self, begin: Moment, length: Duration) -> Bool {
+  @start <= begin and begin + length < @end
+}
+
+// Whether it is in some pass that hasn't been given up.
 pub spec fn Timetable.has_room(self, begin: Moment, length: Duration) -> Bool {
   any pass in @passes {
-    pass.start <= begin
-      and begin + length < pass.end
-      and not (@lost_at is some(lost_at) and pass.start <= lost_at)
+    pass.has_room(begin, length) and not (@lost_at is some(lost_at) and pass.start <= lost_at)
   }
 }
 
@@ -39,12 +42,28 @@ pub fn Timetable.replace_passes(edit self, passes: [Pass]) {
 
 // Gives up the passes that are in progress. Later ones are used as usual.
 pub fn Timetable.lose_contact(edit self, now: Moment) {
-  claim not @is_in_contact(now)
+  claim not @is_in_contact(now) and @passes == old @passes
+  claim every begin: Moment {
+    every length: Duration {
+      @has_room(begin, length)
+        == any pass in @passes { now < pass.start and pass.has_room(begin, length) }
+    }
+  }
 
   @lost_at = now
 }
 
-pub fn Timetable.regain_contact(edit self) { @lost_at = none }
+// Every pass can be used again.
+pub fn Timetable.regain_contact(edit self) {
+  claim @passes == old @passes
+  claim every begin: Moment {
+    every length: Duration {
+      @has_room(begin, length) == any pass in @passes { pass.has_room(begin, length) }
+    }
+  }
+
+  @lost_at = none
+}
 
 fn Timetable.is_lost(self, pass: Pass) -> Bool {
   @lost_at is some(lost_at) and pass.start <= lost_at
