@@ -20,6 +20,23 @@ pub data Contact { contact_ends: Moment }
 pub data Ended { at: Moment }
 
 pub fn of(progress: Progress, procedure: Procedure, timetable: Timetable, now: Moment) -> Guidance {
+  require progress.is_in(procedure)
+  claim (result is :begin(_)) == progress.may_begin(procedure, timetable, now)
+  claim (result is :confirm(_)) == (progress.advise(procedure, timetable, now) is :confirm(_))
+  claim (result is :verify(_)) == (progress.advise(procedure, timetable, now) is :verify(_))
+  claim (result is :finished(_)) == (progress.phase is :finished)
+  claim (result is :canceled(_)) == (progress.phase is :canceled(_))
+  claim match result {
+    :begin(offer) => offer.contact_ends == timetable.contact_end(now)
+      and offer.safe_point_by == now + procedure.longest[progress.place]
+      and offer.at_risk == not timetable.has_room(now, procedure.longest[progress.place])
+    :confirm(contact) => contact.contact_ends == progress.contact_ends
+    :verify(contact) => contact.contact_ends == timetable.contact_end(now)
+    :hold(hold) => progress.is_held_for(hold.reason, procedure, timetable, now)
+    :finished(ended) => ended.at == progress.arrived_at
+    :canceled(ended) => progress.phase == :canceled(ended.at)
+  }
+
   match progress.advise(procedure, timetable, now) {
     :begin(contact_ends) => {
       safe_point_by = now + procedure.longest[progress.place]
@@ -34,4 +51,44 @@ pub fn of(progress: Progress, procedure: Procedure, timetable: Timetable, now: M
       :finished(Ended { at: progress.arrived_at })
     }
   }
+}
+
+// An operator who comes back when a hold ends has something to do, and one who comes sooner hasn't.
+// If the hold has no `until`, there's nothing to do until the timetable changes.
+pub proof fn hold_ends_when_it_says(
+  progress: Progress,
+  plan: Procedure,
+  timetable: Timetable,
+  now: Moment,
+  later: Moment,
+) {
+  require progress.is_in(plan), now <= later
+
+  spec then = of(progress, plan, timetable, later)
+  claim if of(progress, plan, timetable, now) is :hold(hold) {
+    if hold.until is some(until) and later >= until {
+      if later == until { then is :begin(_) | :confirm(_) | :verify(_) }
+    } else {
+      then is :hold(_)
+    }
+  }
+}
+
+// Unless an operator is warned, no readings can take the stretch to the end of the contact that
+// they're shown. And a stretch is never offered at risk from a safe point.
+pub proof fn offer_warns_of_any_overrun(
+  progress: Progress,
+  plan: Procedure,
+  timetable: Timetable,
+  now: Moment,
+  path: [Size],
+) {
+  require progress.is_in(plan), plan.is_branch(path), path[0] == progress.place
+  claim if of(progress, plan, timetable, now) is :begin(offer) {
+    now + plan.time_along(path) <= offer.safe_point_by
+      and (offer.at_risk or now + plan.time_along(path) < offer.contact_ends)
+      and not (offer.at_risk and progress.is_safe(plan))
+  }
+
+  procedure.no_branch_is_longer(plan, path)
 }

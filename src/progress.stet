@@ -118,6 +118,27 @@ pub fn Progress.next_begin(
   timetable.first_slot(earliest, procedure.longest[@place])
 }
 
+// Whether this is the reason to give for a hold. A wait is named even when there's no contact.
+pub spec fn Progress.is_held_for(
+  self,
+  reason: HoldReason,
+  procedure: Procedure,
+  timetable: Timetable,
+  now: Moment,
+) -> Bool {
+  if @place >= procedure.steps.size { return false }
+  has_waited = now >= @arrived_at + procedure.steps[@place].wait_before_seconds * 1s
+  match reason {
+    :unconfirmed => @phase is :begun and not timetable.is_in_contact(now)
+    :required_wait => @phase is :waiting and not has_waited
+    :no_contact => @phase is :waiting and has_waited and not timetable.is_in_contact(now)
+    :too_little_time => @phase is :waiting
+      and has_waited
+      and timetable.is_in_contact(now)
+      and not timetable.has_room(now, procedure.longest[@place])
+  }
+}
+
 pub fn Progress.advise(self, procedure: Procedure, timetable: Timetable, now: Moment) -> Advice {
   require @is_in(procedure)
   claim (result is :begin(_)) == @may_begin(procedure, timetable, now)
@@ -128,6 +149,9 @@ pub fn Progress.advise(self, procedure: Procedure, timetable: Timetable, now: Mo
   claim if @phase is :waiting and result is :hold(hold) {
     hold.until == @next_begin(procedure, timetable, now)
   }
+
+  claim (result is :nothing) == (@phase is :finished | :canceled(_))
+  claim if result is :hold(hold) { @is_held_for(hold.reason, procedure, timetable, now) }
 
   contact = timetable.contact_end(now)
   match @phase {
