@@ -2,16 +2,58 @@
 // in whole seconds, tries every branch and every second, and calls nothing of the code's.
 import random
 import ./forecast
+import ./names { Name }
 import ./procedure { Procedure }
 import ./progress { Advice, Finding, Progress }
-import ./readings { Reading, YesNo }
+import ./readings { Choice, Gauge, Limit, Number, Option, Question, Reading, YesNo }
 import ./samples { at, passes_of }
-import ./steps { Step }
+import ./steps { BadStep, Step }
 import ./timetable { Timetable }
 
 const horizon = 300  // Every pass has ended by then.
 
-data ModelStep { duration: Int, wait: Int, is_safe: Bool, if_yes: Int, if_no: Int }
+// What a step asks for. Each branch is a place, or none for the step's own `next`.
+type Asks = nothing | yes_no(Int?, Int?) | number(ModelGauge) | choice(List<Int?>)
+
+// A number is below 3, or above `high`. If there are bounds, it has to be from 1 to 6.
+data ModelGauge { high: Int, has_bounds: Bool, if_below: Int?, if_above: Int? }
+
+type Answer = nothing | yes_no(Bool) | number(Int) | choice(Int)
+
+// No step takes all of these.
+const answers: List<Answer> = [Answer.nothing, :yes_no(true), :yes_no(false)]
+  + List.filled_by(8, n => Answer.number(n))
+  + List.filled_by(4, n => Answer.choice(n))
+
+data ModelStep {
+  place: Int,
+  duration: Int,
+  wait: Int,
+  is_safe: Bool,
+  next: Int?,
+  asks: Asks,
+  exits: List<Int> = [],  // every place that some answer leads to
+}
+
+// Where an answer leads, or none if it's refused.
+fn ModelStep.after(self, answer: Answer) -> Int? {
+  branch: Int? = match (@asks, answer) {
+    (:nothing, :nothing) => none
+    (:yes_no(if_yes, _), :yes_no(true)) => if_yes
+    (:yes_no(_, if_no), :yes_no(false)) => if_no
+    (:number(gauge), :number(n)) if 1 <= n <= 6 or not gauge.has_bounds => if n < 3 {
+      gauge.if_below
+    } else if n > gauge.high {
+      gauge.if_above
+    } else {
+      none
+    }
+    (:choice(options), :choice(n)) if n < options.size => options[n]
+    else => return none
+  }
+
+  branch else @next else (@place + 1)
+}
 
 data Model {
   steps: List<ModelStep>,
@@ -33,7 +75,7 @@ fn Model.is_safe(self, place: Int) -> Bool {
 fn Model.branches(self, place: Int) -> List<Int> {
   step = @steps[place]
   var times = List<Int>()
-  for to in [step.if_yes, step.if_no] {
+  for to in step.exits {
     if @is_safe(to) {
       times.push(step.duration)
     } else {
@@ -80,8 +122,7 @@ fn Model.begin(edit self) {
   self = Model { ..self, is_open: true, began_at: @now, is_linked: true }
 }
 
-fn Model.pass(edit self, is_yes: Bool) {
-  place = if is_yes { @steps[@place].if_yes } else { @steps[@place].if_no }
+fn Model.pass(edit self, place: Int) {
   self = Model { ..self, place, passed_at: @now, is_open: false }
 }
 
@@ -105,22 +146,60 @@ fn Model.finishes(self, edit times: List<Int>, edit cut_off: Int) {
   is_passed = action == "verify" or (action == "confirm" and next.is_linked)
   if not is_passed or action == "verify" { next.finishes(edit times, edit cut_off) }
   if not is_passed { return }
-  for is_yes in [true, false] {
+  for to in @steps[@place].exits {
     var passed = copy next
-    passed.pass(is_yes)
+    passed.pass(to)
     passed.finishes(edit times, edit cut_off)
   }
 }
 
-fn draw_steps(edit rng: random.Rng) -> List<ModelStep> {
-  count = 1 + rng.below(6)
-  List.filled_by(count, place => ModelStep {
+fn draw_branch(edit rng: random.Rng, place: Int, count: Int) -> Int? {
+  if rng.below(2) == 0 { none } else { place + 1 + rng.below(count - place) }
+}
+
+fn draw_step(edit rng: random.Rng, place: Int, count: Int) -> ModelStep {
+  branches = List.filled_by(4, _ => draw_branch(edit rng, place, count))
+  var step = ModelStep {
+    place,
     duration: 1 + rng.below(6),
     wait: if rng.below(3) == 0 { rng.below(15) } else { 0 },
     is_safe: rng.below(3) == 0,
-    if_yes: place + 1 + rng.below(count - place),
-    if_no: place + 1,
-  })
+    next: branches[3],
+    asks: match rng.below(4) {
+      0 => :nothing
+      1 => :yes_no(branches[0], branches[1])
+      2 => :choice(copy branches[..1 + rng.below(3)])
+      else => :number(ModelGauge {
+        high: 3 + rng.below(2),
+        has_bounds: rng.below(2) == 0,
+        if_below: branches[0],
+        if_above: branches[1],
+      })
+    },
+  }
+
+  step.exits = Set.of(answers.filter_map(answer => step.after(answer))).keys()
+  step
+}
+
+// A draft that leaves a step unreachable has to be refused, and is then drawn again.
+fn draw_steps(edit rng: random.Rng) -> List<ModelStep> {
+  count = 1 + rng.below(6)
+  loop {
+    draft = List.filled_by(count, place => draw_step(edit rng, place, count))
+    stray = draft.find_where(
+      step => step.place > 0 and not draft.any(it => it.exits.has(step.place))
+    ) else return draft
+    expect Procedure.new("Drawn", written(draft)) fails BadStep(bad)
+      and bad == BadStep { at: stray, flaw: :unreachable }
+  }
+}
+
+// It's usually one that the step takes.
+fn draw_answer(edit rng: random.Rng, step: ModelStep) -> Answer {
+  is_slip = rng.below(5) == 0
+  choices = answers.filter(answer => is_slip or step.after(answer) is not none)
+  choices[rng.below(choices.size)]
 }
 
 // In no order, and often overlapping.
@@ -131,18 +210,50 @@ fn draw_passes(edit rng: random.Rng) -> List<(Int, Int)> {
   })
 }
 
-fn procedure_of(steps: [ModelStep]) -> Procedure {
-  Procedure.new("Drawn", List.filled_by(steps.size, place => {
-    step = steps[place]
-    Step {
-      ..samples.step("s{place}", step.duration),
-      wait_before_seconds: step.wait,
-      safe_before: step.is_safe,
-      reading: :yes_no(YesNo {
-        if_yes: if step.if_yes == steps.size { "end" } else { "s{step.if_yes}" },
+// The steps as an engineer would write them.
+fn written(steps: [ModelStep]) -> List<Step> {
+  steps.map(step => Step {
+    ..samples.step("s{step.place}", step.duration),
+    wait_before_seconds: step.wait,
+    safe_before: step.is_safe,
+    reading: step.asks.question(steps.size),
+    next: name_of(step.next, steps.size),
+  })
+}
+
+fn name_of(branch: Int?, end: Int) -> Name? {
+  place = try branch
+  if place == end { "end" } else { "s{place}" }
+}
+
+fn whole(n: Int) -> Number { Number.units(n * 1_000_000) }
+
+fn Asks.question(self, end: Int) -> Question? {
+  match self {
+    :nothing => none
+    :yes_no(if_yes, if_no) =>
+      :yes_no(YesNo { if_yes: name_of(if_yes, end), if_no: name_of(if_no, end) })
+    :number(gauge) => :number(Gauge {
+      min: if gauge.has_bounds { whole(1) } else { none },
+      max: if gauge.has_bounds { whole(6) } else { none },
+      if_below: name_of(gauge.if_below, end).map(next => Limit { limit: whole(3), next }),
+      if_above: name_of(gauge.if_above, end).map(next => Limit { limit: whole(gauge.high), next }),
+    })
+    :choice(branches) => :choice(Choice {
+      options: List.filled_by(branches.size, n => {
+        Option { value: "option {n}", next: name_of(branches[n], end) }
       }),
-    }
-  }))
+    })
+  }
+}
+
+fn Answer.reading(self) -> Reading? {
+  match self {
+    :nothing => none
+    :yes_no(is_yes) => :yes_no(is_yes)
+    :number(n) => :number(whole(n))
+    :choice(n) => :choice("option {n}")
+  }
 }
 
 fn in_model_terms(advice: Advice) -> (Text, Int?) {
@@ -189,7 +300,7 @@ test "advice and forecasts agree with the model, whatever operators and timetabl
 
 fn compare_one_run(edit rng: random.Rng) {
   var model = Model { steps: draw_steps(edit rng), passes: draw_passes(edit rng) }
-  procedure = procedure_of(model.steps)
+  procedure = Procedure.new("Drawn", written(model.steps))
   var timetable = Timetable.new(), progress = Progress.new(at(0))
   timetable.replace_passes(passes_of(model.passes))
 
@@ -202,8 +313,8 @@ fn compare_one_run(edit rng: random.Rng) {
     check_forecast(model, progress, procedure, timetable)
     if action == "nothing" { break }
 
-    is_yes = rng.below(2) == 0
-    reading: Reading = :yes_no(is_yes)
+    answer = draw_answer(edit rng, model.steps[model.place])
+    (reading, leads_to) = (answer.reading(), model.steps[model.place].after(answer))
     match rng.below(24) {
       0..=4 => if action == "begin" {
         progress.begin(procedure, timetable, now)
@@ -211,17 +322,20 @@ fn compare_one_run(edit rng: random.Rng) {
       } else {
         expect progress.begin(procedure, timetable, now) fails _
       }
-      5..=8 => if action == "confirm" {
+      5..=8 => if action == "confirm" and leads_to is some(to) {
         progress.confirm(procedure, timetable, now, reading)
-        model.pass(is_yes)
+        model.pass(to)
       } else {
         expect progress.confirm(procedure, timetable, now, reading) fails _
       }
       9..=11 => {
         finding: Finding = if rng.below(2) == 0 { :done(reading) } else { :not_done }
-        if action == "verify" {
+        if action == "verify" and finding is :not_done {
           progress.verify(procedure, timetable, now, finding)
-          if finding is :not_done { model.is_open = false } else { model.pass(is_yes) }
+          model.is_open = false
+        } else if action == "verify" and leads_to is some(to) {
+          progress.verify(procedure, timetable, now, finding)
+          model.pass(to)
         } else {
           expect progress.verify(procedure, timetable, now, finding) fails _
         }
