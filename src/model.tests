@@ -1,10 +1,12 @@
 // Compares the guide with a slow model that's written from SPEC.md and NOTES.md. The model counts
 // in whole seconds, tries every branch and every second, and calls nothing of the code's.
+import json
 import random
 import ./forecast
+import ./guidance
 import ./names { Name }
 import ./procedure { Procedure }
-import ./progress { Advice, Finding, Progress }
+import ./progress { Finding, Progress }
 import ./readings { Choice, Gauge, Limit, Number, Option, Question, Reading, YesNo }
 import ./samples { at, passes_of }
 import ./steps { BadStep, Step }
@@ -99,7 +101,7 @@ fn Model.may_begin(self, time: Int) -> Bool {
 
 // The action, and for a hold, when it ends.
 fn Model.advice(self) -> (Text, Int?) {
-  if @place == @steps.size { return ("nothing", none) }
+  if @place == @steps.size { return ("finished", none) }
   if @is_open and @is_linked { return ("confirm", none) }
   for time in @now..horizon {
     is_possible = if @is_open { @covers(time, time) } else { @may_begin(time) }
@@ -109,6 +111,40 @@ fn Model.advice(self) -> (Text, Int?) {
   }
 
   ("hold", none)
+}
+
+// The first second that no pass reaches without a break from `since`.
+fn Model.contact_ends(self, since: Int) -> Int {
+  var time = since
+  while @covers(since, time) { time += 1 }
+  time
+}
+
+// All that the operator is sent as `advice`, in JSON. `stamp` gives each second's moment.
+fn Model.advice_json(self, stamp: fn(Int) -> Moment) -> Text {
+  (action, until) = @advice()
+  sent = json.object().put("action", action)
+  whole_advice = match action {
+    "finished" => sent.put("at", stamp(@passed_at))
+    "confirm" => sent.put("contact_ends", stamp(@contact_ends(@began_at)))
+    "verify" => sent.put("contact_ends", stamp(@contact_ends(@now)))
+    "hold" => sent.put("reason", @hold_reason()).put("until", until.map(time => stamp(time)))
+    else => {
+      lengths = @branches(@place)
+      sent
+        .put("contact_ends", stamp(@contact_ends(@now)))
+        .put("safe_point_by", stamp(@now + (lengths.max() else panic("a step has a branch"))))
+        .put("at_risk", lengths.any(length => not @covers(@now, @now + length)))
+    }
+  }
+
+  whole_advice.finish()
+}
+
+fn Model.hold_reason(self) -> Text {
+  if @is_open { return "unconfirmed" }
+  if @now < @passed_at + @steps[@place].wait { return "required_wait" }
+  if @covers(@now, @now) { "too_little_time" } else { "no_contact" }
 }
 
 fn Model.check_link(edit self) { @is_linked = @is_linked and @covers(@began_at, @now) }
@@ -133,7 +169,7 @@ const unfinished = 1_000_000
 fn Model.finishes(self, edit times: List<Int>, edit cut_off: Int) {
   var next = copy self
   match @advice() {
-    ("nothing", _) => return times.push(@passed_at)
+    ("finished", _) => return times.push(@passed_at)
     ("hold", none) => return times.push(unfinished)
     ("hold", some(until)) => next.move_to(until)
     ("begin", _) => next.begin()
@@ -256,16 +292,6 @@ fn Answer.reading(self) -> Reading? {
   }
 }
 
-fn in_model_terms(advice: Advice) -> (Text, Int?) {
-  match advice {
-    :begin(_) => ("begin", none)
-    :confirm(_) => ("confirm", none)
-    :verify(_) => ("verify", none)
-    :hold(hold) => ("hold", hold.until.map(time => time.seconds()))
-    :nothing => ("nothing", none)
-  }
-}
-
 fn check_forecast(model: Model, progress: Progress, procedure: Procedure, timetable: Timetable) {
   found = forecast.of(progress, procedure, timetable, at(model.now)) else panic("it's not canceled")
   earliest = found.earliest?.seconds() else unfinished
@@ -307,11 +333,11 @@ fn compare_one_run(edit rng: random.Rng) {
   for _ in 0..60 {
     (action, until) = model.advice()
     now = at(model.now)
-    expect in_model_terms(progress.advise(procedure, timetable, now)) == (action, until)
+    expect json.encode(guidance.of(progress, procedure, timetable, now)) == model.advice_json(at)
     expect progress.is_safe(procedure) == (model.is_safe(model.place) and not model.is_open)
     expect progress.place == model.place
     check_forecast(model, progress, procedure, timetable)
-    if action == "nothing" { break }
+    if action == "finished" { break }
 
     answer = draw_answer(edit rng, model.steps[model.place])
     (reading, leads_to) = (answer.reading(), model.steps[model.place].after(answer))
