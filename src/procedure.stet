@@ -50,12 +50,19 @@ fn time_left(written: [Step], longest: [Duration], place: Size) -> Duration {
   written[place].wait() + longest[place]
 }
 
+// The longest time to a safe point from the step at `at`, if it leads to `to`.
+spec fn time_by(written: [Step], longest: [Duration], at: Size, to: Size) -> Duration {
+  if at >= written.size { return 0s }
+  own = written[at].duration_seconds * 1s
+  if to >= written.size or to >= longest.size or written[to].safe_before { return own }
+  own + (written[to].wait_before_seconds * 1s + longest[to])
+}
+
 spec fn is_longest(written: [Step], exits: [Size], longest: [Duration], at: Size) -> Bool {
   if at >= written.size or longest.size != written.size { return false }
-  own = written[at].duration()
-  longest[at] >= own
-    and every to in exits { own + time_left(written, longest, to) <= longest[at] }
-    and any to in exits { own + time_left(written, longest, to) == longest[at] }
+  longest[at] >= written[at].duration_seconds * 1s
+    and every to in exits { time_by(written, longest, at, to) <= longest[at] }
+    and any to in exits { time_by(written, longest, at, to) == longest[at] }
 }
 
 pub fn Procedure.end(self) -> Size { @steps.size }
@@ -137,9 +144,8 @@ pub spec fn longest_branch(procedure: Procedure, at: Size) -> [Size] {
   }
 
   if at >= procedure.steps.size { return [at] }
-  own = procedure.steps[at].duration()
   to = procedure.exits[at].first_where(exit => {
-    own + time_left(procedure.steps, procedure.longest, exit) == procedure.longest[at]
+    time_by(procedure.steps, procedure.longest, at, exit) == procedure.longest[at]
   }) else return [at]
 
   if procedure.is_safe(to) { [at] } else { [at] + longest_branch(procedure, to) }

@@ -35,6 +35,7 @@ fn create(engineer: Engineer, request: Request, new: NewSatellite) -> Response {
       fail error.conflict("a satellite already has that name", code: "taken")
     }
 
+    if state.active_run(new.name) is not none { panic("only a satellite that exists has a run") }
     satellite = Satellite { timetable: Timetable.new() }
     state.satellites.insert(new.name, satellite)
     Created(view(state, new.name, satellite, tx.now)).respond()

@@ -93,25 +93,48 @@ pub State is saved_state.Stored {
   // This runs after every change, whichever route made it. If a rule is broken, nothing is saved.
   fn rules(before: State, after: State, edit tx: Tx) {
     // A new table won't compile until it's listed here.
-    State { satellites, procedures, rollouts: _, runs, log } = after
+    State { satellites, procedures, rollouts, runs, log } = after
 
     none_removed = satellites.all_changes(before.satellites, (_, _, row) => row is not none)
-    tx.guard_rule("a satellite is never removed", none_removed)
+    kept_none_removed = tx.keeps_rule("a satellite is never removed", none_removed)
+    proved require kept_none_removed
 
-    tx.guard_rule(
-      "a procedure never changes",
-      procedures.all_old_rows(before.procedures, _ => false),
-    )
+    procedures_fixed = procedures.all_old_rows(before.procedures, _ => false)
+    kept_procedures_fixed = tx.keeps_rule("a procedure never changes", procedures_fixed)
+    proved require kept_procedures_fixed
+
+    rollouts_fixed = rollouts.all_old_rows(before.rollouts, _ => false)
+    kept_rollouts_fixed = tx.keeps_rule("a rollout never changes", rollouts_fixed)
+    proved require kept_rollouts_fixed
+
+    starts_afresh = runs.all_changes(before.runs, (_, old_run, new_run) => {
+      (none, some(run)) = (old_run, new_run) else return true
+      run.progress == Progress.new(tx.now)
+        and satellites.has(run.satellite)
+        and procedures.has(run.procedure)
+        and rollouts.get(run.rollout)?.procedure == run.procedure
+    })
+
+    kept_starts_afresh =
+      tx.keeps_rule("a run starts at the first step of its rollout's procedure", starts_afresh)
+    proved require kept_starts_afresh
+
+    stays_over = runs.all_old_rows(before.runs, run => not run.progress.is_over())
+    kept_stays_over = tx.keeps_rule("a run that's finished or canceled never changes", stays_over)
+    proved require kept_stays_over
 
     keeps_place = runs.all_changes(before.runs, (_, old_run, new_run) => {
       was = old_run else return true
       new_run is some(run)
+        and run.rollout == was.rollout
         and run.satellite == was.satellite
         and run.procedure == was.procedure
         and run.progress.place >= was.progress.place
     })
 
-    tx.guard_rule("a run keeps its satellite and its procedure, and never goes back", keeps_place)
+    kept_keeps_place =
+      tx.keeps_rule("a run keeps its satellite and its procedure, and never goes back", keeps_place)
+    proved require kept_keeps_place
 
     follows_timetable = satellites.all_changes(before.satellites, (name, _, row) => {
       (some(satellite), some((_, run))) = (row, after.active_run(name)) else return true
@@ -119,8 +142,12 @@ pub State is saved_state.Stored {
         or run.progress.contact_ends == satellite.timetable.contact_end(run.progress.began_at)
     })
 
-    tx.guard_rule("a run's contact ends when its timetable says", follows_timetable)
+    kept_follows_timetable =
+      tx.keeps_rule("a run's contact ends when its timetable says", follows_timetable)
+    proved require kept_follows_timetable
 
-    tx.guard_rule("the log is never rewritten", log.all_old_rows(before.log, _ => false))
+    log_fixed = log.all_old_rows(before.log, _ => false)
+    kept_log_fixed = tx.keeps_rule("the log is never rewritten", log_fixed)
+    proved require kept_log_fixed
   }
 }

@@ -11,61 +11,124 @@ fn sample_run() -> Run {
   Run { rollout: "rollout", procedure: "vent", satellite: "aurora", progress }
 }
 
+fn new_run() -> Run {
+  Run { ..sample_run(), satellite: "boreal", progress: Progress.new(at(0)) }
+}
+
 fn sample_entry(by: Str) -> Entry {
   Entry { at: at(0), by, step: "heat", attempt: 1, event: :begun, reading: none }
 }
 
 fn sample_state() -> State {
   var state = State {}
-  state.satellites.insert("aurora", Satellite { timetable: Timetable.new() })
-  state.procedures.insert("vent", Procedure.new("Vent", venting()))
+  for name in ["aurora", "boreal"] {
+    state.satellites.insert(name, Satellite { timetable: Timetable.new() })
+  }
+
+  for id in ["vent", "revised"] {
+    state.procedures.insert(id, Procedure.new("Vent", venting()))
+  }
+
+  state.rollouts.insert("rollout", Rollout { procedure: "vent", started_at: at(0) })
   state.runs.insert("run", sample_run())
   state.log.insert(("run", 0), sample_entry("ann"))
   state
 }
 
-fn is_allowed<E>(make_edit: fn(edit State) fails E) -> Bool {
-  before = sample_state()
+// The name of the first rule that this change breaks. Several rules may refuse one change, so the
+// tests say which they mean.
+fn broken_by<E>(make_edit: fn(edit State) fails E, before: State = sample_state()) -> Text? {
   var after = copy before, tx = saved_state.fake_tx("ann", Moment.epoch())
   make_edit(edit after)
   saved_state.run_rules(before, after, edit tx)
-  tx.broken_rule is none
+  tx.broken_rule.map(rule => "{rule}")
 }
 
+fn is_allowed<E>(make_edit: fn(edit State) fails E) -> Bool { broken_by(make_edit) is none }
+
+fn breaks<E>(rule: Str, make_edit: fn(edit State) fails E) -> Bool { broken_by(make_edit) == rule }
+
 test "a satellite is never removed" {
-  expect is_allowed(state => state.satellites.put("boreal", Satellite {
+  rule = "a satellite is never removed"
+  expect is_allowed(state => state.satellites.put("cirrus", Satellite {
     timetable: Timetable.new(),
   }))
 
-  expect not is_allowed(state => state.satellites.remove("aurora"))
+  expect breaks(rule, state => state.satellites.remove("aurora"))
 }
 
 test "a procedure never changes" {
+  rule = "a procedure never changes"
   other = Procedure.new("Vent", [step("heat", 1)])
   expect is_allowed(state => state.procedures.put("other", other))
-  expect not is_allowed(state => state.procedures.put("vent", other))
-  expect not is_allowed(state => state.procedures.remove("vent"))
+  expect breaks(rule, state => state.procedures.put("vent", other))
+  expect breaks(rule, state => state.procedures.remove("vent"))
+}
+
+test "a rollout never changes" {
+  rule = "a rollout never changes"
+  other = Rollout { procedure: "revised", started_at: at(0) }
+  expect is_allowed(state => state.rollouts.put("other", other))
+  expect breaks(rule, state => state.rollouts.put("rollout", other))
+  expect breaks(rule, state => state.rollouts.remove("rollout"))
+}
+
+test "a run starts at the first step of its rollout's procedure" {
+  rule = "a run starts at the first step of its rollout's procedure"
+  expect is_allowed(state => state.runs.put("new", new_run()))
+
+  bad = each(
+    Run { ..new_run(), progress: sample_run().progress },
+    Run { ..new_run(), progress: Progress.new(at(-1)) },
+    Run { ..new_run(), satellite: "nobody" },
+    Run { ..new_run(), procedure: "revised" },
+    Run { ..new_run(), rollout: "none" },
+  )
+
+  expect breaks(rule, state => state.runs.put("new", bad))
+}
+
+test "a satellite has one run at a time" {
+  expect not sample_state().runs.has_conflict("new", new_run())
+  expect sample_state().runs.has_conflict("new", Run { ..new_run(), satellite: "aurora" })
+}
+
+test "a run that's finished or canceled never changes" {
+  (procedure, timetable) = (Procedure.new("Heat", [step("heat", 1)]), timetable_of([(0, 100)]))
+  var ended = new_run(), before = sample_state()
+  if each(true, false) {
+    ended.progress.begin(procedure, timetable, at(0))
+    ended.progress.confirm(procedure, timetable, at(0), none)
+  } else {
+    ended.progress.cancel(procedure, at(0), false)
+  }
+
+  before.runs.insert("ended", ended)
+  restarted = Run { ..ended, progress: each(new_run().progress, sample_run().progress) }
+  expect broken_by(state => state.runs.put("ended", restarted), before)
+    == "a run that's finished or canceled never changes"
 }
 
 test "a run keeps its satellite and its procedure, and never goes back" {
+  rule = "a run keeps its satellite and its procedure, and never goes back"
   run = sample_run()
-  expect not is_allowed(state => state.runs.remove("run"))
-  expect not is_allowed(state => state.runs.put("run", Run { ..run, satellite: "boreal" }))
-  expect not is_allowed(state => state.runs.put("run", Run { ..run, procedure: "other" }))
-  expect not is_allowed(state => state.runs.put("run", Run {
-    ..run,
-    progress: Progress.new(at(0)),
-  }))
+  expect breaks(rule, state => state.runs.remove("run"))
+  expect breaks(rule, state => state.runs.put("run", Run { ..run, rollout: "other" }))
+  expect breaks(rule, state => state.runs.put("run", Run { ..run, satellite: "boreal" }))
+  expect breaks(rule, state => state.runs.put("run", Run { ..run, procedure: "other" }))
+  expect breaks(rule, state => state.runs.put("run", Run { ..run, progress: Progress.new(at(0)) }))
 }
 
 test "a run's contact ends when its timetable says" {
+  rule = "a run's contact ends when its timetable says"
   shorter = Satellite { timetable: timetable_of([(0, 50)]) }
-  expect not is_allowed(state => state.satellites.put("aurora", shorter))
+  expect breaks(rule, state => state.satellites.put("aurora", shorter))
   expect is_allowed(state => state.edit_timetable("aurora", at(0), it => it = shorter.timetable))
 }
 
 test "the log is never rewritten" {
+  rule = "the log is never rewritten"
   expect is_allowed(state => state.log.put(("run", 1), sample_entry("bo")))
-  expect not is_allowed(state => state.log.put(("run", 0), sample_entry("bo")))
-  expect not is_allowed(state => state.log.remove(("run", 0)))
+  expect breaks(rule, state => state.log.put(("run", 0), sample_entry("bo")))
+  expect breaks(rule, state => state.log.remove(("run", 0)))
 }
