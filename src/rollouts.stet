@@ -33,7 +33,12 @@ fn create(engineer: Engineer, request: Request, new: NewRollout) -> Response {
     rollout = tx.new_id()
     state.rollouts.insert(rollout, Rollout { procedure: new.procedure, started_at: tx.now })
     var runs = List<StartedRun>()
+    spec earlier = state.runs
     for at, satellite in new.satellites {
+      invariant every key: Text {
+        if earlier.row(key) is some(was) { state.runs.row(key) == was }
+      }
+
       check_is_free(state, satellite) catch e { fail error.with_field(e, "satellites[{at}]") }
       id = tx.new_id()
       progress = Progress.new(tx.now)

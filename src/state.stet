@@ -87,6 +87,36 @@ pub fn State.edit_timetable(edit self, name: Str, now: Moment, change: fn(edit T
   @satellites.put(name, Satellite { timetable })
 }
 
+// Where a run stands after what this entry says was done, or none if that couldn't have been done.
+// This is for the rules alone, so that they don't share a route's mistakes.
+fn State.replay(self, run: Run, entry: Entry) -> Progress? {
+  procedure = try @procedures.get(run.procedure)
+  timetable = (try @satellites.get(run.satellite)).timetable
+  step = try procedure.steps.get(run.progress.place)
+  if entry.step != step.name or entry.attempt != run.progress.attempt() { return none }
+
+  var progress = run.progress
+  match entry.event {
+    :begun => progress.begin(procedure, timetable, entry.at)
+    :confirmed => progress.confirm(procedure, timetable, entry.at, entry.reading)
+    :verified_done => progress.verify(procedure, timetable, entry.at, :done(entry.reading))
+    :verified_not_done => progress.verify(procedure, timetable, entry.at, :not_done)
+    :canceled => progress.cancel(procedure, entry.at, was_made_safe: false)
+    :canceled_as_made_safe => progress.cancel(procedure, entry.at, was_made_safe: true)
+  } catch _ {
+    return none
+  }
+
+  progress
+}
+
+// Where a run stands once it has been told of its satellite's timetable.
+fn State.with_timetable(self, run: Run, now: Moment) -> Progress? {
+  var progress = run.progress
+  progress.follow_timetable((try @satellites.get(run.satellite)).timetable, now)
+  progress
+}
+
 pub State is saved_state.Stored {
   keeps_members = true
 
@@ -149,5 +179,30 @@ pub State is saved_state.Stored {
     log_fixed = log.all_old_rows(before.log, _ => false)
     kept_log_fixed = tx.keeps_rule("the log is never rewritten", log_fixed)
     proved require kept_log_fixed
+
+    // This carries what's proved in progress.stet over to every route, for the run's own procedure
+    // and timetable and the real time.
+    moves_as_logged = runs.all_changes(before.runs, (id, old_run, new_run) => {
+      (some(was), some(run)) = (old_run, new_run) else return true
+      logged = before.log.count_under(id)
+      if log.count_under(id) == logged { return after.with_timetable(was, tx.now) == run.progress }
+      log.get((id, logged)) is some(entry)
+        and entry.at == tx.now
+        and after.replay(was, entry) == run.progress
+    })
+
+    kept_moves_as_logged =
+      tx.keeps_rule("a run only moves as a new entry in its log says", moves_as_logged)
+    proved require kept_moves_as_logged
+
+    logs_a_move = log.all_changes(before.log, ((id, position), _, _) => {
+      position == before.log.count_under(id)
+        and before.runs.get(id) is some(was)
+        and runs.get(id) != was
+    })
+
+    kept_logs_a_move =
+      tx.keeps_rule("a new entry comes next in the log of a run that moved", logs_a_move)
+    proved require kept_logs_a_move
   }
 }

@@ -37,8 +37,12 @@ fn sample_state() -> State {
 
 // The name of the first rule that this change breaks. Several rules may refuse one change, so the
 // tests say which they mean.
-fn broken_by<E>(make_edit: fn(edit State) fails E, before: State = sample_state()) -> Text? {
-  var after = copy before, tx = saved_state.fake_tx("ann", Moment.epoch())
+fn broken_by<E>(
+  make_edit: fn(edit State) fails E,
+  before: State = sample_state(),
+  now: Int = 0,
+) -> Text? {
+  var after = copy before, tx = saved_state.fake_tx("ann", at(now))
   make_edit(edit after)
   saved_state.run_rules(before, after, edit tx)
   tx.broken_rule.map(rule => "{rule}")
@@ -126,9 +130,76 @@ test "a run's contact ends when its timetable says" {
   expect is_allowed(state => state.edit_timetable("aurora", at(0), it => it = shorter.timetable))
 }
 
+// The sample run's wait ends at 630, and its stretch takes 200 s.
+const passes: List<(Int, Int)> = [(0, 100), (600, 1000)]
+
+// The sample run once it has begun "open".
+fn begun(time: Int, spans: [(Int, Int)] = passes) -> Progress {
+  var progress = sample_run().progress
+  progress.begin(Procedure.new("Vent", venting()), timetable_of(spans), at(time))
+  progress
+}
+
+fn begin_entry(time: Int) -> Entry { Entry { ..sample_entry("bo"), at: at(time), step: "open" } }
+
+fn broken_by_move(
+  progress: Progress,
+  entry: Entry?,
+  now: Int,
+  from: Progress = sample_run().progress,
+) -> Text? {
+  var before = sample_state()
+  before.satellites.put("aurora", Satellite { timetable: timetable_of(passes) })
+  before.runs.put("run", Run { ..sample_run(), progress: from })
+  broken_by(state => {
+    state.runs.put("run", Run { ..sample_run(), progress })
+    if entry is some(logged) { state.add_to_log("run", logged) }
+  }, before, now)
+}
+
+test "a run only moves as a new entry in its log says" {
+  rule = "a run only moves as a new entry in its log says"
+  entry = begin_entry(700)
+  expect broken_by_move(begun(700), entry, now: 700) is none
+  expect broken_by_move(begun(700), none, now: 700) == rule
+
+  untrue = each(
+    Entry { ..entry, step: "heat" },
+    Entry { ..entry, attempt: 2 },
+    Entry { ..entry, event: :confirmed },
+  )
+
+  expect broken_by_move(begun(700), untrue, now: 700) == rule
+}
+
+test "a logged move has to be one that the time and the run's own timetable allow" {
+  rule = "a run only moves as a new entry in its log says"
+
+  // It's made during the wait, with a later time.
+  expect broken_by_move(begun(700), begin_entry(700), now: 629) == rule
+
+  // It would only fit a longer pass.
+  expect broken_by_move(begun(800, [(600, 2000)]), begin_entry(800), now: 800) == rule
+
+  // It forgets that the step began, with no verifying.
+  forgotten = sample_run().progress
+  expect broken_by_move(forgotten, none, now: 1000, from: begun(700)) == rule
+
+  // It ends a contact that goes on.
+  var cut_off = begun(700)
+  cut_off.follow_timetable(Timetable.new(), at(710))
+  expect broken_by_move(cut_off, none, now: 710, from: begun(700)) == rule
+}
+
+test "a new entry comes next in the log of a run that moved" {
+  rule = "a new entry comes next in the log of a run that moved"
+  expect breaks(rule, state => state.add_to_log(each("run", "nobody"), sample_entry("bo")))
+  expect breaks(rule, state => state.log.put(("run", 2), sample_entry("bo")))
+}
+
 test "the log is never rewritten" {
   rule = "the log is never rewritten"
-  expect is_allowed(state => state.log.put(("run", 1), sample_entry("bo")))
+  expect broken_by_move(begun(700), begin_entry(700), now: 700) is none
   expect breaks(rule, state => state.log.put(("run", 0), sample_entry("bo")))
   expect breaks(rule, state => state.log.remove(("run", 0)))
 }
