@@ -2,13 +2,13 @@
 // in whole seconds, tries every branch and every second, and calls nothing of the code's.
 import json
 import random
-import ./forecast
+import ./forecast { Forecast }
 import ./guidance
 import ./names { Name }
 import ./procedure { Procedure }
-import ./progress { Finding, Progress }
+import ./progress { Progress }
 import ./readings { Choice, Gauge, Limit, Number, Option, Question, Reading, YesNo }
-import ./samples { at, passes_of }
+import ./samples { at, passes_of, timetable_of }
 import ./steps { BadStep, Step }
 import ./timetable { Timetable }
 
@@ -67,6 +67,8 @@ data Model {
   is_open: Bool = false,  // a step has begun, and hasn't been confirmed or verified
   began_at: Int = 0,
   is_linked: Bool = false,  // contact hasn't broken since then
+  attempt: Int = 1,
+  canceled_at: Int? = none,
 }
 
 fn Model.is_safe(self, place: Int) -> Bool {
@@ -101,6 +103,7 @@ fn Model.may_begin(self, time: Int) -> Bool {
 
 // The action, and for a hold, when it ends.
 fn Model.advice(self) -> (Text, Int?) {
+  if @canceled_at is not none { return ("canceled", none) }
   if @place == @steps.size { return ("finished", none) }
   if @is_open and @is_linked { return ("confirm", none) }
   for time in @now..horizon {
@@ -126,6 +129,7 @@ fn Model.advice_json(self, stamp: fn(Int) -> Moment) -> Text {
   sent = json.object().put("action", action)
   whole_advice = match action {
     "finished" => sent.put("at", stamp(@passed_at))
+    "canceled" => sent.put("at", @canceled_at.map(time => stamp(time)))
     "confirm" => sent.put("contact_ends", stamp(@contact_ends(@began_at)))
     "verify" => sent.put("contact_ends", stamp(@contact_ends(@now)))
     "hold" => sent.put("reason", @hold_reason()).put("until", until.map(time => stamp(time)))
@@ -159,7 +163,65 @@ fn Model.begin(edit self) {
 }
 
 fn Model.pass(edit self, place: Int) {
-  self = Model { ..self, place, passed_at: @now, is_open: false }
+  self = Model { ..self, place, passed_at: @now, is_open: false, attempt: 1 }
+}
+
+fn Model.is_over(self) -> Bool { @place == @steps.size or @canceled_at is not none }
+
+fn Model.can_be_left(self) -> Bool { @is_safe(@place) and not @is_open }
+
+// Whatever can happen to a run.
+type Move =
+  | begin
+  | confirm(Answer)
+  | verify_done(Answer)
+  | verify_not_done
+  | cancel(was_made_safe: Bool)
+  | wait_until(Int)
+  | lose_contact
+  | regain_contact
+  | replace_passes(List<(Int, Int)>)
+
+// The `error` with which a move is refused, in a run that isn't over.
+fn Model.refusal(self, move: Move) -> Text? {
+  (wanted, answer): (Str, Answer?) = match move {
+    :begin => ("begin", none)
+    :confirm(given) => ("confirm", given)
+    :verify_done(given) => ("verify", given)
+    :verify_not_done => ("verify", none)
+    :cancel(_) if @is_open => return "step_open"
+    :cancel(false) if not @is_safe(@place) => return "not_safe"
+    else => return none
+  }
+
+  match @advice().0 {
+    due if due == wanted => if answer is some(given) and @steps[@place].after(given) is none {
+      "bad_reading"
+    } else {
+      none
+    }
+    "begin" => "not_begun"
+    "confirm" => "in_progress"
+    "verify" => "unconfirmed"
+    else => @hold_reason()
+  }
+}
+
+// Makes a move that isn't refused.
+fn Model.make(edit self, move: Move) {
+  match move {
+    :begin => @begin()
+    :confirm(answer) | :verify_done(answer) =>
+      @pass(@steps[@place].after(answer) else panic("that's refused"))
+    :verify_not_done => self = Model { ..self, is_open: false, attempt: @attempt + 1 }
+    :cancel(_) => @canceled_at = @now
+    :wait_until(time) => @now = time
+    :lose_contact => @lost_at = @now
+    :regain_contact => @lost_at = none
+    :replace_passes(passes) => @passes = passes
+  }
+
+  @check_link()
 }
 
 const unfinished = 1_000_000
@@ -246,6 +308,22 @@ fn draw_passes(edit rng: random.Rng) -> List<(Int, Int)> {
   })
 }
 
+// Cancels are rare, so that most runs get far.
+fn draw_move(edit rng: random.Rng, model: Model) -> Move {
+  answer = draw_answer(edit rng, model.steps[model.place])
+  match rng.below(49) {
+    0..=9 => :begin
+    10..=17 => :confirm(answer)
+    18..=20 => :verify_done(answer)
+    21..=23 => :verify_not_done
+    24..=41 => :wait_until(model.advice().1 else (model.now + rng.below(9)))
+    42 | 43 => :lose_contact
+    44 | 45 => :regain_contact
+    46 | 47 => :replace_passes(draw_passes(edit rng))
+    else => :cancel(rng.below(4) == 0)
+  }
+}
+
 // The steps as an engineer would write them.
 fn written(steps: [ModelStep]) -> List<Step> {
   steps.map(step => Step {
@@ -292,16 +370,18 @@ fn Answer.reading(self) -> Reading? {
   }
 }
 
-fn check_forecast(model: Model, progress: Progress, procedure: Procedure, timetable: Timetable) {
-  found = forecast.of(progress, procedure, timetable, at(model.now)) else panic("it's not canceled")
-  earliest = found.earliest?.seconds() else unfinished
-  latest = found.latest?.seconds() else unfinished
+// `seconds` gives each moment's second.
+fn Model.check_forecast(self, found: Forecast?, seconds: fn(Moment) -> Int) {
+  expect (found is none) == (@canceled_at is not none)
+  shown = found else return
+  earliest = shown.earliest.map(time => seconds(time)) else unfinished
+  latest = shown.latest.map(time => seconds(time)) else unfinished
   var times = List<Int>(), cut_off = 0
-  model.finishes(edit times, edit cut_off)
+  @finishes(edit times, edit cut_off)
   expect times.all(time => earliest <= time <= latest)
 
   // It's exact, unless the stretch has fallen behind the pass that it's in.
-  if not model.is_behind() {
+  if not @is_behind() {
     expect cut_off == 0
     expect times.min() == earliest and times.max() == latest
   }
@@ -327,68 +407,46 @@ test "advice and forecasts agree with the model, whatever operators and timetabl
 fn compare_one_run(edit rng: random.Rng) {
   var model = Model { steps: draw_steps(edit rng), passes: draw_passes(edit rng) }
   procedure = Procedure.new("Drawn", written(model.steps))
-  var timetable = Timetable.new(), progress = Progress.new(at(0))
-  timetable.replace_passes(passes_of(model.passes))
+  var timetable = timetable_of(model.passes), progress = Progress.new(at(0))
 
   for _ in 0..60 {
-    (action, until) = model.advice()
     now = at(model.now)
     expect json.encode(guidance.of(progress, procedure, timetable, now)) == model.advice_json(at)
-    expect progress.is_safe(procedure) == (model.is_safe(model.place) and not model.is_open)
-    expect progress.place == model.place
-    check_forecast(model, progress, procedure, timetable)
-    if action == "finished" { break }
+    expect progress.is_safe(procedure) == model.can_be_left()
+    expect progress.place == model.place and progress.attempt() == model.attempt
+    model.check_forecast(forecast.of(progress, procedure, timetable, now), time => time.seconds())
+    if model.is_over() { break }
 
-    answer = draw_answer(edit rng, model.steps[model.place])
-    (reading, leads_to) = (answer.reading(), model.steps[model.place].after(answer))
-    match rng.below(24) {
-      0..=4 => if action == "begin" {
-        progress.begin(procedure, timetable, now)
-        model.begin()
-      } else {
-        expect progress.begin(procedure, timetable, now) fails _
-      }
-      5..=8 => if action == "confirm" and leads_to is some(to) {
-        progress.confirm(procedure, timetable, now, reading)
-        model.pass(to)
-      } else {
-        expect progress.confirm(procedure, timetable, now, reading) fails _
-      }
-      9..=11 => {
-        finding: Finding = if rng.below(2) == 0 { :done(reading) } else { :not_done }
-        if action == "verify" and finding is :not_done {
-          progress.verify(procedure, timetable, now, finding)
-          model.is_open = false
-        } else if action == "verify" and leads_to is some(to) {
-          progress.verify(procedure, timetable, now, finding)
-          model.pass(to)
-        } else {
-          expect progress.verify(procedure, timetable, now, finding) fails _
-        }
-      }
-      12..=20 => model.move_to(until else (model.now + rng.below(9)))
-      else => {
-        change_timetable(edit rng, edit model, edit timetable)
-        progress.follow_timetable(timetable, now)
-        model.check_link()
-      }
+    move = draw_move(edit rng, model)
+    if model.refusal(move) is none {
+      make_in_code(move, edit progress, procedure, edit timetable, now)
+      model.make(move)
+    } else {
+      expect make_in_code(move, edit progress, procedure, edit timetable, now) fails _
     }
   }
 }
 
-fn change_timetable(edit rng: random.Rng, edit model: Model, edit timetable: Timetable) {
-  match rng.below(3) {
-    0 => {
-      model.lost_at = model.now
-      timetable.lose_contact(at(model.now))
-    }
-    1 => {
-      model.lost_at = none
-      timetable.regain_contact()
-    }
-    else => {
-      model.passes = draw_passes(edit rng)
-      timetable.replace_passes(passes_of(model.passes))
-    }
+fn make_in_code(
+  move: Move,
+  edit progress: Progress,
+  procedure: Procedure,
+  edit timetable: Timetable,
+  now: Moment,
+) {
+  match move {
+    :begin => progress.begin(procedure, timetable, now)
+    :confirm(answer) => progress.confirm(procedure, timetable, now, answer.reading())
+    :verify_done(answer) => progress.verify(procedure, timetable, now, :done(answer.reading()))
+    :verify_not_done => progress.verify(procedure, timetable, now, :not_done)
+    :cancel(was_made_safe) => progress.cancel(procedure, now, was_made_safe)
+    :wait_until(_) => {}
+    :lose_contact => timetable.lose_contact(now)
+    :regain_contact => timetable.regain_contact()
+    :replace_passes(passes) => timetable.replace_passes(passes_of(passes))
+  }
+
+  if move is :lose_contact | :regain_contact | :replace_passes(_) {
+    progress.follow_timetable(timetable, now)
   }
 }
