@@ -15,19 +15,19 @@ import ./timetable { Timetable }
 const horizon = 300  // Every pass has ended by then.
 
 // What a step asks for. Each branch is a place, or none for the step's own `next`.
-type Asks = nothing | yes_no(Int?, Int?) | number(ModelGauge) | choice(List<Int?>)
+pub type Asks = nothing | yes_no(Int?, Int?) | number(ModelGauge) | choice(List<Int?>)
 
 // A number is below 3, or above `high`. If there are bounds, it has to be from 1 to 6.
-data ModelGauge { high: Int, has_bounds: Bool, if_below: Int?, if_above: Int? }
+pub data ModelGauge { high: Int, has_bounds: Bool, if_below: Int?, if_above: Int? }
 
-type Answer = nothing | yes_no(Bool) | number(Int) | choice(Int)
+pub type Answer = nothing | yes_no(Bool) | number(Int) | choice(Int)
 
 // No step takes all of these.
 const answers: List<Answer> = [Answer.nothing, :yes_no(true), :yes_no(false)]
   + List.filled_by(8, n => Answer.number(n))
   + List.filled_by(4, n => Answer.choice(n))
 
-data ModelStep {
+pub data ModelStep {
   place: Int,
   duration: Int,
   wait: Int,
@@ -57,7 +57,7 @@ fn ModelStep.after(self, answer: Answer) -> Int? {
   branch else @next else (@place + 1)
 }
 
-data Model {
+pub data Model {
   steps: List<ModelStep>,
   passes: List<(Int, Int)> = [],
   lost_at: Int? = none,
@@ -124,7 +124,7 @@ fn Model.contact_ends(self, since: Int) -> Int {
 }
 
 // All that the operator is sent as `advice`, in JSON. `stamp` gives each second's moment.
-fn Model.advice_json(self, stamp: fn(Int) -> Moment) -> Text {
+pub fn Model.advice_json(self, stamp: fn(Int) -> Moment) -> Text {
   (action, until) = @advice()
   sent = json.object().put("action", action)
   whole_advice = match action {
@@ -166,12 +166,12 @@ fn Model.pass(edit self, place: Int) {
   self = Model { ..self, place, passed_at: @now, is_open: false, attempt: 1 }
 }
 
-fn Model.is_over(self) -> Bool { @place == @steps.size or @canceled_at is not none }
+pub fn Model.is_over(self) -> Bool { @place == @steps.size or @canceled_at is not none }
 
-fn Model.can_be_left(self) -> Bool { @is_safe(@place) and not @is_open }
+pub fn Model.can_be_left(self) -> Bool { @is_safe(@place) and not @is_open }
 
 // Whatever can happen to a run.
-type Move =
+pub type Move =
   | begin
   | confirm(Answer)
   | verify_done(Answer)
@@ -183,7 +183,7 @@ type Move =
   | replace_passes(List<(Int, Int)>)
 
 // The `error` with which a move is refused, in a run that isn't over.
-fn Model.refusal(self, move: Move) -> Text? {
+pub fn Model.refusal(self, move: Move) -> Text? {
   (wanted, answer): (Str, Answer?) = match move {
     :begin => ("begin", none)
     :confirm(given) => ("confirm", given)
@@ -208,7 +208,7 @@ fn Model.refusal(self, move: Move) -> Text? {
 }
 
 // Makes a move that isn't refused.
-fn Model.make(edit self, move: Move) {
+pub fn Model.make(edit self, move: Move) {
   match move {
     :begin => @begin()
     :confirm(answer) | :verify_done(answer) =>
@@ -281,7 +281,7 @@ fn draw_step(edit rng: random.Rng, place: Int, count: Int) -> ModelStep {
 }
 
 // A draft that leaves a step unreachable has to be refused, and is then drawn again.
-fn draw_steps(edit rng: random.Rng) -> List<ModelStep> {
+pub fn draw_steps(edit rng: random.Rng) -> List<ModelStep> {
   count = 1 + rng.below(6)
   loop {
     draft = List.filled_by(count, place => draw_step(edit rng, place, count))
@@ -301,7 +301,7 @@ fn draw_answer(edit rng: random.Rng, step: ModelStep) -> Answer {
 }
 
 // In no order, and often overlapping.
-fn draw_passes(edit rng: random.Rng) -> List<(Int, Int)> {
+pub fn draw_passes(edit rng: random.Rng) -> List<(Int, Int)> {
   List.filled_by(rng.below(16), _ => {
     start = rng.below(horizon - 50)
     (start, start + 1 + rng.below(45))
@@ -309,7 +309,7 @@ fn draw_passes(edit rng: random.Rng) -> List<(Int, Int)> {
 }
 
 // Cancels are rare, so that most runs get far.
-fn draw_move(edit rng: random.Rng, model: Model) -> Move {
+pub fn draw_move(edit rng: random.Rng, model: Model) -> Move {
   answer = draw_answer(edit rng, model.steps[model.place])
   match rng.below(49) {
     0..=9 => :begin
@@ -325,7 +325,7 @@ fn draw_move(edit rng: random.Rng, model: Model) -> Move {
 }
 
 // The steps as an engineer would write them.
-fn written(steps: [ModelStep]) -> List<Step> {
+pub fn written(steps: [ModelStep]) -> List<Step> {
   steps.map(step => Step {
     ..samples.step("s{step.place}", step.duration),
     wait_before_seconds: step.wait,
@@ -361,7 +361,7 @@ fn Asks.question(self, end: Int) -> Question? {
   }
 }
 
-fn Answer.reading(self) -> Reading? {
+pub fn Answer.reading(self) -> Reading? {
   match self {
     :nothing => none
     :yes_no(is_yes) => :yes_no(is_yes)
@@ -371,7 +371,7 @@ fn Answer.reading(self) -> Reading? {
 }
 
 // `seconds` gives each moment's second.
-fn Model.check_forecast(self, found: Forecast?, seconds: fn(Moment) -> Int) {
+pub fn Model.check_forecast(self, found: Forecast?, seconds: fn(Moment) -> Int) {
   expect (found is none) == (@canceled_at is not none)
   shown = found else return
   earliest = shown.earliest.map(time => seconds(time)) else unfinished

@@ -1,0 +1,148 @@
+// Compares the whole server's replies with the model in model.tests.
+//
+// Requests take time, so each of the model's seconds is a minute here. The clock only jumps by
+// whole minutes, and a scene's requests take less than one in all. So a time in a reply, rounded
+// down to its minute, has to be exactly the model's.
+import json
+import random
+import time
+import server/scenarios { move_clock, power_loss, Reply, start, TestClient }
+import ./forecast { Forecast }
+import ./model { draw_move, draw_passes, draw_steps, Model, Move, written }
+import ./scenes { add_satellite, jump_to, member, moment, procedure_json, with_server }
+import ./steps { Step }
+import ./timetable { Pass }
+
+with scenarios
+
+fn stamp(minutes: Int) -> Moment { moment(minutes * 60) }
+
+fn minutes(when: Moment) -> Int { (when - moment(0)).seconds() / 60 }
+
+fn in_whole_minutes(sent: Str) -> Text {
+  sent.split('"')
+    .map(part => {
+      if time.parse(part) is some(when) { time.format(when.round_down(1m)) } else { Text(part) }
+    })
+    .join("\"")
+}
+
+fn passes_json(spans: [(Int, Int)]) -> Text {
+  passes =
+    spans.map(((first, end)) => Pass { station: "Troll", start: stamp(first), end: stamp(end) })
+  json.object().put("passes", passes).finish()
+}
+
+// The run is the second of its rollout. The first is on a satellite with another timetable.
+data Served { engineer: TestClient, rollout: Text, run: Text }
+
+fn serve(model: Model) -> Served {
+  engineer = member("ann", "engineer")
+  for name in ["aurora", "boreal"] { add_satellite(engineer, name, [(0, 100_000)]) }
+  expect engineer.put("/satellites/boreal/passes", passes_json(model.passes)).status() == 200
+  steps = written(model.steps).map(step => Step {
+    ..step,
+    duration_seconds: step.duration_seconds * 60,
+    wait_before_seconds: step.wait_before_seconds * 60,
+  })
+
+  id = engineer.post("/procedures", procedure_json(steps)).text_at("id")
+  jump_to(stamp(0))
+  started =
+    engineer.post("/rollouts", "\{\"procedure\":\"{id}\",\"satellites\":[\"aurora\",\"boreal\"]}")
+  Served { engineer, rollout: started.text_at("id"), run: started.text_at("runs.1.id") }
+}
+
+// Returns none for a move that isn't a request.
+fn Served.send(self, move: Move, model: Model) -> Reply? {
+  turn = json.object().put("step", "s{model.place}").put("attempt", model.attempt)
+  (action, body) = match move {
+    :begin => ("begin", turn)
+    :confirm(answer) => ("confirm", turn.put("reading", answer.reading()))
+    :verify_done(answer) => ("verify", turn.put("done", true).put("reading", answer.reading()))
+    :verify_not_done => ("verify", turn.put("done", false))
+    :cancel(made_safe) =>
+      ("cancel", json.object().put("reason", "Drawn.").put("made_safe", made_safe))
+    :lose_contact => return @engineer.post("/satellites/boreal/contact/lost", "")
+    :regain_contact => return @engineer.post("/satellites/boreal/contact/regained", "")
+    :replace_passes(spans) => return @engineer.put("/satellites/boreal/passes", passes_json(spans))
+    :wait_until(minute) => {
+      move_clock((minute - model.now) * 1m)
+      return none
+    }
+  }
+
+  @engineer.post("/runs/{@run}/{action}", body.finish())
+}
+
+// `path` is where the reply has the run.
+fn expect_shows(reply: Reply, path: Str, model: Model) {
+  expect minutes(json.decode<Moment>(reply.json_at("as_of"))) == model.now
+  expect in_whole_minutes(reply.json_at("{path}advice")) == model.advice_json(stamp)
+  expect reply.json_at("{path}safe") == "{model.can_be_left()}"
+  model.check_forecast(json.decode<Forecast?>(reply.json_at("{path}forecast")), minutes)
+}
+
+// What the log should say of a move that's made, or none if it isn't logged.
+fn entry_json(move: Move, model: Model) -> Text? {
+  entry = json.object()
+    .put("at", stamp(model.now))
+    .put("by", "ann")
+    .put("step", "s{model.place}")
+    .put("attempt", model.attempt)
+  (event, reading) = match move {
+    :begin => ("begun", none)
+    :confirm(answer) => ("confirmed", answer.reading())
+    :verify_done(answer) => ("verified_done", answer.reading())
+    :verify_not_done => ("verified_not_done", none)
+    :cancel(made_safe) => {
+      ending = if made_safe { "canceled_as_made_safe" } else { "canceled" }
+      return entry.put("event", ending).put("reason", "Drawn.").finish()
+    }
+    else => return none
+  }
+
+  logged = entry.put("event", event)
+  if reading is some(typed) { logged.put("reading", typed).finish() } else { logged.finish() }
+}
+
+test "the server's replies, refusals and log agree with the model, through power failures" (
+  seed: u64,
+) {
+  set_time_limit(2m)
+  with_server(() => {
+    var rng = random.new(seed), log = List<Text>()
+    var model = Model { steps: draw_steps(edit rng), passes: draw_passes(edit rng) }
+    served = serve(model)
+    for turn in 0..80 {
+      move = draw_move(edit rng, model)
+      reply = served.send(move, model)
+      if model.refusal(move) is some(code) {
+        expect reply?.text_at("error") == code
+      } else {
+        expect reply is none or reply?.status() == 200
+        entry = entry_json(move, model)
+        model.make(move)
+        if (entry, reply) is (some(logged), some(moved)) {
+          log.push(logged)
+          expect_shows(moved, "", model)
+        }
+      }
+
+      if turn % 20 == 10 {
+        power_loss()
+        start([])
+      }
+
+      shown = served.engineer.get("/runs/{served.run}")
+      expect_shows(shown, "", model)
+      expect_shows(served.engineer.get("/rollouts/{served.rollout}"), "runs.1.", model)
+      if model.is_over() { break }
+      expect shown.text_at("step.name") == "s{model.place}"
+        and shown.int_at("attempt") == model.attempt
+    }
+
+    saved = served.engineer.get("/runs/{served.run}/log?limit=200").json_at("items")
+    expect in_whole_minutes(saved) == "[{log.join(",")}]"
+  })
+}
