@@ -18,6 +18,13 @@ import ./satellites
 import ./state { database }
 
 fn add_routes(edit router: http.Router<Text>) {
+  // Only the team sees or changes anything.
+  claim before http.Router.adds(_, route, _) {
+    route.entry is :credential | :staff
+      or route.text == "POST /login"
+      or route.text == "GET /healthz"
+  }
+
   accounts.add_routes(edit router)
   procedures.add_routes(edit router)
   rollouts.add_routes(edit router)
