@@ -136,8 +136,12 @@ test "the server's replies, refusals and log agree with the model, through power
 
       shown = served.engineer.get("/runs/{served.run}")
       expect_shows(shown, "", model)
-      expect_shows(served.engineer.get("/rollouts/{served.rollout}"), "runs.1.", model)
+      rollout = served.engineer.get("/rollouts/{served.rollout}")
+      expect_shows(rollout, "runs.1.", model)
+      expect rollout.int_at("finished") == if model.place == model.steps.size { 1 } else { 0 }
+      expect rollout.int_at("canceled") == if model.canceled_at is none { 0 } else { 1 }
       if model.is_over() { break }
+      expect rollout.text_at("runs.1.step") == "s{model.place}"
       expect shown.text_at("step.name") == "s{model.place}"
         and shown.int_at("attempt") == model.attempt
     }

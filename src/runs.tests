@@ -74,6 +74,43 @@ test "when several operators act at once, a step is begun once and passed once" 
   })
 }
 
+test "a step that races a cancel or a loss of contact is never left without verifying" {
+  with_server(() => {
+    ann = member("ann", "engineer")
+    desk = open_desk(ann, [(0, 600)])
+    statuses = simulate(only: [], () => tasks.map_index(3, i => match i {
+      0 => desk.send("begin", "heat").status()
+      1 => ann.post("/runs/{desk.run}/cancel", `{"reason":"Wrong tank."}`).status()
+      else => ann.post("/satellites/aurora/contact/lost", "").status()
+    }))
+
+    // Whichever of the first two comes second is refused.
+    expect statuses == [200, 409, 200] or statuses == [409, 200, 200]
+    expect ann.post("/satellites/aurora/contact/regained", "").status() == 200
+    expect desk.show().text_at("advice.action")
+      == if statuses[0] == 200 { "verify" } else { "canceled" }
+    expect ann.get("/runs/{desk.run}/log").int_at("items.size") == 1
+  })
+}
+
+test "a run's log is read a page at a time, without any other run's entries" {
+  with_server(() => {
+    ann = member("ann", "engineer")
+    desk = open_desk(ann, [(0, 600)])
+    for action in ["begin", "confirm"] { _ = desk.send(action, "heat") }
+    _ = ann.post("/runs/{desk.run}/cancel", `{"reason":"Start again."}`)
+    second = Desk { ..desk, run: roll_out(ann, ["aurora"]).text_at("runs.0.id") }
+    expect second.send("begin", "heat").status() == 200
+
+    first = ann.get("/runs/{desk.run}/log?limit=2")
+    expect first.int_at("items.size") == 2 and first.text_at("items.1.event") == "confirmed"
+    rest = ann.get("/runs/{desk.run}/log?limit=2&from={first.text_at("next")}")
+    expect rest.int_at("items.size") == 1 and rest.text_at("items.0.event") == "canceled"
+    expect rest.json_at("next") == "null"
+    expect ann.get("/runs/nothing/log").status() == 404
+  })
+}
+
 test "a step that was cut off is verified before it's repeated or passed" {
   with_server(() => {
     desk = open_desk(member("ann", "engineer"), [(0, 100), (1000, 1100), (2000, 2100)])
