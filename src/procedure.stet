@@ -92,10 +92,6 @@ pub fn Procedure.place_after(self, at: Size, reading: Reading?) -> Size {
 pub proof fn no_reading_leaves_the_exits(plan: Procedure, at: Size, reading: Reading?, to: Size) {
   require has_distinct_names(plan.steps), leads_to(plan.steps, at, reading, to)
   claim plan.exits[at].has(to)
-
-  prove every target: Name? {
-    if plan.steps[at].names(reading, target) { plan.steps[at].targets().has(target) }
-  }
 }
 
 pub proof fn each_exit_has_a_reading(plan: Procedure, at: Size, branch: Size) {
@@ -107,8 +103,6 @@ pub proof fn each_exit_has_a_reading(plan: Procedure, at: Size, branch: Size) {
   if plan.steps[at].reading is some(question) {
     readings.each_branch_has_a_reading(question, branch)
   }
-
-  prove plan.steps[at].names(reading, plan.steps[at].targets()[branch])
 }
 
 // Whether readings could lead through these steps in turn, with no safe point between them.

@@ -150,7 +150,6 @@ fn positions_by_name(steps: [Step]) -> Map<Text, Size> {
   positions[end_name] = steps.size
   for at, step in steps {
     invariant positions.has("end") and every earlier in 0..at { positions.has(steps[earlier].name) }
-    invariant are_positions(steps, positions) and has_distinct_names(steps[..at])
 
     if positions.has(step.name) { fail BadStep { at, flaw: :name_taken } }
     positions[step.name] = at
