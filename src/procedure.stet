@@ -69,6 +69,8 @@ pub fn Procedure.end(self) -> Size { @steps.size }
 
 // The start and the end are always safe.
 pub fn Procedure.is_safe(self, place: Size) -> Bool {
+  claim result == if 0 < place < @steps.size { @steps[place].safe_before } else { true }
+
   place == 0 or place >= @end() or @steps[place].safe_before
 }
 

@@ -58,15 +58,23 @@ pub fn Progress.step(self, procedure: Procedure) -> read Step? {
 
 // Whether the spacecraft can be left as it is.
 pub fn Progress.is_safe(self, procedure: Procedure) -> Bool {
+  claim result == if @phase is :begun { false } else { procedure.is_safe(@place) }
+
   @phase is not :begun and procedure.is_safe(@place)
 }
 
 // When the required wait before the current step ends.
 pub fn Progress.wait_ends(self, procedure: Procedure) -> Moment {
+  claim result == @arrived_at + (procedure.steps.get(@place)?.wait_before_seconds else 0) * 1s
+
   @arrived_at + procedure.wait_at(@place)
 }
 
+// Whether the contact in which a step last began still lasts. It doesn't at the moment that it
+// ends.
 pub fn Progress.is_same_contact(self, now: Moment) -> Bool {
+  claim result == (now < (@contact_ends else now))
+
   @contact_ends is some(end) and now < end
 }
 
