@@ -25,6 +25,10 @@ SPEC.md is silent on these. Each says what the service does until the owner deci
 6. A satellite keeps its place: it runs one procedure at a time, that procedure doesn't change under
    it, and a step that was acknowledged is never lost or counted twice.
 7. Only the team sees anything, and only those with the role command a satellite or write procedures.
+8. A reading leads to the step that the engineer named for it.
+9. A run that's finished or canceled never starts again.
+10. A run's log has an entry for each step that's begun, confirmed or verified, and for a cancel. It
+    has no others, and is never rewritten.
 
 ## Other rules
 - One server is one team's, and every member sees everything. Only admins add members. They may remove

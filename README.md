@@ -100,18 +100,45 @@ write safely, send it with an `idempotency-key` header.
 ## What's proved, and what isn't
 
 **Proved,** of the code that advises and moves one run, for any procedure, timetable and time:
+- A reading is accepted exactly when it's one that the step asks for, and leads to the step that the
+  engineer named for it. A new procedure has no branch that no reading could take.
 - A stretch begins only if every branch of it reaches a safe point before the pass ends. The time
   that it's allowed is exactly its longest branch's.
 - A step is begun, confirmed or verified only during a pass that hasn't been reported lost.
-- A step is offered exactly when its wait is over and its stretch fits or is under way. A hold before
-  a step names the first such moment.
+- A step is offered exactly when its wait is over and its stretch fits or is under way.
 - A step that has begun is confirmed only in the contact that it began in. After that, only verifying
   it lets it be repeated or passed. Canceling can't, and nor can a new timetable.
 - While a stretch's contact lasts, only a required wait holds it.
+- A hold gives the true `reason`, and its `until` is the first moment at which there's something to
+  do. `contact_ends` and `safe_point_by` are exact, and `at_risk` is set exactly when the longest
+  branch no longer fits.
+- After a new timetable, a contact that hadn't ended lasts just as long as one pass covers it from
+  when the last step began. Reporting lost contact gives up no later pass, and regaining it brings
+  every pass back.
 
-**Checked on every change:** a satellite has one run at a time, a run never goes back or changes its
-procedure, a run's contact follows the timetable, and procedures and logs are never rewritten.
+**Proved of every route,** including any that's added later:
+- A run starts at the first step of its rollout's procedure, and never goes back or changes its
+  procedure or its satellite. Once it's finished or canceled, it never changes.
+- A run is begun, confirmed, verified or canceled only as the code above allows, for its own
+  procedure and timetable and at the time of the change.
+- Each of those adds one entry to the run's log, with its time, step, attempt and event, and the
+  reading that chose the branch. Nothing else adds one.
+- A run's contact follows its satellite's timetable.
+- Procedures, rollouts and logs are never rewritten, and satellites are never removed.
+- Only `POST /login` and `GET /healthz` can be called without signing in.
 
-**Only tested:** forecasts (against a slow model), which branch a reading or a step's name leads to,
-`at_risk`, the routes and their JSON, roles, operators who act at once, and surviving crashes and
-power failures.
+All but the last are also checked on every change.
+
+**Where the proofs stop.** They take the machine's clock, and the library's store and sign-in, on
+trust. They're about what's saved and about the advice as a value, so they don't show that a route
+does what its request asked, or writes that advice into its reply.
+
+**Only checked on every change:** a satellite has one run at a time.
+
+**Only tested:**
+- Against a slow model, both directly and through the server: forecasts, the JSON of the advice and
+  the log, the code of an action's refusal, and that a well-formed procedure is accepted unless it
+  has a step that can't be reached.
+- By examples and simulation: the other routes and refusals, a whole rollout's forecast, roles, whose
+  name a log entry has, that a late or repeated request isn't taken for the next step, operators who
+  act at once, and surviving crashes and power failures.
