@@ -136,7 +136,7 @@ does what its request asked, or writes that advice into its reply.
 **Only checked on every change:** a satellite has one run at a time.
 
 **Only tested:**
-- Against a slow model, both directly and through the server: forecasts, the JSON of the advice and
+- Against a slow model, directly or through the server: forecasts, the JSON of the advice and
   the log, the code of an action's refusal, and that a well-formed procedure is accepted unless it
   has a step that can't be reached.
 - By examples and simulation: the other routes and refusals, a whole rollout's forecast, roles, whose
