@@ -150,6 +150,24 @@ test "contact that's lost early leaves the step unconfirmed, even once it's rega
   })
 }
 
+test "a lost pass stays lost when a new timetable lists what's left of it" {
+  with_server(() => {
+    ann = member("ann", "engineer")
+    desk = open_desk(ann, [(0, 600), (2000, 2600)])
+    expect desk.client.post("/satellites/aurora/contact/lost", "").status() == 200
+    jump_to(moment(200))
+    set_passes(ann, "aurora", [(200, 600), (2000, 2600)])
+    expect desk.show().text_at("advice.action") == "hold"
+    power_loss()
+    start([])
+    expect desk.show().json_at("advice.until") == json.encode(moment(2000))
+    expect desk.send("begin", "heat").text_at("error") == "no_contact"
+
+    expect desk.client.post("/satellites/aurora/contact/regained", "").status() == 200
+    expect desk.send("begin", "heat").status() == 200
+  })
+}
+
 test "a new timetable moves the end of a step's contact, but can't undo it" {
   with_server(() => {
     ann = member("ann", "engineer")
