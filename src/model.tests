@@ -8,9 +8,9 @@ import ./names { Name }
 import ./procedure { Procedure }
 import ./progress { Progress }
 import ./readings { Choice, Gauge, Limit, Number, Option, Question, Reading, YesNo }
-import ./samples { at, passes_of, timetable_of }
+import ./samples { at }
 import ./steps { BadStep, Step }
-import ./timetable { Timetable }
+import ./timetable { Pass, Timetable }
 
 const horizon = 300  // Every pass has ended by then.
 
@@ -57,10 +57,14 @@ fn ModelStep.after(self, answer: Answer) -> Int? {
   branch else @next else (@place + 1)
 }
 
+const stations = 3
+
+pub data ModelPass { station: Int, start: Int, end: Int }
+
 pub data Model {
   steps: List<ModelStep>,
-  passes: List<(Int, Int)> = [],
-  lost_at: Int? = none,
+  passes: List<ModelPass> = [],
+  lost_at: List<Int> = List.filled(stations, -1),  // when each station was last known to be lost
   now: Int = 0,
   place: Int = 0,
   passed_at: Int = 0,
@@ -92,7 +96,19 @@ fn Model.branches(self, place: Int) -> List<Int> {
 
 // Whether one pass lasts from `first` through `last`.
 fn Model.covers(self, first: Int, last: Int) -> Bool {
-  @passes.any(((start, end)) => start <= first and last < end and start > (@lost_at else -1))
+  @passes.any(pass => pass.start <= first and last < pass.end and not @is_lost(pass))
+}
+
+fn Model.is_lost(self, pass: ModelPass) -> Bool { pass.start <= @lost_at[pass.station] }
+
+// A station whose pass is lost is still lost, whatever the new timetable says.
+fn Model.replace_passes(edit self, passes: [ModelPass]) {
+  for station in 0..stations {
+    overhead = @passes.filter(pass => pass.station == station and pass.start <= @now < pass.end)
+    if not overhead.is_empty() and overhead.all(pass => @is_lost(pass)) { @lost_at[station] = @now }
+  }
+
+  @passes = passes
 }
 
 fn Model.may_begin(self, time: Int) -> Bool {
@@ -180,7 +196,7 @@ pub type Move =
   | wait_until(Int)
   | lose_contact
   | regain_contact
-  | replace_passes(List<(Int, Int)>)
+  | replace_passes(List<ModelPass>)
 
 // The `error` with which a move is refused, in a run that isn't over.
 pub fn Model.refusal(self, move: Move) -> Text? {
@@ -216,9 +232,9 @@ pub fn Model.make(edit self, move: Move) {
     :verify_not_done => self = Model { ..self, is_open: false, attempt: @attempt + 1 }
     :cancel(_) => @canceled_at = @now
     :wait_until(time) => @now = time
-    :lose_contact => @lost_at = @now
-    :regain_contact => @lost_at = none
-    :replace_passes(passes) => @passes = passes
+    :lose_contact => @lost_at = List.filled(stations, @now)
+    :regain_contact => @lost_at = List.filled(stations, -1)
+    :replace_passes(passes) => @replace_passes(passes)
   }
 
   @check_link()
@@ -301,17 +317,31 @@ fn draw_answer(edit rng: random.Rng, step: ModelStep) -> Answer {
 }
 
 // In no order, and often overlapping.
-pub fn draw_passes(edit rng: random.Rng) -> List<(Int, Int)> {
+pub fn draw_passes(edit rng: random.Rng) -> List<ModelPass> {
   List.filled_by(rng.below(16), _ => {
     start = rng.below(horizon - 50)
-    (start, start + 1 + rng.below(45))
+    ModelPass { station: rng.below(stations), start, end: start + 1 + rng.below(45) }
   })
+}
+
+// The same passes, predicted again. Each starts a little sooner or later, or is cut to start now.
+fn draw_revision(edit rng: random.Rng, model: Model) -> List<ModelPass> {
+  revised = model.passes.map(pass => ModelPass {
+    ..pass,
+    start: if rng.below(2) == 0 {
+      max(pass.start, model.now)
+    } else {
+      max(pass.start + rng.below(5) - 2, 0)
+    },
+  })
+
+  revised.filter(pass => pass.start < pass.end)
 }
 
 // Cancels are rare, so that most runs get far.
 pub fn draw_move(edit rng: random.Rng, model: Model) -> Move {
   answer = draw_answer(edit rng, model.steps[model.place])
-  match rng.below(49) {
+  match rng.below(53) {
     0..=9 => :begin
     10..=17 => :confirm(answer)
     18..=20 => :verify_done(answer)
@@ -320,6 +350,7 @@ pub fn draw_move(edit rng: random.Rng, model: Model) -> Move {
     42 | 43 => :lose_contact
     44 | 45 => :regain_contact
     46 | 47 => :replace_passes(draw_passes(edit rng))
+    48..=51 => :replace_passes(draw_revision(edit rng, model))
     else => :cancel(rng.below(4) == 0)
   }
 }
@@ -332,6 +363,13 @@ pub fn written(steps: [ModelStep]) -> List<Step> {
     safe_before: step.is_safe,
     reading: step.asks.question(steps.size),
     next: name_of(step.next, steps.size),
+  })
+}
+
+// The passes as an engineer would send them. `stamp` gives each second's moment.
+pub fn written_passes(passes: [ModelPass], stamp: fn(Int) -> Moment) -> List<Pass> {
+  passes.map(pass => {
+    Pass { station: "station {pass.station}", start: stamp(pass.start), end: stamp(pass.end) }
   })
 }
 
@@ -407,7 +445,8 @@ test "advice and forecasts agree with the model, whatever operators and timetabl
 fn compare_one_run(edit rng: random.Rng) {
   var model = Model { steps: draw_steps(edit rng), passes: draw_passes(edit rng) }
   procedure = Procedure.new("Drawn", written(model.steps))
-  var timetable = timetable_of(model.passes), progress = Progress.new(at(0))
+  var timetable = Timetable.new(), progress = Progress.new(at(0))
+  timetable.replace_passes(written_passes(model.passes, at), at(0))
 
   for _ in 0..60 {
     now = at(model.now)
@@ -443,7 +482,7 @@ fn make_in_code(
     :wait_until(_) => {}
     :lose_contact => timetable.lose_contact(now)
     :regain_contact => timetable.regain_contact()
-    :replace_passes(passes) => timetable.replace_passes(passes_of(passes))
+    :replace_passes(passes) => timetable.replace_passes(written_passes(passes, at), now)
   }
 
   if move is :lose_contact | :regain_contact | :replace_passes(_) {

@@ -8,10 +8,11 @@ import random
 import time
 import server/scenarios { move_clock, power_loss, Reply, start, TestClient }
 import ./forecast { Forecast }
-import ./model { draw_move, draw_passes, draw_steps, Model, Move, written }
+import ./model {
+  draw_move, draw_passes, draw_steps, Model, ModelPass, Move, written, written_passes,
+}
 import ./scenes { add_satellite, jump_to, member, moment, procedure_json, with_server }
 import ./steps { Step }
-import ./timetable { Pass }
 
 with scenarios
 
@@ -27,10 +28,8 @@ fn in_whole_minutes(sent: Str) -> Text {
     .join("\"")
 }
 
-fn passes_json(spans: [(Int, Int)]) -> Text {
-  passes =
-    spans.map(((first, end)) => Pass { station: "Troll", start: stamp(first), end: stamp(end) })
-  json.object().put("passes", passes).finish()
+fn passes_json(passes: [ModelPass]) -> Text {
+  json.object().put("passes", written_passes(passes, stamp)).finish()
 }
 
 // The run is the second of its rollout. The first is on a satellite with another timetable.
@@ -65,7 +64,8 @@ fn Served.send(self, move: Move, model: Model) -> Reply? {
       ("cancel", json.object().put("reason", "Drawn.").put("made_safe", made_safe))
     :lose_contact => return @engineer.post("/satellites/boreal/contact/lost", "")
     :regain_contact => return @engineer.post("/satellites/boreal/contact/regained", "")
-    :replace_passes(spans) => return @engineer.put("/satellites/boreal/passes", passes_json(spans))
+    :replace_passes(passes) =>
+      return @engineer.put("/satellites/boreal/passes", passes_json(passes))
     :wait_until(minute) => {
       move_clock((minute - model.now) * 1m)
       return none

@@ -5,13 +5,10 @@ import ./timetable { Pass, Timetable }
 
 pub fn at(seconds: Int) -> Moment { Moment.from_seconds(seconds) }
 
-pub fn passes_of(spans: [(Int, Int)]) -> List<Pass> {
-  spans.map(((start, end)) => Pass { station: "Svalbard", start: at(start), end: at(end) })
-}
-
 pub fn timetable_of(spans: [(Int, Int)]) -> Timetable {
+  passes = spans.map(((start, end)) => Pass { station: "Svalbard", start: at(start), end: at(end) })
   var timetable = Timetable.new()
-  timetable.replace_passes(passes_of(spans))
+  timetable.replace_passes(passes, at(0))
   timetable
 }
 

@@ -89,7 +89,7 @@ fn change_timetable(
   database.write(request, caller, (state, tx) => {
     if not state.satellites.has(name) { fail error.not_found() }
     state.edit_timetable(name, tx.now, timetable => match change {
-      :replace(passes) => timetable.replace_passes(passes)
+      :replace(passes) => timetable.replace_passes(passes, tx.now)
       :lose_contact => timetable.lose_contact(tx.now)
       :regain_contact => timetable.regain_contact()
     })

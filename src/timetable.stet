@@ -25,17 +25,42 @@ pub spec fn Pass.has_room(self, begin: Moment, length: Duration) -> Bool {
   @start <= begin and begin + length < @end
 }
 
-// Whether it is in some pass that hasn't been given up.
+// Whether a report of lost contact keeps this pass from being used.
+pub spec fn Timetable.gives_up(self, pass: Pass) -> Bool {
+  @lost_at is some(lost_at) and pass.start <= lost_at
+}
+
+// Whether some pass that hasn't been given up has room for that work.
 pub spec fn Timetable.has_room(self, begin: Moment, length: Duration) -> Bool {
-  any pass in @passes {
-    pass.has_room(begin, length) and not (@lost_at is some(lost_at) and pass.start <= lost_at)
-  }
+  any pass in @passes { pass.has_room(begin, length) and not @gives_up(pass) }
 }
 
 pub spec fn Timetable.is_in_contact(self, now: Moment) -> Bool { @has_room(now, 0s) }
 
-pub fn Timetable.replace_passes(edit self, passes: [Pass]) {
+// Whether the satellite is over this station, but every pass there has been given up.
+pub spec fn Timetable.is_lost_over(self, station: Str, now: Moment) -> Bool {
+  any pass in @passes { pass.station == station and pass.has_room(now, 0s) }
+    and every pass in @passes {
+      if pass.station == station and pass.has_room(now, 0s) { @gives_up(pass) }
+    }
+}
+
+pub fn Timetable.replace_passes(edit self, passes: [Pass], now: Moment) {
   claim is_permutation(@passes, passes) and @lost_at == old @lost_at
+  claim every pass: Pass {
+    @gives_up(pass)
+      == ((old self).gives_up(pass)
+        or (pass.start <= now and (old self).is_lost_over(pass.station, now)))
+  }
+
+  // Only a station that had no pass in progress can bring contact that wasn't there.
+  claim if @is_in_contact(now) and not (old self).is_in_contact(now) {
+    any pass in passes {
+      pass.has_room(now, 0s) and every earlier in old @passes {
+        earlier.station != pass.station or not earlier.has_room(now, 0s)
+      }
+    }
+  }
 
   @passes = passes.sorted_by(pass => pass.start)
 }
