@@ -40,6 +40,8 @@ SPEC.md is silent on these. Each says what the service does until the owner deci
   step began until now, that contact counts as lost.
 - Reporting lost contact gives up the passes in progress, until it's reported regained. A step that
   had begun still has to be verified, and what's left of its stretch has to fit again.
+- If a new timetable comes during a pass that was given up, any pass in it that has already started
+  over that station is given up too, unless the station had another that could be used.
 - A step may be confirmed sooner or later than its duration, as long as its contact lasts.
 - Verifying needs contact. A step that's verified as not done is taken to have had no effect, and its
   wait isn't served again.

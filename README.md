@@ -115,6 +115,8 @@ write safely, send it with an `idempotency-key` header.
 - After a new timetable, a contact that hadn't ended lasts just as long as one pass covers it from
   when the last step began. Reporting lost contact gives up no later pass, and regaining it brings
   every pass back.
+- A pass that's lost and still in progress stays lost if a new timetable lists it over the same
+  station, with any start up to the present.
 
 **Proved of every route,** including any that's added later:
 - A run starts at the first step of its rollout's procedure, and never goes back or changes its

@@ -13,6 +13,9 @@ pub Pass is Json
 pub type Timetable {
   pub readonly passes: List<Pass> = [],
   pub readonly lost_at: Moment? = none,  // No pass that had started by then can be used.
+
+  // The same for one station, if its lost pass was still in progress when a new timetable came.
+  pub readonly still_lost_at: Map<Text, Moment> = Map(),
 }
   claim every i in 1..@passes.size { @passes[i - 1].start <= @passes[i].start }
 
@@ -27,7 +30,8 @@ pub spec fn Pass.has_room(self, begin: Moment, length: Duration) -> Bool {
 
 // Whether a report of lost contact keeps this pass from being used.
 pub spec fn Timetable.gives_up(self, pass: Pass) -> Bool {
-  @lost_at is some(lost_at) and pass.start <= lost_at
+  lost_at = @lost_at else return false
+  pass.start <= lost_at or (@still_lost_at.get(pass.station) is some(later) and pass.start <= later)
 }
 
 // Whether some pass that hasn't been given up has room for that work.
@@ -45,6 +49,8 @@ pub spec fn Timetable.is_lost_over(self, station: Str, now: Moment) -> Bool {
     }
 }
 
+// The new timetable may list a lost pass with a later start, as one that's predicted from now on
+// does. So such a pass is known by its station.
 pub fn Timetable.replace_passes(edit self, passes: [Pass], now: Moment) {
   claim is_permutation(@passes, passes) and @lost_at == old @lost_at
   claim every pass: Pass {
@@ -62,7 +68,32 @@ pub fn Timetable.replace_passes(edit self, passes: [Pass], now: Moment) {
     }
   }
 
+  lost = @still_lost(now)
+  for at, pass in lost {
+    invariant @lost_at == old @lost_at
+    invariant every other: Pass {
+      @gives_up(other)
+        == ((old self).gives_up(other)
+          or (other.start <= now and any done in 0..at { lost[done].station == other.station }))
+    }
+
+    @still_lost_at[pass.station] = max(@still_lost_at.get(pass.station) else now, now)
+  }
+
   @passes = passes.sorted_by(pass => pass.start)
+}
+
+// The passes in progress over the stations that have no usable one.
+fn Timetable.still_lost(self, now: Moment) -> List<Pass> {
+  claim every pass in result { @is_lost_over(pass.station, now) }
+  claim every pass in @passes {
+    if pass.has_room(now, 0s) and @is_lost_over(pass.station, now) { result.has(pass) }
+  }
+
+  usable = @passes.filter(pass => pass.start <= now < pass.end and not @is_lost(pass))
+  @passes.filter(pass => {
+    pass.start <= now < pass.end and not usable.any(other => other.station == pass.station)
+  })
 }
 
 // Gives up the passes that are in progress. Later ones are used as usual.
@@ -76,6 +107,7 @@ pub fn Timetable.lose_contact(edit self, now: Moment) {
   }
 
   @lost_at = now
+  @still_lost_at = Map()
 }
 
 // Every pass can be used again.
@@ -88,10 +120,12 @@ pub fn Timetable.regain_contact(edit self) {
   }
 
   @lost_at = none
+  @still_lost_at = Map()
 }
 
 fn Timetable.is_lost(self, pass: Pass) -> Bool {
-  @lost_at is some(lost_at) and pass.start <= lost_at
+  @lost_at is some(lost_at)
+    and pass.start <= max(lost_at, @still_lost_at.get(pass.station) else lost_at)
 }
 
 // The end of the pass in progress. If there are several, it's that of the one that lasts longest.

@@ -34,3 +34,21 @@ test "a lost pass isn't used until contact is regained, but a later one is" {
   timetable.regain_contact()
   expect timetable.contact_end(at(130)) == at(200)
 }
+
+fn over(station: Str, start: Int, end: Int) -> Pass {
+  Pass { station, start: at(start), end: at(end) }
+}
+
+test "a new timetable keeps a lost station lost, but not another station or a later pass" {
+  var timetable = timetable_of([(0, 900)])
+  timetable.lose_contact(at(50))
+  for now in [200, 300] {
+    revised = [over("Svalbard", now, 900), over("Troll", now, 700), over("Svalbard", 1000, 1100)]
+    timetable.replace_passes(revised, at(now))
+    expect timetable.contact_end(at(now)) == at(700)
+    expect timetable.first_slot(at(700), 0s) == at(1000)
+  }
+
+  timetable.regain_contact()
+  expect timetable.contact_end(at(300)) == at(900)
+}
