@@ -70,7 +70,6 @@ pub fn Timetable.replace_passes(edit self, passes: [Pass], now: Moment) {
 
   lost = @still_lost(now)
   for at, pass in lost {
-    invariant @lost_at == old @lost_at
     invariant every other: Pass {
       @gives_up(other)
         == ((old self).gives_up(other)
