@@ -14,6 +14,28 @@ SPEC.md is silent on these. Each says what the service does until the owner deci
 - **May a run be given up short of a safe point?** Only by an engineer who states that the spacecraft
   has been made safe in some other way. That's logged, and taken on trust.
 - **May a procedure loop?** No. A loop has no longest branch, so branches only lead to later steps.
+- **Should a stretch survive a new timetable that lists its pass from the present on?** It doesn't,
+  since the timetable no longer shows contact when the last step began. An open step has to be
+  verified, and a stretch that has fallen behind is held, unsafe, though the link is still up. So list
+  a pass in progress with its real start. The alternative is to take a pass over the same station as
+  the same contact.
+- **When is a pass in a new timetable the one that was reported lost?** Passes have no ids, so it goes
+  by the time and the station, as below. One that starts after the report can be used if it hasn't
+  started yet, if its station has a new name, or if a timetable in between left it out.
+- **What's the forecast for a stretch that has fallen behind?** Only a bound, and the forecast isn't
+  marked as one. `earliest` supposes that the stretch is never cut off, so it may be out of contact, or
+  after the last pass. `latest` supposes that what's left is done again, so it may be null for a run
+  that's sure to finish. Exact times would mean following every way in which it could be cut off.
+- **Should advice name the station?** It doesn't. Where passes overlap, it goes by the one that lasts
+  longest, so an operator on the other has to notice that from `contact_ends`.
+- **May an engineer cancel a run whose satellite will never be heard again?** Not while a step is in
+  progress or unconfirmed, since verifying needs contact. Its rollout's forecast then stays null.
+- **Does a required wait outlast its run?** No, so an engineer can cancel during a wait, and start
+  another run at once.
+- **Is a run that was canceled as made safe shown as safe?** No. `safe` only goes by its place.
+- **What if the machine's clock is set back?** It's trusted, so waits and passes move with it, and a
+  contact that had ended may go on. After a step back of up to a minute, actions keep the time of the
+  last change until the clock catches up. So they may be accepted while a read says to hold.
 
 ## Rules that must always hold
 1. A stretch of steps begins only if its longest branch reaches a safe point before contact ends.
@@ -33,7 +55,7 @@ SPEC.md is silent on these. Each says what the service does until the owner deci
 ## Other rules
 - One server is one team's, and every member sees everything. Only admins add members. They may remove
   each other, but not themselves. To change someone's role, remove them and add them again.
-- The machine's clock is trusted. If it's set forward or back, waits and passes move with it.
+- If the machine's clock is set forward, waits and passes move with it.
 - A pass includes its start but not its end. Each satellite's timetable is taken as given, so two
   satellites never compete for a station or an operator.
 - A new timetable replaces the old one whole. If none of its passes covers the time from when the last
@@ -45,13 +67,11 @@ SPEC.md is silent on these. Each says what the service does until the owner deci
 - A step may be confirmed sooner or later than its duration, as long as its contact lasts.
 - Verifying needs contact. A step that's verified as not done is taken to have had no effect, and its
   wait isn't served again.
-- A first step's wait counts from the start of the rollout. No wait carries over to another run.
+- A first step's wait counts from the start of the rollout.
 - A procedure is refused if it has a step that can't be reached, or a branch that no reading could
   take. It can't be edited or deleted, so a revision is a new procedure.
 - A number has at most six decimal places. One that equals a limit isn't below or above it, and one
   outside `min` to `max` is refused.
 - A rollout starts on all of its satellites or on none, even if their timetables have no room for it.
   Its forecast leaves out canceled runs, and is null if all were canceled.
-- A run can't be canceled while a step is in progress or unconfirmed.
-- A forecast takes verifying to need no time. For a stretch that has fallen behind it's only a bound:
-  `earliest` supposes that it's never cut off, and `latest` that what's left of it is done again.
+- A forecast takes verifying to need no time.

@@ -69,7 +69,8 @@ and `attempt`, whether the spacecraft is `safe` to leave, a `forecast`, and `adv
 | `finished`, `canceled` | Has nothing more to do |
 
 A forecast has the `earliest` and `latest` finish over all branches, if each step takes its stated
-time and begins as soon as it may. A null means that the timetable runs out first.
+time and begins as soon as it may. A null means that the timetable runs out first. Once a stretch has
+fallen behind its pass, they're only bounds: `earliest` may be too soon, and `latest` too late or null.
 
 ## Routes
 
@@ -102,21 +103,22 @@ write safely, send it with an `idempotency-key` header.
 **Proved,** of the code that advises and moves one run, for any procedure, timetable and time:
 - A reading is accepted exactly when it's one that the step asks for, and leads to the step that the
   engineer named for it. A new procedure has no branch that no reading could take.
-- A stretch begins only if every branch of it reaches a safe point before the pass ends. The time
-  that it's allowed is exactly its longest branch's.
+- A stretch begins only if every branch of it reaches a safe point before the pass ends, supposing that
+  each step begins at once and takes its stated time. It's allowed exactly its longest branch's time.
 - A step is begun, confirmed or verified only during a pass that hasn't been reported lost.
 - A step is offered exactly when its wait is over and its stretch fits or is under way.
 - A step that has begun is confirmed only in the contact that it began in. After that, only verifying
   it lets it be repeated or passed. Canceling can't, and nor can a new timetable.
-- While a stretch's contact lasts, only a required wait holds it.
+- While a stretch's contact lasts, only a required wait holds it. A new timetable can end that
+  contact, as below.
 - A hold gives the true `reason`, and its `until` is the first moment at which there's something to
   do. `contact_ends` and `safe_point_by` are exact, and `at_risk` is set exactly when the longest
   branch no longer fits.
 - After a new timetable, a contact that hadn't ended lasts just as long as one pass covers it from
-  when the last step began. Reporting lost contact gives up no later pass, and regaining it brings
-  every pass back.
-- A pass that's lost and still in progress stays lost if a new timetable lists it over the same
-  station, with any start up to the present.
+  when the last step began.
+- Reporting lost contact gives up no later pass, and regaining it brings every pass back.
+- A new timetable can't bring back a lost pass in progress by listing it from the present on, unless
+  its station has another pass in progress that wasn't lost.
 
 **Proved of every route,** including any that's added later:
 - A run starts at the first step of its rollout's procedure, and never goes back or changes its
