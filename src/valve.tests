@@ -1,0 +1,131 @@
+// Scenes of the shortest stretch that can be left unsafe: a valve is opened and then closed, in
+// 30 s each. Each scene starts with one pass, over Svalbard from 0 to 600.
+import json
+import server/scenarios { power_loss, Reply, start }
+import ./samples { step }
+import ./scenes { Desk, jump_to, member, moment, procedure_json, with_server }
+import ./timetable { Pass }
+
+with scenarios
+
+data Valve { desk: Desk, rollout: Text }
+
+fn with_valve(scene: fn(Valve)) {
+  with_server(() => {
+    ann = member("ann", "engineer")
+    expect ann.post("/satellites", `{"name":"aurora"}`).status() == 201
+    steps = procedure_json([step("open", 30), step("close", 30)])
+    id = ann.post("/procedures", steps).text_at("id")
+    started = ann.post("/rollouts", "\{\"procedure\":\"{id}\",\"satellites\":[\"aurora\"]}")
+    desk = Desk { client: ann, run: started.text_at("runs.0.id") }
+    valve = Valve { desk, rollout: started.text_at("id") }
+    valve.upload(0, [("Svalbard", 0, 600)])
+    scene(valve)
+  })
+}
+
+// Moves the clock on to that second, unless it's there already.
+fn Valve.at(self, now: Int) -> Desk {
+  if Moment.from_ms(scenarios.checkpoint().at) < moment(now) { jump_to(moment(now)) }
+  @desk
+}
+
+fn Valve.act(self, now: Int, action: Str, name: Str) {
+  expect @at(now).send(action, name).status() == 200
+}
+
+fn Valve.upload(self, now: Int, listed: [(Str, Int, Int)]) {
+  passes =
+    listed.map(((station, from, to)) => Pass { station, start: moment(from), end: moment(to) })
+  (client, body) = (@at(now).client, json.object().put("passes", passes).finish())
+  expect client.put("/satellites/aurora/passes", body).status() == 200
+  expect client.get("/satellites/aurora/passes").json_at("passes") == json.encode(passes)
+}
+
+// `news` is "lost" or "regained".
+fn Valve.report(self, now: Int, news: Str) {
+  expect @at(now).client.post("/satellites/aurora/contact/{news}", "").status() == 200
+}
+
+fn Valve.advice(self, now: Int) -> Text { @at(now).show().json_at("advice") }
+
+fn due(action: Str, contact_ends: Int) -> Text {
+  json.object().put("action", action).put("contact_ends", moment(contact_ends)).finish()
+}
+
+fn unconfirmed(until: Int?) -> Text {
+  hold = json.object().put("action", "hold").put("reason", "unconfirmed")
+  hold.put("until", until.map(moment)).finish()
+}
+
+// Requests take time, so this rounds down.
+fn second_at(reply: Reply, path: Str) -> Int? {
+  json.decode<Moment?>(reply.json_at(path)).map(when => (when - moment(0)).seconds())
+}
+
+test "a step's contact lasts through restarts and timetables that list what's left of its pass" {
+  with_valve(valve => {
+    valve.act(100, "begin", "open")
+    valve.upload(110, [("Svalbard", 110, 700)])
+    expect valve.advice(110) == due("confirm", 700)
+    power_loss()
+    start([])
+    valve.upload(120, [("Svalbard", 120, 500)])
+    expect valve.advice(120) == due("confirm", 500)
+    valve.act(130, "confirm", "open")
+  })
+}
+
+test "a stretch that has fallen behind goes on through a fresh prediction of its pass" {
+  with_valve(valve => {
+    valve.act(500, "begin", "open")
+    valve.act(575, "confirm", "open")
+    valve.upload(580, [("Svalbard", 580, 600)])
+    shown = valve.at(580).show()
+    expect shown.text_at("advice.action") == "begin" and shown.json_at("advice.at_risk") == "true"
+    expect second_at(shown, "advice.contact_ends") == 600
+    expect second_at(shown, "advice.safe_point_by") == 610
+    valve.act(580, "begin", "close")
+    expect valve.at(595).send("confirm", "close").text_at("advice.action") == "finished"
+  })
+}
+
+test "a pass that started after the step did doesn't take over its contact" {
+  with_valve(valve => {
+    valve.upload(0, [("Svalbard", 0, 600), ("Troll", 105, 900)])
+    valve.act(100, "begin", "open")
+    valve.upload(110, [("Svalbard", 110, 600), ("Troll", 110, 900)])
+    expect valve.advice(110) == due("confirm", 600)
+    valve.upload(120, [("Troll", 120, 900)])
+    expect valve.advice(120) == due("verify", 900)
+  })
+}
+
+test "a timetable in which the pass has yet to start ends the contact" {
+  with_valve(valve => {
+    valve.act(100, "begin", "open")
+    valve.upload(110, [("Svalbard", 115, 600)])
+    expect valve.advice(110) == unconfirmed(115)
+    expect valve.advice(115) == due("verify", 600)
+  })
+}
+
+test "a fresh prediction doesn't bring back a contact that was reported lost" {
+  with_valve(valve => {
+    valve.act(100, "begin", "open")
+    valve.report(105, "lost")
+    valve.upload(110, [("Svalbard", 110, 600)])
+    expect valve.advice(110) == unconfirmed(none)
+    valve.report(120, "regained")
+    expect valve.advice(120) == due("verify", 600)
+    expect valve.at(120).send("confirm", "open").text_at("error") == "unconfirmed"
+  })
+}
+
+test "a fresh prediction doesn't bring back a contact that has just ended" {
+  with_valve(valve => {
+    valve.act(500, "begin", "open")
+    valve.upload(600, [("Svalbard", 600, 900)])
+    expect valve.advice(600) == due("verify", 900)
+  })
+}
