@@ -70,7 +70,7 @@ pub data Model {
   passed_at: Int = 0,
   is_open: Bool = false,  // a step has begun, and hasn't been confirmed or verified
   began_at: Int = 0,
-  is_linked: Bool = false,  // contact hasn't broken since then
+  carriers: List<ModelPass> = [],  // the passes that still carry that step's contact
   attempt: Int = 1,
   canceled_at: Int? = none,
 }
@@ -109,11 +109,22 @@ fn Model.replace_passes(edit self, passes: [ModelPass]) {
   }
 
   @passes = passes
+  if not @is_linked() { return }
+  @carriers = @usable_passes().filter(pass => {
+    pass.start <= @began_at or @carriers.any(carrier => carrier.station == pass.station)
+  })
 }
+
+fn Model.usable_passes(self) -> List<ModelPass> {
+  @passes.filter(pass => pass.start <= @now < pass.end and not @is_lost(pass))
+}
+
+// Whether contact hasn't broken since the last step began.
+fn Model.is_linked(self) -> Bool { not @carriers.is_empty() }
 
 fn Model.may_begin(self, time: Int) -> Bool {
   if time < @passed_at + @steps[@place].wait { return false }
-  if not @is_safe(@place) and @is_linked and @covers(@began_at, time) { return true }
+  if not @is_safe(@place) and @carriers.any(pass => time < pass.end) { return true }
   @branches(@place).all(length => @covers(time, time + length))
 }
 
@@ -121,7 +132,7 @@ fn Model.may_begin(self, time: Int) -> Bool {
 fn Model.advice(self) -> (Text, Int?) {
   if @canceled_at is not none { return ("canceled", none) }
   if @place == @steps.size { return ("finished", none) }
-  if @is_open and @is_linked { return ("confirm", none) }
+  if @is_open and @is_linked() { return ("confirm", none) }
   for time in @now..horizon {
     is_possible = if @is_open { @covers(time, time) } else { @may_begin(time) }
     if not is_possible { continue }
@@ -146,7 +157,7 @@ pub fn Model.advice_json(self, stamp: fn(Int) -> Moment) -> Text {
   whole_advice = match action {
     "finished" => sent.put("at", stamp(@passed_at))
     "canceled" => sent.put("at", @canceled_at.map(time => stamp(time)))
-    "confirm" => sent.put("contact_ends", stamp(@contact_ends(@began_at)))
+    "confirm" => sent.put("contact_ends", @carriers.map(pass => stamp(pass.end)).max())
     "verify" => sent.put("contact_ends", stamp(@contact_ends(@now)))
     "hold" => sent.put("reason", @hold_reason()).put("until", until.map(time => stamp(time)))
     else => {
@@ -167,15 +178,13 @@ fn Model.hold_reason(self) -> Text {
   if @covers(@now, @now) { "too_little_time" } else { "no_contact" }
 }
 
-fn Model.check_link(edit self) { @is_linked = @is_linked and @covers(@began_at, @now) }
-
 fn Model.move_to(edit self, time: Int) {
   @now = time
-  @check_link()
+  @carriers.retain(pass => time < pass.end)
 }
 
 fn Model.begin(edit self) {
-  self = Model { ..self, is_open: true, began_at: @now, is_linked: true }
+  self = Model { ..self, is_open: true, began_at: @now, carriers: @usable_passes() }
 }
 
 fn Model.pass(edit self, place: Int) {
@@ -231,13 +240,11 @@ pub fn Model.make(edit self, move: Move) {
       @pass(@steps[@place].after(answer) else panic("that's refused"))
     :verify_not_done => self = Model { ..self, is_open: false, attempt: @attempt + 1 }
     :cancel(_) => @canceled_at = @now
-    :wait_until(time) => @now = time
-    :lose_contact => @lost_at = List.filled(stations, @now)
+    :wait_until(time) => @move_to(time)
+    :lose_contact => self = Model { ..self, lost_at: List.filled(stations, @now), carriers: [] }
     :regain_contact => @lost_at = List.filled(stations, -1)
     :replace_passes(passes) => @replace_passes(passes)
   }
-
-  @check_link()
 }
 
 const unfinished = 1_000_000
@@ -255,9 +262,9 @@ fn Model.finishes(self, edit times: List<Int>, edit cut_off: Int) {
     else => next.is_open = false
   }
 
-  if @is_linked and not next.is_linked and (@is_open or not @is_safe(@place)) { cut_off += 1 }
+  if @is_linked() and not next.is_linked() and (@is_open or not @is_safe(@place)) { cut_off += 1 }
   (action, _) = @advice()
-  is_passed = action == "verify" or (action == "confirm" and next.is_linked)
+  is_passed = action == "verify" or (action == "confirm" and next.is_linked())
   if not is_passed or action == "verify" { next.finishes(edit times, edit cut_off) }
   if not is_passed { return }
   for to in @steps[@place].exits {
@@ -324,7 +331,8 @@ pub fn draw_passes(edit rng: random.Rng) -> List<ModelPass> {
   })
 }
 
-// The same passes, predicted again. Each starts a little sooner or later, or is cut to start now.
+// The same passes, predicted again. Each starts and ends a little sooner or later, and may be cut
+// to start now.
 fn draw_revision(edit rng: random.Rng, model: Model) -> List<ModelPass> {
   revised = model.passes.map(pass => ModelPass {
     ..pass,
@@ -333,9 +341,10 @@ fn draw_revision(edit rng: random.Rng, model: Model) -> List<ModelPass> {
     } else {
       max(pass.start + rng.below(5) - 2, 0)
     },
+    end: pass.end + rng.below(5) - 2,
   })
 
-  revised.filter(pass => pass.start < pass.end)
+  revised.filter(pass => pass.start < pass.end <= horizon)
 }
 
 // Cancels are rare, so that most runs get far.
@@ -426,7 +435,10 @@ pub fn Model.check_forecast(self, found: Forecast?, seconds: fn(Moment) -> Int) 
 }
 
 fn Model.is_behind(self) -> Bool {
-  if @place == @steps.size or not @is_linked or (@is_safe(@place) and not @is_open) { return false }
+  if @place == @steps.size or not @is_linked() or (@is_safe(@place) and not @is_open) {
+    return false
+  }
+
   step = @steps[@place]
   begin = if @is_open {
     max(@began_at, @now - step.duration)
@@ -434,7 +446,7 @@ fn Model.is_behind(self) -> Bool {
     max(@now, @passed_at + step.wait)
   }
 
-  @branches(@place).any(length => not @covers(@began_at, begin + length))
+  @branches(@place).any(length => @carriers.all(pass => pass.end <= begin + length))
 }
 
 test "advice and forecasts agree with the model, whatever operators and timetables do" (seed: u64) {
@@ -463,6 +475,39 @@ fn compare_one_run(edit rng: random.Rng) {
     } else {
       expect make_in_code(move, edit progress, procedure, edit timetable, now) fails _
     }
+  }
+}
+
+// This doesn't go by the model's rule for contact, so it can't share a mistake in that. The model
+// only draws the moves.
+test "a run goes the same way if its passes are cut to start now after every move" (seed: u64) {
+  var rng = random.new(seed)
+  for _ in 0..10 { compare_with_refreshed_twin(edit rng) }
+}
+
+fn compare_with_refreshed_twin(edit rng: random.Rng) {
+  var model = Model { steps: draw_steps(edit rng), passes: draw_passes(edit rng) }
+  procedure = Procedure.new("Drawn", written(model.steps))
+  var timetable = Timetable.new(), progress = Progress.new(at(0))
+  timetable.replace_passes(written_passes(model.passes, at), at(0))
+  var refreshed = copy timetable, twin = copy progress
+
+  for _ in 0..60 {
+    if model.is_over() { break }
+    move = draw_move(edit rng, model)
+    if move is :lose_contact | :replace_passes(_) or model.refusal(move) is not none { continue }
+    make_in_code(move, edit progress, procedure, edit timetable, at(model.now))
+    make_in_code(move, edit twin, procedure, edit refreshed, at(model.now))
+    model.make(move)
+
+    now = at(model.now)
+    left = model.passes.filter(pass => model.now < pass.end)
+    cut = left.map(pass => ModelPass { ..pass, start: max(pass.start, model.now) })
+    make_in_code(:replace_passes(cut), edit twin, procedure, edit refreshed, now)
+    expect guidance.of(twin, procedure, refreshed, now)
+      == guidance.of(progress, procedure, timetable, now)
+    expect forecast.of(twin, procedure, refreshed, now)
+      == forecast.of(progress, procedure, timetable, now)
   }
 }
 
