@@ -14,11 +14,6 @@ SPEC.md is silent on these. Each says what the service does until the owner deci
 - **May a run be given up short of a safe point?** Only by an engineer who states that the spacecraft
   has been made safe in some other way. That's logged, and taken on trust.
 - **May a procedure loop?** No. A loop has no longest branch, so branches only lead to later steps.
-- **Should a stretch survive a new timetable that lists its pass from the present on?** It doesn't,
-  since the timetable no longer shows contact when the last step began. An open step has to be
-  verified, and a stretch that has fallen behind is held, unsafe, though the link is still up. So list
-  a pass in progress with its real start. The alternative is to take a pass over the same station as
-  the same contact.
 - **When is a pass in a new timetable the one that was reported lost?** Passes have no ids, so it goes
   by the time and the station, as below. One that starts after the report can be used if it hasn't
   started yet, if its station has a new name, or if a timetable in between left it out.
@@ -51,6 +46,10 @@ SPEC.md is silent on these. Each says what the service does until the owner deci
 9. A run that's finished or canceled never starts again.
 10. A run's log has an entry for each step that's begun, confirmed or verified, and for a cancel. It
     has no others, and is never rewritten.
+11. A new timetable that still shows the pass in progress, usable and over the same station, never
+    interrupts a step or a stretch.
+12. Once a step's contact has ended or been reported lost, no timetable lets it be confirmed, repeated
+    or passed without verifying it.
 
 ## Other rules
 - One server is one team's, and every member sees everything. Only admins add members. They may remove
@@ -58,8 +57,11 @@ SPEC.md is silent on these. Each says what the service does until the owner deci
 - If the machine's clock is set forward, waits and passes move with it.
 - A pass includes its start but not its end. Each satellite's timetable is taken as given, so two
   satellites never compete for a station or an operator.
-- A new timetable replaces the old one whole. If none of its passes covers the time from when the last
-  step began until now, that contact counts as lost.
+- The usable passes in progress when a step begins *carry* its contact, which ends when the last of
+  them does. Regaining a pass that was lost at the time doesn't add it to them.
+- A new timetable replaces the old one whole. While the contact lasts, a usable pass in progress in it
+  carries the contact on if it covers the time since the last step began, or is over the same station
+  as a pass that was still carrying it. If none does, the contact is lost.
 - Reporting lost contact gives up the passes in progress, until it's reported regained. A step that
   had begun still has to be verified, and what's left of its stretch has to fit again.
 - If a new timetable comes during a pass that was given up, any pass in it that has already started

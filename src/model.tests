@@ -504,6 +504,14 @@ fn compare_with_refreshed_twin(edit rng: random.Rng) {
     left = model.passes.filter(pass => model.now < pass.end)
     cut = left.map(pass => ModelPass { ..pass, start: max(pass.start, model.now) })
     make_in_code(:replace_passes(cut), edit twin, procedure, edit refreshed, now)
+
+    // Any new timetable joins passes that overlap at one station, even if it's the same as before.
+    overhead = model.usable_passes().map(pass => pass.station)
+    if Set.of(overhead).size < overhead.size {
+      make_in_code(:replace_passes(model.passes), edit progress, procedure, edit timetable, now)
+      model.make(:replace_passes(model.passes))
+    }
+
     expect guidance.of(twin, procedure, refreshed, now)
       == guidance.of(progress, procedure, timetable, now)
     expect forecast.of(twin, procedure, refreshed, now)
@@ -518,6 +526,7 @@ fn make_in_code(
   edit timetable: Timetable,
   now: Moment,
 ) {
+  before = timetable
   match move {
     :begin => progress.begin(procedure, timetable, now)
     :confirm(answer) => progress.confirm(procedure, timetable, now, answer.reading())
@@ -530,7 +539,7 @@ fn make_in_code(
     :replace_passes(passes) => timetable.replace_passes(written_passes(passes, at), now)
   }
 
-  if move is :lose_contact | :regain_contact | :replace_passes(_) {
-    progress.follow_timetable(timetable, now)
+  if move is :lose_contact | :replace_passes(_) {
+    progress.follow_timetable(before, timetable, now)
   }
 }

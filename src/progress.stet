@@ -7,7 +7,7 @@ import server/store
 import ./procedure { Procedure }
 import ./readings { Reading }
 import ./steps { leads_to, Step }
-import ./timetable { Timetable }
+import ./timetable { Pass, Timetable }
 
 // A step stays `begun` until it's confirmed or verified.
 pub type Phase = waiting | begun | finished | canceled(Moment)
@@ -19,6 +19,9 @@ pub type Progress {
   pub readonly repeats: Int = 0,  // how many times this step has been verified as not done
   pub readonly began_at: Moment,  // when a step last began
   pub readonly contact_ends: Moment? = none,  // the end of the contact in which it did
+
+  // The passes that have carried that contact since the last begin or new timetable.
+  pub readonly carriers: List<Pass> = [],
 }
   // Nothing else passes a step, restarts a wait or forgets that a step began.
   claim every method except [confirm, verify] {
@@ -27,8 +30,10 @@ pub type Progress {
       and @arrived_at == old @arrived_at
       and if (old @phase) is :begun { @phase == old @phase }
   }
-  // Nothing else moves the end of a step's contact.
-  claim every method except [begin, follow_timetable] { @contact_ends == old @contact_ends }
+  // Nothing else changes a step's contact.
+  claim every method except [begin, follow_timetable] {
+    @contact_ends == old @contact_ends and @carriers == old @carriers
+  }
   // Nothing else begins a step.
   claim every method except [begin] {
     @began_at == old @began_at and if @phase is :begun { @phase == old @phase }
@@ -76,6 +81,14 @@ pub fn Progress.is_same_contact(self, now: Moment) -> Bool {
   claim result == (now < (@contact_ends else now))
 
   @contact_ends is some(end) and now < end
+}
+
+// Whether this pass still carries that contact. A run that was saved before `carriers` was added
+// has none, and its contact is carried by the timetable's passes from when its step began.
+pub spec fn Progress.is_carried_by(self, pass: Pass, timetable: Timetable, now: Moment) -> Bool {
+  @is_same_contact(now)
+    and now < pass.end
+    and if @carriers.is_empty() { timetable.can_use(pass, @began_at) } else { @carriers.has(pass) }
 }
 
 // `begin`, `confirm` and `verify` hold the time at which contact ends. A hold has no `until` if the
@@ -195,6 +208,12 @@ pub fn Progress.begin(edit self, procedure: Procedure, timetable: Timetable, now
     @phase is :begun and @began_at == now and @contact_ends == timetable.contact_end(now)
   }
 
+  claim if succeeds {
+    every pass: Pass {
+      @is_carried_by(pass, timetable, now) == timetable.can_use(pass, now)
+    }
+  }
+
   claim if fails { self == old self }
 
   advice = @advise(procedure, timetable, now)
@@ -202,6 +221,7 @@ pub fn Progress.begin(edit self, procedure: Procedure, timetable: Timetable, now
   @phase = :begun
   @began_at = now
   @contact_ends = end
+  @carriers = timetable.usable_passes(now)
 }
 
 pub fn Progress.confirm(
@@ -283,20 +303,36 @@ pub fn Progress.cancel(edit self, procedure: Procedure, now: Moment, was_made_sa
   @phase = :canceled(now)
 }
 
-// Call this whenever the timetable changes. The contact in which a step began may get shorter or
-// longer, but once it has ended, nothing brings it back.
-pub fn Progress.follow_timetable(edit self, timetable: Timetable, now: Moment) {
-  claim self == Progress { ..old self, contact_ends: @contact_ends }
+// Whether this pass of a new timetable carries on the contact that the run had under `before`.
+spec fn Progress.is_carried_on_by(
+  self,
+  pass: Pass,
+  before: Timetable,
+  timetable: Timetable,
+  now: Moment,
+) -> Bool {
+  if not @is_same_contact(now) or not timetable.can_use(pass, now) { return false }
+  pass.has_room(@began_at, 0s) or any carrier: Pass {
+    @is_carried_by(carrier, before, now) and carrier.station == pass.station
+  }
+}
+
+// Call this when `timetable` replaces `before`, or contact is reported lost. The contact in which a
+// step began may get shorter or longer, but once it has ended, nothing brings it back.
+pub fn Progress.follow_timetable(edit self, before: Timetable, timetable: Timetable, now: Moment) {
+  claim self == Progress { ..old self, contact_ends: @contact_ends, carriers: @carriers }
   claim if not (old self).is_same_contact(now) { @contact_ends is none }
   claim every later: Moment {
-    if later >= @began_at and @is_same_contact(later) { timetable.is_in_contact(later) }
+    if later >= now and @is_same_contact(later) { timetable.is_in_contact(later) }
   }
 
-  // A contact that hadn't ended lasts just as long as one pass covers it without a break.
+  // A contact that hadn't ended lasts just as long as a pass carries it on.
+  claim every pass: Pass {
+    @carriers.has(pass) == (old self).is_carried_on_by(pass, before, timetable, now)
+  }
+
   claim every later: Moment {
-    if later >= @began_at and (old self).is_same_contact(now) {
-      @is_same_contact(later) == timetable.has_room(@began_at, later - @began_at)
-    }
+    @is_same_contact(later) == any pass in @carriers { later < pass.end }
   }
 
   // So nobody has to verify a step, or leave a stretch, while its pass goes on.
@@ -306,12 +342,37 @@ pub fn Progress.follow_timetable(edit self, timetable: Timetable, now: Moment) {
     }
   }
 
-  @contact_ends = if @is_same_contact(now) { timetable.contact_end(@began_at) } else { none }
+  // That holds wherever the new timetable puts the start of that pass.
+  claim every carrier: Pass {
+    every pass in timetable.usable_passes(now) {
+      if (old self).is_carried_by(carrier, before, now) and pass.station == carrier.station {
+        @is_same_contact(now)
+      }
+    }
+  }
+
+  @carriers = @carriers_in(before, timetable, now)
+  @contact_ends = @carriers.map(pass => pass.end).max()
 }
 
-fn Progress.moved_to(self, procedure: Procedure, place: Size, now: Moment) -> Progress {
+// A pass that's predicted from now on no longer reaches back to when the step began, so it's known
+// by its station.
+fn Progress.carriers_in(self, before: Timetable, timetable: Timetable, now: Moment) -> List<Pass> {
+  claim every pass: Pass {
+    result.has(pass) == @is_carried_on_by(pass, before, timetable, now)
+  }
+
+  if not @is_same_contact(now) { return [] }
+  carriers = if @carriers.is_empty() { before.usable_passes(@began_at) } else { @carriers }
+  stations = Set.of(carriers.filter(pass => now < pass.end).map(pass => pass.station))
+  timetable.usable_passes(now).filter(pass => {
+    pass.start <= @began_at < pass.end or stations.has(pass.station)
+  })
+}
+
+fn Progress.moved_to(take self, procedure: Procedure, place: Size, now: Moment) -> Progress {
   phase: Phase = if place == procedure.end() { :finished } else { :waiting }
-  Progress { place, arrived_at: now, phase, began_at: @began_at, contact_ends: @contact_ends }
+  Progress { ..self, place, arrived_at: now, phase, repeats: 0 }
 }
 
 // Whether this is where the reading leads from the step that `before` was at, with the next wait

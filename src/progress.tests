@@ -21,6 +21,12 @@ fn Flight.verify(edit self, now: Int, finding: Finding) {
   @progress.verify(@procedure, @timetable, at(now), finding)
 }
 
+fn Flight.upload(edit self, now: Int, station: Str, end: Int) {
+  before = @timetable
+  @timetable.replace_passes([Pass { station, start: at(now), end: at(end) }], at(now))
+  @progress.follow_timetable(before, @timetable, at(now))
+}
+
 // The heater is confirmed at 30, so its wait ends at 630.
 fn heated(spans: [(Int, Int)]) -> Flight {
   var run = flight(spans)
@@ -107,4 +113,18 @@ test "a step that's verified as not done is repeated once its stretch fits" {
   run.begin(3000)
   run.confirm(3020)
   expect run.progress.attempt() == 1
+}
+
+test "a run that was saved without its carriers keeps its contact over the same station" {
+  var run = flight([(0, 600)])
+  run.progress = Progress {
+    arrived_at: at(0),
+    phase: :begun,
+    began_at: at(100),
+    contact_ends: at(600),
+  }
+
+  (station, due) = each(("Svalbard", Advice.confirm(at(700))), ("Troll", Advice.verify(at(700))))
+  run.upload(110, station, 700)
+  expect run.advice(at(110)) == due
 }

@@ -168,23 +168,6 @@ test "a lost pass stays lost when a new timetable lists what's left of it" {
   })
 }
 
-test "a new timetable moves the end of a step's contact, but can't undo it" {
-  with_server(() => {
-    ann = member("ann", "engineer")
-    desk = open_desk(ann, [(0, 100)])
-    _ = desk.send("begin", "heat")
-    set_passes(ann, "aurora", [(0, 300), (150, 900)])
-    jump_to(moment(200))
-    expect desk.show().json_at("advice.contact_ends") == json.encode(moment(300))
-
-    // The second pass is in progress, but the step didn't begin in it.
-    set_passes(ann, "aurora", [(0, 190), (150, 900)])
-    expect desk.show().text_at("advice.action") == "verify"
-    set_passes(ann, "aurora", [(0, 900)])
-    expect desk.show().text_at("advice.action") == "verify"
-  })
-}
-
 test "whatever fails, an acknowledged step is kept and a retry doesn't pass it twice" {
   with_server(() => {
     desk = open_desk(member("ann", "engineer"), [(0, 3600)])

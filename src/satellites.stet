@@ -88,11 +88,12 @@ fn change_timetable(
 ) -> Response {
   database.write(request, caller, (state, tx) => {
     if not state.satellites.has(name) { fail error.not_found() }
-    state.edit_timetable(name, tx.now, timetable => match change {
-      :replace(passes) => timetable.replace_passes(passes, tx.now)
-      :lose_contact => timetable.lose_contact(tx.now)
-      :regain_contact => timetable.regain_contact()
-    })
+    match change {
+      :replace(passes) =>
+        state.edit_timetable(name, tx.now, it => it.replace_passes(passes, tx.now))
+      :lose_contact => state.edit_timetable(name, tx.now, it => it.lose_contact(tx.now))
+      :regain_contact => state.regain_contact(name)
+    }
 
     http.json_of(200, view(state, name, error.found(state.satellites.get(name)), tx.now))
   })

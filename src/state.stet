@@ -78,12 +78,20 @@ pub fn State.add_to_log(edit self, run: Str, take entry: Entry) {
 
 // Edits a satellite's timetable, and tells its run.
 pub fn State.edit_timetable(edit self, name: Str, now: Moment, change: fn(edit Timetable)) {
-  var timetable = @timetable(name)
+  before = @timetable(name)
+  var timetable = before
   change(edit timetable)
   if @active_run(name) is some((id, _)) {
-    _ = @runs.update(id, run => run.progress.follow_timetable(timetable, now))
+    _ = @runs.update(id, run => run.progress.follow_timetable(before, timetable, now))
   }
 
+  @satellites.put(name, Satellite { timetable })
+}
+
+// The run isn't told, since a pass that was down when its step began doesn't carry its contact.
+pub fn State.regain_contact(edit self, name: Str) {
+  var timetable = @timetable(name)
+  timetable.regain_contact()
   @satellites.put(name, Satellite { timetable })
 }
 
@@ -110,10 +118,11 @@ fn State.replay(self, run: Run, entry: Entry) -> Progress? {
   progress
 }
 
-// Where a run stands once it has been told of its satellite's timetable.
-fn State.with_timetable(self, run: Run, now: Moment) -> Progress? {
+// Where a run stands once it has been told how its satellite's timetable changed since `before`.
+fn State.with_timetable(self, before: State, run: Run, now: Moment) -> Progress? {
+  (was, satellite) = (try before.satellites.get(run.satellite), try @satellites.get(run.satellite))
   var progress = run.progress
-  progress.follow_timetable((try @satellites.get(run.satellite)).timetable, now)
+  progress.follow_timetable(was.timetable, satellite.timetable, now)
   progress
 }
 
@@ -166,10 +175,15 @@ pub State is saved_state.Stored {
       tx.keeps_rule("a run keeps its satellite and its procedure, and never goes back", keeps_place)
     proved require kept_keeps_place
 
-    follows_timetable = satellites.all_changes(before.satellites, (name, _, row) => {
-      (some(satellite), some((_, run))) = (row, after.active_run(name)) else return true
-      not run.progress.is_same_contact(tx.now)
-        or run.progress.contact_ends == satellite.timetable.contact_end(run.progress.began_at)
+    follows_timetable = satellites.all_changes(before.satellites, (name, old_row, row) => {
+      (some(satellite), some((id, run))) = (row, after.active_run(name)) else return true
+
+      // Regaining contact takes no pass away, and leaves the run as it is.
+      keeps_every_pass = satellite.timetable.lost_at is none
+        and old_row?.timetable.passes == satellite.timetable.passes
+      keeps_every_pass
+        or (before.runs.get(id) is some(was)
+          and after.with_timetable(before, was, tx.now) == run.progress)
     })
 
     kept_follows_timetable =
@@ -185,7 +199,10 @@ pub State is saved_state.Stored {
     moves_as_logged = runs.all_changes(before.runs, (id, old_run, new_run) => {
       (some(was), some(run)) = (old_run, new_run) else return true
       logged = before.log.count_under(id)
-      if log.count_under(id) == logged { return after.with_timetable(was, tx.now) == run.progress }
+      if log.count_under(id) == logged {
+        return after.with_timetable(before, was, tx.now) == run.progress
+      }
+
       log.get((id, logged)) is some(entry)
         and entry.at == tx.now
         and after.replay(was, entry) == run.progress

@@ -128,6 +128,11 @@ test "a run's contact ends when its timetable says" {
   shorter = Satellite { timetable: timetable_of([(0, 50)]) }
   expect breaks(rule, state => state.satellites.put("aurora", shorter))
   expect is_allowed(state => state.edit_timetable("aurora", at(0), it => it = shorter.timetable))
+
+  var lost = Timetable.new()
+  lost.lose_contact(at(0))
+  expect breaks(rule, state => state.satellites.put("aurora", Satellite { timetable: lost }))
+  expect is_allowed(state => state.regain_contact("aurora"))
 }
 
 // The sample run's wait ends at 630, and its stretch takes 200 s.
@@ -187,7 +192,7 @@ test "a logged move has to be one that the time and the run's own timetable allo
 
   // It ends a contact that goes on.
   var cut_off = begun(700)
-  cut_off.follow_timetable(Timetable.new(), at(710))
+  cut_off.follow_timetable(timetable_of(passes), Timetable.new(), at(710))
   expect broken_by_move(cut_off, none, now: 710, from: begun(700)) == rule
 }
 

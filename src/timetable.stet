@@ -41,6 +41,11 @@ pub spec fn Timetable.has_room(self, begin: Moment, length: Duration) -> Bool {
 
 pub spec fn Timetable.is_in_contact(self, now: Moment) -> Bool { @has_room(now, 0s) }
 
+// Whether this is one of the passes, and is in progress and hasn't been given up.
+pub spec fn Timetable.can_use(self, pass: Pass, now: Moment) -> Bool {
+  @passes.has(pass) and pass.has_room(now, 0s) and not @gives_up(pass)
+}
+
 // Whether the satellite is over this station, but every pass there has been given up.
 pub spec fn Timetable.is_lost_over(self, station: Str, now: Moment) -> Bool {
   any pass in @passes { pass.station == station and pass.has_room(now, 0s) }
@@ -89,7 +94,7 @@ fn Timetable.still_lost(self, now: Moment) -> List<Pass> {
     if pass.has_room(now, 0s) and @is_lost_over(pass.station, now) { result.has(pass) }
   }
 
-  usable = @passes.filter(pass => pass.start <= now < pass.end and not @is_lost(pass))
+  usable = @usable_passes(now)
   @passes.filter(pass => {
     pass.start <= now < pass.end and not usable.any(other => other.station == pass.station)
   })
@@ -127,6 +132,12 @@ fn Timetable.is_lost(self, pass: Pass) -> Bool {
     and pass.start <= max(lost_at, @still_lost_at.get(pass.station) else lost_at)
 }
 
+pub fn Timetable.usable_passes(self, now: Moment) -> List<Pass> {
+  claim every pass: Pass { result.has(pass) == @can_use(pass, now) }
+
+  @passes.filter(pass => pass.start <= now < pass.end and not @is_lost(pass))
+}
+
 // The end of the pass in progress. If there are several, it's that of the one that lasts longest.
 pub fn Timetable.contact_end(self, now: Moment) -> Moment? {
   claim (result is not none) == @is_in_contact(now)
@@ -136,8 +147,7 @@ pub fn Timetable.contact_end(self, now: Moment) -> Moment? {
     }
   }
 
-  in_progress = @passes.filter(pass => pass.start <= now < pass.end and not @is_lost(pass))
-  in_progress.map(pass => pass.end).max()
+  @usable_passes(now).map(pass => pass.end).max()
 }
 
 // The first moment from `earliest` on at which there's room for work that takes `length`.

@@ -129,3 +129,49 @@ test "a fresh prediction doesn't bring back a contact that has just ended" {
     expect valve.advice(600) == due("verify", 900)
   })
 }
+
+test "a new timetable moves the end of a step's contact, but can't undo it" {
+  with_valve(valve => {
+    valve.upload(0, [("Svalbard", 0, 100)])
+    valve.act(0, "begin", "open")
+    valve.upload(0, [("Svalbard", 0, 300), ("Troll", 150, 900)])
+    expect valve.advice(200) == due("confirm", 300)
+
+    // The second pass is in progress, but the step didn't begin in it.
+    valve.upload(200, [("Svalbard", 0, 190), ("Troll", 150, 900)])
+    expect valve.advice(200) == due("verify", 900)
+    valve.upload(200, [("Svalbard", 0, 900)])
+    expect valve.advice(200) == due("verify", 900)
+  })
+}
+
+test "a second pass over the same station carries the contact on after a new timetable" {
+  with_valve(valve => {
+    valve.act(0, "begin", "open")
+    valve.upload(0, [("Svalbard", 0, 300), ("Svalbard", 150, 900)])
+    expect valve.advice(200) == due("confirm", 300)
+    valve.upload(200, [("Svalbard", 0, 190), ("Svalbard", 150, 900)])
+    expect valve.advice(200) == due("confirm", 900)
+  })
+}
+
+test "a station whose pass has ended no longer carries the contact" {
+  with_valve(valve => {
+    valve.upload(0, [("Svalbard", 0, 600), ("Troll", 50, 110)])
+    valve.act(100, "begin", "open")
+    valve.upload(110, [("Svalbard", 110, 600), ("Troll", 110, 900)])
+    expect valve.advice(110) == due("confirm", 600)
+  })
+}
+
+test "a pass that was down when the step began doesn't carry its contact on being regained" {
+  with_valve(valve => {
+    valve.upload(0, [("Svalbard", 0, 600), ("Troll", 60, 300)])
+    valve.report(50, "lost")
+    valve.act(100, "begin", "open")
+    valve.upload(110, [("Svalbard", 0, 600), ("Troll", 110, 300)])
+    valve.report(120, "regained")
+    expect valve.advice(120) == due("confirm", 300)
+    expect valve.advice(300) == due("verify", 600)
+  })
+}
