@@ -49,6 +49,17 @@ fn Valve.report(self, now: Int, news: Str) {
 
 fn Valve.advice(self, now: Int) -> Text { @at(now).show().json_at("advice") }
 
+fn Valve.show_rollout(self) -> Reply { @desk.client.get("/rollouts/{@rollout}") }
+
+fn Valve.expect_forecast(self, now: Int, earliest: Int?, latest: Int?, exact: Bool) {
+  (run, rollout) = (@at(now).show(), @show_rollout())
+  for (reply, path) in [(run, "forecast"), (rollout, "forecast"), (rollout, "runs.0.forecast")] {
+    expect second_at(reply, "{path}.earliest") == earliest
+    expect second_at(reply, "{path}.latest") == latest
+    expect reply.json_at("{path}.exact") == "{exact}"
+  }
+}
+
 fn due(action: Str, contact_ends: Int) -> Text {
   json.object().put("action", action).put("contact_ends", moment(contact_ends)).finish()
 }
@@ -173,5 +184,15 @@ test "a pass that was down when the step began doesn't carry its contact on bein
     valve.report(120, "regained")
     expect valve.advice(120) == due("confirm", 300)
     expect valve.advice(300) == due("verify", 600)
+  })
+}
+
+test "a forecast says that it isn't exact for as long as its stretch is behind" {
+  with_valve(valve => {
+    valve.act(500, "begin", "open")
+    valve.expect_forecast(510, 560, 560, exact: true)
+    valve.act(575, "confirm", "open")
+    valve.expect_forecast(580, 610, none, exact: false)
+    valve.expect_forecast(600, none, none, exact: true)
   })
 }
