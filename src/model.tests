@@ -1,8 +1,8 @@
 // Compares the guide with a slow model that's written from SPEC.md and NOTES.md. The model counts
 // in whole seconds, tries every branch and every second, and calls nothing of the code's.
-import json
+import json { Json }
 import random
-import ./forecast { Forecast }
+import ./forecast
 import ./guidance
 import ./names { Name }
 import ./procedure { Procedure }
@@ -417,8 +417,11 @@ pub fn Answer.reading(self) -> Reading? {
   }
 }
 
-// `seconds` gives each moment's second.
-pub fn Model.check_forecast(self, found: Forecast?, seconds: fn(Moment) -> Int) {
+data SentForecast is Json { earliest: Moment?, latest: Moment?, exact: Bool }
+
+// `sent` is the forecast in JSON, and `seconds` gives each moment's second.
+pub fn Model.check_forecast(self, sent: Str, seconds: fn(Moment) -> Int) {
+  found = json.decode<SentForecast?>(sent)
   expect (found is none) == (@canceled_at is not none)
   shown = found else return
   earliest = shown.earliest.map(time => seconds(time)) else unfinished
@@ -427,26 +430,25 @@ pub fn Model.check_forecast(self, found: Forecast?, seconds: fn(Moment) -> Int) 
   @finishes(edit times, edit cut_off)
   expect times.all(time => earliest <= time <= latest)
 
-  // It's exact, unless the stretch has fallen behind the pass that it's in.
-  if not @is_behind() {
+  expect shown.exact == not @is_behind()
+  if shown.exact {
     expect cut_off == 0
     expect times.min() == earliest and times.max() == latest
   }
 }
 
-fn Model.is_behind(self) -> Bool {
-  if @place == @steps.size or not @is_linked() or (@is_safe(@place) and not @is_open) {
-    return false
+// Whether a branch from the step that's to be confirmed, or from the next one when it may begin,
+// would outlast that step's contact.
+pub fn Model.is_behind(self) -> Bool {
+  (action, until) = @advice()
+  if action == "confirm" {
+    begin = max(@began_at, @now - @steps[@place].duration)
+    return @branches(@place).any(length => @carriers.all(pass => pass.end <= begin + length))
   }
 
-  step = @steps[@place]
-  begin = if @is_open {
-    max(@began_at, @now - step.duration)
-  } else {
-    max(@now, @passed_at + step.wait)
-  }
-
-  @branches(@place).any(length => @carriers.all(pass => pass.end <= begin + length))
+  if @is_open or (action != "begin" and until is none) { return false }
+  begin = until else @now
+  @branches(@place).any(length => not @covers(begin, begin + length))
 }
 
 test "advice and forecasts agree with the model, whatever operators and timetables do" (seed: u64) {
@@ -465,7 +467,8 @@ fn compare_one_run(edit rng: random.Rng) {
     expect json.encode(guidance.of(progress, procedure, timetable, now)) == model.advice_json(at)
     expect progress.is_safe(procedure) == model.can_be_left()
     expect progress.place == model.place and progress.attempt() == model.attempt
-    model.check_forecast(forecast.of(progress, procedure, timetable, now), time => time.seconds())
+    sent = json.encode(forecast.of(progress, procedure, timetable, now))
+    model.check_forecast(sent, time => time.seconds())
     if model.is_over() { break }
 
     move = draw_move(edit rng, model)

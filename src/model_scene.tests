@@ -7,7 +7,6 @@ import json
 import random
 import time
 import server/scenarios { move_clock, power_loss, Reply, start, TestClient }
-import ./forecast { Forecast }
 import ./model {
   draw_move, draw_passes, draw_steps, Model, ModelPass, Move, written, written_passes,
 }
@@ -80,7 +79,7 @@ fn expect_shows(reply: Reply, path: Str, model: Model) {
   expect minutes(json.decode<Moment>(reply.json_at("as_of"))) == model.now
   expect in_whole_minutes(reply.json_at("{path}advice")) == model.advice_json(stamp)
   expect reply.json_at("{path}safe") == "{model.can_be_left()}"
-  model.check_forecast(json.decode<Forecast?>(reply.json_at("{path}forecast")), minutes)
+  model.check_forecast(reply.json_at("{path}forecast"), minutes)
 }
 
 // What the log should say of a move that's made, or none if it isn't logged.
@@ -138,6 +137,7 @@ test "the server's replies, refusals and log agree with the model, through power
       expect_shows(shown, "", model)
       rollout = served.engineer.get("/rollouts/{served.rollout}")
       expect_shows(rollout, "runs.1.", model)
+      expect rollout.json_at("forecast.exact") == "{not model.is_behind()}"
       expect rollout.int_at("finished") == if model.place == model.steps.size { 1 } else { 0 }
       expect rollout.int_at("canceled") == if model.canceled_at is none { 0 } else { 1 }
       if model.is_over() { break }
