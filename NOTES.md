@@ -17,10 +17,6 @@ SPEC.md is silent on these. Each says what the service does until the owner deci
 - **When is a pass in a new timetable the one that was reported lost?** Passes have no ids, so it goes
   by the time and the station, as below. One that starts after the report can be used if it hasn't
   started yet, if its station has a new name, or if a timetable in between left it out.
-- **What's the forecast for a stretch that has fallen behind?** Only a bound, and the forecast isn't
-  marked as one. `earliest` supposes that the stretch is never cut off, so it may be out of contact, or
-  after the last pass. `latest` supposes that what's left is done again, so it may be null for a run
-  that's sure to finish. Exact times would mean following every way in which it could be cut off.
 - **Should advice name the station?** It doesn't. Where passes overlap, it goes by the one that lasts
   longest, so an operator on the other has to notice that from `contact_ends`.
 - **May an engineer cancel a run whose satellite will never be heard again?** Not while a step is in
@@ -50,6 +46,8 @@ SPEC.md is silent on these. Each says what the service does until the owner deci
     interrupts a step or a stretch.
 12. Once a step's contact has ended or been reported lost, no timetable lets it be confirmed, repeated
     or passed without verifying it.
+13. A forecast that says it's exact gives the true earliest and latest finish, if each step takes its
+    stated time and begins as soon as it may.
 
 ## Other rules
 - One server is one team's, and every member sees everything. Only admins add members. They may remove
@@ -77,3 +75,6 @@ SPEC.md is silent on these. Each says what the service does until the owner deci
 - A rollout starts on all of its satellites or on none, even if their timetables have no room for it.
   Its forecast leaves out canceled runs, and is null if all were canceled.
 - A forecast takes verifying to need no time.
+- In a forecast that isn't exact, `earliest` supposes that the stretch is never cut off, so it may be
+  after the last pass. `latest` supposes that what's left is done again, so it may be null for a run
+  that's sure to finish.

@@ -69,8 +69,12 @@ and `attempt`, whether the spacecraft is `safe` to leave, a `forecast`, and `adv
 | `finished`, `canceled` | Has nothing more to do |
 
 A forecast has the `earliest` and `latest` finish over all branches, if each step takes its stated
-time and begins as soon as it may. A null means that the timetable runs out first. Once a stretch has
-fallen behind its pass, they're only bounds: `earliest` may be too soon, and `latest` too late or null.
+time and begins as soon as it may. A null means that the timetable runs out first.
+
+`exact` is false just when the stretch has fallen behind: the longest branch from the step that's to
+be confirmed, or from the next step when it may begin, doesn't reach a safe point before that step's
+contact ends. An overdue step is taken to end now. The times are then only bounds, so `earliest` may
+be too soon, and `latest` too late or null. A rollout's forecast is exact if all of its runs' are.
 
 ## Routes
 

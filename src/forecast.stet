@@ -5,11 +5,11 @@ import ./progress { Progress }
 import ./timetable { Timetable }
 
 // When something happens, by the quickest branches and by the slowest. None means that the
-// timetable runs out first, so it's later than any time.
-pub data Forecast { earliest: Moment?, latest: Moment? }
+// timetable runs out first, so it's later than any time. If it isn't `exact`, they're only bounds.
+pub data Forecast { earliest: Moment?, latest: Moment?, exact: Bool }
 pub Forecast is Json { writes_null = true }
 
-fn exactly(when: Moment?) -> Forecast { Forecast { earliest: when, latest: when } }
+fn exactly(when: Moment?) -> Forecast { Forecast { earliest: when, latest: when, exact: true } }
 
 fn sooner(a: Moment?, b: Moment?) -> Moment? { min(a else return b, b else return a) }
 
@@ -17,7 +17,11 @@ fn later(a: Moment?, b: Moment?) -> Moment? { max(try a, try b) }
 
 // When it happens, if it could come about in this way or the other.
 fn Forecast.either(self, other: Forecast) -> Forecast {
-  Forecast { earliest: sooner(@earliest, other.earliest), latest: later(@latest, other.latest) }
+  Forecast {
+    earliest: sooner(@earliest, other.earliest),
+    latest: later(@latest, other.latest),
+    exact: @exact and other.exact,
+  }
 }
 
 // When all of them have happened, or none if the list is empty.
@@ -26,6 +30,7 @@ pub fn of_all(forecasts: [Forecast]) -> Forecast? {
   for other in forecasts {
     last.earliest = later(last.earliest, other.earliest)
     last.latest = later(last.latest, other.latest)
+    last.exact = last.exact and other.exact
   }
 
   last
@@ -35,6 +40,7 @@ fn Forecast.map(self, f: fn(Moment) -> Moment?) -> Forecast {
   Forecast {
     earliest: if @earliest is some(time) { f(time) } else { none },
     latest: if @latest is some(time) { f(time) } else { none },
+    exact: @exact,
   }
 }
 
@@ -93,7 +99,7 @@ fn under_way(
   timetable: Timetable,
 ) -> Forecast {
   if begin + needed < contact_ends { return exactly(begin) }
-  Forecast { earliest: begin, latest: timetable.first_slot(begin + needed, needed) }
+  Forecast { earliest: begin, latest: timetable.first_slot(begin + needed, needed), exact: false }
 }
 
 // When a run that's ready at a place can begin a stretch there. The end needs no contact.

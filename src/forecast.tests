@@ -1,7 +1,7 @@
 import ./samples { at, timetable_of, venting }
 
-fn between(earliest: Int?, latest: Int?) -> Forecast {
-  Forecast { earliest: earliest.map(at), latest: latest.map(at) }
+fn between(earliest: Int?, latest: Int?, exact: Bool = true) -> Forecast {
+  Forecast { earliest: earliest.map(at), latest: latest.map(at), exact }
 }
 
 // The forecast at `now` for the sample procedure, whose first step began at 0.
@@ -31,6 +31,8 @@ test "all of them finish when the last does" {
   expect of_all([]) is none
   expect of_all([between(1, 9), between(3, 5)]) == between(3, 9)
   expect of_all([between(1, none), between(3, 5)]) == between(3, none)
+  expect of_all([between(1, 2, exact: false), between(3, 5)]) == between(3, 5, exact: false)
+  expect of_all([between(3, 5), between(1, 2, exact: false)]) == between(3, 5, exact: false)
 }
 
 test "a stretch whose first step is overdue may still finish in this pass by its quicker branch" {
@@ -38,5 +40,5 @@ test "a stretch whose first step is overdue may still finish in this pass by its
   timetable = timetable_of([(600, 810), (2000, 2600)])
   var progress = Progress.new(at(0))
   progress.begin(procedure, timetable, at(600))
-  expect of(progress, procedure, timetable, at(650)) == between(750, 2210)
+  expect of(progress, procedure, timetable, at(650)) == between(750, 2210, exact: false)
 }

@@ -426,8 +426,11 @@ pub fn Model.check_forecast(self, sent: Str, seconds: fn(Moment) -> Int) {
   shown = found else return
   earliest = shown.earliest.map(time => seconds(time)) else unfinished
   latest = shown.latest.map(time => seconds(time)) else unfinished
-  var times = List<Int>(), cut_off = 0
-  @finishes(edit times, edit cut_off)
+
+  // A contact that ends during the present hold cuts off nothing that the forecast counts on.
+  var ready = copy self, times = List<Int>(), cut_off = 0
+  ready.move_to(@advice().1 else @now)
+  ready.finishes(edit times, edit cut_off)
   expect times.all(time => earliest <= time <= latest)
 
   expect shown.exact == not @is_behind()
