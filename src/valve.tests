@@ -196,3 +196,14 @@ test "a forecast says that it isn't exact for as long as its stretch is behind" 
     valve.expect_forecast(600, none, none, exact: true)
   })
 }
+
+test "a forecast stays true if the clock is set back to before a refreshed pass starts" {
+  with_valve(valve => {
+    valve.act(100, "begin", "open")
+    valve.upload(110, [("Svalbard", 110, 600)])
+    jump_to(moment(109))
+    valve.expect_forecast(109, 160, 160, exact: true)
+    expect valve.advice(110) == due("confirm", 600)
+    valve.expect_forecast(110, 160, 160, exact: true)
+  })
+}
