@@ -73,18 +73,18 @@ fn first_steps(
     return [(place, under_way(begin, contact_ends, procedure.longest[place], timetable))]
   }
 
-  if progress.advise(procedure, timetable, now) is :confirm(contact_ends) {
-    // A step that's overdue is taken to end now.
-    begin = max(progress.began_at, now - procedure.steps[place].duration())
+  contact = timetable.first_slot(now, 0s) else return [(place, exactly(none))]
+  if progress.advise(procedure, timetable, contact) is :confirm(contact_ends) {
+    // A step that's overdue is taken to end as soon as it can be confirmed.
+    begin = max(progress.began_at, contact - procedure.steps[place].duration())
     return [(place, under_way(begin, contact_ends, procedure.longest[place], timetable))]
   }
 
   // The step is verified as soon as there's contact, and then it's either repeated or passed.
-  verified = timetable.first_slot(now, 0s) else return [(place, exactly(none))]
   var ways = List<(Size, Forecast)>()
-  ways.push((place, exactly(resume(place, verified, procedure, timetable))))
+  ways.push((place, exactly(resume(place, contact, procedure, timetable))))
   for to in procedure.exits[place] {
-    ways.push((to, exactly(resume(to, verified + procedure.wait_at(to), procedure, timetable))))
+    ways.push((to, exactly(resume(to, contact + procedure.wait_at(to), procedure, timetable))))
   }
 
   ways
