@@ -207,3 +207,19 @@ test "a forecast stays true if the clock is set back to before a refreshed pass 
     valve.expect_forecast(110, 160, 160, exact: true)
   })
 }
+
+test "a run that's canceled as made safe is shown as safe" {
+  with_valve(valve => {
+    valve.act(100, "begin", "open")
+    valve.act(130, "confirm", "open")
+    (ann, path) = (valve.desk.client, "/runs/{valve.desk.run}")
+    expect ann.post("{path}/cancel", `{"reason":"Leak."}`).text_at("error") == "not_safe"
+    expect ann.get(path).json_at("safe") == "false"
+
+    expect ann.post("{path}/cancel", `{"reason":"Closed.","made_safe":true}`).status() == 200
+    expect ann.get("{path}/log").text_at("items.2.event") == "canceled_as_made_safe"
+    for (reply, run) in [(ann.get(path), ""), (valve.show_rollout(), "runs.0.")] {
+      expect reply.json_at("{run}safe") == "true" and reply.json_at("forecast") == "null"
+    }
+  })
+}
