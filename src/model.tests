@@ -193,7 +193,9 @@ fn Model.pass(edit self, place: Int) {
 
 pub fn Model.is_over(self) -> Bool { @place == @steps.size or @canceled_at is not none }
 
-pub fn Model.can_be_left(self) -> Bool { @is_safe(@place) and not @is_open }
+pub fn Model.can_be_left(self) -> Bool {
+  @canceled_at is not none or (@is_safe(@place) and not @is_open)
+}
 
 // Whatever can happen to a run.
 pub type Move =

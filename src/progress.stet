@@ -297,6 +297,9 @@ pub fn Progress.cancel(edit self, procedure: Procedure, now: Moment, was_made_sa
   claim succeeds == ((old @phase) is :waiting and (was_made_safe or procedure.is_safe(@place)))
   claim if succeeds { @phase == :canceled(now) } else { self == old self }
 
+  // A canceled run never changes, so nobody could clear an alarm that it left.
+  claim if succeeds { @is_safe(procedure) }
+
   if @is_over() { fail CantCancel.is_over }
   if @phase is :begun { fail CantCancel.step_is_open }
   if not was_made_safe and not procedure.is_safe(@place) { fail CantCancel.not_safe }
