@@ -23,7 +23,6 @@ SPEC.md is silent on these. Each says what the service does until the owner deci
   progress or unconfirmed, since verifying needs contact. Its rollout's forecast then stays null.
 - **Does a required wait outlast its run?** No, so an engineer can cancel during a wait, and start
   another run at once.
-- **Is a run that was canceled as made safe shown as safe?** No. `safe` only goes by its place.
 - **What if the machine's clock is set back?** It's trusted, so waits and passes move with it, and a
   contact that had ended may go on. After a step back of up to a minute, actions keep the time of the
   last change until the clock catches up. So they may be accepted while a read says to hold.

@@ -66,7 +66,7 @@ and `attempt`, whether the spacecraft is `safe` to leave, a `forecast`, and `adv
 | `confirm` | Sends confirm, with any reading, before `contact_ends` |
 | `verify` | Checks whether the step that was cut off was done, and sends verify |
 | `hold` | Waits `until` then, which is null if no pass in the timetable will do. The `reason` is `required_wait`, `no_contact`, `too_little_time` or `unconfirmed` |
-| `finished`, `canceled` | Has nothing more to do |
+| `finished`, `canceled` | Has nothing more to do. The run is `safe`, even if it was canceled with `made_safe` |
 
 A forecast has the `earliest` and `latest` finish over all branches, if each step takes its stated
 time and begins as soon as it may. A null means that the timetable runs out first.

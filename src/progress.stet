@@ -61,11 +61,16 @@ pub fn Progress.step(self, procedure: Procedure) -> read Step? {
   if @is_over() { none } else { procedure.steps[@place] }
 }
 
-// Whether the spacecraft can be left as it is.
+// Whether the spacecraft can be left as it is. A run is only canceled at a safe point, or once an
+// engineer has made it safe.
 pub fn Progress.is_safe(self, procedure: Procedure) -> Bool {
-  claim result == if @phase is :begun { false } else { procedure.is_safe(@place) }
+  claim result == match @phase {
+    :begun => false
+    :canceled(_) => true
+    :waiting | :finished => procedure.is_safe(@place)
+  }
 
-  @phase is not :begun and procedure.is_safe(@place)
+  @phase is :canceled(_) or (@phase is not :begun and procedure.is_safe(@place))
 }
 
 // When the required wait before the current step ends.
