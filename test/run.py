@@ -9,6 +9,7 @@ import urllib.request
 from datetime import datetime, timezone
 
 MOST_STEPS, MOST_OPTIONS, MOST_PASSES, MOST_SATELLITES = 500, 50, 2000, 1000
+LONGEST_LABEL = 200
 token = ""
 
 
@@ -68,6 +69,26 @@ def begin_after_a_real_wait():
     return run
 
 
+def carry_a_contact_by_the_most_passes():
+    """Every pass is in progress, over its own station with the longest name."""
+    def upload(start, end):
+        passes = timetable([(start, end)] * MOST_PASSES)
+        for i, listed in enumerate(passes["passes"]):
+            listed["station"] = str(i).rjust(LONGEST_LABEL, "x")
+        call("PUT", "/satellites/boreal/passes", passes)
+
+    call("POST", "/satellites", {"name": "boreal"}, 201)
+    upload(time.time(), time.time() + 600)
+    steps = [{"name": "open", "instruction": "Open.", "duration_seconds": 5}]
+    run = "/runs/" + roll_out(steps, ["boreal"])["runs"][0]["id"]
+    call("POST", run + "/begin", {"step": "open"})
+    time.sleep(1)  # so that the new passes start after the step began
+    now = int(time.time())
+    upload(now, now + 900)
+    assert seconds_of(call("GET", run)["advice"]["contact_ends"]) == now + 900
+    call("POST", run + "/confirm", {"step": "open"})
+
+
 def forecast_the_largest_rollout():
     """Every step has the most branches, and only each satellite's last pass is long enough."""
     steps = []
@@ -115,6 +136,7 @@ try:
     server = start()
     assert call("POST", run + "/confirm", {"step": "open"})["advice"]["action"] == "finished"
 
+    carry_a_contact_by_the_most_passes()
     forecast_the_largest_rollout()
 
     server.terminate()
