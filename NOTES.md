@@ -1,31 +1,11 @@
 # Notes
 
 ## Open questions
-SPEC.md is silent on these. Each says what the service does until the owner decides.
-
-- **What if a stretch falls behind once it has begun?** Holding would be sure to leave the spacecraft
-  unsafe, so its steps are still offered while that contact lasts, marked `at_risk`. If contact ends
-  first, the run shows `safe: false`, and what's left has to fit a pass before it resumes.
-- **Is reaching a safe point at the very moment that contact ends in time?** No. There's no other
-  margin, so a step's duration has to include the operator's time.
-- **Are overlapping passes one contact?** No. A handover may fail, so a stretch has to fit one pass.
-- **When does a wait start after a step that was verified as done?** At the verification, since nobody
-  knows when the step took effect.
-- **May a run be given up short of a safe point?** Only by an engineer who states that the spacecraft
-  has been made safe in some other way. That's logged, and taken on trust.
-- **May a procedure loop?** No. A loop has no longest branch, so branches only lead to later steps.
-- **When is a pass in a new timetable the one that was reported lost?** Passes have no ids, so it goes
-  by the time and the station, as below. One that starts after the report can be used if it hasn't
-  started yet, if its station has a new name, or if a timetable in between left it out.
-- **Should advice name the station?** It doesn't. Where passes overlap, it goes by the one that lasts
-  longest, so an operator on the other has to notice that from `contact_ends`.
-- **May an engineer cancel a run whose satellite will never be heard again?** Not while a step is in
-  progress or unconfirmed, since verifying needs contact. Its rollout's forecast then stays null.
-- **Does a required wait outlast its run?** No, so an engineer can cancel during a wait, and start
-  another run at once.
-- **What if the machine's clock is set back?** It's trusted, so waits and passes move with it, and a
-  contact that had ended may go on. After a step back of up to a minute, actions keep the time of the
-  last change until the clock catches up. So they may be accepted while a read says to hold.
+- **What if a new timetable moves a live pass's start to before an earlier report of lost contact?**
+  Say that contact is reported lost at 50, a step begins in a pass from 60, and that pass is then
+  predicted to start at 45. It counts as lost, as every pass does that had started by the report. So the
+  step or stretch is interrupted, which is why rule 11 says "usable". Sparing it could bring back the
+  pass that really was lost. Reporting contact regained before the upload avoids it.
 
 ## Rules that must always hold
 1. A stretch of steps begins only if its longest branch reaches a safe point before contact ends.
@@ -51,22 +31,36 @@ SPEC.md is silent on these. Each says what the service does until the owner deci
 ## Other rules
 - One server is one team's, and every member sees everything. Only admins add members. They may remove
   each other, but not themselves. To change someone's role, remove them and add them again.
-- If the machine's clock is set forward, waits and passes move with it.
+- The machine's clock is trusted, so waits and passes move with it. If it's set back, a contact that
+  had ended may go on. After a step back of up to a minute, actions keep the time of the last change
+  until the clock catches up, so they may be accepted while a read says to hold.
 - A pass includes its start but not its end. Each satellite's timetable is taken as given, so two
   satellites never compete for a station or an operator.
+- A stretch has to fit one pass, even if passes overlap, since a handover may fail. Reaching a safe
+  point at the very moment that contact ends is too late. There's no other margin, so a step's duration
+  has to include the operator's time.
+- A stretch that falls behind is still offered while its contact lasts, marked `at_risk`. If contact
+  ends first, the run shows `safe: false`, and what's left has to fit a pass before it resumes.
+- Advice doesn't name the station. Where passes overlap, it goes by the one that lasts longest.
 - The usable passes in progress when a step begins *carry* its contact, which ends when the last of
   them does. Regaining a pass that was lost at the time doesn't add it to them.
 - A new timetable replaces the old one whole. While the contact lasts, a usable pass in progress in it
   carries the contact on if it covers the time since the last step began, or is over the same station
   as a pass that was still carrying it. If none does, the contact is lost.
-- Reporting lost contact gives up the passes in progress, until it's reported regained. A step that
-  had begun still has to be verified, and what's left of its stretch has to fit again.
+- Reporting lost contact gives up every pass that starts by then, until it's reported regained. A step
+  that had begun still has to be verified, and what's left of its stretch has to fit again.
 - If a new timetable comes during a pass that was given up, any pass in it that has already started
   over that station is given up too, unless the station had another that could be used.
 - A step may be confirmed sooner or later than its duration, as long as its contact lasts.
 - Verifying needs contact. A step that's verified as not done is taken to have had no effect, and its
   wait isn't served again.
+- After a step that's verified as done, the next wait counts from the verification.
 - A first step's wait counts from the start of the rollout.
+- A run is canceled short of a safe point only if an engineer states that the spacecraft has been made
+  safe in some other way. That's logged, and taken on trust.
+- A run can't be canceled while a step is in progress or unconfirmed, even if its satellite will never
+  be heard again. The times in its rollout's forecast then stay null.
+- A procedure can't loop, so its branches only lead to later steps.
 - A procedure is refused if it has a step that can't be reached, or a branch that no reading could
   take. It can't be edited or deleted, so a revision is a new procedure.
 - A number has at most six decimal places. One that equals a limit isn't below or above it, and one

@@ -76,6 +76,15 @@ be confirmed, or from the next step when it may begin, doesn't reach a safe poin
 contact ends. An overdue step is taken to end now. The times are then only bounds, so `earliest` may
 be too soon, and `latest` too late or null. A rollout's forecast is exact if all of its runs' are.
 
+## Limits
+
+- A pass is known only by its station and its times.
+- A new timetable may list the pass in progress from the present on, over the same station, and its
+  contact goes on. One that leaves that pass out ends its contact.
+- A pass that was reported lost can come back under another station name, with a future start, or after
+  a timetable that left it out.
+- A required wait ends with its run, so an engineer can cancel during one and start another run at once.
+
 ## Routes
 
 Each role may also do what those above it in this table may. A body's optional fields have a `?`.
@@ -118,8 +127,12 @@ write safely, send it with an `idempotency-key` header.
 - A hold gives the true `reason`, and its `until` is the first moment at which there's something to
   do. `contact_ends` and `safe_point_by` are exact, and `at_risk` is set exactly when the longest
   branch no longer fits.
-- After a new timetable, a contact that hadn't ended lasts just as long as one pass covers it from
-  when the last step began.
+- A step's contact is *carried* by the usable passes in progress when it begins. After a new timetable,
+  a contact that hadn't ended is carried by just those usable passes in progress that cover when the
+  last step began, or are over the station of a pass that still carried it. It ends when the last does.
+- So a new timetable never ends a contact if it shows a usable pass in progress over such a station.
+  Nor does it bring back a step's contact that had ended or was reported lost.
+- A run is `safe` exactly when it's canceled, or is at a safe point with no step open.
 - Reporting lost contact gives up no later pass, and regaining it brings every pass back.
 - A new timetable can't bring back a lost pass in progress by listing it from the present on, unless
   its station has another pass in progress that wasn't lost.
@@ -131,7 +144,7 @@ write safely, send it with an `idempotency-key` header.
   procedure and timetable and at the time of the change.
 - Each of those adds one entry to the run's log, with its time, step, attempt and event, and the
   reading that chose the branch. Nothing else adds one.
-- A run's contact follows its satellite's timetable.
+- A run's contact follows each change to its satellite's passes, and each report of lost contact.
 - Procedures, rollouts and logs are never rewritten, and satellites are never removed.
 - Only `POST /login` and `GET /healthz` can be called without signing in.
 
@@ -144,9 +157,10 @@ does what its request asked, or writes that advice into its reply.
 **Only checked on every change:** a satellite has one run at a time.
 
 **Only tested:**
-- Against a slow model, directly or through the server: forecasts, the JSON of the advice and
-  the log, the code of an action's refusal, and that a well-formed procedure is accepted unless it
-  has a step that can't be reached.
+- Against a slow model, directly or through the server: forecasts and whether they're `exact`, that
+  regaining contact leaves a step's contact as it is, the JSON of the advice and the log, the code of
+  an action's refusal, and that a well-formed procedure is accepted unless it has a step that can't be
+  reached.
 - By examples and simulation: the other routes and refusals, a whole rollout's forecast, roles, whose
   name a log entry has, that a late or repeated request isn't taken for the next step, operators who
   act at once, and surviving crashes and power failures.
