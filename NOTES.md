@@ -1,11 +1,7 @@
 # Notes
 
 ## Open questions
-- **What if a new timetable moves a live pass's start to before an earlier report of lost contact?**
-  Say that contact is reported lost at 50, a step begins in a pass from 60, and that pass is then
-  predicted to start at 45. It counts as lost, as every pass does that had started by the report. So the
-  step or stretch is interrupted, which is why rule 11 says "usable". Sparing it could bring back the
-  pass that really was lost. Reporting contact regained before the upload avoids it.
+None.
 
 ## Rules that must always hold
 1. A stretch of steps begins only if its longest branch reaches a safe point before contact ends.
@@ -26,7 +22,11 @@
 12. Once a step's contact has ended or been reported lost, no timetable lets it be confirmed, repeated
     or passed without verifying it.
 13. A forecast that says it's exact gives the true earliest and latest finish, if each step takes its
-    stated time and begins as soon as it may.
+    stated time and begins as soon as it may. One that isn't exact gives true bounds.
+14. With a roster, no stretch starts from a safe point unless one shift covers its longest branch and
+    has a seat free, even when operators act at once.
+15. The roster never holds up a spacecraft that isn't safe.
+16. A team that does just what the plan supposes is never refused, and finishes when it says.
 
 ## Other rules
 - One server is one team's, and every member sees everything. Only admins add members. They may remove
@@ -35,7 +35,7 @@
   had ended may go on. After a step back of up to a minute, actions keep the time of the last change
   until the clock catches up, so they may be accepted while a read says to hold.
 - A pass includes its start but not its end. Each satellite's timetable is taken as given, so two
-  satellites never compete for a station or an operator.
+  satellites never compete for a station.
 - A stretch has to fit one pass, even if passes overlap, since a handover may fail. Reaching a safe
   point at the very moment that contact ends is too late. There's no other margin, so a step's duration
   has to include the operator's time.
@@ -71,3 +71,14 @@
 - In a forecast that isn't exact, `earliest` supposes that the stretch is never cut off, so it may be
   after the last pass. `latest` supposes that what's left is done again, so it may be null for a run
   that's sure to finish.
+- A shift includes its start but not its end, as a pass does. Shifts that touch aren't joined, and
+  reaching a safe point at the very moment that the shift ends is too late.
+- Seats are only counted. They aren't tied to members, so any operator may act for any run.
+- A seat that's held counts against whichever shift is on, even if it was taken in an earlier one, or
+  before there was a roster.
+- A stretch's first step that's verified as not done leaves the run safe, so repeating it needs a
+  shift and a seat.
+- A finished run's forecast stays exact, however few seats there are.
+- Where the plan's branches tie, "listed first" goes by the procedure's steps, not a reading's options.
+- The plan has no entry for a seat that's already held at `as_of`. A run that can't finish still has
+  entries, and takes seats, for the stretches that it can do.

@@ -83,6 +83,8 @@ be too soon, and `latest` too late or null. A rollout's forecast is exact if all
   contact goes on. One that leaves that pass out ends its contact.
 - A pass that was reported lost can come back under another station name, with a future start, or after
   a timetable that left it out.
+- A live pass whose start is moved to before a report of lost contact counts as lost, so its step or
+  stretch is interrupted. Reporting contact regained before the upload avoids that.
 - A required wait ends with its run, so an engineer can cancel during one and start another run at once.
 
 ## Routes
