@@ -3,7 +3,7 @@ import json { Json }
 import server/http
 import server/store
 
-// For the routes that take a whole timetable or procedure.
+// For the routes that take a whole timetable, procedure or roster.
 pub const large_body = http.Options { max_body: 2_000_000 }
 
 pub type PageSize = Int where 1 <= it <= 200

@@ -13,6 +13,7 @@ import ./access { Role }
 import ./accounts
 import ./procedures
 import ./rollouts
+import ./rosters
 import ./runs
 import ./satellites
 import ./state { database }
@@ -28,6 +29,7 @@ fn add_routes(edit router: http.Router<Text>) {
   accounts.add_routes(edit router)
   procedures.add_routes(edit router)
   rollouts.add_routes(edit router)
+  rosters.add_routes(edit router)
   runs.add_routes(edit router)
   satellites.add_routes(edit router)
   router.health("/healthz", () => true)

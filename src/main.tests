@@ -2,7 +2,9 @@
 import server/access_test { Customer }
 import server/request_search
 import server/scenarios
-import ./scenes { add_member, add_satellite, Desk, member, roll_out, signed_in, with_server }
+import ./scenes {
+  add_member, add_satellite, Desk, member, put_shifts, roll_out, signed_in, with_server,
+}
 
 with scenarios
 
@@ -25,6 +27,7 @@ fn set_up_team(name: Str) -> Customer {
   spare_id = add_member("{name}-spare", "engineer")
 
   expect engineer.post("/procedures", every_kind_of_branch).status() == 201
+  expect put_shifts(engineer, [(-7200, 7200)], seats: 10).status() == 200
   satellites: List<Text> = ["{name}-1", "{name}-2", "{name}-3"]
   for satellite in satellites { add_satellite(engineer, satellite, [(-7200, 7200)]) }
   started = roll_out(engineer, satellites)

@@ -50,6 +50,19 @@ pub fn add_satellite(engineer: TestClient, name: Str, spans: [(Int, Int)]) {
   set_passes(engineer, name, spans)
 }
 
+// The shifts needn't be valid.
+pub fn shifts_json(spans: [(Int, Int)], seats: Int = 1) -> Text {
+  shifts = spans.map(((start, end)) => {
+    json.object().put("start", moment(start)).put("end", moment(end)).put("seats", seats).finish()
+  })
+
+  "[{shifts.join(",")}]"
+}
+
+pub fn put_shifts(client: TestClient, spans: [(Int, Int)], seats: Int = 1) -> Reply {
+  client.put("/roster", "\{\"shifts\":{shifts_json(spans, seats)}}")
+}
+
 // Rolls the sample procedure out.
 pub fn roll_out(engineer: TestClient, satellites: List<Text>) -> Reply {
   id = engineer.post("/procedures", procedure_json(venting())).text_at("id")

@@ -6,6 +6,7 @@ import server/store
 import ./procedure { Procedure }
 import ./progress { Progress }
 import ./readings { Reading }
+import ./roster { Roster }
 import ./timetable { Timetable }
 
 pub data Satellite { timetable: Timetable }
@@ -51,6 +52,7 @@ pub type State {
   pub rollouts: store.Table<Text, Rollout> = store.Table(),
   pub runs: store.Table<Text, Run, store.InMemory, RunIndexes> = store.Table(),
   pub log: store.Table<(Text, Int), Entry> = store.Table(),  // by run, and then in order
+  rosters: store.Table<Text, Roster> = store.Table(),        // only the team's
 }
 
 pub State is store.Tables
@@ -66,6 +68,13 @@ pub fn State.procedure(self, id: Str) -> Procedure {
 pub fn State.timetable(self, name: Str) -> Timetable {
   (@satellites.get(name) else panic("a satellite is never removed")).timetable
 }
+
+// The roster is a table's only row, since every change would copy it if it were a field.
+const team = "team"
+
+pub fn State.roster(self) -> Roster { @rosters.get(team) else Roster.unlimited() }
+
+pub fn State.set_roster(edit self, take roster: Roster) { @rosters.put(team, roster) }
 
 // The satellite's run that isn't over, with its id.
 pub fn State.active_run(self, satellite: Str) -> (Text, Run)? {
@@ -132,7 +141,7 @@ pub State is saved_state.Stored {
   // This runs after every change, whichever route made it. If a rule is broken, nothing is saved.
   fn rules(before: State, after: State, edit tx: Tx) {
     // A new table won't compile until it's listed here.
-    State { satellites, procedures, rollouts, runs, log } = after
+    State { satellites, procedures, rollouts, runs, log, rosters: _ } = after
 
     none_removed = satellites.all_changes(before.satellites, (_, _, row) => row is not none)
     kept_none_removed = tx.keeps_rule("a satellite is never removed", none_removed)

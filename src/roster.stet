@@ -1,0 +1,35 @@
+// When operators are on shift, and how many runs they can attend to at once.
+import json { Json }
+import server/store
+
+pub type Seats = Int where 1 <= it <= 1_000
+
+// A shift lasts from `start` up to `end`, and doesn't include `end`.
+pub data Shift { start: Moment, end: Moment, seats: Seats }
+  where start < end, "must end after it starts"
+
+pub Shift is Json
+
+// `shifts` is none if the team keeps no roster, and then nothing waits for one. If it's empty,
+// nobody is on shift.
+pub type Roster { pub readonly shifts: List<Shift>? = none }
+  claim if @shifts is some(shifts) {
+    every i in 1..shifts.size { shifts[i - 1].end <= shifts[i].start }
+  }
+
+pub Roster is store.Row
+
+pub fn Roster.unlimited() -> Roster { Roster {} }
+
+pub data ShiftsOverlap {}
+
+pub fn Roster.new(listed: [Shift]) -> Roster {
+  claim if succeeds { result.shifts is some(kept) and is_permutation(kept, listed) }
+
+  shifts = listed.sorted_by(shift => shift.start)
+  for i in 1..shifts.size {
+    if shifts[i].start < shifts[i - 1].end { fail ShiftsOverlap {} }
+  }
+
+  Roster { shifts }
+}
