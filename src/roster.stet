@@ -33,3 +33,27 @@ pub fn Roster.new(listed: [Shift]) -> Roster {
 
   Roster { shifts }
 }
+
+// Whether one shift covers work that begins at `begin` and takes `length`, and has a seat for it
+// while `held` others are taken.
+pub spec fn Roster.has_room(self, begin: Moment, length: Duration, held: Int) -> Bool {
+  shifts = @shifts else return true
+  any shift in shifts {
+    shift.start <= begin and begin + length < shift.end and held < shift.seats
+  }
+}
+
+// The shifts that haven't ended, in order.
+pub fn Roster.shifts_left(self, now: Moment) -> [Shift] {
+  shifts = @shifts else return []
+  shifts[shifts.partition_point(shift => shift.end <= now)..]
+}
+
+pub fn Roster.admits(self, begin: Moment, length: Duration, held: Int) -> Bool {
+  require length >= 0s
+  claim result == @has_room(begin, length, held)
+
+  if @shifts is none { return true }
+  shift = @shifts_left(begin).first() else return false
+  shift.start <= begin and begin + length < shift.end and held < shift.seats
+}

@@ -1,5 +1,6 @@
 // Values that several modules' tests start from. Times are in seconds since 1970.
 import ./readings { YesNo }
+import ./roster { Roster, Shift }
 import ./steps { Step }
 import ./timetable { Pass, Timetable }
 
@@ -10,6 +11,11 @@ pub fn timetable_of(spans: [(Int, Int)]) -> Timetable {
   var timetable = Timetable.new()
   timetable.replace_passes(passes, at(0))
   timetable
+}
+
+// Each shift is its start, its end and its seats.
+pub fn roster_of(shifts: [(Int, Int, Int)]) -> Roster {
+  Roster.new(shifts.map(((start, end, seats)) => Shift { start: at(start), end: at(end), seats }))
 }
 
 pub fn step(name: Str, seconds: Int) -> Step {

@@ -2,6 +2,7 @@
 import json { Json }
 import server/store
 import ./names { Label }
+import ./staffing { Staffing }
 
 // Contact lasts from `start` up to `end`, and doesn't include `end`.
 pub data Pass { station: Label, start: Moment, end: Moment }
@@ -160,6 +161,36 @@ pub fn Timetable.first_slot(self, earliest: Moment, length: Duration) -> Moment?
   for pass in @passes {
     slot = max(pass.start, earliest)
     if slot + length < pass.end and not @is_lost(pass) { return slot }
+  }
+
+  none
+}
+
+// The same, for work that also needs a shift with a seat free.
+pub fn Timetable.first_staffed_slot(
+  self,
+  staffing: Staffing,
+  earliest: Moment,
+  length: Duration,
+) -> Moment? {
+  require length >= 0s
+  claim if result is some(slot) {
+    slot >= earliest and @has_room(slot, length) and staffing.will_have_room(slot, length)
+  }
+
+  claim every other: Moment {
+    if other >= earliest and @has_room(other, length) and staffing.will_have_room(other, length) {
+      result is some(slot) and slot <= other
+    }
+  }
+
+  // This only moves forward, so that the shifts aren't searched again for each pass.
+  var staffed = earliest
+  for pass in @passes {
+    in_contact = max(pass.start, staffed)
+    if in_contact + length >= pass.end or @is_lost(pass) { continue }
+    staffed = try staffing.first_slot(in_contact, length)
+    if staffed + length < pass.end { return staffed }
   }
 
   none

@@ -1,4 +1,4 @@
-import ./samples { at, timetable_of }
+import ./samples { at, roster_of, timetable_of }
 
 test "contact includes a pass's start but not its end" {
   timetable = timetable_of([(100, 200)])
@@ -51,4 +51,14 @@ test "a new timetable keeps a lost station lost, but not another station or a la
 
   timetable.regain_contact()
   expect timetable.contact_end(at(300)) == at(900)
+}
+
+test "a staffed slot fits a usable pass and a shift at once" {
+  var timetable = timetable_of([(0, 150), (50, 300), (1000, 1100), (2000, 2600)])
+  staffing = Staffing(roster_of([(100, 200, 1), (500, 1050, 1), (2200, 3000, 1)]))
+  expect timetable.first_staffed_slot(staffing, at(0), 60s) == at(100)
+  expect timetable.first_staffed_slot(staffing, at(140), 60s) == at(2200)
+  expect timetable.first_staffed_slot(staffing, at(0), 400s) is none
+  timetable.lose_contact(at(50))
+  expect timetable.first_staffed_slot(staffing, at(50), 40s) == at(1000)
 }
