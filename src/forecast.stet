@@ -2,6 +2,8 @@
 import json { Json }
 import ./procedure { Procedure }
 import ./progress { Progress }
+import ./roster { Roster }
+import ./staffing { Staffing }
 import ./timetable { Timetable }
 
 // When something happens, by the quickest branches and by the slowest. None means that the
@@ -68,13 +70,15 @@ fn first_steps(
 ) -> List<(Size, Forecast)> {
   place = progress.place
   if progress.phase is :waiting {
-    begin = progress.next_begin(procedure, timetable, now) else return [(place, exactly(none))]
+    begin = progress.next_begin(procedure, timetable, Staffing(Roster.unlimited()), now)
+      else return [(place, exactly(none))]
     contact_ends = timetable.contact_end(begin) else panic("a step begins in contact")
     return [(place, under_way(begin, contact_ends, procedure.longest[place], timetable))]
   }
 
   contact = timetable.first_slot(now, 0s) else return [(place, exactly(none))]
-  if progress.advise(procedure, timetable, contact) is :confirm(contact_ends) {
+  if progress.advise(procedure, timetable, Staffing(Roster.unlimited()), contact)
+      is :confirm(contact_ends) {
     // A step that's overdue is taken to end as soon as it can be confirmed.
     begin = max(progress.began_at, contact - procedure.steps[place].duration())
     return [(place, under_way(begin, contact_ends, procedure.longest[place], timetable))]

@@ -1,4 +1,4 @@
-import ./samples { at, timetable_of, venting }
+import ./samples { at, no_roster, timetable_of, venting }
 
 fn between(earliest: Int?, latest: Int?, exact: Bool = true) -> Forecast {
   Forecast { earliest: earliest.map(at), latest: latest.map(at), exact }
@@ -8,7 +8,7 @@ fn between(earliest: Int?, latest: Int?, exact: Bool = true) -> Forecast {
 fn once_begun(spans: [(Int, Int)], now: Int) -> Forecast? {
   (procedure, timetable) = (Procedure.new("Vent", venting()), timetable_of(spans))
   var progress = Progress.new(at(0))
-  progress.begin(procedure, timetable, at(0))
+  progress.begin(procedure, timetable, no_roster(), at(0))
   of(progress, procedure, timetable, at(now))
 }
 
@@ -39,6 +39,6 @@ test "a stretch whose first step is overdue may still finish in this pass by its
   procedure = Procedure.new("Vent", copy venting()[1..])
   timetable = timetable_of([(600, 810), (2000, 2600)])
   var progress = Progress.new(at(0))
-  progress.begin(procedure, timetable, at(600))
+  progress.begin(procedure, timetable, no_roster(), at(600))
   expect of(progress, procedure, timetable, at(650)) == between(750, 2210, exact: false)
 }

@@ -2,6 +2,7 @@
 import json { Json }
 import ./procedure { Procedure }
 import ./progress { Hold, Progress }
+import ./staffing { Staffing }
 import ./timetable { Timetable }
 
 pub type Guidance =
@@ -19,11 +20,19 @@ pub data Offer { contact_ends: Moment, safe_point_by: Moment, at_risk: Bool }
 pub data Contact { contact_ends: Moment }
 pub data Ended { at: Moment }
 
-pub fn of(progress: Progress, procedure: Procedure, timetable: Timetable, now: Moment) -> Guidance {
+pub fn of(
+  progress: Progress,
+  procedure: Procedure,
+  timetable: Timetable,
+  staffing: Staffing,
+  now: Moment,
+) -> Guidance {
   require progress.is_in(procedure)
-  claim (result is :begin(_)) == progress.may_begin(procedure, timetable, now)
-  claim (result is :confirm(_)) == (progress.advise(procedure, timetable, now) is :confirm(_))
-  claim (result is :verify(_)) == (progress.advise(procedure, timetable, now) is :verify(_))
+  claim (result is :begin(_)) == progress.may_begin(procedure, timetable, staffing, now)
+  claim (result is :confirm(_))
+    == (progress.advise(procedure, timetable, staffing, now) is :confirm(_))
+  claim (result is :verify(_))
+    == (progress.advise(procedure, timetable, staffing, now) is :verify(_))
   claim (result is :finished(_)) == (progress.phase is :finished)
   claim (result is :canceled(_)) == (progress.phase is :canceled(_))
   claim match result {
@@ -32,12 +41,12 @@ pub fn of(progress: Progress, procedure: Procedure, timetable: Timetable, now: M
       and offer.at_risk == not timetable.has_room(now, procedure.longest[progress.place])
     :confirm(contact) => contact.contact_ends == progress.contact_ends
     :verify(contact) => contact.contact_ends == timetable.contact_end(now)
-    :hold(hold) => progress.is_held_for(hold.reason, procedure, timetable, now)
+    :hold(hold) => progress.is_held_for(hold.reason, procedure, timetable, staffing, now)
     :finished(ended) => ended.at == progress.arrived_at
     :canceled(ended) => progress.phase == :canceled(ended.at)
   }
 
-  match progress.advise(procedure, timetable, now) {
+  match progress.advise(procedure, timetable, staffing, now) {
     :begin(contact_ends) => {
       safe_point_by = now + procedure.longest[progress.place]
       :begin(Offer { contact_ends, safe_point_by, at_risk: safe_point_by >= contact_ends })
@@ -54,18 +63,23 @@ pub fn of(progress: Progress, procedure: Procedure, timetable: Timetable, now: M
 }
 
 // An operator who comes back when a hold ends has something to do, and one who comes sooner hasn't.
-// If the hold has no `until`, there's nothing to do until the timetable changes.
+// If the hold has no `until`, there's nothing to do until the timetable or the roster changes.
+// That supposes that nobody takes a seat meanwhile, and that each is freed when it's expected to
+// be.
 pub proof fn hold_ends_when_it_says(
   progress: Progress,
   plan: Procedure,
   timetable: Timetable,
+  staffing: Staffing,
   now: Moment,
   later: Moment,
+  later_staffing: Staffing,
 ) {
   require progress.is_in(plan), now <= later
+  require later_staffing.roster == staffing.roster, later_staffing.held() == staffing.held_at(later)
 
-  spec then = of(progress, plan, timetable, later)
-  claim if of(progress, plan, timetable, now) is :hold(hold) {
+  spec then = of(progress, plan, timetable, later_staffing, later)
+  claim if of(progress, plan, timetable, staffing, now) is :hold(hold) {
     if hold.until is some(until) and later >= until {
       if later == until { then is :begin(_) | :confirm(_) | :verify(_) }
     } else {
@@ -80,11 +94,12 @@ pub proof fn offer_warns_of_any_overrun(
   progress: Progress,
   plan: Procedure,
   timetable: Timetable,
+  staffing: Staffing,
   now: Moment,
   path: [Size],
 ) {
   require progress.is_in(plan), plan.is_branch(path), path[0] == progress.place
-  claim if of(progress, plan, timetable, now) is :begin(offer) {
+  claim if of(progress, plan, timetable, staffing, now) is :begin(offer) {
     now + plan.time_along(path) <= offer.safe_point_by
       and (offer.at_risk or now + plan.time_along(path) < offer.contact_ends)
       and not (offer.at_risk and progress.is_safe(plan))

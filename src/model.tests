@@ -8,7 +8,7 @@ import ./names { Name }
 import ./procedure { Procedure }
 import ./progress { Progress }
 import ./readings { Choice, Gauge, Limit, Number, Option, Question, Reading, YesNo }
-import ./samples { at }
+import ./samples { at, no_roster }
 import ./steps { BadStep, Step }
 import ./timetable { Pass, Timetable }
 
@@ -469,7 +469,8 @@ fn compare_one_run(edit rng: random.Rng) {
 
   for _ in 0..60 {
     now = at(model.now)
-    expect json.encode(guidance.of(progress, procedure, timetable, now)) == model.advice_json(at)
+    expect json.encode(guidance.of(progress, procedure, timetable, no_roster(), now))
+      == model.advice_json(at)
     expect progress.is_safe(procedure) == model.can_be_left()
     expect progress.place == model.place and progress.attempt() == model.attempt
     sent = json.encode(forecast.of(progress, procedure, timetable, now))
@@ -520,8 +521,8 @@ fn compare_with_refreshed_twin(edit rng: random.Rng) {
       model.make(:replace_passes(model.passes))
     }
 
-    expect guidance.of(twin, procedure, refreshed, now)
-      == guidance.of(progress, procedure, timetable, now)
+    expect guidance.of(twin, procedure, refreshed, no_roster(), now)
+      == guidance.of(progress, procedure, timetable, no_roster(), now)
     expect forecast.of(twin, procedure, refreshed, now)
       == forecast.of(progress, procedure, timetable, now)
   }
@@ -536,10 +537,11 @@ fn make_in_code(
 ) {
   before = timetable
   match move {
-    :begin => progress.begin(procedure, timetable, now)
-    :confirm(answer) => progress.confirm(procedure, timetable, now, answer.reading())
-    :verify_done(answer) => progress.verify(procedure, timetable, now, :done(answer.reading()))
-    :verify_not_done => progress.verify(procedure, timetable, now, :not_done)
+    :begin => progress.begin(procedure, timetable, no_roster(), now)
+    :confirm(answer) => progress.confirm(procedure, timetable, no_roster(), now, answer.reading())
+    :verify_done(answer) =>
+      progress.verify(procedure, timetable, no_roster(), now, :done(answer.reading()))
+    :verify_not_done => progress.verify(procedure, timetable, no_roster(), now, :not_done)
     :cancel(was_made_safe) => progress.cancel(procedure, now, was_made_safe)
     :wait_until(_) => {}
     :lose_contact => timetable.lose_contact(now)

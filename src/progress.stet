@@ -6,6 +6,7 @@ import json { Json }
 import server/store
 import ./procedure { Procedure }
 import ./readings { Reading }
+import ./staffing { Staffing }
 import ./steps { leads_to, Step }
 import ./timetable { Pass, Timetable }
 
@@ -88,8 +89,33 @@ pub fn Progress.is_same_contact(self, now: Moment) -> Bool {
   @contact_ends is some(end) and now < end
 }
 
-// Whether this pass still carries that contact. A run that was saved before `carriers` was added
-// has none, and its contact is carried by the timetable's passes from when its step began.
+// A run keeps its seat through a required wait, but not once its contact has ended.
+pub fn Progress.holds_seat(self, procedure: Procedure, now: Moment) -> Bool {
+  not @is_safe(procedure) and @is_same_contact(now)
+}
+
+// When the step in progress is expected to end. One that's overdue is taken to end now.
+pub fn Progress.step_ends(self, procedure: Procedure, now: Moment) -> Moment {
+  max(now, @began_at + procedure.steps[@place].duration())
+}
+
+// When the run is expected to free its seat, or none if it holds none.
+pub fn Progress.frees_seat_at(self, procedure: Procedure, now: Moment) -> Moment? {
+  claim (result is not none) == @holds_seat(procedure, now)
+
+  if not @holds_seat(procedure, now) { return none }
+  begin = if @phase is :begun {
+    @step_ends(procedure, now) - procedure.steps[@place].duration()
+  } else {
+    max(now, @wait_ends(procedure))
+  }
+
+  @contact_ends.map(end => min(end, begin + procedure.longest[@place]))
+}
+
+// Whether this pass still carries the last step's contact. A run that was saved before `carriers`
+// was added has none, and its contact is carried by the timetable's passes from when its step
+// began.
 pub spec fn Progress.is_carried_by(self, pass: Pass, timetable: Timetable, now: Moment) -> Bool {
   @is_same_contact(now)
     and now < pass.end
@@ -97,16 +123,23 @@ pub spec fn Progress.is_carried_by(self, pass: Pass, timetable: Timetable, now: 
 }
 
 // `begin`, `confirm` and `verify` hold the time at which contact ends. A hold has no `until` if the
-// timetable has no pass that will do.
+// timetable has no pass that will do, or the roster no shift.
 pub type Advice = begin(Moment) | confirm(Moment) | verify(Moment) | hold(Hold) | nothing
 pub data Hold { reason: HoldReason, until: Moment? }
 pub Hold is Json { writes_null = true }
-pub type HoldReason = required_wait | no_contact | too_little_time | unconfirmed
 
-// The rule for beginning a step. A stretch that's under way goes on for as long as its contact
-// does, even if it has fallen behind, because stopping would be sure to leave the spacecraft
-// unsafe.
-pub spec fn Progress.may_begin(
+pub type HoldReason =
+  | required_wait
+  | no_contact
+  | too_little_time
+  | unconfirmed
+  | no_shift
+  | no_seat
+
+// Whether the step's wait and the timetable let it begin. A stretch that's under way goes on for as
+// long as its contact does, even if it has fallen behind, because stopping would be sure to leave
+// the spacecraft unsafe.
+pub spec fn Progress.is_ready(
   self,
   procedure: Procedure,
   timetable: Timetable,
@@ -119,29 +152,56 @@ pub spec fn Progress.may_begin(
     and timetable.has_room(now, if is_under_way { 0s } else { procedure.longest[@place] })
 }
 
-// The first moment from `now` on at which the current step may begin.
+// The rule for beginning a step. Only one that leaves a safe point needs a shift and a seat.
+pub spec fn Progress.may_begin(
+  self,
+  procedure: Procedure,
+  timetable: Timetable,
+  staffing: Staffing,
+  now: Moment,
+) -> Bool {
+  @is_ready(procedure, timetable, now)
+    and if procedure.is_safe(@place) { staffing.has_room(now, procedure.longest[@place]) }
+}
+
+// The same, once the seats that are expected to be freed by `then` have been.
+pub spec fn Progress.may_begin_later(
+  self,
+  procedure: Procedure,
+  timetable: Timetable,
+  staffing: Staffing,
+  then: Moment,
+) -> Bool {
+  @is_ready(procedure, timetable, then)
+    and if procedure.is_safe(@place) { staffing.will_have_room(then, procedure.longest[@place]) }
+}
+
+// The first moment from `now` on at which the current step is expected to be offered.
 pub fn Progress.next_begin(
   self,
   procedure: Procedure,
   timetable: Timetable,
+  staffing: Staffing,
   now: Moment,
 ) -> Moment? {
   require @phase is :waiting and @is_in(procedure)
-  claim if result is some(begin) { begin >= now and @may_begin(procedure, timetable, begin) }
+  claim if result is some(begin) {
+    begin >= now and @may_begin_later(procedure, timetable, staffing, begin)
+  }
+
   claim every other: Moment {
-    if other >= now and @may_begin(procedure, timetable, other) {
+    if other >= now and @may_begin_later(procedure, timetable, staffing, other) {
       result is some(begin) and begin <= other
     }
   }
 
-  earliest = max(now, @wait_ends(procedure))
-  if not procedure.is_safe(@place)
-      and timetable.first_slot(earliest, 0s) is some(slot)
-      and @is_same_contact(slot) {
-    return slot
+  (earliest, needed) = (max(now, @wait_ends(procedure)), procedure.longest[@place])
+  if procedure.is_safe(@place) {
+    return timetable.first_staffed_slot(staffing, earliest, needed)
   }
 
-  timetable.first_slot(earliest, procedure.longest[@place])
+  if timetable.first_slot(earliest, 0s) is some(slot) and @is_same_contact(slot) { return slot }
+  timetable.first_slot(earliest, needed)
 }
 
 // Whether this is the reason to give for a hold. A wait is named even when there's no contact.
@@ -150,10 +210,13 @@ pub spec fn Progress.is_held_for(
   reason: HoldReason,
   procedure: Procedure,
   timetable: Timetable,
+  staffing: Staffing,
   now: Moment,
 ) -> Bool {
   if @place >= procedure.steps.size { return false }
   has_waited = now >= @arrived_at + procedure.steps[@place].wait_before_seconds * 1s
+  needed = procedure.longest[@place]
+  needs_staff = @is_ready(procedure, timetable, now) and procedure.is_safe(@place)
   match reason {
     :unconfirmed => @phase is :begun and not timetable.is_in_contact(now)
     :required_wait => @phase is :waiting and not has_waited
@@ -161,23 +224,35 @@ pub spec fn Progress.is_held_for(
     :too_little_time => @phase is :waiting
       and has_waited
       and timetable.is_in_contact(now)
-      and not timetable.has_room(now, procedure.longest[@place])
+      and not timetable.has_room(now, needed)
+    :no_shift => needs_staff and not staffing.roster.has_room(now, needed, held: 0)
+    :no_seat => needs_staff
+      and staffing.roster.has_room(now, needed, held: 0)
+      and not staffing.has_room(now, needed)
   }
 }
 
-pub fn Progress.advise(self, procedure: Procedure, timetable: Timetable, now: Moment) -> Advice {
+pub fn Progress.advise(
+  self,
+  procedure: Procedure,
+  timetable: Timetable,
+  staffing: Staffing,
+  now: Moment,
+) -> Advice {
   require @is_in(procedure)
-  claim (result is :begin(_)) == @may_begin(procedure, timetable, now)
+  claim (result is :begin(_)) == @may_begin(procedure, timetable, staffing, now)
   claim (result is :confirm(_))
     == (@phase is :begun and @is_same_contact(now) and timetable.is_in_contact(now))
   claim (result is :verify(_))
     == (@phase is :begun and not @is_same_contact(now) and timetable.is_in_contact(now))
   claim if @phase is :waiting and result is :hold(hold) {
-    hold.until == @next_begin(procedure, timetable, now)
+    hold.until == @next_begin(procedure, timetable, staffing, now)
   }
 
   claim (result is :nothing) == (@phase is :finished | :canceled(_))
-  claim if result is :hold(hold) { @is_held_for(hold.reason, procedure, timetable, now) }
+  claim if result is :hold(hold) {
+    @is_held_for(hold.reason, procedure, timetable, staffing, now)
+  }
 
   contact = timetable.contact_end(now)
   match @phase {
@@ -188,14 +263,23 @@ pub fn Progress.advise(self, procedure: Procedure, timetable: Timetable, now: Mo
       if @contact_ends is some(end) and now < end { :confirm(end) } else { :verify(pass_ends) }
     }
     :waiting => {
-      until = @next_begin(procedure, timetable, now)
-      if until == now and contact is some(end) { return :begin(end) }
+      until = @next_begin(procedure, timetable, staffing, now)
+      needed = procedure.longest[@place]
+
+      // A seat that's overdue is expected to be freed now, but nobody can take it until it is.
+      is_staffed =
+        not procedure.is_safe(@place) or staffing.roster.admits(now, needed, staffing.held())
+      if until == now and is_staffed and contact is some(end) { return :begin(end) }
       reason: HoldReason = if now < @wait_ends(procedure) {
         :required_wait
       } else if contact is none {
         :no_contact
-      } else {
+      } else if contact is some(end) and end <= now + needed {
         :too_little_time
+      } else if not staffing.roster.admits(now, needed, held: 0) {
+        :no_shift
+      } else {
+        :no_seat
       }
 
       :hold(Hold { reason, until })
@@ -206,9 +290,15 @@ pub fn Progress.advise(self, procedure: Procedure, timetable: Timetable, now: Mo
 // An action that was refused, with what the operator should do in its place.
 pub data NotNow { advice: Advice }
 
-pub fn Progress.begin(edit self, procedure: Procedure, timetable: Timetable, now: Moment) {
+pub fn Progress.begin(
+  edit self,
+  procedure: Procedure,
+  timetable: Timetable,
+  staffing: Staffing,
+  now: Moment,
+) {
   require @is_in(procedure)
-  claim succeeds == (old self).may_begin(procedure, timetable, now)
+  claim succeeds == (old self).may_begin(procedure, timetable, staffing, now)
   claim if succeeds {
     @phase is :begun and @began_at == now and @contact_ends == timetable.contact_end(now)
   }
@@ -221,7 +311,7 @@ pub fn Progress.begin(edit self, procedure: Procedure, timetable: Timetable, now
 
   claim if fails { self == old self }
 
-  advice = @advise(procedure, timetable, now)
+  advice = @advise(procedure, timetable, staffing, now)
   :begin(end) = advice else fail NotNow { advice }
   @phase = :begun
   @began_at = now
@@ -233,6 +323,7 @@ pub fn Progress.confirm(
   edit self,
   procedure: Procedure,
   timetable: Timetable,
+  staffing: Staffing,
   now: Moment,
   reading: Reading?,
 ) {
@@ -244,12 +335,12 @@ pub fn Progress.confirm(
       and procedure.steps[old @place].accepts(reading))
 
   claim if fails NotNow {
-    (old self).advise(procedure, timetable, now) is not :confirm(_)
+    (old self).advise(procedure, timetable, staffing, now) is not :confirm(_)
   }
 
   claim if succeeds { @has_passed(old self, procedure, now, reading) } else { self == old self }
 
-  advice = @advise(procedure, timetable, now)
+  advice = @advise(procedure, timetable, staffing, now)
   if advice is not :confirm(_) { fail NotNow { advice } }
   self = @moved_to(procedure, procedure.place_after(@place, reading), now)
 }
@@ -263,15 +354,16 @@ pub fn Progress.verify(
   edit self,
   procedure: Procedure,
   timetable: Timetable,
+  staffing: Staffing,
   now: Moment,
   finding: Finding,
 ) {
   require @is_in(procedure)
   claim succeeds
-    == ((old self).advise(procedure, timetable, now) is :verify(_)
+    == ((old self).advise(procedure, timetable, staffing, now) is :verify(_)
       and if finding is :done(reading) { procedure.steps[old @place].accepts(reading) })
   claim if fails NotNow {
-    (old self).advise(procedure, timetable, now) is not :verify(_)
+    (old self).advise(procedure, timetable, staffing, now) is not :verify(_)
   }
 
   claim if succeeds and finding is :done(reading) { @has_passed(old self, procedure, now, reading) }
@@ -282,7 +374,7 @@ pub fn Progress.verify(
 
   claim if fails { self == old self }
 
-  advice = @advise(procedure, timetable, now)
+  advice = @advise(procedure, timetable, staffing, now)
   if advice is not :verify(_) { fail NotNow { advice } }
   match finding {
     :done(reading) => self = @moved_to(procedure, procedure.place_after(@place, reading), now)
@@ -406,12 +498,13 @@ pub proof fn offered_stretch_ends_in_contact(
   progress: Progress,
   plan: Procedure,
   timetable: Timetable,
+  staffing: Staffing,
   now: Moment,
   path: [Size],
 ) {
   require progress.is_in(plan), progress.is_safe(plan) or not progress.is_same_contact(now)
   require plan.is_branch(path), path[0] == progress.place
-  claim if progress.advise(plan, timetable, now) is :begin(_) {
+  claim if progress.advise(plan, timetable, staffing, now) is :begin(_) {
     any pass in timetable.passes { pass.start <= now and now + plan.time_along(path) < pass.end }
   }
 
@@ -423,10 +516,50 @@ pub proof fn stretch_is_never_abandoned(
   progress: Progress,
   procedure: Procedure,
   timetable: Timetable,
+  staffing: Staffing,
   now: Moment,
 ) {
   require progress.is_in(procedure), progress.phase is :waiting, not progress.is_safe(procedure)
   require progress.is_same_contact(now), timetable.is_in_contact(now)
-  claim progress.advise(procedure, timetable, now) is :begin(_)
+  claim progress.advise(procedure, timetable, staffing, now) is :begin(_)
     or now < progress.wait_ends(procedure)
+}
+
+// Whatever the readings turn out to be, a stretch that's offered at a safe point is over before the
+// operators go home, and one of them is free to attend to it.
+pub proof fn offered_stretch_is_attended(
+  progress: Progress,
+  plan: Procedure,
+  timetable: Timetable,
+  staffing: Staffing,
+  now: Moment,
+  path: [Size],
+) {
+  require progress.is_in(plan), progress.is_safe(plan)
+  require plan.is_branch(path), path[0] == progress.place
+  claim if staffing.roster.shifts is some(shifts)
+      and progress.advise(plan, timetable, staffing, now) is :begin(_) {
+    any shift in shifts {
+      shift.start <= now
+        and now + plan.time_along(path) < shift.end
+        and staffing.freed_at.size < shift.seats
+    }
+  }
+
+  procedure.no_branch_is_longer(plan, path)
+}
+
+// A spacecraft that isn't safe gets the same advice under any roster or none, whoever has the
+// seats.
+pub proof fn unsafe_run_ignores_the_roster(
+  progress: Progress,
+  procedure: Procedure,
+  timetable: Timetable,
+  one: Staffing,
+  other: Staffing,
+  now: Moment,
+) {
+  require progress.is_in(procedure), not progress.is_safe(procedure)
+  claim progress.advise(procedure, timetable, one, now)
+    == progress.advise(procedure, timetable, other, now)
 }

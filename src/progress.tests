@@ -1,5 +1,5 @@
 import ./readings { BadReading }
-import ./samples { at, timetable_of, venting }
+import ./samples { at, no_roster, timetable_of, venting }
 
 // A run of the sample procedure, with times in seconds.
 type Flight { procedure: Procedure, timetable: Timetable, progress: Progress }
@@ -9,16 +9,20 @@ fn flight(spans: [(Int, Int)]) -> Flight {
   Flight { procedure, timetable: timetable_of(spans), progress: Progress.new(at(0)) }
 }
 
-fn Flight.advice(self, now: Moment) -> Advice { @progress.advise(@procedure, @timetable, now) }
+fn Flight.advice(self, now: Moment) -> Advice {
+  @progress.advise(@procedure, @timetable, no_roster(), now)
+}
 
-fn Flight.begin(edit self, now: Int) { @progress.begin(@procedure, @timetable, at(now)) }
+fn Flight.begin(edit self, now: Int) {
+  @progress.begin(@procedure, @timetable, no_roster(), at(now))
+}
 
 fn Flight.confirm(edit self, now: Int, reading: Reading? = none) {
-  @progress.confirm(@procedure, @timetable, at(now), reading)
+  @progress.confirm(@procedure, @timetable, no_roster(), at(now), reading)
 }
 
 fn Flight.verify(edit self, now: Int, finding: Finding) {
-  @progress.verify(@procedure, @timetable, at(now), finding)
+  @progress.verify(@procedure, @timetable, no_roster(), at(now), finding)
 }
 
 fn Flight.upload(edit self, now: Int, station: Str, end: Int) {

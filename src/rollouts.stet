@@ -100,6 +100,7 @@ fn show(_: Observer, request: Request, id: Str) -> RolloutView {
   database.read(request, state => {
     rollout = error.found(state.rollouts.get(id))
     procedure = state.procedure(rollout.procedure)
+    staffing = state.staffing(now)
     var runs = List<Place>()
     for row in state.runs.all_with_key(it => it.rollout, id) {
       Run { satellite, progress, .. } = row.value()
@@ -109,7 +110,7 @@ fn show(_: Observer, request: Request, id: Str) -> RolloutView {
         satellite,
         step: progress.step(procedure)?.name,
         safe: progress.is_safe(procedure),
-        advice: guidance.of(progress, procedure, timetable, now),
+        advice: guidance.of(progress, procedure, timetable, staffing, now),
         forecast: forecast.of(progress, procedure, timetable, now),
       })
     }

@@ -12,6 +12,7 @@ import ./names { Name, Prose }
 import ./procedure { Procedure }
 import ./progress { Advice, CantCancel, Finding, NotNow, Progress }
 import ./readings { BadReading, Reading }
+import ./staffing { Staffing }
 import ./state { database, Entry, Event, Run, State }
 import ./steps { Step }
 import ./timetable { Timetable }
@@ -48,7 +49,7 @@ fn view(state: State, id: Str, now: Moment) -> RunView {
     satellite: run.satellite,
     as_of: now,
     safe: run.progress.is_safe(procedure),
-    advice: guidance.of(run.progress, procedure, timetable, now),
+    advice: guidance.of(run.progress, procedure, timetable, state.staffing(now), now),
     step: run.progress.step(procedure),
     attempt: run.progress.attempt(),
     forecast: forecast.of(run.progress, procedure, timetable, now),
@@ -113,7 +114,8 @@ fn act(
       fail error.conflict("the run is at another step or attempt", code: "wrong_step")
     }
 
-    apply(edit run.progress, action, procedure, timetable, tx.now) catch refusal {
+    staffing = state.staffing(tx.now)
+    apply(edit run.progress, action, procedure, timetable, staffing, tx.now) catch refusal {
       match refusal {
         NotNow(not_now) => fail not_now_error(not_now.advice)
         BadReading(bad) => fail bad_reading_error(bad)
@@ -133,12 +135,13 @@ fn apply(
   action: Action,
   procedure: Procedure,
   timetable: Timetable,
+  staffing: Staffing,
   now: Moment,
 ) {
   match action {
-    :begin => progress.begin(procedure, timetable, now)
-    :confirm(reading) => progress.confirm(procedure, timetable, now, reading)
-    :verify(finding) => progress.verify(procedure, timetable, now, finding)
+    :begin => progress.begin(procedure, timetable, staffing, now)
+    :confirm(reading) => progress.confirm(procedure, timetable, staffing, now, reading)
+    :verify(finding) => progress.verify(procedure, timetable, staffing, now, finding)
   }
 }
 
@@ -185,6 +188,8 @@ fn not_now_error(advice: Advice) -> error.Error {
       :required_wait => error.conflict("hold: a required wait isn't over", code: "required_wait")
       :no_contact => error.conflict("hold: the satellite is out of contact", code: "no_contact")
       :unconfirmed => error.conflict("hold: verify the step in contact", code: "unconfirmed")
+      :no_shift => error.conflict("hold: no shift covers the stretch", code: "no_shift")
+      :no_seat => error.conflict("hold: every seat is taken", code: "no_seat")
       :too_little_time => error.conflict(
         "hold: contact could end before the next safe point",
         code: "too_little_time",

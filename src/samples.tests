@@ -1,6 +1,7 @@
 // Values that several modules' tests start from. Times are in seconds since 1970.
 import ./readings { YesNo }
 import ./roster { Roster, Shift }
+import ./staffing { Staffing }
 import ./steps { Step }
 import ./timetable { Pass, Timetable }
 
@@ -17,6 +18,8 @@ pub fn timetable_of(spans: [(Int, Int)]) -> Timetable {
 pub fn roster_of(shifts: [(Int, Int, Int)]) -> Roster {
   Roster.new(shifts.map(((start, end, seats)) => Shift { start: at(start), end: at(end), seats }))
 }
+
+pub fn no_roster() -> Staffing { Staffing(Roster.unlimited()) }
 
 pub fn step(name: Str, seconds: Int) -> Step {
   Step { name, instruction: "Do {name}.", duration_seconds: seconds }

@@ -36,6 +36,11 @@ pub fn moment(seconds: Int) -> Moment {
   (time.parse("2027-03-01T10:00:00Z") else panic("that's a time")) + seconds * 1s
 }
 
+// Requests take time, so this rounds down.
+pub fn second_at(reply: Reply, path: Str) -> Int? {
+  json.decode<Moment?>(reply.json_at(path)).map(when => (when - moment(0)).seconds())
+}
+
 pub fn jump_to(when: Moment) { move_clock(when - Moment.from_ms(scenarios.checkpoint().at)) }
 
 pub fn set_passes(engineer: TestClient, satellite: Str, spans: [(Int, Int)]) {

@@ -15,6 +15,10 @@ pub fn Staffing.new(take roster: Roster, freed_at: [Moment] = []) -> Staffing {
 // How many seats are held now. That includes any that are overdue to be freed.
 pub fn Staffing.held(self) -> Size { @freed_at.size }
 
+pub spec fn Staffing.has_room(self, now: Moment, length: Duration) -> Bool {
+  @roster.has_room(now, length, @held())
+}
+
 // How many will be held then, if nobody takes another and each is freed when it's expected to be.
 pub spec fn Staffing.held_at(self, then: Moment) -> Int { @freed_at.count(freed => then < freed) }
 

@@ -7,6 +7,7 @@ import ./procedure { Procedure }
 import ./progress { Progress }
 import ./readings { Reading }
 import ./roster { Roster }
+import ./staffing { Staffing }
 import ./timetable { Timetable }
 
 pub data Satellite { timetable: Timetable }
@@ -14,7 +15,11 @@ pub data Satellite { timetable: Timetable }
 pub data Rollout { procedure: Text, started_at: Moment }
 pub data Run { rollout: Text, procedure: Text, satellite: Text, progress: Progress }
 
-pub data RunIndexes { rollout: store.Index<Text>, busy_satellite: store.Index<Text> }
+pub data RunIndexes {
+  rollout: store.Index<Text>,
+  busy_satellite: store.Index<Text>,
+  contact_ends: store.Index<Moment>,
+}
 
 pub RunIndexes is store.Indexes<Text, Run> {
   fn add_keys(edit self, _id: Text, run: Run) {
@@ -22,6 +27,9 @@ pub RunIndexes is store.Indexes<Text, Run> {
 
     // So the store refuses any change that gives a satellite two runs at once.
     if not run.progress.is_over() { @busy_satellite.add_unique(run.satellite) }
+
+    // So that counting seats only reads the runs whose contact lasts.
+    if run.progress.contact_ends is some(end) { @contact_ends.add(end) }
   }
 }
 
@@ -76,6 +84,22 @@ pub fn State.roster(self) -> Roster { @rosters.get(team) else Roster.unlimited()
 
 pub fn State.set_roster(edit self, take roster: Roster) { @rosters.put(team, roster) }
 
+// Without a roster, seats make no difference, so they aren't counted.
+pub fn State.staffing(self, now: Moment) -> Staffing {
+  roster = @roster()
+  if roster.shifts is none { return Staffing(roster) }
+  in_contact = @runs.all_by(it => it.contact_ends).after(now).keys()
+  Staffing(roster, in_contact.filter_map(id => @frees_seat_at(id, now)))
+}
+
+// This reads the rows in place, since a run or a procedure can be large.
+fn State.frees_seat_at(self, id: Str, now: Moment) -> Moment? {
+  @runs.read(id, run => {
+    @procedures.read(run.procedure, procedure => run.progress.frees_seat_at(procedure, now))
+      else panic("a procedure is never removed")
+  }) else panic("an index only has runs that exist")
+}
+
 // The satellite's run that isn't over, with its id.
 pub fn State.active_run(self, satellite: Str) -> (Text, Run)? {
   @runs.find(it => it.busy_satellite, satellite)
@@ -106,7 +130,7 @@ pub fn State.regain_contact(edit self, name: Str) {
 
 // Where a run stands after what this entry says was done, or none if that couldn't have been done.
 // This is for the rules alone, so that they don't share a route's mistakes.
-fn State.replay(self, run: Run, entry: Entry) -> Progress? {
+fn State.replay(self, run: Run, entry: Entry, staffing: Staffing) -> Progress? {
   procedure = try @procedures.get(run.procedure)
   timetable = (try @satellites.get(run.satellite)).timetable
   step = try procedure.steps.get(run.progress.place)
@@ -114,10 +138,11 @@ fn State.replay(self, run: Run, entry: Entry) -> Progress? {
 
   var progress = run.progress
   match entry.event {
-    :begun => progress.begin(procedure, timetable, entry.at)
-    :confirmed => progress.confirm(procedure, timetable, entry.at, entry.reading)
-    :verified_done => progress.verify(procedure, timetable, entry.at, :done(entry.reading))
-    :verified_not_done => progress.verify(procedure, timetable, entry.at, :not_done)
+    :begun => progress.begin(procedure, timetable, staffing, entry.at)
+    :confirmed => progress.confirm(procedure, timetable, staffing, entry.at, entry.reading)
+    :verified_done =>
+      progress.verify(procedure, timetable, staffing, entry.at, :done(entry.reading))
+    :verified_not_done => progress.verify(procedure, timetable, staffing, entry.at, :not_done)
     :canceled => progress.cancel(procedure, entry.at, was_made_safe: false)
     :canceled_as_made_safe => progress.cancel(procedure, entry.at, was_made_safe: true)
   } catch _ {
@@ -133,6 +158,15 @@ fn State.with_timetable(self, before: State, run: Run, now: Moment) -> Progress?
   var progress = run.progress
   progress.follow_timetable(was.timetable, satellite.timetable, now)
   progress
+}
+
+// Whether a run that has just begun a step has the shift and the seat that it needs, if any.
+fn State.is_staffed(self, run: Run, now: Moment) -> Bool {
+  staffing = @staffing(now)
+  if staffing.roster.shifts is none { return true }
+  (procedure, place) = (@procedure(run.procedure), run.progress.place)
+  not procedure.is_safe(place)
+    or staffing.roster.admits(now, procedure.longest[place], held: staffing.held() - 1)
 }
 
 pub State is saved_state.Stored {
@@ -204,7 +238,7 @@ pub State is saved_state.Stored {
     proved require kept_log_fixed
 
     // This carries what's proved in progress.stet over to every route, for the run's own procedure
-    // and timetable and the real time.
+    // and timetable, the seats that were held and the real time.
     moves_as_logged = runs.all_changes(before.runs, (id, old_run, new_run) => {
       (some(was), some(run)) = (old_run, new_run) else return true
       logged = before.log.count_under(id)
@@ -214,7 +248,7 @@ pub State is saved_state.Stored {
 
       log.get((id, logged)) is some(entry)
         and entry.at == tx.now
-        and after.replay(was, entry) == run.progress
+        and after.replay(was, entry, before.staffing(tx.now)) == run.progress
     })
 
     kept_moves_as_logged =
@@ -230,5 +264,15 @@ pub State is saved_state.Stored {
     kept_logs_a_move =
       tx.keeps_rule("a new entry comes next in the log of a run that moved", logs_a_move)
     proved require kept_logs_a_move
+
+    // This counts afterward, so it would also stop one change from giving a seat to two runs.
+    has_seat = runs.all_changes(before.runs, (_, old_run, new_run) => {
+      (some(was), some(run)) = (old_run, new_run) else return true
+      was.progress.phase is :begun
+        or run.progress.phase is not :begun
+        or after.is_staffed(run, tx.now)
+    })
+
+    tx.guard_rule("a stretch starts only in a shift that has a seat for it", has_seat)
   }
 }

@@ -1,13 +1,13 @@
 // These tests break each rule in `State.rules` on purpose. The routes never do, so nothing else
 // would notice if a rule were weakened or removed.
-import ./samples { at, step, timetable_of, venting }
+import ./samples { at, no_roster, roster_of, step, timetable_of, venting }
 
 // It's past its first step.
 fn sample_run() -> Run {
   (procedure, timetable) = (Procedure.new("Vent", venting()), timetable_of([(0, 100)]))
   var progress = Progress.new(at(0))
-  progress.begin(procedure, timetable, at(0))
-  progress.confirm(procedure, timetable, at(30), none)
+  progress.begin(procedure, timetable, no_roster(), at(0))
+  progress.confirm(procedure, timetable, no_roster(), at(30), none)
   Run { rollout: "rollout", procedure: "vent", satellite: "aurora", progress }
 }
 
@@ -101,8 +101,8 @@ test "a run that's finished or canceled never changes" {
   (procedure, timetable) = (Procedure.new("Heat", [step("heat", 1)]), timetable_of([(0, 100)]))
   var ended = new_run(), before = sample_state()
   if each(true, false) {
-    ended.progress.begin(procedure, timetable, at(0))
-    ended.progress.confirm(procedure, timetable, at(0), none)
+    ended.progress.begin(procedure, timetable, no_roster(), at(0))
+    ended.progress.confirm(procedure, timetable, no_roster(), at(0), none)
   } else {
     ended.progress.cancel(procedure, at(0), false)
   }
@@ -141,7 +141,7 @@ const passes: List<(Int, Int)> = [(0, 100), (600, 1000)]
 // The sample run once it has begun "open".
 fn begun(time: Int, spans: [(Int, Int)] = passes) -> Progress {
   var progress = sample_run().progress
-  progress.begin(Procedure.new("Vent", venting()), timetable_of(spans), at(time))
+  progress.begin(Procedure.new("Vent", venting()), timetable_of(spans), no_roster(), at(time))
   progress
 }
 
@@ -207,4 +207,30 @@ test "the log is never rewritten" {
   expect broken_by_move(begun(700), begin_entry(700), now: 700) is none
   expect breaks(rule, state => state.log.put(("run", 0), sample_entry("bo")))
   expect breaks(rule, state => state.log.remove(("run", 0)))
+}
+
+// Two runs are at a safe point, and these begin at 700 without looking at the roster.
+fn broken_by_starting(ids: [Str], shift: (Int, Int, Int)) -> Text? {
+  var before = sample_state()
+  before.set_roster(roster_of([shift]))
+  before.runs.put("second", Run { ..sample_run(), satellite: "boreal" })
+  for name in ["aurora", "boreal"] {
+    before.satellites.put(name, Satellite { timetable: timetable_of(passes) })
+  }
+
+  broken_by(state => {
+    for id in ids {
+      _ = state.runs.update(id, run => { run.progress = begun(700) })
+      state.add_to_log(id, begin_entry(700))
+    }
+  }, before, now: 700)
+}
+
+test "a stretch starts only in a shift that has a seat for it" {
+  expect broken_by_starting(["run"], (0, 901, 1)) is none
+  expect broken_by_starting(["run"], (0, 900, 1))
+    == "a run only moves as a new entry in its log says"
+  expect broken_by_starting(["run", "second"], (0, 901, 2)) is none
+  expect broken_by_starting(["run", "second"], (0, 901, 1))
+    == "a stretch starts only in a shift that has a seat for it"
 }

@@ -3,7 +3,7 @@
 import json
 import server/scenarios { power_loss, Reply, start }
 import ./samples { step }
-import ./scenes { Desk, jump_to, member, moment, procedure_json, with_server }
+import ./scenes { Desk, jump_to, member, moment, procedure_json, second_at, with_server }
 import ./timetable { Pass }
 
 with scenarios
@@ -67,11 +67,6 @@ fn due(action: Str, contact_ends: Int) -> Text {
 fn unconfirmed(until: Int?) -> Text {
   hold = json.object().put("action", "hold").put("reason", "unconfirmed")
   hold.put("until", until.map(moment)).finish()
-}
-
-// Requests take time, so this rounds down.
-fn second_at(reply: Reply, path: Str) -> Int? {
-  json.decode<Moment?>(reply.json_at(path)).map(when => (when - moment(0)).seconds())
 }
 
 test "a step's contact lasts through restarts and timetables that list what's left of its pass" {

@@ -1,0 +1,81 @@
+// Helpers for scenes in which several satellites share the team's seats.
+import json
+import server/scenarios { Reply, TestClient }
+import ./samples { step }
+import ./scenes {
+  Desk, jump_to, member, moment, procedure_json, put_shifts, second_at, with_server,
+}
+import ./steps { Step }
+import ./timetable { Pass }
+
+pub data Team { engineer: TestClient, rollouts: List<Text> }
+
+// Each of `rollouts` names its satellites, with spaces between them. A scene starts at 0, with a
+// pass over Svalbard until 600 for each satellite, and one seat until 9000.
+pub fn with_procedure(steps: List<Step>, rollouts: [Str], scene: fn(Team)) {
+  with_server(() => {
+    ann = member("ann", "engineer")
+    var team = Team { engineer: ann, rollouts: [] }
+    procedure = ann.post("/procedures", procedure_json(steps)).text_at("id")
+    for listed in rollouts {
+      names = listed.words().map(name => Text(name))
+      for name in names {
+        expect ann.post("/satellites", json.object().put("name", name).finish()).status() == 201
+        team.set_passes(name, [("Svalbard", 0, 600)])
+      }
+
+      body = json.object().put("procedure", procedure).put("satellites", names).finish()
+      team.rollouts.push(ann.post("/rollouts", body).text_at("id"))
+    }
+
+    team.set_shifts([(0, 9000)])
+    scene(team.at(0))
+  })
+}
+
+// A valve is opened and then closed, in 30 s each, with no safe point between.
+pub fn with_team(rollouts: [Str], scene: fn(Team)) {
+  with_procedure([step("open", 30), step("close", 30)], rollouts, scene)
+}
+
+// Moves the clock on to that second, unless it's there already.
+pub fn Team.at(self, now: Int) -> Team {
+  if Moment.from_ms(scenarios.checkpoint().at) < moment(now) { jump_to(moment(now)) }
+  self
+}
+
+pub fn Team.set_passes(self, satellite: Str, listed: [(Str, Int, Int)]) {
+  passes =
+    listed.map(((station, from, to)) => Pass { station, start: moment(from), end: moment(to) })
+  body = json.object().put("passes", passes).finish()
+  expect @engineer.put("/satellites/{satellite}/passes", body).status() == 200
+}
+
+pub fn Team.set_shifts(self, spans: [(Int, Int)], seats: Int = 1) {
+  expect put_shifts(@engineer, spans, seats).status() == 200
+}
+
+pub fn Team.delete_roster(self) { expect @engineer.delete("/roster").status() == 204 }
+
+// The desk for the satellite's run that isn't over.
+pub fn Team.desk(self, satellite: Str) -> Desk {
+  Desk { client: @engineer, run: @engineer.get("/satellites/{satellite}").text_at("run") }
+}
+
+pub fn Team.act(self, satellite: Str, action: Str, name: Str, more: Str = "") {
+  expect @desk(satellite).send(action, name, more).status() == 200
+}
+
+pub fn Team.action(self, satellite: Str) -> Text {
+  @desk(satellite).show().text_at("advice.action")
+}
+
+// The reason for the satellite's hold, and its `until`.
+pub fn Team.hold(self, satellite: Str) -> (Text, Int?) {
+  shown = @desk(satellite).show()
+  (shown.text_at("advice.reason"), second_at(shown, "advice.until"))
+}
+
+pub fn Team.show_rollout(self, position: Size = 0) -> Reply {
+  @engineer.get("/rollouts/{@rollouts[position]}")
+}
