@@ -1,4 +1,5 @@
 // When a run will finish, if each step takes its stated time and begins as soon as it's offered.
+// That allows for the shifts, but not for other runs.
 import json { Json }
 import ./procedure { Procedure }
 import ./progress { Progress }
@@ -46,18 +47,31 @@ fn Forecast.map(self, f: fn(Moment) -> Moment?) -> Forecast {
   }
 }
 
-// Returns none for a run that was canceled.
+// Returns none for a run that was canceled. `active_runs` counts all of the team's that aren't
+// over.
 pub fn of(
   progress: Progress,
   procedure: Procedure,
   timetable: Timetable,
+  roster: Roster,
+  active_runs: Size,
   now: Moment,
 ) -> Forecast? {
   match progress.phase {
     :canceled(_) => none
     :finished => exactly(progress.arrived_at)
-    :waiting | :begun =>
-      finish(first_steps(progress, procedure, timetable, now), procedure, timetable)
+    :waiting | :begun => {
+      staffing = Staffing(roster)
+      starts = first_steps(progress, procedure, timetable, staffing, now)
+      alone = finish(starts, procedure, timetable, staffing)
+
+      // Other runs can only delay this one, so `earliest` is still a bound.
+      if roster.is_short_of_seats(active_runs, now) {
+        Forecast { ..alone, latest: none, exact: false }
+      } else {
+        alone
+      }
+    }
   }
 }
 
@@ -66,50 +80,65 @@ fn first_steps(
   progress: Progress,
   procedure: Procedure,
   timetable: Timetable,
+  staffing: Staffing,
   now: Moment,
 ) -> List<(Size, Forecast)> {
   place = progress.place
   if progress.phase is :waiting {
-    begin = progress.next_begin(procedure, timetable, Staffing(Roster.unlimited()), now)
-      else return [(place, exactly(none))]
+    begin =
+      progress.next_begin(procedure, timetable, staffing, now) else return [(place, exactly(none))]
     contact_ends = timetable.contact_end(begin) else panic("a step begins in contact")
-    return [(place, under_way(begin, contact_ends, procedure.longest[place], timetable))]
+    return [(place, under_way(place, begin, contact_ends, procedure, timetable, staffing))]
   }
 
   contact = timetable.first_slot(now, 0s) else return [(place, exactly(none))]
-  if progress.advise(procedure, timetable, Staffing(Roster.unlimited()), contact)
-      is :confirm(contact_ends) {
+  if progress.advise(procedure, timetable, staffing, contact) is :confirm(contact_ends) {
     // A step that's overdue is taken to end as soon as it can be confirmed.
     begin = max(progress.began_at, contact - procedure.steps[place].duration())
-    return [(place, under_way(begin, contact_ends, procedure.longest[place], timetable))]
+    return [(place, under_way(place, begin, contact_ends, procedure, timetable, staffing))]
   }
 
   // The step is verified as soon as there's contact, and then it's either repeated or passed.
   var ways = List<(Size, Forecast)>()
-  ways.push((place, exactly(resume(place, contact, procedure, timetable))))
+  ways.push((place, exactly(resume(place, contact, procedure, timetable, staffing))))
   for to in procedure.exits[place] {
-    ways.push((to, exactly(resume(to, contact + procedure.wait_at(to), procedure, timetable))))
+    ways.push(
+      (to, exactly(resume(to, contact + procedure.wait_at(to), procedure, timetable, staffing)))
+    )
   }
 
   ways
 }
 
 // A stretch that has fallen behind may be cut off at any step. Its forecast is then only a bound:
-// at best it's never cut off, and at worst all that's left of it is done again.
+// at best it's never cut off, and at worst all that's left of it is done again. If that's from its
+// safe point, it needs a shift again too.
 fn under_way(
+  place: Size,
   begin: Moment,
   contact_ends: Moment,
-  needed: Duration,
+  procedure: Procedure,
   timetable: Timetable,
+  staffing: Staffing,
 ) -> Forecast {
+  needed = procedure.longest[place]
   if begin + needed < contact_ends { return exactly(begin) }
-  Forecast { earliest: begin, latest: timetable.first_slot(begin + needed, needed), exact: false }
+  latest = resume(place, begin + needed, procedure, timetable, staffing)
+  Forecast { earliest: begin, latest, exact: false }
 }
 
 // When a run that's ready at a place can begin a stretch there. The end needs no contact.
-fn resume(place: Size, ready: Moment, procedure: Procedure, timetable: Timetable) -> Moment? {
+fn resume(
+  place: Size,
+  ready: Moment,
+  procedure: Procedure,
+  timetable: Timetable,
+  staffing: Staffing,
+) -> Moment? {
   if place == procedure.end() {
     ready
+  } else if procedure.is_safe(place) {
+    timetable.first_staffed_slot(staffing, ready, procedure.longest[place])
   } else {
     timetable.first_slot(ready, procedure.longest[place])
   }
@@ -117,13 +146,18 @@ fn resume(place: Size, ready: Moment, procedure: Procedure, timetable: Timetable
 
 // Reaching a place later never lets a run leave it sooner. So it's enough to keep the first and the
 // last time at each place, however many branches lead there.
-fn finish(starts: [(Size, Forecast)], procedure: Procedure, timetable: Timetable) -> Forecast {
+fn finish(
+  starts: [(Size, Forecast)],
+  procedure: Procedure,
+  timetable: Timetable,
+  staffing: Staffing,
+) -> Forecast {
   var ready = List<Forecast?>.filled(procedure.end() + 1, none)
   var begins: Forecast? = none
   for place in 0..=procedure.end() {
     begins = copy ready[place]
     if begins is some(when) and procedure.is_safe(place) {
-      begins = when.map(time => resume(place, time, procedure, timetable))
+      begins = when.map(time => resume(place, time, procedure, timetable, staffing))
     }
 
     // These have been fitted to a pass already, and may be in the past.

@@ -8,7 +8,9 @@ import ./names { Name }
 import ./procedure { Procedure }
 import ./progress { Progress }
 import ./readings { Choice, Gauge, Limit, Number, Option, Question, Reading, YesNo }
-import ./samples { at, no_roster }
+import ./roster { Roster }
+import ./samples { at, roster_of }
+import ./staffing { Staffing }
 import ./steps { BadStep, Step }
 import ./timetable { Pass, Timetable }
 
@@ -61,6 +63,8 @@ const stations = 3
 
 pub data ModelPass { station: Int, start: Int, end: Int }
 
+pub data ModelShift { start: Int, end: Int, seats: Int }
+
 pub data Model {
   steps: List<ModelStep>,
   passes: List<ModelPass> = [],
@@ -73,6 +77,9 @@ pub data Model {
   carriers: List<ModelPass> = [],  // the passes that still carry that step's contact
   attempt: Int = 1,
   canceled_at: Int? = none,
+  shifts: List<ModelShift>? = none,
+  other_runs: Size = 0,         // how many others aren't over
+  other_seats: List<Int> = [],  // when each seat that they hold should be freed
 }
 
 fn Model.is_safe(self, place: Int) -> Bool {
@@ -122,10 +129,21 @@ fn Model.usable_passes(self) -> List<ModelPass> {
 // Whether contact hasn't broken since the last step began.
 fn Model.is_linked(self) -> Bool { not @carriers.is_empty() }
 
+// Whether the roster lets the next step begin then, with that many seats taken.
+fn Model.is_staffed(self, time: Int, taken: Int) -> Bool {
+  shifts = @shifts else return true
+  not @is_safe(@place) or shifts.any(shift => {
+    shift.start <= time
+      and taken < shift.seats
+      and @branches(@place).all(length => time + length < shift.end)
+  })
+}
+
 fn Model.may_begin(self, time: Int) -> Bool {
   if time < @passed_at + @steps[@place].wait { return false }
   if not @is_safe(@place) and @carriers.any(pass => time < pass.end) { return true }
   @branches(@place).all(length => @covers(time, time + length))
+    and @is_staffed(time, @other_seats.count(freed => freed > time))
 }
 
 // The action, and for a hold, when it ends.
@@ -137,6 +155,7 @@ fn Model.advice(self) -> (Text, Int?) {
     is_possible = if @is_open { @covers(time, time) } else { @may_begin(time) }
     if not is_possible { continue }
     if time > @now { return ("hold", time) }
+    if not @is_open and not @is_staffed(time, @other_seats.size) { return ("hold", time) }
     return (if @is_open { "verify" } else { "begin" }, none)
   }
 
@@ -175,7 +194,9 @@ pub fn Model.advice_json(self, stamp: fn(Int) -> Moment) -> Text {
 fn Model.hold_reason(self) -> Text {
   if @is_open { return "unconfirmed" }
   if @now < @passed_at + @steps[@place].wait { return "required_wait" }
-  if @covers(@now, @now) { "too_little_time" } else { "no_contact" }
+  if not @covers(@now, @now) { return "no_contact" }
+  if @branches(@place).any(length => not @covers(@now, @now + length)) { return "too_little_time" }
+  if @is_staffed(@now, taken: 0) { "no_seat" } else { "no_shift" }
 }
 
 fn Model.move_to(edit self, time: Int) {
@@ -208,6 +229,7 @@ pub type Move =
   | lose_contact
   | regain_contact
   | replace_passes(List<ModelPass>)
+  | replace_shifts(List<ModelShift>?)
 
 // The `error` with which a move is refused, in a run that isn't over.
 pub fn Model.refusal(self, move: Move) -> Text? {
@@ -246,6 +268,7 @@ pub fn Model.make(edit self, move: Move) {
     :lose_contact => self = Model { ..self, lost_at: List.filled(stations, @now), carriers: [] }
     :regain_contact => @lost_at = List.filled(stations, -1)
     :replace_passes(passes) => @replace_passes(passes)
+    :replace_shifts(shifts) => @shifts = shifts
   }
 }
 
@@ -349,10 +372,23 @@ fn draw_revision(edit rng: random.Rng, model: Model) -> List<ModelPass> {
   revised.filter(pass => pass.start < pass.end <= horizon)
 }
 
+// They often touch, and are listed from last to first. Sometimes there's no roster.
+pub fn draw_shifts(edit rng: random.Rng) -> List<ModelShift>? {
+  if rng.below(4) == 0 { return none }
+  var shifts = List<ModelShift>(), end = 0
+  for _ in 0..rng.below(12) {
+    start = end + rng.below(2) * rng.below(30)
+    end = start + 1 + rng.below(60)
+    shifts.push(ModelShift { start, end, seats: 1 + rng.below(2) * rng.below(4) })
+  }
+
+  shifts.reversed()
+}
+
 // Cancels are rare, so that most runs get far.
 pub fn draw_move(edit rng: random.Rng, model: Model) -> Move {
   answer = draw_answer(edit rng, model.steps[model.place])
-  match rng.below(53) {
+  match rng.below(56) {
     0..=9 => :begin
     10..=17 => :confirm(answer)
     18..=20 => :verify_done(answer)
@@ -362,6 +398,7 @@ pub fn draw_move(edit rng: random.Rng, model: Model) -> Move {
     44 | 45 => :regain_contact
     46 | 47 => :replace_passes(draw_passes(edit rng))
     48..=51 => :replace_passes(draw_revision(edit rng, model))
+    52..=54 => :replace_shifts(draw_shifts(edit rng))
     else => :cancel(rng.below(4) == 0)
   }
 }
@@ -382,6 +419,11 @@ pub fn written_passes(passes: [ModelPass], stamp: fn(Int) -> Moment) -> List<Pas
   passes.map(pass => {
     Pass { station: "station {pass.station}", start: stamp(pass.start), end: stamp(pass.end) }
   })
+}
+
+pub fn Model.roster(self) -> Roster {
+  shifts = @shifts else return Roster.unlimited()
+  roster_of(shifts.map(shift => (shift.start, shift.end, shift.seats)))
 }
 
 fn name_of(branch: Int?, end: Int) -> Name? {
@@ -430,16 +472,20 @@ pub fn Model.check_forecast(self, sent: Str, seconds: fn(Moment) -> Int) {
   latest = shown.latest.map(time => seconds(time)) else unfinished
 
   // A contact that ends during the present hold cuts off nothing that the forecast counts on.
-  var ready = copy self, times = List<Int>(), cut_off = 0
-  ready.move_to(@advice().1 else @now)
+  var ready = Model { ..self, other_seats: [] }, times = List<Int>(), cut_off = 0
+  ready.move_to(ready.advice().1 else @now)
   ready.finishes(edit times, edit cut_off)
   expect times.all(time => earliest <= time <= latest)
 
-  expect shown.exact == not @is_behind()
-  if shown.exact {
-    expect cut_off == 0
-    expect times.min() == earliest and times.max() == latest
-  }
+  expect shown.exact == not (@is_behind() or @is_crowded())
+  if @is_crowded() { expect shown.latest is none }
+  if not @is_behind() { expect cut_off == 0 and times.min() == earliest }
+  if shown.exact { expect times.max() == latest }
+}
+
+pub fn Model.is_crowded(self) -> Bool {
+  shifts = @shifts else return false
+  not @is_over() and shifts.any(shift => shift.end > @now and @other_runs + 1 > shift.seats)
 }
 
 // Whether a branch from the step that's to be confirmed, or from the next one when it may begin,
@@ -468,21 +514,21 @@ fn compare_one_run(edit rng: random.Rng) {
   timetable.replace_passes(written_passes(model.passes, at), at(0))
 
   for _ in 0..60 {
-    now = at(model.now)
-    expect json.encode(guidance.of(progress, procedure, timetable, no_roster(), now))
+    (now, staffing) = (at(model.now), Staffing(model.roster()))
+    expect json.encode(guidance.of(progress, procedure, timetable, staffing, now))
       == model.advice_json(at)
     expect progress.is_safe(procedure) == model.can_be_left()
     expect progress.place == model.place and progress.attempt() == model.attempt
-    sent = json.encode(forecast.of(progress, procedure, timetable, now))
+    sent = json.encode(forecast.of(progress, procedure, timetable, staffing.roster, 1, now))
     model.check_forecast(sent, time => time.seconds())
     if model.is_over() { break }
 
     move = draw_move(edit rng, model)
     if model.refusal(move) is none {
-      make_in_code(move, edit progress, procedure, edit timetable, now)
+      make_in_code(move, edit progress, procedure, edit timetable, staffing, now)
       model.make(move)
     } else {
-      expect make_in_code(move, edit progress, procedure, edit timetable, now) fails _
+      expect make_in_code(move, edit progress, procedure, edit timetable, staffing, now) fails _
     }
   }
 }
@@ -505,26 +551,47 @@ fn compare_with_refreshed_twin(edit rng: random.Rng) {
     if model.is_over() { break }
     move = draw_move(edit rng, model)
     if move is :lose_contact | :replace_passes(_) or model.refusal(move) is not none { continue }
-    make_in_code(move, edit progress, procedure, edit timetable, at(model.now))
-    make_in_code(move, edit twin, procedure, edit refreshed, at(model.now))
+    make_in_code(
+      move,
+      edit progress,
+      procedure,
+      edit timetable,
+      Staffing(model.roster()),
+      at(model.now),
+    )
+    make_in_code(
+      move,
+      edit twin,
+      procedure,
+      edit refreshed,
+      Staffing(model.roster()),
+      at(model.now),
+    )
     model.make(move)
 
-    now = at(model.now)
+    (now, staffing) = (at(model.now), Staffing(model.roster()))
     left = model.passes.filter(pass => model.now < pass.end)
     cut = left.map(pass => ModelPass { ..pass, start: max(pass.start, model.now) })
-    make_in_code(:replace_passes(cut), edit twin, procedure, edit refreshed, now)
+    make_in_code(:replace_passes(cut), edit twin, procedure, edit refreshed, staffing, now)
 
     // Any new timetable joins passes that overlap at one station, even if it's the same as before.
     overhead = model.usable_passes().map(pass => pass.station)
     if Set.of(overhead).size < overhead.size {
-      make_in_code(:replace_passes(model.passes), edit progress, procedure, edit timetable, now)
+      make_in_code(
+        :replace_passes(model.passes),
+        edit progress,
+        procedure,
+        edit timetable,
+        staffing,
+        now,
+      )
       model.make(:replace_passes(model.passes))
     }
 
-    expect guidance.of(twin, procedure, refreshed, no_roster(), now)
-      == guidance.of(progress, procedure, timetable, no_roster(), now)
-    expect forecast.of(twin, procedure, refreshed, now)
-      == forecast.of(progress, procedure, timetable, now)
+    expect guidance.of(twin, procedure, refreshed, staffing, now)
+      == guidance.of(progress, procedure, timetable, staffing, now)
+    expect forecast.of(twin, procedure, refreshed, staffing.roster, 1, now)
+      == forecast.of(progress, procedure, timetable, staffing.roster, 1, now)
   }
 }
 
@@ -533,17 +600,18 @@ fn make_in_code(
   edit progress: Progress,
   procedure: Procedure,
   edit timetable: Timetable,
+  staffing: Staffing,
   now: Moment,
 ) {
   before = timetable
   match move {
-    :begin => progress.begin(procedure, timetable, no_roster(), now)
-    :confirm(answer) => progress.confirm(procedure, timetable, no_roster(), now, answer.reading())
+    :begin => progress.begin(procedure, timetable, staffing, now)
+    :confirm(answer) => progress.confirm(procedure, timetable, staffing, now, answer.reading())
     :verify_done(answer) =>
-      progress.verify(procedure, timetable, no_roster(), now, :done(answer.reading()))
-    :verify_not_done => progress.verify(procedure, timetable, no_roster(), now, :not_done)
+      progress.verify(procedure, timetable, staffing, now, :done(answer.reading()))
+    :verify_not_done => progress.verify(procedure, timetable, staffing, now, :not_done)
     :cancel(was_made_safe) => progress.cancel(procedure, now, was_made_safe)
-    :wait_until(_) => {}
+    :wait_until(_) | :replace_shifts(_) => {}
     :lose_contact => timetable.lose_contact(now)
     :regain_contact => timetable.regain_contact()
     :replace_passes(passes) => timetable.replace_passes(written_passes(passes, at), now)

@@ -10,6 +10,7 @@ import server/scenarios { move_clock, power_loss, Reply, start, TestClient }
 import ./model {
   draw_move, draw_passes, draw_steps, Model, ModelPass, Move, written, written_passes,
 }
+import ./roster { Shift }
 import ./scenes { add_satellite, jump_to, member, moment, procedure_json, with_server }
 import ./steps { Step }
 
@@ -65,6 +66,12 @@ fn Served.send(self, move: Move, model: Model) -> Reply? {
     :regain_contact => return @engineer.post("/satellites/boreal/contact/regained", "")
     :replace_passes(passes) =>
       return @engineer.put("/satellites/boreal/passes", passes_json(passes))
+    :replace_shifts(none) => return @engineer.delete("/roster")
+    :replace_shifts(some(drawn)) => {
+      shifts =
+        drawn.map(it => Shift { start: stamp(it.start), end: stamp(it.end), seats: it.seats })
+      return @engineer.put("/roster", json.object().put("shifts", shifts).finish())
+    }
     :wait_until(minute) => {
       move_clock((minute - model.now) * 1m)
       return none
@@ -111,7 +118,7 @@ test "the server's replies, refusals and log agree with the model, through power
   set_time_limit(2m)
   with_server(() => {
     var rng = random.new(seed), log = List<Text>()
-    var model = Model { steps: draw_steps(edit rng), passes: draw_passes(edit rng) }
+    var model = Model { steps: draw_steps(edit rng), passes: draw_passes(edit rng), other_runs: 1 }
     served = serve(model)
     for turn in 0..80 {
       move = draw_move(edit rng, model)
@@ -119,7 +126,8 @@ test "the server's replies, refusals and log agree with the model, through power
       if model.refusal(move) is some(code) {
         expect reply?.text_at("error") == code
       } else {
-        expect reply is none or reply?.status() == 200
+        expect reply is none
+          or reply?.status() == if move is :replace_shifts(none) { 204 } else { 200 }
         entry = entry_json(move, model)
         model.make(move)
         if (entry, reply) is (some(logged), some(moved)) {
@@ -137,7 +145,7 @@ test "the server's replies, refusals and log agree with the model, through power
       expect_shows(shown, "", model)
       rollout = served.engineer.get("/rollouts/{served.rollout}")
       expect_shows(rollout, "runs.1.", model)
-      expect rollout.json_at("forecast.exact") == "{not model.is_behind()}"
+      expect rollout.json_at("forecast.exact") == "{not (model.is_behind() or model.is_crowded())}"
       expect rollout.int_at("finished") == if model.place == model.steps.size { 1 } else { 0 }
       expect rollout.int_at("canceled") == if model.canceled_at is none { 0 } else { 1 }
       if model.is_over() { break }

@@ -100,7 +100,7 @@ fn show(_: Observer, request: Request, id: Str) -> RolloutView {
   database.read(request, state => {
     rollout = error.found(state.rollouts.get(id))
     procedure = state.procedure(rollout.procedure)
-    staffing = state.staffing(now)
+    (staffing, active_runs) = (state.staffing(now), state.active_runs())
     var runs = List<Place>()
     for row in state.runs.all_with_key(it => it.rollout, id) {
       Run { satellite, progress, .. } = row.value()
@@ -111,7 +111,7 @@ fn show(_: Observer, request: Request, id: Str) -> RolloutView {
         step: progress.step(procedure)?.name,
         safe: progress.is_safe(procedure),
         advice: guidance.of(progress, procedure, timetable, staffing, now),
-        forecast: forecast.of(progress, procedure, timetable, now),
+        forecast: forecast.of(progress, procedure, timetable, staffing.roster, active_runs, now),
       })
     }
 

@@ -57,3 +57,11 @@ pub fn Roster.admits(self, begin: Moment, length: Duration, held: Int) -> Bool {
   shift = @shifts_left(begin).first() else return false
   shift.start <= begin and begin + length < shift.end and held < shift.seats
 }
+
+// Whether this many runs could have to wait for each other.
+pub fn Roster.is_short_of_seats(self, runs: Size, now: Moment) -> Bool {
+  claim result
+    == (@shifts is some(shifts) and any shift in shifts { now < shift.end and shift.seats < runs })
+
+  @shifts_left(now).any(shift => shift.seats < runs)
+}

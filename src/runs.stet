@@ -43,16 +43,24 @@ RunView is Json { writes_null = true }
 fn view(state: State, id: Str, now: Moment) -> RunView {
   run = error.found(state.runs.get(id))
   (procedure, timetable) = (state.procedure(run.procedure), state.timetable(run.satellite))
+  staffing = state.staffing(now)
   RunView {
     id,
     rollout: run.rollout,
     satellite: run.satellite,
     as_of: now,
     safe: run.progress.is_safe(procedure),
-    advice: guidance.of(run.progress, procedure, timetable, state.staffing(now), now),
+    advice: guidance.of(run.progress, procedure, timetable, staffing, now),
     step: run.progress.step(procedure),
     attempt: run.progress.attempt(),
-    forecast: forecast.of(run.progress, procedure, timetable, now),
+    forecast: forecast.of(
+      run.progress,
+      procedure,
+      timetable,
+      staffing.roster,
+      state.active_runs(),
+      now,
+    ),
   }
 }
 

@@ -3,7 +3,7 @@ import tasks
 import server/scenarios { power_loss, start }
 import ./samples { step }
 import ./steps { Step }
-import ./team { with_procedure, with_team }
+import ./team { forecast_in, with_procedure, with_team }
 
 with scenarios
 
@@ -24,6 +24,7 @@ test "all rollouts share a seat, which is held until its run is safe" {
     expect team.at(80).hold("b") == ("no_seat", 80)
     team.at(85).act("a", "confirm", "close")
     expect team.action("b") == "begin"
+    expect forecast_in(team.desk("b").show()) == (145, 145, true)
   })
 }
 
@@ -33,6 +34,7 @@ test "a stretch has to fit one shift" {
     team.set_shifts([(0, 100), (100, 160), (5200, 6000)])
     expect team.at(39).action("a") == "begin"
     expect team.at(40).hold("a") == ("no_shift", 5200)
+    expect forecast_in(team.desk("a").show()) == (5260, 5260, true)
     expect team.desk("a").send("begin", "open").text_at("error") == "no_shift"
     expect team.at(550).hold("a") == ("too_little_time", 5200)
     expect team.at(700).hold("a") == ("no_contact", 5200)
@@ -101,5 +103,22 @@ test "operators who begin at once take only the seats that there are" {
     desks = ["a", "b", "c", "d"].map(name => team.desk(name))
     statuses = simulate(only: [], () => tasks.map(desks, it => it.send("begin", "open").status()))
     expect statuses.sorted() == [200, 200, 409, 409]
+  })
+}
+
+test "forecasts are only bounds while the runs outnumber the seats of a shift that hasn't ended" {
+  with_team(["a b", "c"], team => {
+    team.set_shifts([(0, 100)])
+    for name in ["open", "close"] {
+      for action in ["begin", "confirm"] { team.at(10).act("a", action, name) }
+    }
+
+    expect forecast_in(team.show_rollout(), "runs.0.forecast") == (10, 10, true)
+    expect forecast_in(team.show_rollout()) == (70, none, false)
+    expect forecast_in(team.desk("c").show()) == (70, none, false)
+    expect forecast_in(team.at(99).show_rollout()) == (none, none, false)
+    expect forecast_in(team.at(100).show_rollout()) == (none, none, true)
+    team.set_shifts([(0, 9000)], seats: 2)
+    expect forecast_in(team.show_rollout()) == (160, 160, true)
   })
 }

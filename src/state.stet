@@ -105,6 +105,8 @@ pub fn State.active_run(self, satellite: Str) -> (Text, Run)? {
   @runs.find(it => it.busy_satellite, satellite)
 }
 
+pub fn State.active_runs(self) -> Size { @runs.all_by(it => it.busy_satellite).count() }
+
 pub fn State.add_to_log(edit self, run: Str, take entry: Entry) {
   @log.insert((run, @log.count_under(run)), entry)
 }

@@ -79,3 +79,9 @@ pub fn Team.hold(self, satellite: Str) -> (Text, Int?) {
 pub fn Team.show_rollout(self, position: Size = 0) -> Reply {
   @engineer.get("/rollouts/{@rollouts[position]}")
 }
+
+// The forecast's `earliest`, `latest` and `exact`. `path` is where the reply has it.
+pub fn forecast_in(reply: Reply, path: Str = "forecast") -> (Int?, Int?, Bool) {
+  exact = json.decode<Bool>(reply.json_at("{path}.exact"))
+  (second_at(reply, "{path}.earliest"), second_at(reply, "{path}.latest"), exact)
+}
