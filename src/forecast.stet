@@ -14,9 +14,9 @@ pub Forecast is Json { writes_null = true }
 
 fn exactly(when: Moment?) -> Forecast { Forecast { earliest: when, latest: when, exact: true } }
 
-fn sooner(a: Moment?, b: Moment?) -> Moment? { min(a else return b, b else return a) }
+pub fn sooner(a: Moment?, b: Moment?) -> Moment? { min(a else return b, b else return a) }
 
-fn later(a: Moment?, b: Moment?) -> Moment? { max(try a, try b) }
+pub fn later(a: Moment?, b: Moment?) -> Moment? { max(try a, try b) }
 
 // When it happens, if it could come about in this way or the other.
 fn Forecast.either(self, other: Forecast) -> Forecast {

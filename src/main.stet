@@ -11,6 +11,7 @@ import server/members
 import server/saved_state
 import ./access { Role }
 import ./accounts
+import ./plans
 import ./procedures
 import ./rollouts
 import ./rosters
@@ -27,6 +28,7 @@ fn add_routes(edit router: http.Router<Text>) {
   }
 
   accounts.add_routes(edit router)
+  plans.add_routes(edit router)
   procedures.add_routes(edit router)
   rollouts.add_routes(edit router)
   rosters.add_routes(edit router)

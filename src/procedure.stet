@@ -89,6 +89,13 @@ pub fn Procedure.place_after(self, at: Size, reading: Reading?) -> Size {
   @exits[at][@steps[at].branch_for(reading)]
 }
 
+// A reading that takes the longest branch from the step at `at` to a safe point. A tie goes to the
+// earliest place.
+pub fn Procedure.slowest_reading(self, at: Size) -> Reading? {
+  branch = @exits[at].find_max_by(to => (time_left(@steps, @longest, to), -to))
+  @steps[at].reading_for(branch else panic("a step has an exit"))
+}
+
 // The exits are just the places to which the written steps could send some reading. So what's
 // proved below about branches holds of the procedure that the engineer wrote.
 pub proof fn no_reading_leaves_the_exits(plan: Procedure, at: Size, reading: Reading?, to: Size) {

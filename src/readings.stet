@@ -126,7 +126,7 @@ pub proof fn reading_takes_one_branch(question: Question, reading: Reading, a: N
 }
 
 // A reading that takes the branch at this position in `targets()`.
-pub spec fn Question.reading_for(self, branch: Size) -> Reading {
+pub fn Question.reading_for(self, branch: Size) -> Reading {
   match self {
     :number(gauge) => :number(
       if branch == 0 {

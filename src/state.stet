@@ -77,6 +77,14 @@ pub fn State.timetable(self, name: Str) -> Timetable {
   (@satellites.get(name) else panic("a satellite is never removed")).timetable
 }
 
+// Looks up both without copying either.
+pub fn State.read_both(self, procedure_id: Str, name: Str, f: fn(Procedure, Timetable)) {
+  @procedures.read(procedure_id, procedure => {
+    @satellites.read(name, satellite => f(procedure, satellite.timetable))
+      else panic("a satellite is never removed")
+  }) else panic("a procedure is never removed")
+}
+
 // The roster is a table's only row, since every change would copy it if it were a field.
 const team = "team"
 

@@ -54,7 +54,7 @@ pub spec fn Step.names(self, reading: Reading?, target: Name?) -> Bool {
 }
 
 // A reading that takes the branch at this position in `targets()`.
-pub spec fn Step.reading_for(self, branch: Size) -> Reading? {
+pub fn Step.reading_for(self, branch: Size) -> Reading? {
   if @reading is some(question) { question.reading_for(branch) } else { none }
 }
 

@@ -151,6 +151,12 @@ pub fn Timetable.contact_end(self, now: Moment) -> Moment? {
   @usable_passes(now).map(pass => pass.end).max()
 }
 
+// The station of that pass, or on a tie the first by name.
+pub fn Timetable.station(self, now: Moment) -> Text? {
+  end = try @contact_end(now)
+  @usable_passes(now).filter(pass => pass.end == end).map(pass => pass.station).min()
+}
+
 // The first moment from `earliest` on at which there's room for work that takes `length`.
 pub fn Timetable.first_slot(self, earliest: Moment, length: Duration) -> Moment? {
   claim if result is some(slot) { slot >= earliest and @has_room(slot, length) }

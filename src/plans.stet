@@ -1,0 +1,20 @@
+// The route for the team's plan.
+import server/http { Request }
+import server/verbs { Verbs }
+import ./access { Observer }
+import ./api
+import ./plan { Plan }
+import ./state { database }
+
+pub fn add_routes(edit router: http.Router<Text>) {
+  // The largest plans take seconds, and a busy server would otherwise stop them.
+  router.with(http.Options { slow: :finish }, group => group.read("GET /plan", show))
+}
+
+type Limit = Int where 1 <= it <= 1_000
+data Asked is http.Query { limit: Limit = 100 }
+
+fn show(_: Observer, request: Request, asked: Asked) -> Plan {
+  now = api.now()
+  database.read(request, state => plan.of(state, now, asked.limit))
+}
