@@ -14,7 +14,7 @@ import ./staffing { Staffing }
 import ./steps { BadStep, Step }
 import ./timetable { Pass, Timetable }
 
-const horizon = 300  // Every pass has ended by then.
+pub const horizon = 300  // Every pass has ended by then.
 
 // What a step asks for. Each branch is a place, or none for the step's own `next`.
 pub type Asks = nothing | yes_no(Int?, Int?) | number(ModelGauge) | choice(List<Int?>)
@@ -25,7 +25,7 @@ pub data ModelGauge { high: Int, has_bounds: Bool, if_below: Int?, if_above: Int
 pub type Answer = nothing | yes_no(Bool) | number(Int) | choice(Int)
 
 // No step takes all of these.
-const answers: List<Answer> = [Answer.nothing, :yes_no(true), :yes_no(false)]
+pub const answers: List<Answer> = [Answer.nothing, :yes_no(true), :yes_no(false)]
   + List.filled_by(8, n => Answer.number(n))
   + List.filled_by(4, n => Answer.choice(n))
 
@@ -40,7 +40,7 @@ pub data ModelStep {
 }
 
 // Where an answer leads, or none if it's refused.
-fn ModelStep.after(self, answer: Answer) -> Int? {
+pub fn ModelStep.after(self, answer: Answer) -> Int? {
   branch: Int? = match (@asks, answer) {
     (:nothing, :nothing) => none
     (:yes_no(if_yes, _), :yes_no(true)) => if_yes
@@ -82,12 +82,12 @@ pub data Model {
   other_seats: List<Int> = [],  // when each seat that they hold should be freed
 }
 
-fn Model.is_safe(self, place: Int) -> Bool {
+pub fn Model.is_safe(self, place: Int) -> Bool {
   place == 0 or place == @steps.size or @steps[place].is_safe
 }
 
 // The time that each branch from a step takes to reach a safe point.
-fn Model.branches(self, place: Int) -> List<Int> {
+pub fn Model.branches(self, place: Int) -> List<Int> {
   step = @steps[place]
   var times = List<Int>()
   for to in step.exits {
@@ -122,7 +122,7 @@ fn Model.replace_passes(edit self, passes: [ModelPass]) {
   })
 }
 
-fn Model.usable_passes(self) -> List<ModelPass> {
+pub fn Model.usable_passes(self) -> List<ModelPass> {
   @passes.filter(pass => pass.start <= @now < pass.end and not @is_lost(pass))
 }
 
@@ -139,7 +139,7 @@ fn Model.is_staffed(self, time: Int, taken: Int) -> Bool {
   })
 }
 
-fn Model.may_begin(self, time: Int) -> Bool {
+pub fn Model.may_begin(self, time: Int) -> Bool {
   if time < @passed_at + @steps[@place].wait { return false }
   if not @is_safe(@place) and @carriers.any(pass => time < pass.end) { return true }
   @branches(@place).all(length => @covers(time, time + length))
@@ -163,7 +163,7 @@ fn Model.advice(self) -> (Text, Int?) {
 }
 
 // The first second that no pass reaches without a break from `since`.
-fn Model.contact_ends(self, since: Int) -> Int {
+pub fn Model.contact_ends(self, since: Int) -> Int {
   var time = since
   while @covers(since, time) { time += 1 }
   time
@@ -595,7 +595,7 @@ fn compare_with_refreshed_twin(edit rng: random.Rng) {
   }
 }
 
-fn make_in_code(
+pub fn make_in_code(
   move: Move,
   edit progress: Progress,
   procedure: Procedure,

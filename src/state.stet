@@ -60,7 +60,7 @@ pub type State {
   pub rollouts: store.Table<Text, Rollout> = store.Table(),
   pub runs: store.Table<Text, Run, store.InMemory, RunIndexes> = store.Table(),
   pub log: store.Table<(Text, Int), Entry> = store.Table(),  // by run, and then in order
-  rosters: store.Table<Text, Roster> = store.Table(),        // only the team's
+  pub rosters: store.Table<Text, Roster> = store.Table(),    // only the team's
 }
 
 pub State is store.Tables
