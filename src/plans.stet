@@ -7,8 +7,8 @@ import ./plan { Plan }
 import ./state { database }
 
 pub fn add_routes(edit router: http.Router<Text>) {
-  // The largest plans take seconds, and a busy server would otherwise stop them.
-  router.with(http.Options { slow: :finish }, group => group.read("GET /plan", show))
+  // The largest plans take about half a minute, and would otherwise be stopped.
+  router.with(http.Options { time_limit: 2m }, group => group.read("GET /plan", show))
 }
 
 type Limit = Int where 1 <= it <= 1_000

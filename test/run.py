@@ -6,10 +6,11 @@ import subprocess
 import time
 import urllib.error
 import urllib.request
+from concurrent.futures import ThreadPoolExecutor
 from datetime import datetime, timezone
 
 MOST_STEPS, MOST_OPTIONS, MOST_PASSES, MOST_SATELLITES = 500, 50, 2000, 1000
-LONGEST_LABEL = 200
+MOST_SHIFTS, LONGEST_LABEL = 1000, 200
 token = ""
 
 
@@ -89,6 +90,39 @@ def carry_a_contact_by_the_most_passes():
     call("POST", run + "/confirm", {"step": "open"})
 
 
+def set_shifts(spans, seats):
+    shifts = [{"start": timestamp(a), "end": timestamp(b), "seats": seats} for a, b in spans]
+    call("PUT", "/roster", {"shifts": shifts})
+
+
+def timed(method, path, body=None):
+    asked = time.monotonic()
+    return call(method, path, body), time.monotonic() - asked
+
+
+def plan_a_constellation():
+    """Each satellite has 250 passes and 40 stretches, and there are 20 seats in each of the most shifts."""
+    now, hours = int(time.time()), 8 * 3600
+    set_shifts([(now + hours * i, now + hours * (i + 1)) for i in range(MOST_SHIFTS)], 20)
+    names = [f"planned-{i}" for i in range(MOST_SATELLITES)]
+    for i, name in enumerate(names):
+        starts = [now + 5 * i + 5700 * orbit for orbit in range(250)]
+        call("POST", "/satellites", {"name": name}, 201)
+        call("PUT", f"/satellites/{name}/passes", timetable([(a, a + 600) for a in starts]))
+    steps = [{"name": f"s{i}", "instruction": "Patch.", "duration_seconds": 120, "safe_before": True} for i in range(40)]
+    runs = ["/runs/" + run["id"] for run in roll_out(steps, names)["runs"]]
+
+    plan, took = timed("GET", "/plan?limit=1000")
+    print(f"the constellation's plan took {took:.2f} s")
+    assert took < 5
+    assert plan["total"] == 40 * MOST_SATELLITES and len(plan["stretches"]) == 1000
+    assert seconds_of(plan["rollouts"][0]["finish"]) >= now + plan["total"] * 120 / 20
+
+    for run in runs:
+        call("POST", run + "/cancel", {"reason": "It was only for the plan."})
+    call("DELETE", "/roster", status=204)
+
+
 def forecast_the_largest_rollout():
     """Every step has the most branches, and only each satellite's last pass is long enough."""
     steps = []
@@ -122,6 +156,28 @@ def forecast_the_largest_rollout():
     assert seconds_of(rollout["forecast"]["latest"]) == last + 60 * MOST_STEPS
     assert len(call("GET", "/satellites?limit=200")["items"]) == 200
     assert len(call("GET", "/satellites/satellite-0/passes")["passes"]) == MOST_PASSES
+    return last
+
+
+def plan_the_largest_rollout(last):
+    """Its satellites share one usable pass from `last`, and only the last shift covers that."""
+    spans = [(last - 100 * (i + 1), last - 100 * i) for i in range(MOST_SHIFTS - 2)]
+    set_shifts(spans + [(0, time.time() + 600), (last, last + 86400)], MOST_SATELLITES // 2)
+
+    # Another satellite is taken through a step while the plan is being worked out.
+    with ThreadPoolExecutor() as pool:
+        planning = pool.submit(timed, "GET", "/plan")
+        time.sleep(1)
+        steps = [{"name": "open", "instruction": "Open.", "duration_seconds": 5}]
+        run = "/runs/" + roll_out(steps, ["aurora"])["runs"][0]["id"]
+        for action in ["/begin", "/confirm"]:
+            call("POST", run + action, {"step": "open"})
+        assert not planning.done()
+        plan, took = planning.result()
+
+    print(f"the largest plan took {took:.2f} s")
+    assert plan["total"] == MOST_STEPS * MOST_SATELLITES
+    assert seconds_of(plan["rollouts"][0]["finish"]) == last + 2 * 60 * MOST_STEPS
 
 
 os.environ.update(ADMIN_NAME="ann", ADMIN_PASSWORD="a long password")
@@ -137,7 +193,9 @@ try:
     assert call("POST", run + "/confirm", {"step": "open"})["advice"]["action"] == "finished"
 
     carry_a_contact_by_the_most_passes()
-    forecast_the_largest_rollout()
+    plan_a_constellation()
+    last_pass = forecast_the_largest_rollout()
+    plan_the_largest_rollout(last_pass)
 
     server.terminate()
     assert server.wait(10) == 0, "the server didn't stop cleanly"
