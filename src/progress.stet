@@ -91,7 +91,11 @@ pub fn Progress.is_same_contact(self, now: Moment) -> Bool {
 
 // A run keeps its seat through a required wait, but not once its contact has ended.
 pub fn Progress.holds_seat(self, procedure: Procedure, now: Moment) -> Bool {
-  not @is_safe(procedure) and @is_same_contact(now)
+  claim result
+    == (now < (@contact_ends else now)
+      and (@phase is :begun or (@phase is :waiting and not procedure.is_safe(@place))))
+
+  not @is_over() and not @is_safe(procedure) and @is_same_contact(now)
 }
 
 // When the step in progress is expected to end. One that's overdue is taken to end now.

@@ -32,7 +32,22 @@ fn Staffing.first_free_seat(self, earliest: Moment, seats: Seats) -> Moment {
     (then >= result) == (then >= earliest and @held_at(then) < seats)
   }
 
-  if @held() < seats { earliest } else { max(earliest, @freed_at[@held() - seats]) }
+  if @held() < seats { return earliest }
+  freed = @freed_at[@held() - seats]
+  prove every then: Moment { (then >= freed) == (@held_at(then) < seats) } by {
+    few_are_later(@freed_at, seats, then)
+  }
+
+  max(earliest, freed)
+}
+
+// Fewer than `n` of some times are after `then`, just when the nth from the last isn't.
+proof fn few_are_later(times: [Moment], n: Int, then: Moment) {
+  require 1 <= n <= times.size, every i in 1..times.size { times[i - 1] <= times[i] }
+  claim (then >= times[times.size - n]) == (times.count(freed => then < freed) < n)
+
+  if n > 1 { few_are_later(times[..times.size - 1], n - 1, then) }
+  count_range(times, freed => then < freed)
 }
 
 // The first moment from `earliest` on at which a shift will have a seat for work that takes

@@ -94,14 +94,41 @@ pub fn State.set_roster(edit self, take roster: Roster) { @rosters.put(team, ros
 
 // Without a roster, seats make no difference, so they aren't counted.
 pub fn State.staffing(self, now: Moment) -> Staffing {
+  claim result.roster == @roster()
+  claim if result.roster.shifts is not none { result.held() == @held_seats(now).size }
+
   roster = @roster()
   if roster.shifts is none { return Staffing(roster) }
+  Staffing(roster, @held_seats(now).values())
+}
+
+spec fn State.holds_seat(self, id: Str, now: Moment) -> Bool {
+  @runs.row(id) is some(run)
+    and @procedures.row(run.procedure) is some(procedure)
+    and run.progress.holds_seat(procedure, now)
+}
+
+// When each run that holds a seat is expected to free it.
+fn State.held_seats(self, now: Moment) -> Map<Text, Moment> {
+  claim every id: Text { result.has(id) == @holds_seat(id, now) }
+
+  var held = Map<Text, Moment>()
   in_contact = @runs.all_by(it => it.contact_ends).after(now).keys()
-  Staffing(roster, in_contact.filter_map(id => @frees_seat_at(id, now)))
+  for done, id in in_contact {
+    invariant every other: Text {
+      held.has(other) == (in_contact[..done].has(other) and @holds_seat(other, now))
+    }
+
+    if @frees_seat_at(id, now) is some(freed) { held[id] = freed }
+  }
+
+  held
 }
 
 // This reads the rows in place, since a run or a procedure can be large.
 fn State.frees_seat_at(self, id: Str, now: Moment) -> Moment? {
+  claim (result is not none) == @holds_seat(id, now)
+
   @runs.read(id, run => {
     @procedures.read(run.procedure, procedure => run.progress.frees_seat_at(procedure, now))
       else panic("a procedure is never removed")

@@ -192,7 +192,17 @@ pub fn Timetable.first_staffed_slot(
 
   // This only moves forward, so that the shifts aren't searched again for each pass.
   var staffed = earliest
-  for pass in @passes {
+  for at, pass in @passes {
+    invariant staffed >= earliest and every other: Moment {
+      if other >= earliest and staffing.will_have_room(other, length) {
+        every i, usable in @passes {
+          if usable.has_room(other, length) and not @gives_up(usable) {
+            i >= at and other >= staffed
+          }
+        }
+      }
+    }
+
     in_contact = max(pass.start, staffed)
     if in_contact + length >= pass.end or @is_lost(pass) { continue }
     staffed = try staffing.first_slot(in_contact, length)
