@@ -47,7 +47,6 @@ proof fn few_are_later(times: [Moment], n: Int, then: Moment) {
   claim (then >= times[times.size - n]) == (times.count(freed => then < freed) < n)
 
   if n > 1 { few_are_later(times[..times.size - 1], n - 1, then) }
-  count_range(times, freed => then < freed)
 }
 
 // The first moment from `earliest` on at which a shift will have a seat for work that takes
