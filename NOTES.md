@@ -68,9 +68,9 @@ None.
 - A rollout starts on all of its satellites or on none, even if their timetables have no room for it.
   Its forecast leaves out canceled runs, and is null if all were canceled.
 - A forecast takes verifying to need no time.
-- In a forecast that isn't exact, `earliest` supposes that the stretch is never cut off, so it may be
+- If a stretch has fallen behind, `earliest` supposes that it's never cut off, so it may be
   after the last pass. `latest` supposes that what's left is done again, so it may be null for a run
-  that's sure to finish.
+  that's sure to finish. If the stretch's first step is still open, doing it again needs a shift.
 - A shift includes its start but not its end, as a pass does. Shifts that touch aren't joined, and
   reaching a safe point at the very moment that the shift ends is too late.
 - Seats are only counted. They aren't tied to members, so any operator may act for any run.

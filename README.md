@@ -2,7 +2,8 @@
 
 An HTTP service that guides satellite operators through branching procedures. It fits steps into
 brief radio contacts, and either offers the next step or says to hold, why, and until when. It keeps
-each satellite's place, and forecasts when a procedure will finish across the constellation.
+each satellite's place, and forecasts when a procedure will finish across the constellation. Given a
+roster, it also plans the work around the operators who are on shift.
 
 ## Running it
 
@@ -65,16 +66,56 @@ and `attempt`, whether the spacecraft is `safe` to leave, a `forecast`, and `adv
 | `begin` | Sends begin, and then does the step. `at_risk` warns that the stretch has fallen behind |
 | `confirm` | Sends confirm, with any reading, before `contact_ends` |
 | `verify` | Checks whether the step that was cut off was done, and sends verify |
-| `hold` | Waits `until` then, which is null if no pass in the timetable will do. The `reason` is `required_wait`, `no_contact`, `too_little_time` or `unconfirmed` |
+| `hold` | Waits `until` then, which is null if no pass or shift will do. The `reason` is the first that applies of `unconfirmed`, `required_wait`, `no_contact`, `too_little_time`, `no_shift` and `no_seat` |
 | `finished`, `canceled` | Has nothing more to do. The run is `safe`, even if it was canceled with `made_safe` |
 
 A forecast has the `earliest` and `latest` finish over all branches, if each step takes its stated
-time and begins as soon as it may. A null means that the timetable runs out first.
+time and begins as soon as it may. It allows for shifts, but not for other runs. A null means that
+passes or shifts run out first.
 
-`exact` is false just when the stretch has fallen behind: the longest branch from the step that's to
+`exact` is false when the stretch has fallen behind: the longest branch from the step that's to
 be confirmed, or from the next step when it may begin, doesn't reach a safe point before that step's
 contact ends. An overdue step is taken to end now. The times are then only bounds, so `earliest` may
-be too soon, and `latest` too late or null. A rollout's forecast is exact if all of its runs' are.
+be too soon, and `latest` too late or null. The only other case is while the runs that aren't over
+outnumber the seats of any shift that hasn't ended. Each of them then has `exact` false and `latest`
+null. A rollout's forecast is exact if all of its runs' are.
+
+## Shifts and seats
+
+```sh
+api /roster PUT '{"shifts": [{"start": "'$(utc now)'", "end": "'$(utc '8 hours')'", "seats": 2}]}'
+api /plan
+```
+
+Shifts have 1 to 1,000 `seats`, and may touch but not overlap. At first, and after `DELETE /roster`,
+`shifts` is null and no run waits for one. An empty list means that nobody is on shift.
+
+- A run holds a seat from when a step begins until the run is safe or that step's contact ends, even
+  through a required wait. All rollouts share the seats.
+- A stretch starts from a safe point only if its longest branch fits one shift, and fewer seats are held
+  than that shift has. A run that isn't safe needs neither, and takes a seat even if it's one too many.
+- A hold's `until` supposes that nobody else takes a seat, and that each is freed when its longest branch
+  would reach a safe point, or its contact ends if that's sooner. An overdue step is taken to end now,
+  so `until` may be now.
+
+## The plan
+
+`GET /plan` plays out all runs together from `as_of`, with or without a roster. It reserves nothing.
+
+- Each step begins as soon as it's offered and takes its stated time, or ends now if it's overdue.
+- A reading takes the longest branch to a safe point. Ties go to the earliest step, with the end last.
+- A step that's cut off is verified as not done as soon as there's contact.
+- At each moment, seats are freed first. Then unsafe runs begin before safe ones, each by soonest
+  contact end, and then by satellite name. Names sort by bytes.
+
+| Field | Meaning |
+|-|-|
+| `stretches` | Each time that a run will take a seat, in order: `run`, `satellite`, `step`, `station`, `start` and `safe_point_by`. The station is the longest-lasting usable pass's, or on a tie the first by name |
+| `total` | How many there are. Only the first `?limit=` are shown (1 to 1,000, and 100 by default) |
+| `rollouts` | Those with a run that isn't over, oldest first: `id` and `finish`, which is null if passes or shifts run out first |
+
+Planning 1,000 satellites with 250 passes each, 40 steps and 20 seats takes about a second at most. With
+2,000 passes and 500 steps it can take half a minute. Operators don't wait for it.
 
 ## Limits
 
@@ -96,6 +137,7 @@ Each role may also do what those above it in this table may. A body's optional f
 | anyone | `POST /login`, `GET /healthz` | `name`, `password` |
 | observer | `GET /satellites`, `/satellites/:name`, `/satellites/:name/passes` | |
 | | `GET /procedures`, `/procedures/:id`, `/rollouts`, `/rollouts/:id`, `/runs/:id`, `/runs/:id/log` | |
+| | `GET /roster`, `/plan` | |
 | | `POST /me/password` | `old_password`, `new_password` |
 | | `POST /logout` | |
 | operator | `POST /runs/:id/begin` | `step`, `attempt?` (1 by default) |
@@ -107,6 +149,8 @@ Each role may also do what those above it in this table may. A body's optional f
 | | `POST /procedures` | `title`, up to 500 `steps` in 2 MB |
 | | `POST /rollouts` | `procedure`, up to 1,000 `satellites` |
 | | `POST /runs/:id/cancel` | `reason`, `made_safe?` |
+| | `PUT /roster` | up to 1,000 `shifts` |
+| | `DELETE /roster` | |
 | admin | `POST /members`, `GET /members`, `DELETE /members/:id` | `name`, `password`, `role` |
 
 Lists of satellites, procedures, rollouts and log entries take `?limit=` and `?from=`, which is the
@@ -115,20 +159,27 @@ write safely, send it with an `idempotency-key` header.
 
 ## What's proved, and what isn't
 
-**Proved,** of the code that advises and moves one run, for any procedure, timetable and time:
+**Proved,** of the code that advises and moves one run, for any procedure, timetable, roster and time:
 - A reading is accepted exactly when it's one that the step asks for, and leads to the step that the
   engineer named for it. A new procedure has no branch that no reading could take.
 - A stretch begins only if every branch of it reaches a safe point before the pass ends, supposing that
   each step begins at once and takes its stated time. It's allowed exactly its longest branch's time.
 - A step is begun, confirmed or verified only during a pass that hasn't been reported lost.
-- A step is offered exactly when its wait is over and its stretch fits or is under way.
+- A step is offered exactly when its wait is over and its stretch fits or is under way. With a
+  roster, a stretch that starts from a safe point also needs one shift that covers every branch, and
+  has more seats than are held.
+- A run that isn't safe gets the same advice under any roster or none, whoever holds the seats.
+- The seats that count as held are just those of the runs that aren't safe, and whose last step's
+  contact lasts. A roster's shifts never overlap.
 - A step that has begun is confirmed only in the contact that it began in. After that, only verifying
   it lets it be repeated or passed. Canceling can't, and nor can a new timetable.
 - While a stretch's contact lasts, only a required wait holds it. A new timetable can end that
   contact, as below.
 - A hold gives the true `reason`, and its `until` is the first moment at which there's something to
-  do. `contact_ends` and `safe_point_by` are exact, and `at_risk` is set exactly when the longest
-  branch no longer fits.
+  do, if no seat is taken meanwhile and each is freed when it's expected to be. Working out those
+  expected times is only tested.
+- `contact_ends` and `safe_point_by` are exact, and `at_risk` is set exactly when the longest branch
+  no longer fits.
 - A step's contact is *carried* by the usable passes in progress when it begins. After a new timetable,
   a contact that hadn't ended is carried by just those usable passes in progress that cover when the
   last step began, or are over the station of a pass that still carried it. It ends when the last does.
@@ -143,7 +194,7 @@ write safely, send it with an `idempotency-key` header.
 - A run starts at the first step of its rollout's procedure, and never goes back or changes its
   procedure or its satellite. Once it's finished or canceled, it never changes.
 - A run is begun, confirmed, verified or canceled only as the code above allows, for its own
-  procedure and timetable and at the time of the change.
+  procedure and timetable, the roster and the seats that were held, and at the time of the change.
 - Each of those adds one entry to the run's log, with its time, step, attempt and event, and the
   reading that chose the branch. Nothing else adds one.
 - A run's contact follows each change to its satellite's passes, and each report of lost contact.
@@ -156,13 +207,16 @@ All but the last are also checked on every change.
 trust. They're about what's saved and about the advice as a value, so they don't show that a route
 does what its request asked, or writes that advice into its reply.
 
-**Only checked on every change:** a satellite has one run at a time.
+**Only checked on every change:** a satellite has one run at a time, and one change doesn't give the
+same seat to several runs.
 
 **Only tested:**
 - Against a slow model, directly or through the server: forecasts and whether they're `exact`, that
   regaining contact leaves a step's contact as it is, the JSON of the advice and the log, the code of
   an action's refusal, and that a well-formed procedure is accepted unless it has a step that can't be
   reached.
+- Against the same model, with several runs: the plan, that a team that follows it is never refused and
+  finishes when it says, and that each run then finishes within its forecast.
 - By examples and simulation: the other routes and refusals, a whole rollout's forecast, roles, whose
   name a log entry has, that a late or repeated request isn't taken for the next step, operators who
   act at once, and surviving crashes and power failures.
