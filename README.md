@@ -115,7 +115,8 @@ Shifts have 1 to 1,000 `seats`, and may touch but not overlap. At first, and aft
 | `rollouts` | Those with a run that isn't over, oldest first: `id` and `finish`, which is null if passes or shifts run out first |
 
 Planning 1,000 satellites with 250 passes each, 40 steps and 20 seats takes about a second at most. With
-2,000 passes and 500 steps it can take half a minute. Operators don't wait for it.
+2,000 passes and 500 steps it can take half a minute, or more if hundreds of a satellite's passes
+overlap. A plan is stopped after two minutes. Operators' actions don't wait for it.
 
 ## Limits
 
