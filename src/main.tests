@@ -41,6 +41,10 @@ fn set_up_team(name: Str) -> Customer {
   expect desks[1].send("verify", "heat", `,"done":false`).status() == 200
   expect engineer.post("/runs/{desks[2].run}/cancel", `{"reason":"Not needed."}`).status() == 200
 
+  rollout = "/rollouts/{started.text_at("id")}"
+  expect operator.post("{rollout}/pause", "").status() == 200
+  expect engineer.post("{rollout}/resume", "").status() == 200
+
   own_account = "/login /logout /me/password"
   Customer {
     people: [admin, engineer, operator, observer],
@@ -48,7 +52,7 @@ fn set_up_team(name: Str) -> Customer {
       (observer, "POST PUT DELETE /* except {own_account}"),
       (
         operator,
-        "POST PUT DELETE /* except {own_account} /runs/:id/begin /runs/:id/confirm /runs/:id/verify /satellites/:name/contact/*",
+        "POST PUT DELETE /* except {own_account} /runs/:id/begin /runs/:id/confirm /runs/:id/verify /rollouts/:id/pause /satellites/:name/contact/*",
       ),
       (engineer, "/members/*"),
     ],

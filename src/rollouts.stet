@@ -1,9 +1,9 @@
 // The routes for rollouts. A rollout is one procedure on some satellites, each of which has a run.
 import error
 import json { Json }
-import server/http { Created, Reply, Request, Response }
+import server/http { Created, Reply, Request, Response, SignedIn }
 import server/verbs { Verbs }
-import ./access { Engineer, Observer }
+import ./access { Engineer, Observer, Operator }
 import ./api { large_body, Page, Paging }
 import ./forecast { Forecast }
 import ./guidance { Guidance }
@@ -14,6 +14,8 @@ import ./state { database, Rollout, Run, State }
 pub fn add_routes(edit router: http.Router<Text>) {
   router.with(large_body, group => group.write("POST /rollouts", create))
   router.read("GET /rollouts", list)
+  router.write("POST /rollouts/:id/pause", pause)
+  router.write("POST /rollouts/:id/resume", resume)
 
   // The largest forecasts take seconds, and a busy server would otherwise stop them.
   router.with(http.Options { slow: :finish }, group => group.read("GET /rollouts/:id", show))
@@ -60,13 +62,32 @@ fn check_is_free(state: State, satellite: Str) {
   }
 }
 
-data Summary is Json { id: Text, procedure: Text, started_at: Moment }
+fn pause(operator: Operator, request: Request, id: Str) -> Response {
+  set_paused(operator.caller, request, id, paused: true)
+}
+
+fn resume(engineer: Engineer, request: Request, id: Str) -> Response {
+  set_paused(engineer.caller, request, id, paused: false)
+}
+
+data PauseView is Json { id: Text, paused: Bool }
+
+fn set_paused(caller: SignedIn<Text>, request: Request, id: Str, paused: Bool) -> Response {
+  database.write(request, caller, (state, _) => {
+    rollout = error.found(state.rollouts.get(id))
+    state.rollouts.put(id, Rollout { ..rollout, paused })
+    http.json_of(200, PauseView { id, paused })
+  })
+}
+
+data Summary is Json { id: Text, procedure: Text, started_at: Moment, paused: Bool }
 
 // The newest come first.
 fn list(_: Observer, request: Request, paging: Paging) -> Page<Summary> {
   database.read(request, state => {
     api.page(state.rollouts.all().reversed().page(paging.from, paging.limit, (id, rollout) => {
-      Summary { id, procedure: rollout.procedure, started_at: rollout.started_at }
+      Rollout { procedure, started_at, paused } = rollout
+      Summary { id, procedure, started_at, paused }
     }))
   })
 }
@@ -86,6 +107,7 @@ Place is Json { writes_null = true }
 data RolloutView {
   id: Text,
   procedure: Text,
+  paused: Bool,
   as_of: Moment,
   finished: Int,
   canceled: Int,
@@ -118,6 +140,7 @@ fn show(_: Observer, request: Request, id: Str) -> RolloutView {
     RolloutView {
       id,
       procedure: rollout.procedure,
+      paused: rollout.paused,
       as_of: now,
       finished: runs.count(run => run.advice is :finished(_)),
       canceled: runs.count(run => run.advice is :canceled(_)),

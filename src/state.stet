@@ -3,6 +3,7 @@
 import json { Json }
 import server/saved_state { Tx }
 import server/store
+import ./access { Role }
 import ./procedure { Procedure }
 import ./progress { Progress }
 import ./readings { Reading }
@@ -12,7 +13,7 @@ import ./timetable { Timetable }
 
 pub data Satellite { timetable: Timetable }
 
-pub data Rollout { procedure: Text, started_at: Moment }
+pub data Rollout { procedure: Text, started_at: Moment, paused: Bool = false }
 pub data Run { rollout: Text, procedure: Text, satellite: Text, progress: Progress }
 
 pub data RunIndexes {
@@ -222,9 +223,18 @@ pub State is saved_state.Stored {
     kept_procedures_fixed = tx.keeps_rule("a procedure never changes", procedures_fixed)
     proved require kept_procedures_fixed
 
-    rollouts_fixed = rollouts.all_old_rows(before.rollouts, _ => false)
-    kept_rollouts_fixed = tx.keeps_rule("a rollout never changes", rollouts_fixed)
+    rollouts_fixed = rollouts.all_changes(before.rollouts, (_, old_rollout, new_rollout) => {
+      was = old_rollout else return true
+      new_rollout is some(rollout) and rollout == Rollout { ..was, paused: rollout.paused }
+    })
+
+    kept_rollouts_fixed =
+      tx.keeps_rule("a rollout only changes by being paused or resumed", rollouts_fixed)
     proved require kept_rollouts_fixed
+
+    stays_paused = tx.role >= Int(Role.engineer)
+      or rollouts.all_old_rows(before.rollouts, rollout => not rollout.paused)
+    tx.guard_rule("only an engineer lifts a pause", stays_paused)
 
     starts_afresh = runs.all_changes(before.runs, (_, old_run, new_run) => {
       (none, some(run)) = (old_run, new_run) else return true

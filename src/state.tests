@@ -1,5 +1,7 @@
 // These tests break each rule in `State.rules` on purpose. The routes never do, so nothing else
 // would notice if a rule were weakened or removed.
+import system { FakeDisk }
+import server/rules
 import ./samples { at, no_roster, roster_of, step, timetable_of, venting }
 
 // It's past its first step.
@@ -41,8 +43,9 @@ fn broken_by<E>(
   make_edit: fn(edit State) fails E,
   before: State = sample_state(),
   now: Int = 0,
+  role: Role = :observer,
 ) -> Text? {
-  var after = copy before, tx = saved_state.fake_tx("ann", at(now))
+  var after = copy before, tx = saved_state.fake_tx("ann", at(now), Int(role))
   make_edit(edit after)
   saved_state.run_rules(before, after, edit tx)
   tx.broken_rule.map(rule => "{rule}")
@@ -69,12 +72,34 @@ test "a procedure never changes" {
   expect breaks(rule, state => state.procedures.remove("vent"))
 }
 
-test "a rollout never changes" {
-  rule = "a rollout never changes"
+fn sample_rollout(paused: Bool) -> Rollout {
+  Rollout { procedure: "vent", started_at: at(0), paused }
+}
+
+test "a rollout only changes by being paused or resumed" {
+  rule = "a rollout only changes by being paused or resumed"
   other = Rollout { procedure: "revised", started_at: at(0) }
   expect is_allowed(state => state.rollouts.put("other", other))
   expect breaks(rule, state => state.rollouts.put("rollout", other))
   expect breaks(rule, state => state.rollouts.remove("rollout"))
+
+  paused = sample_rollout(paused: true)
+  expect is_allowed(state => state.rollouts.put("rollout", paused))
+  expect breaks(rule, state => state.rollouts.put("rollout", Rollout {
+    ..paused,
+    started_at: at(1),
+  }))
+}
+
+test "only an engineer lifts a pause" {
+  var before = sample_state()
+  before.rollouts.put("rollout", sample_rollout(paused: true))
+  role = each(Role.all)
+  expect broken_by(
+    state => state.rollouts.put("rollout", sample_rollout(paused: false)),
+    before,
+    role: role,
+  ) == if role is :engineer | :admin { none } else { "only an engineer lifts a pause" }
 }
 
 test "a run starts at the first step of its rollout's procedure" {
@@ -233,4 +258,30 @@ test "a stretch starts only in a shift that has a seat for it" {
   expect broken_by_starting(["run", "second"], (0, 901, 2)) is none
   expect broken_by_starting(["run", "second"], (0, 901, 1))
     == "a stretch starts only in a shift that has a seat for it"
+}
+
+// What was saved of a rollout before it could be paused.
+data OlderRollout { procedure: Text, started_at: Moment }
+type OlderState { rollouts: store.Table<Text, OlderRollout> = store.Table() }
+OlderState is store.Tables
+
+OlderState is saved_state.Stored {
+  fn rules(_before: OlderState, _after: OlderState, edit _tx: Tx) {}
+}
+
+test "a rollout that was saved before there were pauses isn't paused"
+    with Fs, Disk, FileInfo, FileControl = FakeDisk.new() {
+  older = saved_state.Database<OlderState>.new()
+  with saved_state.Store = older.open_in("data") {
+    older.change(rules.no_caller(), (state, _) => {
+      state.rollouts.insert("rollout", OlderRollout { procedure: "vent", started_at: at(0) })
+    })
+
+    older.close()
+  }
+
+  with saved_state.Store = database.open_in("data") {
+    expect database.state().rollouts.get("rollout") == sample_rollout(paused: false)
+    database.close()
+  }
 }

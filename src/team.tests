@@ -66,6 +66,11 @@ pub fn Team.act(self, satellite: Str, action: Str, name: Str, more: Str = "") {
   expect @desk(satellite).send(action, name, more).status() == 200
 }
 
+pub fn Team.cancel(self, satellite: Str) {
+  expect @engineer.post("/runs/{@desk(satellite).run}/cancel", `{"reason":"No need."}`).status()
+    == 200
+}
+
 pub fn Team.action(self, satellite: Str) -> Text {
   @desk(satellite).show().text_at("advice.action")
 }
