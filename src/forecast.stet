@@ -1,5 +1,5 @@
 // When a run will finish, if each step takes its stated time and begins as soon as it's offered.
-// That allows for the shifts, but not for other runs.
+// That allows for the shifts, but not for other runs. A pause is taken to last forever.
 import json { Json }
 import ./procedure { Procedure }
 import ./progress { Progress }
@@ -8,7 +8,8 @@ import ./staffing { Staffing }
 import ./timetable { Timetable }
 
 // When something happens, by the quickest branches and by the slowest. None means that the
-// timetable runs out first, so it's later than any time. If it isn't `exact`, they're only bounds.
+// timetable runs out first, or a pause holds the run, so it's later than any time. If it isn't
+// `exact`, they're only bounds.
 pub data Forecast { earliest: Moment?, latest: Moment?, exact: Bool }
 pub Forecast is Json { writes_null = true }
 
@@ -55,6 +56,7 @@ pub fn of(
   timetable: Timetable,
   roster: Roster,
   active_runs: Size,
+  is_paused: Bool,
   now: Moment,
 ) -> Forecast? {
   match progress.phase {
@@ -62,8 +64,8 @@ pub fn of(
     :finished => exactly(progress.arrived_at)
     :waiting | :begun => {
       staffing = Staffing(roster)
-      starts = first_steps(progress, procedure, timetable, staffing, now)
-      alone = finish(starts, procedure, timetable, staffing)
+      starts = first_steps(progress, procedure, timetable, staffing, is_paused, now)
+      alone = finish(starts, procedure, timetable, staffing, is_paused)
 
       // Other runs can only delay this one, so `earliest` is still a bound.
       if roster.is_short_of_seats(active_runs, now) {
@@ -81,30 +83,34 @@ fn first_steps(
   procedure: Procedure,
   timetable: Timetable,
   staffing: Staffing,
+  is_paused: Bool,
   now: Moment,
 ) -> List<(Size, Forecast)> {
   place = progress.place
   if progress.phase is :waiting {
-    begin =
-      progress.next_begin(procedure, timetable, staffing, now) else return [(place, exactly(none))]
+    begin = progress.next_begin(procedure, timetable, staffing, is_paused, now)
+      else return [(place, exactly(none))]
     contact_ends = timetable.contact_end(begin) else panic("a step begins in contact")
-    return [(place, under_way(place, begin, contact_ends, procedure, timetable, staffing))]
+    return [
+      (place, under_way(place, begin, contact_ends, procedure, timetable, staffing, is_paused)),
+    ]
   }
 
   contact = timetable.first_slot(now, 0s) else return [(place, exactly(none))]
-  if progress.advise(procedure, timetable, staffing, contact) is :confirm(contact_ends) {
+  if progress.advise(procedure, timetable, staffing, is_paused, contact) is :confirm(contact_ends) {
     // A step that's overdue is taken to end as soon as it can be confirmed.
     begin = max(progress.began_at, contact - procedure.steps[place].duration())
-    return [(place, under_way(place, begin, contact_ends, procedure, timetable, staffing))]
+    return [
+      (place, under_way(place, begin, contact_ends, procedure, timetable, staffing, is_paused)),
+    ]
   }
 
   // The step is verified as soon as there's contact, and then it's either repeated or passed.
   var ways = List<(Size, Forecast)>()
-  ways.push((place, exactly(resume(place, contact, procedure, timetable, staffing))))
+  ways.push((place, exactly(resume(place, contact, procedure, timetable, staffing, is_paused))))
   for to in procedure.exits[place] {
-    ways.push(
-      (to, exactly(resume(to, contact + procedure.wait_at(to), procedure, timetable, staffing)))
-    )
+    ready = contact + procedure.wait_at(to)
+    ways.push((to, exactly(resume(to, ready, procedure, timetable, staffing, is_paused))))
   }
 
   ways
@@ -120,23 +126,28 @@ fn under_way(
   procedure: Procedure,
   timetable: Timetable,
   staffing: Staffing,
+  is_paused: Bool,
 ) -> Forecast {
   needed = procedure.longest[place]
   if begin + needed < contact_ends { return exactly(begin) }
-  latest = resume(place, begin + needed, procedure, timetable, staffing)
+  latest = resume(place, begin + needed, procedure, timetable, staffing, is_paused)
   Forecast { earliest: begin, latest, exact: false }
 }
 
-// When a run that's ready at a place can begin a stretch there. The end needs no contact.
+// When a run that's ready at a place can begin a stretch there. The end needs no contact, and a
+// pause doesn't hold it.
 fn resume(
   place: Size,
   ready: Moment,
   procedure: Procedure,
   timetable: Timetable,
   staffing: Staffing,
+  is_paused: Bool,
 ) -> Moment? {
   if place == procedure.end() {
     ready
+  } else if is_paused {
+    none
   } else if procedure.is_safe(place) {
     timetable.first_staffed_slot(staffing, ready, procedure.longest[place])
   } else {
@@ -151,13 +162,14 @@ fn finish(
   procedure: Procedure,
   timetable: Timetable,
   staffing: Staffing,
+  is_paused: Bool,
 ) -> Forecast {
   var ready = List<Forecast?>.filled(procedure.end() + 1, none)
   var begins: Forecast? = none
   for place in 0..=procedure.end() {
     begins = copy ready[place]
     if begins is some(when) and procedure.is_safe(place) {
-      begins = when.map(time => resume(place, time, procedure, timetable, staffing))
+      begins = when.map(time => resume(place, time, procedure, timetable, staffing, is_paused))
     }
 
     // These have been fitted to a pass already, and may be in the past.

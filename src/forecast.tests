@@ -8,8 +8,8 @@ fn between(earliest: Int?, latest: Int?, exact: Bool = true) -> Forecast {
 fn once_begun(spans: [(Int, Int)], now: Int) -> Forecast? {
   (procedure, timetable) = (Procedure.new("Vent", venting()), timetable_of(spans))
   var progress = Progress.new(at(0))
-  progress.begin(procedure, timetable, no_roster(), at(0))
-  of(progress, procedure, timetable, Roster.unlimited(), 1, at(now))
+  progress.begin(procedure, timetable, no_roster(), is_paused: false, at(0))
+  of(progress, procedure, timetable, Roster.unlimited(), 1, is_paused: false, at(now))
 }
 
 test "a slow branch can push the last stretch to another pass, or off the timetable" {
@@ -39,8 +39,8 @@ test "a stretch whose first step is overdue may still finish in this pass by its
   procedure = Procedure.new("Vent", copy venting()[1..])
   timetable = timetable_of([(600, 810), (2000, 2600)])
   var progress = Progress.new(at(0))
-  progress.begin(procedure, timetable, no_roster(), at(600))
-  expect of(progress, procedure, timetable, Roster.unlimited(), 1, at(650))
+  progress.begin(procedure, timetable, no_roster(), is_paused: false, at(600))
+  expect of(progress, procedure, timetable, Roster.unlimited(), 1, is_paused: false, at(650))
     == between(750, 2210, exact: false)
 }
 
@@ -48,8 +48,9 @@ test "a first step that may be cut off and repeated may have to wait for the nex
   procedure = Procedure.new("Open", [samples.step("open", 30)])
   (before, timetable) = (timetable_of([(0, 100)]), timetable_of([(0, 20), (200, 300), (900, 1000)]))
   var progress = Progress.new(at(0))
-  progress.begin(procedure, before, no_roster(), at(0))
+  progress.begin(procedure, before, no_roster(), is_paused: false, at(0))
   progress.follow_timetable(before, timetable, at(10))
   roster = roster_of([(0, 100, 1), (900, 1000, 1)])
-  expect of(progress, procedure, timetable, roster, 1, at(10)) == between(30, 930, exact: false)
+  expect of(progress, procedure, timetable, roster, 1, is_paused: false, at(10))
+    == between(30, 930, exact: false)
 }

@@ -25,14 +25,15 @@ pub fn of(
   procedure: Procedure,
   timetable: Timetable,
   staffing: Staffing,
+  is_paused: Bool,
   now: Moment,
 ) -> Guidance {
   require progress.is_in(procedure)
-  claim (result is :begin(_)) == progress.may_begin(procedure, timetable, staffing, now)
+  claim (result is :begin(_)) == progress.may_begin(procedure, timetable, staffing, is_paused, now)
   claim (result is :confirm(_))
-    == (progress.advise(procedure, timetable, staffing, now) is :confirm(_))
+    == (progress.advise(procedure, timetable, staffing, is_paused, now) is :confirm(_))
   claim (result is :verify(_))
-    == (progress.advise(procedure, timetable, staffing, now) is :verify(_))
+    == (progress.advise(procedure, timetable, staffing, is_paused, now) is :verify(_))
   claim (result is :finished(_)) == (progress.phase is :finished)
   claim (result is :canceled(_)) == (progress.phase is :canceled(_))
   claim match result {
@@ -41,12 +42,12 @@ pub fn of(
       and offer.at_risk == not timetable.has_room(now, procedure.longest[progress.place])
     :confirm(contact) => contact.contact_ends == progress.contact_ends
     :verify(contact) => contact.contact_ends == timetable.contact_end(now)
-    :hold(hold) => progress.is_held_for(hold.reason, procedure, timetable, staffing, now)
+    :hold(hold) => progress.is_held_for(hold.reason, procedure, timetable, staffing, is_paused, now)
     :finished(ended) => ended.at == progress.arrived_at
     :canceled(ended) => progress.phase == :canceled(ended.at)
   }
 
-  match progress.advise(procedure, timetable, staffing, now) {
+  match progress.advise(procedure, timetable, staffing, is_paused, now) {
     :begin(contact_ends) => {
       safe_point_by = now + procedure.longest[progress.place]
       :begin(Offer { contact_ends, safe_point_by, at_risk: safe_point_by >= contact_ends })
@@ -63,14 +64,15 @@ pub fn of(
 }
 
 // An operator who comes back when a hold ends has something to do, and one who comes sooner hasn't.
-// If the hold has no `until`, there's nothing to do until the timetable or the roster changes.
-// That supposes that nobody takes a seat meanwhile, and that each is freed when it's expected to
-// be.
+// If the hold has no `until`, there's nothing to do until the timetable, the roster or the pause
+// changes. That supposes that nobody takes a seat meanwhile, and that each is freed when it's
+// expected to be.
 pub proof fn hold_ends_when_it_says(
   progress: Progress,
   plan: Procedure,
   timetable: Timetable,
   staffing: Staffing,
+  is_paused: Bool,
   now: Moment,
   later: Moment,
   later_staffing: Staffing,
@@ -78,8 +80,8 @@ pub proof fn hold_ends_when_it_says(
   require progress.is_in(plan), now <= later
   require later_staffing.roster == staffing.roster, later_staffing.held() == staffing.held_at(later)
 
-  spec then = of(progress, plan, timetable, later_staffing, later)
-  claim if of(progress, plan, timetable, staffing, now) is :hold(hold) {
+  spec then = of(progress, plan, timetable, later_staffing, is_paused, later)
+  claim if of(progress, plan, timetable, staffing, is_paused, now) is :hold(hold) {
     if hold.until is some(until) and later >= until {
       if later == until { then is :begin(_) | :confirm(_) | :verify(_) }
     } else {
@@ -95,11 +97,12 @@ pub proof fn offer_warns_of_any_overrun(
   plan: Procedure,
   timetable: Timetable,
   staffing: Staffing,
+  is_paused: Bool,
   now: Moment,
   path: [Size],
 ) {
   require progress.is_in(plan), plan.is_branch(path), path[0] == progress.place
-  claim if of(progress, plan, timetable, staffing, now) is :begin(offer) {
+  claim if of(progress, plan, timetable, staffing, is_paused, now) is :begin(offer) {
     now + plan.time_along(path) <= offer.safe_point_by
       and (offer.at_risk or now + plan.time_along(path) < offer.contact_ends)
       and not (offer.at_risk and progress.is_safe(plan))

@@ -78,6 +78,7 @@ pub data Model {
   attempt: Int = 1,
   canceled_at: Int? = none,
   shifts: List<ModelShift>? = none,
+  is_paused: Bool = false,
   other_runs: Size = 0,         // how many others aren't over
   other_seats: List<Int> = [],  // when each seat that they hold should be freed
 }
@@ -515,20 +516,30 @@ fn compare_one_run(edit rng: random.Rng) {
 
   for _ in 0..60 {
     (now, staffing) = (at(model.now), Staffing(model.roster()))
-    expect json.encode(guidance.of(progress, procedure, timetable, staffing, now))
+    expect json.encode(guidance.of(progress, procedure, timetable, staffing, model.is_paused, now))
       == model.advice_json(at)
     expect progress.is_safe(procedure) == model.can_be_left()
     expect progress.place == model.place and progress.attempt() == model.attempt
-    sent = json.encode(forecast.of(progress, procedure, timetable, staffing.roster, 1, now))
+    sent = json.encode(
+      forecast.of(progress, procedure, timetable, staffing.roster, 1, model.is_paused, now)
+    )
     model.check_forecast(sent, time => time.seconds())
     if model.is_over() { break }
 
     move = draw_move(edit rng, model)
     if model.refusal(move) is none {
-      make_in_code(move, edit progress, procedure, edit timetable, staffing, now)
+      make_in_code(move, edit progress, procedure, edit timetable, staffing, model.is_paused, now)
       model.make(move)
     } else {
-      expect make_in_code(move, edit progress, procedure, edit timetable, staffing, now) fails _
+      expect make_in_code(
+        move,
+        edit progress,
+        procedure,
+        edit timetable,
+        staffing,
+        model.is_paused,
+        now,
+      ) fails _
     }
   }
 }
@@ -557,6 +568,7 @@ fn compare_with_refreshed_twin(edit rng: random.Rng) {
       procedure,
       edit timetable,
       Staffing(model.roster()),
+      model.is_paused,
       at(model.now),
     )
     make_in_code(
@@ -565,6 +577,7 @@ fn compare_with_refreshed_twin(edit rng: random.Rng) {
       procedure,
       edit refreshed,
       Staffing(model.roster()),
+      model.is_paused,
       at(model.now),
     )
     model.make(move)
@@ -572,7 +585,15 @@ fn compare_with_refreshed_twin(edit rng: random.Rng) {
     (now, staffing) = (at(model.now), Staffing(model.roster()))
     left = model.passes.filter(pass => model.now < pass.end)
     cut = left.map(pass => ModelPass { ..pass, start: max(pass.start, model.now) })
-    make_in_code(:replace_passes(cut), edit twin, procedure, edit refreshed, staffing, now)
+    make_in_code(
+      :replace_passes(cut),
+      edit twin,
+      procedure,
+      edit refreshed,
+      staffing,
+      model.is_paused,
+      now,
+    )
 
     // Any new timetable joins passes that overlap at one station, even if it's the same as before.
     overhead = model.usable_passes().map(pass => pass.station)
@@ -583,15 +604,16 @@ fn compare_with_refreshed_twin(edit rng: random.Rng) {
         procedure,
         edit timetable,
         staffing,
+        model.is_paused,
         now,
       )
       model.make(:replace_passes(model.passes))
     }
 
-    expect guidance.of(twin, procedure, refreshed, staffing, now)
-      == guidance.of(progress, procedure, timetable, staffing, now)
-    expect forecast.of(twin, procedure, refreshed, staffing.roster, 1, now)
-      == forecast.of(progress, procedure, timetable, staffing.roster, 1, now)
+    expect guidance.of(twin, procedure, refreshed, staffing, model.is_paused, now)
+      == guidance.of(progress, procedure, timetable, staffing, model.is_paused, now)
+    expect forecast.of(twin, procedure, refreshed, staffing.roster, 1, model.is_paused, now)
+      == forecast.of(progress, procedure, timetable, staffing.roster, 1, model.is_paused, now)
   }
 }
 
@@ -601,15 +623,17 @@ pub fn make_in_code(
   procedure: Procedure,
   edit timetable: Timetable,
   staffing: Staffing,
+  is_paused: Bool,
   now: Moment,
 ) {
   before = timetable
   match move {
-    :begin => progress.begin(procedure, timetable, staffing, now)
-    :confirm(answer) => progress.confirm(procedure, timetable, staffing, now, answer.reading())
+    :begin => progress.begin(procedure, timetable, staffing, is_paused, now)
+    :confirm(answer) =>
+      progress.confirm(procedure, timetable, staffing, is_paused, now, answer.reading())
     :verify_done(answer) =>
-      progress.verify(procedure, timetable, staffing, now, :done(answer.reading()))
-    :verify_not_done => progress.verify(procedure, timetable, staffing, now, :not_done)
+      progress.verify(procedure, timetable, staffing, is_paused, now, :done(answer.reading()))
+    :verify_not_done => progress.verify(procedure, timetable, staffing, is_paused, now, :not_done)
     :cancel(was_made_safe) => progress.cancel(procedure, now, was_made_safe)
     :wait_until(_) | :replace_shifts(_) => {}
     :lose_contact => timetable.lose_contact(now)

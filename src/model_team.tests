@@ -12,7 +12,7 @@ import ./plan { Finish, Plan, Stretch }
 import ./procedure { Procedure }
 import ./progress { Progress }
 import ./samples { at }
-import ./state { Run, Satellite, State }
+import ./state { Rollout, Run, Satellite, State }
 import ./timetable { Timetable }
 
 // Each run's satellite. They're in another order than the runs' ids.
@@ -64,6 +64,7 @@ fn draw_fleet(edit rng: random.Rng) -> Fleet {
       progress: Progress.new(at(0)),
     }
 
+    fleet.state.rollouts.put(run.rollout, Rollout { procedure: name, started_at: at(0) })
     fleet.state.runs.insert("run {who}", run)
     fleet.make(who, :replace_passes(common + draw_passes(edit rng)))
   }
@@ -83,6 +84,7 @@ fn Fleet.make(edit self, who: Size, move: Move) {
     @state.procedure(names[who]),
     edit timetable,
     @state.staffing(now),
+    @state.is_paused(run.rollout),
     now,
   )
   @state.satellites.put(run.satellite, Satellite { timetable })
@@ -151,6 +153,7 @@ fn Fleet.forecast(self, who: Size) -> forecast.Forecast? {
     timetable,
     @state.roster(),
     @state.active_runs(),
+    @state.is_paused(run.rollout),
     at(@runs[who].now),
   )
 }
@@ -159,7 +162,14 @@ fn Fleet.check_run(self, who: Size) {
   run = @state.runs.get("run {who}") else panic("it was added")
   (procedure, timetable) = (@state.procedure(run.procedure), @state.timetable(run.satellite))
   now = at(@runs[who].now)
-  advice = guidance.of(run.progress, procedure, timetable, @state.staffing(now), now)
+  advice = guidance.of(
+    run.progress,
+    procedure,
+    timetable,
+    @state.staffing(now),
+    @state.is_paused(run.rollout),
+    now,
+  )
   expect json.encode(advice) == @runs[who].advice_json(at)
   @runs[who].check_forecast(json.encode(@forecast(who)), time => time.seconds())
 }

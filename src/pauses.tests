@@ -1,9 +1,11 @@
 // Scenes in which a rollout is paused.
-import server/scenarios { Reply, TestClient }
+import json
+import tasks
+import server/scenarios { power_loss, Reply, start, TestClient }
 import ./samples { step }
-import ./scenes { member }
+import ./scenes { jump_to, member, second_at }
 import ./steps { Step }
-import ./team { Team, with_procedure }
+import ./team { forecast_in, planned, Team, with_procedure, with_team }
 
 with scenarios
 
@@ -23,6 +25,22 @@ fn with_patch(rollouts: [Str], scene: fn(Team)) {
 // Pauses or resumes the first rollout.
 fn ask(client: TestClient, action: Str, team: Team) -> Reply {
   client.post("/rollouts/{team.rollouts[0]}/{action}", "")
+}
+
+fn Team.pause(self) { expect ask(@engineer, "pause", self).status() == 200 }
+
+fn Team.resume(self) { expect ask(@engineer, "resume", self).status() == 200 }
+
+fn Team.forecast(self, satellite: Str) -> (Int?, Int?, Bool) {
+  forecast_in(@desk(satellite).show())
+}
+
+// Requests take time, so a wait ends a little after its whole second.
+fn Team.after_wait(self, satellite: Str, second: Int) -> Team {
+  shown = @desk(satellite).show()
+  expect second_at(shown, "advice.until") == second
+  jump_to(json.decode<Moment>(shown.json_at("advice.until")))
+  self
 }
 
 fn expect_paused(team: Team, paused: Bool) {
@@ -56,5 +74,153 @@ test "a rollout whose runs are all over may still be paused and resumed" {
     team.cancel("a")
     expect_sets(ask(team.engineer, "pause", team), team, true)
     expect_sets(ask(team.engineer, "resume", team), team, false)
+  })
+}
+
+test "a pause holds every waiting run until it's lifted, even after a restart" {
+  with_patch(["a b"], team => {
+    team.at(10).pause()
+    for _ in 0..2 {
+      for name in ["a", "b"] {
+        expect team.at(20).hold(name) == ("paused", none)
+        expect team.forecast(name) == (none, none, true)
+        refused = team.desk(name).send("begin", "load")
+        expect refused.status() == 409 and refused.text_at("error") == "paused"
+      }
+
+      power_loss()
+      start([])
+    }
+
+    team.at(50).resume()
+    for name in ["a", "b"] {
+      expect team.action(name) == "begin" and team.forecast(name) == (210, 210, true)
+    }
+  })
+}
+
+test "a step is confirmed and a wait counts during a pause, which isn't logged" {
+  with_patch(["a b"], team => {
+    team.at(10).act("a", "begin", "load")
+    team.at(20).pause()
+    expect team.forecast("a") == (none, none, true)
+    team.at(40).act("a", "confirm", "load")
+    expect team.hold("a") == ("paused", none)
+    team.at(100).resume()
+    expect team.hold("a") == ("required_wait", 140) and team.forecast("a") == (170, 170, true)
+    expect team.engineer.get("/runs/{team.desk("a").run}/log").int_at("items.size") == 2
+  })
+}
+
+test "a step that's left unconfirmed is verified during a pause" {
+  with_patch(["a b"], team => {
+    team.set_passes("a", [("Svalbard", 0, 100), ("Svalbard", 200, 600)])
+    team.at(10).act("a", "begin", "load")
+    team.at(20).pause()
+    expect team.at(150).hold("a") == ("unconfirmed", 200)
+    team.at(200).act("a", "verify", "load", `,"done":false`)
+    expect team.hold("a") == ("paused", none) and team.desk("a").show().int_at("attempt") == 2
+  })
+}
+
+test "a paused rollout leaves the seat and the plan to another" {
+  with_patch(["a", "b"], team => {
+    team.set_shifts([(0, 9000)])
+    team.at(5).pause()
+    expect team.at(10).action("b") == "begin"
+    expect planned(team) == (["b load Svalbard 10-40", "b switch Svalbard 140-170"], [none, 170])
+    expect team.engineer.get("/plan").int_at("total") == 2
+
+    // The paused run still counts as one that may want the seat.
+    expect team.forecast("a") == (none, none, false) and team.forecast("b") == (170, none, false)
+
+    team.at(20).resume()
+    (stretches, finishes) = planned(team)
+    expect stretches == [
+      "a load Svalbard 20-50",
+      "b load Svalbard 50-80",
+      "a switch Svalbard 150-180",
+      "b switch Svalbard 180-210",
+    ]
+    expect finishes == [180, 210]
+  })
+}
+
+test "a run finishes its last step, or is canceled, during a pause" {
+  with_patch(["a b"], team => {
+    team.at(10).act("a", "begin", "load")
+    team.at(40).act("a", "confirm", "load")
+    team.after_wait("a", 140).act("a", "begin", "switch")
+    team.at(150).pause()
+    expect team.forecast("a") == (170, 170, true)
+    expect forecast_in(team.show_rollout()) == (none, none, true)
+    expect team.at(170).desk("a").send("confirm", "switch").text_at("advice.action") == "finished"
+    team.cancel("b")
+    expect planned(team) == ([], [])
+  })
+}
+
+test "a stretch that's under way goes on to its safe point during a pause, and frees its seat" {
+  steps: List<Step> = [
+    step("open", 30),
+    Step { ..step("close", 30), wait_before_seconds: 20 },
+    Step { ..step("report", 10), safe_before: true },
+  ]
+
+  with_procedure(steps, ["a", "b"], team => {
+    team.at(10).act("a", "begin", "open")
+    team.at(20).pause()
+    team.at(40).act("a", "confirm", "open")
+    expect team.hold("a") == ("required_wait", 60) and team.hold("b") == ("no_seat", 90)
+    expect planned(team) == (["b open Svalbard 90-170", "b report Svalbard 170-180"], [none, 180])
+    team.after_wait("a", 60).act("a", "begin", "close")
+    team.at(90).act("a", "confirm", "close")
+    expect team.hold("a") == ("paused", none) and team.action("b") == "begin"
+  })
+}
+
+test "a paused rollout has a finish if all that's left is a stretch that's under way" {
+  with_team(["a"], team => {
+    team.at(10).act("a", "begin", "open")
+    team.pause()
+    expect team.forecast("a") == (70, 70, true) and planned(team) == ([], [70])
+  })
+}
+
+test "a stretch whose contact ends during a pause isn't taken up again until the resume" {
+  steps: List<Step> = [step("open", 30), Step { ..step("close", 30), wait_before_seconds: 20 }]
+  with_procedure(steps, ["a"], team => {
+    team.set_passes("a", [("Svalbard", 0, 100), ("Svalbard", 200, 600)])
+    team.at(10).act("a", "begin", "open")
+    team.pause()
+    team.at(90).act("a", "confirm", "open")
+    expect team.hold("a") == ("required_wait", none) and team.forecast("a") == (none, none, true)
+    for now in [100, 200] { expect team.at(now).hold("a") == ("paused", none) }
+    expect team.desk("a").show().json_at("safe") == "false" and planned(team) == ([], [none])
+    team.resume()
+    team.act("a", "begin", "close")
+  })
+}
+
+test "an operator who begins just as another pauses is either refused or has a step to confirm" {
+  with_patch(["a b"], team => {
+    desks = ["a", "b"].map(name => team.desk(name))
+    (a, b, shown) = simulate(
+      only: [],
+      () => tasks.all(
+        () => desks[0].send("begin", "load").status(),
+        () => desks[1].send("begin", "load").status(),
+        () => {
+          team.pause()
+          team.show_rollout()
+        },
+      ),
+    )
+
+    // Nothing begins after the pause is acknowledged.
+    for who, status in [a, b] {
+      expect (status, shown.text_at("runs.{who}.advice.action")[..]) is (200, "confirm")
+        | (409, "hold")
+    }
   })
 }

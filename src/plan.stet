@@ -1,6 +1,6 @@
 // Plays out all of the runs together, to say when each will take a seat. It works on copies, and
 // moves them by the same actions as an operator does, so it can't suppose one that would be
-// refused.
+// refused. A pause is taken to last forever.
 import json { Json }
 import ./forecast { later, sooner }
 import ./procedure { Procedure }
@@ -23,15 +23,18 @@ pub data Stretch {
   safe_point_by: Moment,
 }
 
-// When a rollout's last run finishes, or none if passes or shifts run out first.
+// When a rollout's last run finishes, or none if passes or shifts run out first, or a pause holds
+// one.
 pub data Finish { id: Text, finish: Moment? }
 pub Finish is Json { writes_null = true }
 
 pub fn of(state: State, as_of: Moment, limit: Size) -> Plan {
   // This index is in the order of the satellites' names.
-  runs = state.runs
-    .all_by(it => it.busy_satellite)
-    .map(row => PlayedRun { id: row.key(), run: row.value() })
+  runs = state.runs.all_by(it => it.busy_satellite).map(row => {
+    run = row.value()
+    PlayedRun { id: row.key(), is_paused: state.is_paused(run.rollout), run }
+  })
+
   var playout = Playout { staffing: Staffing(state.roster()), limit, now: as_of, runs }
   for position in 0..playout.runs.size { playout.attend(state, position) }
   loop {
@@ -42,7 +45,7 @@ pub fn of(state: State, as_of: Moment, limit: Size) -> Plan {
   Plan { as_of, rollouts: playout.finishes(), stretches: playout.stretches, total: playout.total }
 }
 
-data PlayedRun { id: Text, run: Run, is_seated: Bool = false }
+data PlayedRun { id: Text, run: Run, is_paused: Bool, is_seated: Bool = false }
 
 // A run whose step is offered, but for a seat. They begin in the order of these fields.
 data Turn { is_safe: Bool, contact_ends: Moment, position: Size }
@@ -87,8 +90,10 @@ fn Playout.begin_what_can(edit self, state: State) {
 fn Playout.attend(edit self, state: State, position: Size, turn: Turn? = none) {
   procedure_id = copy @runs[position].run.procedure
   satellite = copy @runs[position].run.satellite
+  is_paused = @runs[position].is_paused
   state.read_both(procedure_id, satellite, (procedure, timetable) => {
-    var advice = settle(edit @runs[position].run.progress, procedure, timetable, @staffing, @now)
+    var advice =
+      settle(edit @runs[position].run.progress, procedure, timetable, @staffing, is_paused, @now)
 
     // While a run waits for a seat, its stretch may stop fitting, or a longer pass may start.
     // Neither moves it up the queue, so it's enough to notice that when it reaches the front.
@@ -107,29 +112,31 @@ fn settle(
   procedure: Procedure,
   timetable: Timetable,
   staffing: Staffing,
+  is_paused: Bool,
   now: Moment,
 ) -> Advice {
-  advice = progress.advise(procedure, timetable, staffing, now)
+  advice = progress.advise(procedure, timetable, staffing, is_paused, now)
   match advice {
     :confirm(_) if progress.step_ends(procedure, now) == now => progress.confirm(
       procedure,
       timetable,
       staffing,
+      is_paused,
       now,
       procedure.slowest_reading(progress.place),
     )
-    :verify(_) => progress.verify(procedure, timetable, staffing, now, :not_done)
+    :verify(_) => progress.verify(procedure, timetable, staffing, is_paused, now, :not_done)
     else => return advice
   } catch _ {
     panic("what's advised isn't refused")
   }
 
-  progress.advise(procedure, timetable, staffing, now)
+  progress.advise(procedure, timetable, staffing, is_paused, now)
 }
 
 fn Playout.begin(edit self, position: Size, procedure: Procedure, timetable: Timetable) {
   edit played = @runs[position]
-  played.run.progress.begin(procedure, timetable, @staffing, @now) catch _ {
+  played.run.progress.begin(procedure, timetable, @staffing, played.is_paused, @now) catch _ {
     panic("what's advised isn't refused")
   }
 

@@ -1,27 +1,10 @@
 import server/scenarios
 import ./readings { Gauge, YesNo }
 import ./samples { step }
-import ./scenes { second_at }
 import ./steps { Step }
-import ./team { forecast_in, Team, with_procedure, with_team }
+import ./team { forecast_in, planned, Team, with_procedure, with_team }
 
 with scenarios
-
-// Each stretch in words, and then each rollout's finish.
-fn planned(team: Team, query: Str = "") -> (List<Text>, List<Int?>) {
-  reply = team.engineer.get("/plan{query}")
-  stretches = List.filled_by(reply.int_at("stretches.size"), i => {
-    names = ["satellite", "step", "station"].map(field => reply.text_at("stretches.{i}.{field}"))
-    times =
-      ["start", "safe_point_by"].filter_map(field => second_at(reply, "stretches.{i}.{field}"))
-    "{names.join(" ")} {times[0]}-{times[1]}"
-  })
-
-  (
-    stretches,
-    List.filled_by(reply.int_at("rollouts.size"), i => second_at(reply, "rollouts.{i}.finish")),
-  )
-}
 
 test "a stretch that has fallen behind keeps its seat until it's cut off, and resumes at once" {
   with_team(["a b c"], team => {

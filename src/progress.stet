@@ -127,7 +127,7 @@ pub spec fn Progress.is_carried_by(self, pass: Pass, timetable: Timetable, now: 
 }
 
 // `begin`, `confirm` and `verify` hold the time at which contact ends. A hold has no `until` if the
-// timetable has no pass that will do, or the roster no shift.
+// timetable has no pass that will do, or the roster no shift, or if a pause is in the way.
 pub type Advice = begin(Moment) | confirm(Moment) | verify(Moment) | hold(Hold) | nothing
 pub data Hold { reason: HoldReason, until: Moment? }
 pub Hold is Json { writes_null = true }
@@ -139,20 +139,23 @@ pub type HoldReason =
   | unconfirmed
   | no_shift
   | no_seat
+  | paused
 
-// Whether the step's wait and the timetable let it begin. A stretch that's under way goes on for as
-// long as its contact does, even if it has fallen behind, because stopping would be sure to leave
-// the spacecraft unsafe.
+// Whether the step's wait, the timetable and any pause of the rollout let it begin. A stretch
+// that's under way goes on for as long as its contact does, even if it has fallen behind or is
+// paused, because stopping would be sure to leave the spacecraft unsafe.
 pub spec fn Progress.is_ready(
   self,
   procedure: Procedure,
   timetable: Timetable,
+  is_paused: Bool,
   now: Moment,
 ) -> Bool {
   if @phase is not :waiting or @place >= procedure.steps.size { return false }
   step = procedure.steps[@place]
   is_under_way = @place > 0 and not step.safe_before and @contact_ends is some(end) and now < end
   now >= @arrived_at + step.wait_before_seconds * 1s
+    and (is_under_way or not is_paused)
     and timetable.has_room(now, if is_under_way { 0s } else { procedure.longest[@place] })
 }
 
@@ -162,9 +165,10 @@ pub spec fn Progress.may_begin(
   procedure: Procedure,
   timetable: Timetable,
   staffing: Staffing,
+  is_paused: Bool,
   now: Moment,
 ) -> Bool {
-  @is_ready(procedure, timetable, now)
+  @is_ready(procedure, timetable, is_paused, now)
     and if procedure.is_safe(@place) { staffing.has_room(now, procedure.longest[@place]) }
 }
 
@@ -174,38 +178,41 @@ pub spec fn Progress.may_begin_later(
   procedure: Procedure,
   timetable: Timetable,
   staffing: Staffing,
+  is_paused: Bool,
   then: Moment,
 ) -> Bool {
-  @is_ready(procedure, timetable, then)
+  @is_ready(procedure, timetable, is_paused, then)
     and if procedure.is_safe(@place) { staffing.will_have_room(then, procedure.longest[@place]) }
 }
 
-// The first moment from `now` on at which the current step is expected to be offered.
+// The first moment from `now` on at which the current step is expected to be offered. A pause is
+// taken to last forever.
 pub fn Progress.next_begin(
   self,
   procedure: Procedure,
   timetable: Timetable,
   staffing: Staffing,
+  is_paused: Bool,
   now: Moment,
 ) -> Moment? {
   require @phase is :waiting and @is_in(procedure)
   claim if result is some(begin) {
-    begin >= now and @may_begin_later(procedure, timetable, staffing, begin)
+    begin >= now and @may_begin_later(procedure, timetable, staffing, is_paused, begin)
   }
 
   claim every other: Moment {
-    if other >= now and @may_begin_later(procedure, timetable, staffing, other) {
+    if other >= now and @may_begin_later(procedure, timetable, staffing, is_paused, other) {
       result is some(begin) and begin <= other
     }
   }
 
   (earliest, needed) = (max(now, @wait_ends(procedure)), procedure.longest[@place])
   if procedure.is_safe(@place) {
-    return timetable.first_staffed_slot(staffing, earliest, needed)
+    return if is_paused { none } else { timetable.first_staffed_slot(staffing, earliest, needed) }
   }
 
   if timetable.first_slot(earliest, 0s) is some(slot) and @is_same_contact(slot) { return slot }
-  timetable.first_slot(earliest, needed)
+  if is_paused { none } else { timetable.first_slot(earliest, needed) }
 }
 
 // Whether this is the reason to give for a hold. A wait is named even when there's no contact.
@@ -215,13 +222,17 @@ pub spec fn Progress.is_held_for(
   procedure: Procedure,
   timetable: Timetable,
   staffing: Staffing,
+  is_paused: Bool,
   now: Moment,
 ) -> Bool {
   if @place >= procedure.steps.size { return false }
   has_waited = now >= @arrived_at + procedure.steps[@place].wait_before_seconds * 1s
   needed = procedure.longest[@place]
-  needs_staff = @is_ready(procedure, timetable, now) and procedure.is_safe(@place)
+  needs_staff = @is_ready(procedure, timetable, is_paused, now) and procedure.is_safe(@place)
+  is_stopped = is_paused and (procedure.is_safe(@place) or not @is_same_contact(now))
+  if @phase is :waiting and is_stopped { return reason is :paused }
   match reason {
+    :paused => false
     :unconfirmed => @phase is :begun and not timetable.is_in_contact(now)
     :required_wait => @phase is :waiting and not has_waited
     :no_contact => @phase is :waiting and has_waited and not timetable.is_in_contact(now)
@@ -241,21 +252,22 @@ pub fn Progress.advise(
   procedure: Procedure,
   timetable: Timetable,
   staffing: Staffing,
+  is_paused: Bool,
   now: Moment,
 ) -> Advice {
   require @is_in(procedure)
-  claim (result is :begin(_)) == @may_begin(procedure, timetable, staffing, now)
+  claim (result is :begin(_)) == @may_begin(procedure, timetable, staffing, is_paused, now)
   claim (result is :confirm(_))
     == (@phase is :begun and @is_same_contact(now) and timetable.is_in_contact(now))
   claim (result is :verify(_))
     == (@phase is :begun and not @is_same_contact(now) and timetable.is_in_contact(now))
   claim if @phase is :waiting and result is :hold(hold) {
-    hold.until == @next_begin(procedure, timetable, staffing, now)
+    hold.until == @next_begin(procedure, timetable, staffing, is_paused, now)
   }
 
   claim (result is :nothing) == (@phase is :finished | :canceled(_))
   claim if result is :hold(hold) {
-    @is_held_for(hold.reason, procedure, timetable, staffing, now)
+    @is_held_for(hold.reason, procedure, timetable, staffing, is_paused, now)
   }
 
   contact = timetable.contact_end(now)
@@ -267,14 +279,17 @@ pub fn Progress.advise(
       if @contact_ends is some(end) and now < end { :confirm(end) } else { :verify(pass_ends) }
     }
     :waiting => {
-      until = @next_begin(procedure, timetable, staffing, now)
+      until = @next_begin(procedure, timetable, staffing, is_paused, now)
       needed = procedure.longest[@place]
+      is_under_way = not procedure.is_safe(@place) and @is_same_contact(now)
 
       // A seat that's overdue is expected to be freed now, but nobody can take it until it is.
       is_staffed =
         not procedure.is_safe(@place) or staffing.roster.admits(now, needed, staffing.held())
       if until == now and is_staffed and contact is some(end) { return :begin(end) }
-      reason: HoldReason = if now < @wait_ends(procedure) {
+      reason: HoldReason = if is_paused and not is_under_way {
+        :paused
+      } else if now < @wait_ends(procedure) {
         :required_wait
       } else if contact is none {
         :no_contact
@@ -299,10 +314,11 @@ pub fn Progress.begin(
   procedure: Procedure,
   timetable: Timetable,
   staffing: Staffing,
+  is_paused: Bool,
   now: Moment,
 ) {
   require @is_in(procedure)
-  claim succeeds == (old self).may_begin(procedure, timetable, staffing, now)
+  claim succeeds == (old self).may_begin(procedure, timetable, staffing, is_paused, now)
   claim if succeeds {
     @phase is :begun and @began_at == now and @contact_ends == timetable.contact_end(now)
   }
@@ -315,7 +331,7 @@ pub fn Progress.begin(
 
   claim if fails { self == old self }
 
-  advice = @advise(procedure, timetable, staffing, now)
+  advice = @advise(procedure, timetable, staffing, is_paused, now)
   :begin(end) = advice else fail NotNow { advice }
   @phase = :begun
   @began_at = now
@@ -328,6 +344,7 @@ pub fn Progress.confirm(
   procedure: Procedure,
   timetable: Timetable,
   staffing: Staffing,
+  is_paused: Bool,
   now: Moment,
   reading: Reading?,
 ) {
@@ -339,12 +356,12 @@ pub fn Progress.confirm(
       and procedure.steps[old @place].accepts(reading))
 
   claim if fails NotNow {
-    (old self).advise(procedure, timetable, staffing, now) is not :confirm(_)
+    (old self).advise(procedure, timetable, staffing, is_paused, now) is not :confirm(_)
   }
 
   claim if succeeds { @has_passed(old self, procedure, now, reading) } else { self == old self }
 
-  advice = @advise(procedure, timetable, staffing, now)
+  advice = @advise(procedure, timetable, staffing, is_paused, now)
   if advice is not :confirm(_) { fail NotNow { advice } }
   self = @moved_to(procedure, procedure.place_after(@place, reading), now)
 }
@@ -359,15 +376,16 @@ pub fn Progress.verify(
   procedure: Procedure,
   timetable: Timetable,
   staffing: Staffing,
+  is_paused: Bool,
   now: Moment,
   finding: Finding,
 ) {
   require @is_in(procedure)
   claim succeeds
-    == ((old self).advise(procedure, timetable, staffing, now) is :verify(_)
+    == ((old self).advise(procedure, timetable, staffing, is_paused, now) is :verify(_)
       and if finding is :done(reading) { procedure.steps[old @place].accepts(reading) })
   claim if fails NotNow {
-    (old self).advise(procedure, timetable, staffing, now) is not :verify(_)
+    (old self).advise(procedure, timetable, staffing, is_paused, now) is not :verify(_)
   }
 
   claim if succeeds and finding is :done(reading) { @has_passed(old self, procedure, now, reading) }
@@ -378,7 +396,7 @@ pub fn Progress.verify(
 
   claim if fails { self == old self }
 
-  advice = @advise(procedure, timetable, staffing, now)
+  advice = @advise(procedure, timetable, staffing, is_paused, now)
   if advice is not :verify(_) { fail NotNow { advice } }
   match finding {
     :done(reading) => self = @moved_to(procedure, procedure.place_after(@place, reading), now)
@@ -503,29 +521,32 @@ pub proof fn offered_stretch_ends_in_contact(
   plan: Procedure,
   timetable: Timetable,
   staffing: Staffing,
+  is_paused: Bool,
   now: Moment,
   path: [Size],
 ) {
   require progress.is_in(plan), progress.is_safe(plan) or not progress.is_same_contact(now)
   require plan.is_branch(path), path[0] == progress.place
-  claim if progress.advise(plan, timetable, staffing, now) is :begin(_) {
+  claim if progress.advise(plan, timetable, staffing, is_paused, now) is :begin(_) {
     any pass in timetable.passes { pass.start <= now and now + plan.time_along(path) < pass.end }
   }
 
   procedure.no_branch_is_longer(plan, path)
 }
 
-// Short of a safe point, and while the stretch's contact lasts, only a required wait stops a step.
+// Short of a safe point, and while the stretch's contact lasts, only a required wait stops a step,
+// even in a rollout that's paused.
 pub proof fn stretch_is_never_abandoned(
   progress: Progress,
   procedure: Procedure,
   timetable: Timetable,
   staffing: Staffing,
+  is_paused: Bool,
   now: Moment,
 ) {
   require progress.is_in(procedure), progress.phase is :waiting, not progress.is_safe(procedure)
   require progress.is_same_contact(now), timetable.is_in_contact(now)
-  claim progress.advise(procedure, timetable, staffing, now) is :begin(_)
+  claim progress.advise(procedure, timetable, staffing, is_paused, now) is :begin(_)
     or now < progress.wait_ends(procedure)
 }
 
@@ -536,13 +557,14 @@ pub proof fn offered_stretch_is_attended(
   plan: Procedure,
   timetable: Timetable,
   staffing: Staffing,
+  is_paused: Bool,
   now: Moment,
   path: [Size],
 ) {
   require progress.is_in(plan), progress.is_safe(plan)
   require plan.is_branch(path), path[0] == progress.place
   claim if staffing.roster.shifts is some(shifts)
-      and progress.advise(plan, timetable, staffing, now) is :begin(_) {
+      and progress.advise(plan, timetable, staffing, is_paused, now) is :begin(_) {
     any shift in shifts {
       shift.start <= now
         and now + plan.time_along(path) < shift.end
@@ -561,9 +583,10 @@ pub proof fn unsafe_run_ignores_the_roster(
   timetable: Timetable,
   one: Staffing,
   other: Staffing,
+  is_paused: Bool,
   now: Moment,
 ) {
   require progress.is_in(procedure), not progress.is_safe(procedure)
-  claim progress.advise(procedure, timetable, one, now)
-    == progress.advise(procedure, timetable, other, now)
+  claim progress.advise(procedure, timetable, one, is_paused, now)
+    == progress.advise(procedure, timetable, other, is_paused, now)
 }

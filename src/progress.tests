@@ -10,19 +10,19 @@ fn flight(spans: [(Int, Int)]) -> Flight {
 }
 
 fn Flight.advice(self, now: Moment) -> Advice {
-  @progress.advise(@procedure, @timetable, no_roster(), now)
+  @progress.advise(@procedure, @timetable, no_roster(), is_paused: false, now)
 }
 
 fn Flight.begin(edit self, now: Int) {
-  @progress.begin(@procedure, @timetable, no_roster(), at(now))
+  @progress.begin(@procedure, @timetable, no_roster(), is_paused: false, at(now))
 }
 
 fn Flight.confirm(edit self, now: Int, reading: Reading? = none) {
-  @progress.confirm(@procedure, @timetable, no_roster(), at(now), reading)
+  @progress.confirm(@procedure, @timetable, no_roster(), is_paused: false, at(now), reading)
 }
 
 fn Flight.verify(edit self, now: Int, finding: Finding) {
-  @progress.verify(@procedure, @timetable, no_roster(), at(now), finding)
+  @progress.verify(@procedure, @timetable, no_roster(), is_paused: false, at(now), finding)
 }
 
 fn Flight.upload(edit self, now: Int, station: Str, end: Int) {

@@ -132,8 +132,10 @@ fn show(_: Observer, request: Request, id: Str) -> RolloutView {
         satellite,
         step: progress.step(procedure)?.name,
         safe: progress.is_safe(procedure),
-        advice: guidance.of(progress, procedure, timetable, staffing, now),
-        forecast: forecast.of(progress, procedure, timetable, staffing.roster, active_runs, now),
+        advice: guidance.of(progress, procedure, timetable, staffing, rollout.paused, now),
+        forecast: forecast.of(
+          progress, procedure, timetable, staffing.roster, active_runs, rollout.paused, now,
+        ),
       })
     }
 

@@ -43,14 +43,14 @@ RunView is Json { writes_null = true }
 fn view(state: State, id: Str, now: Moment) -> RunView {
   run = error.found(state.runs.get(id))
   (procedure, timetable) = (state.procedure(run.procedure), state.timetable(run.satellite))
-  staffing = state.staffing(now)
+  (staffing, is_paused) = (state.staffing(now), state.is_paused(run.rollout))
   RunView {
     id,
     rollout: run.rollout,
     satellite: run.satellite,
     as_of: now,
     safe: run.progress.is_safe(procedure),
-    advice: guidance.of(run.progress, procedure, timetable, staffing, now),
+    advice: guidance.of(run.progress, procedure, timetable, staffing, is_paused, now),
     step: run.progress.step(procedure),
     attempt: run.progress.attempt(),
     forecast: forecast.of(
@@ -59,6 +59,7 @@ fn view(state: State, id: Str, now: Moment) -> RunView {
       timetable,
       staffing.roster,
       state.active_runs(),
+      is_paused,
       now,
     ),
   }
@@ -122,9 +123,9 @@ fn act(
       fail error.conflict("the run is at another step or attempt", code: "wrong_step")
     }
 
-    staffing = state.staffing(tx.now)
-    apply(edit run.progress, action, procedure, timetable, staffing, tx.now) catch refusal {
-      match refusal {
+    (staffing, is_paused) = (state.staffing(tx.now), state.is_paused(run.rollout))
+    apply(edit run.progress, action, procedure, timetable, staffing, is_paused, tx.now) catch why {
+      match why {
         NotNow(not_now) => fail not_now_error(not_now.advice)
         BadReading(bad) => fail bad_reading_error(bad)
       }
@@ -144,12 +145,13 @@ fn apply(
   procedure: Procedure,
   timetable: Timetable,
   staffing: Staffing,
+  is_paused: Bool,
   now: Moment,
 ) {
   match action {
-    :begin => progress.begin(procedure, timetable, staffing, now)
-    :confirm(reading) => progress.confirm(procedure, timetable, staffing, now, reading)
-    :verify(finding) => progress.verify(procedure, timetable, staffing, now, finding)
+    :begin => progress.begin(procedure, timetable, staffing, is_paused, now)
+    :confirm(reading) => progress.confirm(procedure, timetable, staffing, is_paused, now, reading)
+    :verify(finding) => progress.verify(procedure, timetable, staffing, is_paused, now, finding)
   }
 }
 
@@ -196,6 +198,7 @@ fn not_now_error(advice: Advice) -> error.Error {
       :required_wait => error.conflict("hold: a required wait isn't over", code: "required_wait")
       :no_contact => error.conflict("hold: the satellite is out of contact", code: "no_contact")
       :unconfirmed => error.conflict("hold: verify the step in contact", code: "unconfirmed")
+      :paused => error.conflict("hold: the rollout is paused", code: "paused")
       :no_shift => error.conflict("hold: no shift covers the stretch", code: "no_shift")
       :no_seat => error.conflict("hold: every seat is taken", code: "no_seat")
       :too_little_time => error.conflict(

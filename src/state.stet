@@ -78,7 +78,12 @@ pub fn State.timetable(self, name: Str) -> Timetable {
   (@satellites.get(name) else panic("a satellite is never removed")).timetable
 }
 
-// Looks up both without copying either.
+// Looks up a rollout's id from a stored row.
+pub fn State.is_paused(self, rollout: Str) -> Bool {
+  (@rollouts.get(rollout) else panic("a rollout is never removed")).paused
+}
+
+// Looks up a procedure and a timetable without copying either.
 pub fn State.read_both(self, procedure_id: Str, name: Str, f: fn(Procedure, Timetable)) {
   @procedures.read(procedure_id, procedure => {
     @satellites.read(name, satellite => f(procedure, satellite.timetable))
@@ -171,16 +176,19 @@ pub fn State.regain_contact(edit self, name: Str) {
 fn State.replay(self, run: Run, entry: Entry, staffing: Staffing) -> Progress? {
   procedure = try @procedures.get(run.procedure)
   timetable = (try @satellites.get(run.satellite)).timetable
+  is_paused = (try @rollouts.get(run.rollout)).paused
   step = try procedure.steps.get(run.progress.place)
   if entry.step != step.name or entry.attempt != run.progress.attempt() { return none }
 
   var progress = run.progress
   match entry.event {
-    :begun => progress.begin(procedure, timetable, staffing, entry.at)
-    :confirmed => progress.confirm(procedure, timetable, staffing, entry.at, entry.reading)
+    :begun => progress.begin(procedure, timetable, staffing, is_paused, entry.at)
+    :confirmed =>
+      progress.confirm(procedure, timetable, staffing, is_paused, entry.at, entry.reading)
     :verified_done =>
-      progress.verify(procedure, timetable, staffing, entry.at, :done(entry.reading))
-    :verified_not_done => progress.verify(procedure, timetable, staffing, entry.at, :not_done)
+      progress.verify(procedure, timetable, staffing, is_paused, entry.at, :done(entry.reading))
+    :verified_not_done =>
+      progress.verify(procedure, timetable, staffing, is_paused, entry.at, :not_done)
     :canceled => progress.cancel(procedure, entry.at, was_made_safe: false)
     :canceled_as_made_safe => progress.cancel(procedure, entry.at, was_made_safe: true)
   } catch _ {
@@ -285,7 +293,7 @@ pub State is saved_state.Stored {
     proved require kept_log_fixed
 
     // This carries what's proved in progress.stet over to every route, for the run's own procedure
-    // and timetable, the seats that were held and the real time.
+    // and timetable, its rollout's pause, the seats that were held and the real time.
     moves_as_logged = runs.all_changes(before.runs, (id, old_run, new_run) => {
       (some(was), some(run)) = (old_run, new_run) else return true
       logged = before.log.count_under(id)

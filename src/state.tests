@@ -8,8 +8,8 @@ import ./samples { at, no_roster, roster_of, step, timetable_of, venting }
 fn sample_run() -> Run {
   (procedure, timetable) = (Procedure.new("Vent", venting()), timetable_of([(0, 100)]))
   var progress = Progress.new(at(0))
-  progress.begin(procedure, timetable, no_roster(), at(0))
-  progress.confirm(procedure, timetable, no_roster(), at(30), none)
+  progress.begin(procedure, timetable, no_roster(), is_paused: false, at(0))
+  progress.confirm(procedure, timetable, no_roster(), is_paused: false, at(30), none)
   Run { rollout: "rollout", procedure: "vent", satellite: "aurora", progress }
 }
 
@@ -126,8 +126,8 @@ test "a run that's finished or canceled never changes" {
   (procedure, timetable) = (Procedure.new("Heat", [step("heat", 1)]), timetable_of([(0, 100)]))
   var ended = new_run(), before = sample_state()
   if each(true, false) {
-    ended.progress.begin(procedure, timetable, no_roster(), at(0))
-    ended.progress.confirm(procedure, timetable, no_roster(), at(0), none)
+    ended.progress.begin(procedure, timetable, no_roster(), is_paused: false, at(0))
+    ended.progress.confirm(procedure, timetable, no_roster(), is_paused: false, at(0), none)
   } else {
     ended.progress.cancel(procedure, at(0), false)
   }
@@ -166,7 +166,13 @@ const passes: List<(Int, Int)> = [(0, 100), (600, 1000)]
 // The sample run once it has begun "open".
 fn begun(time: Int, spans: [(Int, Int)] = passes) -> Progress {
   var progress = sample_run().progress
-  progress.begin(Procedure.new("Vent", venting()), timetable_of(spans), no_roster(), at(time))
+  progress.begin(
+    Procedure.new("Vent", venting()),
+    timetable_of(spans),
+    no_roster(),
+    is_paused: false,
+    at(time),
+  )
   progress
 }
 
@@ -177,8 +183,10 @@ fn broken_by_move(
   entry: Entry?,
   now: Int,
   from: Progress = sample_run().progress,
+  paused: Bool = false,
 ) -> Text? {
   var before = sample_state()
+  before.rollouts.put("rollout", sample_rollout(paused))
   before.satellites.put("aurora", Satellite { timetable: timetable_of(passes) })
   before.runs.put("run", Run { ..sample_run(), progress: from })
   broken_by(state => {
@@ -219,6 +227,11 @@ test "a logged move has to be one that the time and the run's own timetable allo
   var cut_off = begun(700)
   cut_off.follow_timetable(timetable_of(passes), Timetable.new(), at(710))
   expect broken_by_move(cut_off, none, now: 710, from: begun(700)) == rule
+}
+
+test "a logged move can't start a stretch in a rollout that's paused" {
+  expect broken_by_move(begun(700), begin_entry(700), now: 700, paused: true)
+    == "a run only moves as a new entry in its log says"
 }
 
 test "a new entry comes next in the log of a run that moved" {

@@ -90,3 +90,19 @@ pub fn forecast_in(reply: Reply, path: Str = "forecast") -> (Int?, Int?, Bool) {
   exact = json.decode<Bool>(reply.json_at("{path}.exact"))
   (second_at(reply, "{path}.earliest"), second_at(reply, "{path}.latest"), exact)
 }
+
+// Each stretch in words, and then each rollout's finish.
+pub fn planned(team: Team, query: Str = "") -> (List<Text>, List<Int?>) {
+  reply = team.engineer.get("/plan{query}")
+  stretches = List.filled_by(reply.int_at("stretches.size"), i => {
+    names = ["satellite", "step", "station"].map(field => reply.text_at("stretches.{i}.{field}"))
+    times =
+      ["start", "safe_point_by"].filter_map(field => second_at(reply, "stretches.{i}.{field}"))
+    "{names.join(" ")} {times[0]}-{times[1]}"
+  })
+
+  (
+    stretches,
+    List.filled_by(reply.int_at("rollouts.size"), i => second_at(reply, "rollouts.{i}.finish")),
+  )
+}
