@@ -143,6 +143,7 @@ fn Model.is_staffed(self, time: Int, taken: Int) -> Bool {
 pub fn Model.may_begin(self, time: Int) -> Bool {
   if time < @passed_at + @steps[@place].wait { return false }
   if not @is_safe(@place) and @carriers.any(pass => time < pass.end) { return true }
+  if @is_paused { return false }
   @branches(@place).all(length => @covers(time, time + length))
     and @is_staffed(time, @other_seats.count(freed => freed > time))
 }
@@ -194,6 +195,7 @@ pub fn Model.advice_json(self, stamp: fn(Int) -> Moment) -> Text {
 
 fn Model.hold_reason(self) -> Text {
   if @is_open { return "unconfirmed" }
+  if @is_paused and (@is_safe(@place) or not @is_linked()) { return "paused" }
   if @now < @passed_at + @steps[@place].wait { return "required_wait" }
   if not @covers(@now, @now) { return "no_contact" }
   if @branches(@place).any(length => not @covers(@now, @now + length)) { return "too_little_time" }
@@ -231,6 +233,8 @@ pub type Move =
   | regain_contact
   | replace_passes(List<ModelPass>)
   | replace_shifts(List<ModelShift>?)
+  | pause
+  | resume
 
 // The `error` with which a move is refused, in a run that isn't over.
 pub fn Model.refusal(self, move: Move) -> Text? {
@@ -270,6 +274,8 @@ pub fn Model.make(edit self, move: Move) {
     :regain_contact => @lost_at = List.filled(stations, -1)
     :replace_passes(passes) => @replace_passes(passes)
     :replace_shifts(shifts) => @shifts = shifts
+    :pause => @is_paused = true
+    :resume => @is_paused = false
   }
 }
 
@@ -386,10 +392,10 @@ pub fn draw_shifts(edit rng: random.Rng) -> List<ModelShift>? {
   shifts.reversed()
 }
 
-// Cancels are rare, so that most runs get far.
+// Cancels are rare and pauses are short, so that most runs get far.
 pub fn draw_move(edit rng: random.Rng, model: Model) -> Move {
   answer = draw_answer(edit rng, model.steps[model.place])
-  match rng.below(56) {
+  match rng.below(if model.is_paused { 66 } else { 59 }) {
     0..=9 => :begin
     10..=17 => :confirm(answer)
     18..=20 => :verify_done(answer)
@@ -400,7 +406,9 @@ pub fn draw_move(edit rng: random.Rng, model: Model) -> Move {
     46 | 47 => :replace_passes(draw_passes(edit rng))
     48..=51 => :replace_passes(draw_revision(edit rng, model))
     52..=54 => :replace_shifts(draw_shifts(edit rng))
-    else => :cancel(rng.below(4) == 0)
+    55 => :cancel(rng.below(4) == 0)
+    56 | 57 => :pause
+    else => :resume
   }
 }
 
@@ -635,7 +643,7 @@ pub fn make_in_code(
       progress.verify(procedure, timetable, staffing, is_paused, now, :done(answer.reading()))
     :verify_not_done => progress.verify(procedure, timetable, staffing, is_paused, now, :not_done)
     :cancel(was_made_safe) => progress.cancel(procedure, now, was_made_safe)
-    :wait_until(_) | :replace_shifts(_) => {}
+    :wait_until(_) | :replace_shifts(_) | :pause | :resume => {}
     :lose_contact => timetable.lose_contact(now)
     :regain_contact => timetable.regain_contact()
     :replace_passes(passes) => timetable.replace_passes(written_passes(passes, at), now)

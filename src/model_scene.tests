@@ -64,6 +64,8 @@ fn Served.send(self, move: Move, model: Model) -> Reply? {
       ("cancel", json.object().put("reason", "Drawn.").put("made_safe", made_safe))
     :lose_contact => return @engineer.post("/satellites/boreal/contact/lost", "")
     :regain_contact => return @engineer.post("/satellites/boreal/contact/regained", "")
+    :pause => return @engineer.post("/rollouts/{@rollout}/pause", "")
+    :resume => return @engineer.post("/rollouts/{@rollout}/resume", "")
     :replace_passes(passes) =>
       return @engineer.put("/satellites/boreal/passes", passes_json(passes))
     :replace_shifts(none) => return @engineer.delete("/roster")
@@ -146,6 +148,7 @@ test "the server's replies, refusals and log agree with the model, through power
       rollout = served.engineer.get("/rollouts/{served.rollout}")
       expect_shows(rollout, "runs.1.", model)
       expect rollout.json_at("forecast.exact") == "{not (model.is_behind() or model.is_crowded())}"
+      expect rollout.json_at("paused") == "{model.is_paused}"
       expect rollout.int_at("finished") == if model.place == model.steps.size { 1 } else { 0 }
       expect rollout.int_at("canceled") == if model.canceled_at is none { 0 } else { 1 }
       if model.is_over() { break }

@@ -91,9 +91,16 @@ fn Fleet.make(edit self, who: Size, move: Move) {
   @state.runs.put("run {who}", run)
 
   for i in 0..@runs.size {
-    if i == who or move is :wait_until(_) | :replace_shifts(_) { @runs[i].make(move) }
+    is_reached = match move {
+      :wait_until(_) | :replace_shifts(_) => true
+      :pause | :resume => rollout_of(i) == rollout_of(who)
+      else => i == who
+    }
+
+    if is_reached { @runs[i].make(move) }
   }
 
+  _ = @state.rollouts.update(run.rollout, rollout => { rollout.paused = @runs[who].is_paused })
   @state.set_roster(@runs[who].roster())
   (seats, active) = (@runs.map(it => seat_of(it)), @runs.count(it => not it.is_over()))
   for i in 0..@runs.size {
