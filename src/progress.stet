@@ -590,3 +590,38 @@ pub proof fn unsafe_run_ignores_the_roster(
   claim progress.advise(procedure, timetable, one, is_paused, now)
     == progress.advise(procedure, timetable, other, is_paused, now)
 }
+
+// A paused rollout takes no spacecraft away from a safe point, and begins nothing in a new contact.
+pub proof fn pause_starts_no_new_work(
+  progress: Progress,
+  procedure: Procedure,
+  timetable: Timetable,
+  staffing: Staffing,
+  now: Moment,
+) {
+  require progress.is_in(procedure), progress.phase is :waiting
+  require progress.is_safe(procedure) or not progress.is_same_contact(now)
+  claim progress.advise(procedure, timetable, staffing, is_paused: true, now)
+    == :hold(Hold { reason: :paused, until: none })
+}
+
+// A pause makes no difference to a step that has begun, or to a stretch's next step if that's due
+// before its contact ends.
+pub proof fn pause_leaves_work_in_hand_alone(
+  progress: Progress,
+  procedure: Procedure,
+  timetable: Timetable,
+  staffing: Staffing,
+  now: Moment,
+) {
+  require progress.is_in(procedure)
+
+  spec due = max(now, progress.wait_ends(procedure))
+  claim if progress.phase is not :waiting
+      or (not progress.is_safe(procedure)
+        and progress.is_same_contact(due)
+        and timetable.is_in_contact(due)) {
+    progress.advise(procedure, timetable, staffing, is_paused: true, now)
+      == progress.advise(procedure, timetable, staffing, is_paused: false, now)
+  }
+}
