@@ -160,7 +160,7 @@ def forecast_the_largest_rollout():
 
 
 def plan_the_largest_rollout(last):
-    """Its satellites share one usable pass from `last`, and only the last shift covers that."""
+    """Its satellites share one usable pass from `last`, and only the last shift covers that. Returns its id."""
     spans = [(last - 100 * (i + 1), last - 100 * i) for i in range(MOST_SHIFTS - 2)]
     set_shifts(spans + [(0, time.time() + 600), (last, last + 86400)], MOST_SATELLITES // 2)
 
@@ -178,6 +178,20 @@ def plan_the_largest_rollout(last):
     print(f"the largest plan took {took:.2f} s")
     assert plan["total"] == MOST_STEPS * MOST_SATELLITES
     assert seconds_of(plan["rollouts"][0]["finish"]) == last + 2 * 60 * MOST_STEPS
+    return plan["rollouts"][0]["id"]
+
+
+def pause_the_largest_rollout(rollout):
+    path = "/rollouts/" + rollout
+    _, took = timed("POST", path + "/pause")
+    print(f"the largest pause took {took:.2f} s")
+    held = {"action": "hold", "reason": "paused", "until": None}
+    assert [run["advice"] for run in call("GET", path)["runs"]] == [held] * MOST_SATELLITES
+    plan = call("GET", "/plan")
+    assert plan["total"] == 0 and plan["rollouts"] == [{"id": rollout, "finish": None}]
+
+    call("POST", path + "/resume")
+    assert all(run["advice"]["reason"] == "no_contact" for run in call("GET", path)["runs"])
 
 
 os.environ.update(ADMIN_NAME="ann", ADMIN_PASSWORD="a long password")
@@ -195,7 +209,8 @@ try:
     carry_a_contact_by_the_most_passes()
     plan_a_constellation()
     last_pass = forecast_the_largest_rollout()
-    plan_the_largest_rollout(last_pass)
+    largest = plan_the_largest_rollout(last_pass)
+    pause_the_largest_rollout(largest)
 
     server.terminate()
     assert server.wait(10) == 0, "the server didn't stop cleanly"
