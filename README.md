@@ -66,12 +66,12 @@ and `attempt`, whether the spacecraft is `safe` to leave, a `forecast`, and `adv
 | `begin` | Sends begin, and then does the step. `at_risk` warns that the stretch has fallen behind |
 | `confirm` | Sends confirm, with any reading, before `contact_ends` |
 | `verify` | Checks whether the step that was cut off was done, and sends verify |
-| `hold` | Waits `until` then, which is null if no pass or shift will do. The `reason` is the first that applies of `unconfirmed`, `required_wait`, `no_contact`, `too_little_time`, `no_shift` and `no_seat` |
+| `hold` | Waits `until` then, which is null if no pass or shift will do, or a pause is in the way. The `reason` is the first that applies of `unconfirmed`, `paused`, `required_wait`, `no_contact`, `too_little_time`, `no_shift` and `no_seat` |
 | `finished`, `canceled` | Has nothing more to do. The run is `safe`, even if it was canceled with `made_safe` |
 
 A forecast has the `earliest` and `latest` finish over all branches, if each step takes its stated
 time and begins as soon as it may. It allows for shifts, but not for other runs. A null means that
-passes or shifts run out first.
+passes or shifts run out first, or that a pause holds the run.
 
 `exact` is false when the stretch has fallen behind: the longest branch from the step that's to
 be confirmed, or from the next step when it may begin, doesn't reach a safe point before that step's
@@ -79,6 +79,20 @@ contact ends. An overdue step is taken to end now. The times are then only bound
 be too soon, and `latest` too late or null. The only other case is while the runs that aren't over
 outnumber the seats of any shift that hasn't ended. Each of them then has `exact` false and `latest`
 null. A rollout's forecast is exact if all of its runs' are.
+
+## Pausing a rollout
+
+An operator may pause a rollout, and an engineer may resume it. Each gets `id` and `paused`, even if it
+was in that state already. `GET /rollouts` and `GET /rollouts/:id` show `paused` too.
+
+- Its runs that are waiting to begin a step hold with `paused` until null, and begin gets 409 `paused`.
+- **A stretch that's under way goes on to its next safe point while its contact lasts,** so that a pause
+  doesn't stop an operator with the spacecraft unsafe. If that contact ends first, the pause does hold
+  the run, which shows `safe: false`.
+- Steps are still confirmed and verified, runs may be canceled, and required waits go on counting.
+  Pausing and resuming add nothing to a run's log.
+- Forecasts and the plan suppose that a pause is never lifted. So a run that it holds has null times and
+  no entries in the plan. It still counts as a run that isn't over, for `exact`.
 
 ## Shifts and seats
 
@@ -112,7 +126,7 @@ Shifts have 1 to 1,000 `seats`, and may touch but not overlap. At first, and aft
 |-|-|
 | `stretches` | Each time that a run will take a seat, in order: `run`, `satellite`, `step`, `station`, `start` and `safe_point_by`. The station is the longest-lasting usable pass's, or on a tie the first by name |
 | `total` | How many there are. Only the first `?limit=` are shown (1 to 1,000, and 100 by default) |
-| `rollouts` | Those with a run that isn't over, oldest first: `id` and `finish`, which is null if passes or shifts run out first |
+| `rollouts` | Those with a run that isn't over, oldest first: `id` and `finish`, which is null if passes or shifts run out first, or a pause will hold a run |
 
 Planning 1,000 satellites with 250 passes each, 40 steps and 20 seats takes about a second at most. With
 2,000 passes and 500 steps it can take half a minute, or more if hundreds of a satellite's passes
@@ -145,10 +159,12 @@ Each role may also do what those above it in this table may. A body's optional f
 | | `POST /runs/:id/confirm` | `step`, `attempt?`, `reading?` |
 | | `POST /runs/:id/verify` | `step`, `attempt?`, `done`, `reading?` |
 | | `POST /satellites/:name/contact/lost`, `…/contact/regained` | |
+| | `POST /rollouts/:id/pause` | |
 | engineer | `POST /satellites` | `name` |
 | | `PUT /satellites/:name/passes` | up to 2,000 `passes` |
 | | `POST /procedures` | `title`, up to 500 `steps` in 2 MB |
 | | `POST /rollouts` | `procedure`, up to 1,000 `satellites` |
+| | `POST /rollouts/:id/resume` | |
 | | `POST /runs/:id/cancel` | `reason`, `made_safe?` |
 | | `PUT /roster` | up to 1,000 `shifts` |
 | | `DELETE /roster` | |
@@ -160,25 +176,29 @@ write safely, send it with an `idempotency-key` header.
 
 ## What's proved, and what isn't
 
-**Proved,** of the code that advises and moves one run, for any procedure, timetable, roster and time:
+**Proved,** of the code that advises and moves one run, for any procedure, timetable, roster and time,
+paused or not:
 - A reading is accepted exactly when it's one that the step asks for, and leads to the step that the
   engineer named for it. A new procedure has no branch that no reading could take.
 - A stretch begins only if every branch of it reaches a safe point before the pass ends, supposing that
   each step begins at once and takes its stated time. It's allowed exactly its longest branch's time.
 - A step is begun, confirmed or verified only during a pass that hasn't been reported lost.
-- A step is offered exactly when its wait is over and its stretch fits or is under way. With a
-  roster, a stretch that starts from a safe point also needs one shift that covers every branch, and
-  has more seats than are held.
+- A step is offered exactly when its wait is over and its stretch is under way, or fits and isn't
+  paused. With a roster, a stretch that starts from a safe point also needs one shift that covers every
+  branch, and has more seats than are held.
+- During a pause, a run that's waiting holds with `paused` until null if it's safe, or its stretch's
+  contact has ended. The pause doesn't change the advice for a step that has begun, or for a stretch's
+  next step that's due while its contact lasts.
 - A run that isn't safe gets the same advice under any roster or none, whoever holds the seats.
 - The seats that count as held are just those of the runs that aren't safe, and whose last step's
   contact lasts. A roster's shifts never overlap.
 - A step that has begun is confirmed only in the contact that it began in. After that, only verifying
   it lets it be repeated or passed. Canceling can't, and nor can a new timetable.
-- While a stretch's contact lasts, only a required wait holds it. A new timetable can end that
-  contact, as below.
+- While a stretch's contact lasts, only a required wait holds it, even during a pause. A new timetable
+  can end that contact, as below.
 - A hold gives the true `reason`, and its `until` is the first moment at which there's something to
-  do, if no seat is taken meanwhile and each is freed when it's expected to be. Working out those
-  expected times is only tested.
+  do, if the rollout isn't paused or resumed meanwhile, no seat is taken, and each is freed when it's
+  expected to be. Working out those expected times is only tested.
 - `contact_ends` and `safe_point_by` are exact, and `at_risk` is set exactly when the longest branch
   no longer fits.
 - A step's contact is *carried* by the usable passes in progress when it begins. After a new timetable,
@@ -195,11 +215,13 @@ write safely, send it with an `idempotency-key` header.
 - A run starts at the first step of its rollout's procedure, and never goes back or changes its
   procedure or its satellite. Once it's finished or canceled, it never changes.
 - A run is begun, confirmed, verified or canceled only as the code above allows, for its own
-  procedure and timetable, the roster and the seats that were held, and at the time of the change.
+  procedure and timetable, its own rollout's pause, the roster and the seats that were held, and at the
+  time of the change.
 - Each of those adds one entry to the run's log, with its time, step, attempt and event, and the
   reading that chose the branch. Nothing else adds one.
 - A run's contact follows each change to its satellite's passes, and each report of lost contact.
-- Procedures, rollouts and logs are never rewritten, and satellites are never removed.
+- Procedures and logs are never rewritten, and satellites are never removed. A rollout only changes by
+  being paused or resumed.
 - Only `POST /login` and `GET /healthz` can be called without signing in.
 
 All but the last are also checked on every change.
@@ -208,8 +230,8 @@ All but the last are also checked on every change.
 trust. They're about what's saved and about the advice as a value, so they don't show that a route
 does what its request asked, or writes that advice into its reply.
 
-**Only checked on every change:** a satellite has one run at a time, and one change doesn't give the
-same seat to several runs.
+**Only checked on every change:** a satellite has one run at a time, one change doesn't give the same
+seat to several runs, and only an engineer or an admin lifts a pause.
 
 **Only tested:**
 - Against a slow model, directly or through the server: forecasts and whether they're `exact`, that
@@ -217,7 +239,8 @@ same seat to several runs.
   an action's refusal, and that a well-formed procedure is accepted unless it has a step that can't be
   reached.
 - Against the same model, with several runs: the plan, that a team that follows it is never refused and
-  finishes when it says, and that each run then finishes within its forecast.
+  finishes when it says, that each run then finishes within its forecast, and that a pause moves no run
+  and holds none of another rollout.
 - By examples and simulation: the other routes and refusals, a whole rollout's forecast, roles, whose
   name a log entry has, that a late or repeated request isn't taken for the next step, operators who
-  act at once, and surviving crashes and power failures.
+  act at once, and that runs and pauses survive crashes and power failures.
