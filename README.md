@@ -177,39 +177,51 @@ write safely, send it with an `idempotency-key` header.
 ## What's proved, and what isn't
 
 **Proved,** of the code that advises and moves one run, for any procedure, timetable, roster and time,
-paused or not:
-- A reading is accepted exactly when it's one that the step asks for, and leads to the step that the
-  engineer named for it. A new procedure has no branch that no reading could take.
+paused or not. A stretch is *under way* if the run isn't safe and its last step's contact lasts.
+
+Beginning a step:
 - A stretch begins only if every branch of it reaches a safe point before the pass ends, supposing that
   each step begins at once and takes its stated time. It's allowed exactly its longest branch's time.
-- A step is begun, confirmed or verified only during a pass that hasn't been reported lost.
-- A step is offered exactly when its wait is over and its stretch is under way, or fits and isn't
-  paused. With a roster, a stretch that starts from a safe point also needs one shift that covers every
-  branch, and has more seats than are held.
-- During a pause, a run that's waiting holds with `paused` until null if it's safe, or its stretch's
-  contact has ended. The pause doesn't change the advice for a step that has begun, or for a stretch's
-  next step that's due while its contact lasts.
+- No step is offered before its required wait is over. Nothing else holds up a stretch that's under way,
+  not even a pause.
+- Any other step whose wait is over is offered exactly when the rest of its stretch fits the pass and the
+  rollout isn't paused. With a roster, a stretch that starts from a safe point also needs one shift that
+  covers every branch and has a seat free.
 - A run that isn't safe gets the same advice under any roster or none, whoever holds the seats.
-- The seats that count as held are just those of the runs that aren't safe, and whose last step's
-  contact lasts. A roster's shifts never overlap.
+- A run counts as holding a seat exactly when its stretch is under way. A roster's shifts never overlap.
+
+Passing a step:
+- A reading is accepted exactly when it's one that the step asks for, and leads to the step that the
+  engineer named for it. A new procedure has no branch that no reading could take.
 - A step that has begun is confirmed only in the contact that it began in. After that, only verifying
   it lets it be repeated or passed. Canceling can't, and nor can a new timetable.
-- While a stretch's contact lasts, only a required wait holds it, even during a pause. A new timetable
-  can end that contact, as below.
+
+Pausing:
+- A run that's waiting to begin a step holds with `paused` until null, **unless its stretch is under
+  way.** So a pause can hold a spacecraft that isn't safe, once its contact has ended.
+- A pause doesn't change the advice for a step that has begun, or for the next step of a stretch that
+  will still be under way when that step is due.
+
+What an operator is told:
 - A hold gives the true `reason`, and its `until` is the first moment at which there's something to
-  do, if the rollout isn't paused or resumed meanwhile, no seat is taken, and each is freed when it's
-  expected to be. Working out those expected times is only tested.
+  do. That supposes that the timetable, the roster and the pause stay as they are, no seat is taken, and
+  each is freed when it's expected to be. Working out those expected times is only tested.
 - `contact_ends` and `safe_point_by` are exact, and `at_risk` is set exactly when the longest branch
   no longer fits.
-- A step's contact is *carried* by the usable passes in progress when it begins. After a new timetable,
-  a contact that hadn't ended is carried by just those usable passes in progress that cover when the
-  last step began, or are over the station of a pass that still carried it. It ends when the last does.
-- So a new timetable never ends a contact if it shows a usable pass in progress over such a station.
-  Nor does it bring back a step's contact that had ended or was reported lost.
 - A run is `safe` exactly when it's canceled, or is at a safe point with no step open.
+
+Contact, as the timetable and operators' reports give it. "Limits" above says how a new timetable can
+still end a live contact, or bring back a lost pass.
+- A step is begun, confirmed or verified only during a *usable* pass, which is one that hasn't been
+  given up as lost.
+- A step's contact is *carried* by the usable passes in progress when it begins, and ends when the last
+  of them does.
+- A new timetable keeps that contact going exactly when it has a usable pass in progress that's over
+  the station of one that still carried it, or had started when the step began. Those passes then carry
+  it. No timetable brings back a step's contact that had ended or was reported lost.
 - Reporting lost contact gives up no later pass, and regaining it brings every pass back.
-- A new timetable can't bring back a lost pass in progress by listing it from the present on, unless
-  its station has another pass in progress that wasn't lost.
+- A lost pass in progress stays lost if a new timetable moves its start up to the present, unless its
+  station has another pass in progress that wasn't lost.
 
 **Proved of every route,** including any that's added later:
 - A run starts at the first step of its rollout's procedure, and never goes back or changes its
@@ -220,15 +232,16 @@ paused or not:
 - Each of those adds one entry to the run's log, with its time, step, attempt and event, and the
   reading that chose the branch. Nothing else adds one.
 - A run's contact follows each change to its satellite's passes, and each report of lost contact.
-- Procedures and logs are never rewritten, and satellites are never removed. A rollout only changes by
-  being paused or resumed.
+- Procedures and logs are never rewritten, and satellites are never removed. A rollout's procedure and
+  start time never change.
 - Only `POST /login` and `GET /healthz` can be called without signing in.
 
 All but the last are also checked on every change.
 
 **Where the proofs stop.** They take the machine's clock, and the library's store and sign-in, on
-trust. They're about what's saved and about the advice as a value, so they don't show that a route
-does what its request asked, or writes that advice into its reply.
+trust. They don't show that a route does what its request asked, so it's only tested that pausing
+saves a pause, and that only resuming lifts it. Nor do they cover replies: that the advice shown is
+worked out from the right run, timetable, pause and seats is only tested.
 
 **Only checked on every change:** a satellite has one run at a time, one change doesn't give the same
 seat to several runs, and only an engineer or an admin lifts a pause.
