@@ -70,17 +70,25 @@ README.md or NOTES.md names each of these, so they aren't bugs, but they could h
 - Setting the clock back by up to 50 minutes, in a simulated server, with a step open, confirmed, lost
   or verified. Reads, plans and actions all went on working.
 - Up to eight large plans or twelve large rollouts read at once, while 20 operators polled. None was
-  refused, and no operator waited over 0.04. Memory that's full: a confirm and a pause were still saved.
+  refused, and no operator waited over 0.04.
 - Retries by idempotency key, with the largest procedure, rollout and roster, across a restart, and
   with another run's key. Nothing was done twice.
 - Odd names and passwords, a password change with two sessions, 240 members, and a restart after
   `ADMIN_NAME`'s member was removed.
 - A log of 279 entries by pages, another list's cursor, logged numbers after a restart, a procedure
   posted as it reads back, a leap second, and a procedure that takes 1,000 years.
-- Not tried: a full disk, and restoring a backup.
+- Memory that's full: reads, a pause and a report of lost contact still worked, but see 5 below.
+- Writes that fail, under a limit on file size. They got 507, a retry worked once it was lifted, and
+  after a restart the log had just the entries that were acknowledged.
+- Data from the first build (4fd173f), with runs open, cut off, waiting and canceled. Their advice,
+  forecast times and logs were the same, and a new timetable, a roster and the plan worked on them.
+- Putting back a copy of the stopped server's data, the order of 60 rollouts across restarts, and lists
+  of 200 of the largest procedures and timetables.
+- Not tried: a disk that's really full, and the toolchain's backup tool.
 
 ### For the owner to decide
-NOTES.md allows each of these, so they aren't bugs, but they could hurt. Worst first.
+NOTES.md allows the first four, worst first, and the fifth is the server library's way. So they aren't
+bugs, but they could hurt.
 
 1. **A step can be repeated while its first attempt may still be running.** Begin `fire` (30), report
    contact lost and regained at once, and verify it as not done. The run shows `safe: true`, and
@@ -93,3 +101,8 @@ NOTES.md allows each of these, so they aren't bugs, but they could hurt. Worst f
 4. **Confirming before `contact_ends` can still be too late.** The steps are `open` (1) and `close` (1,
    after a wait of 3), and the passes 0–7 and 900–1500. Confirm `open` at 4.2: the valve stays open
    until 900. The advice to confirm has no `at_risk`, so only the forecast hints at the real deadline.
+5. **A full store stops operators short of a safe point.** With `STET_MEMORY=256M`, confirm `open`, and
+   then post procedures of 200 KB until they're refused (about 750). The advice is to begin `close`, and
+   /healthz says ok, but an operator's begin or confirm gets 507, as does an engineer's cancel. An
+   admin's confirm is saved, and a restart freed enough to go on. Procedures, runs and logs can't be
+   deleted, and README.md doesn't mention the limit.
