@@ -202,6 +202,60 @@ test "a stretch whose contact ends during a pause isn't taken up again until the
   })
 }
 
+// The valve is opened in the first pass, and the rollout is paused before it's closed. The second
+// pass is too short to close it. `rest` is the steps after that.
+fn with_valve_left_open(rest: List<Step>, scene: fn(Team)) {
+  with_procedure([step("open", 30), step("close", 30)] + rest, ["a"], team => {
+    team.delete_roster()
+    team.set_passes("a", [("Svalbard", 0, 100), ("Svalbard", 200, 220), ("Svalbard", 300, 600)])
+    team.at(10).act("a", "begin", "open")
+    team.at(40).act("a", "confirm", "open")
+    team.at(50).pause()
+    scene(team)
+  })
+}
+
+test "a valve that was left open is closed in a later pass, in spite of a pause" {
+  with_valve_left_open([], team => {
+    expect team.at(150).hold("a") == ("no_contact", 300)
+    expect team.forecast("a") == (330, 330, true)
+    expect planned(team) == (["a close Svalbard 300-330"], [330])
+    expect team.at(200).hold("a") == ("too_little_time", 300)
+    team.at(300).act("a", "begin", "close")
+  })
+}
+
+test "a pause holds a run that was left unsafe as soon as it's safe" {
+  with_valve_left_open([Step { ..step("report", 30), safe_before: true }], team => {
+    expect team.at(150).hold("a") == ("no_contact", 300)
+    expect team.forecast("a") == (none, none, true)
+    expect planned(team) == (["a close Svalbard 300-330"], [none])
+    expect team.at(200).hold("a") == ("too_little_time", 300)
+    team.at(300).act("a", "begin", "close")
+    team.at(330).act("a", "confirm", "close")
+    expect team.hold("a") == ("paused", none) and team.desk("a").show().json_at("safe") == "true"
+  })
+}
+
+test "a pause holds a stretch that was cut off in its first step only if that wasn't done" {
+  with_team(["a"], team => {
+    team.delete_roster()
+    team.set_passes("a", [("Svalbard", 0, 100), ("Svalbard", 200, 600)])
+    team.at(10).act("a", "begin", "open")
+    team.at(20).pause()
+    expect team.at(150).forecast("a") == (230, none, true) and planned(team) == ([], [none])
+
+    done = each(true, false)
+    verified = team.at(200).desk("a").send("verify", "open", ",\"done\":{done}")
+    if done {
+      expect team.action("a") == "begin" and verified.text_at("step.name") == "close"
+    } else {
+      expect team.hold("a") == ("paused", none)
+      expect verified.json_at("safe") == "true" and verified.int_at("attempt") == 2
+    }
+  })
+}
+
 test "an operator who begins just as another pauses is either refused or has a step to confirm" {
   with_patch(["a b"], team => {
     desks = ["a", "b"].map(name => team.desk(name))
