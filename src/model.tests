@@ -143,7 +143,7 @@ fn Model.is_staffed(self, time: Int, taken: Int) -> Bool {
 pub fn Model.may_begin(self, time: Int) -> Bool {
   if time < @passed_at + @steps[@place].wait { return false }
   if not @is_safe(@place) and @carriers.any(pass => time < pass.end) { return true }
-  if @is_paused { return false }
+  if @is_paused and @can_be_left() { return false }
   @branches(@place).all(length => @covers(time, time + length))
     and @is_staffed(time, @other_seats.count(freed => freed > time))
 }
@@ -195,7 +195,7 @@ pub fn Model.advice_json(self, stamp: fn(Int) -> Moment) -> Text {
 
 fn Model.hold_reason(self) -> Text {
   if @is_open { return "unconfirmed" }
-  if @is_paused and (@is_safe(@place) or not @is_linked()) { return "paused" }
+  if @is_paused and @can_be_left() { return "paused" }
   if @now < @passed_at + @steps[@place].wait { return "required_wait" }
   if not @covers(@now, @now) { return "no_contact" }
   if @branches(@place).any(length => not @covers(@now, @now + length)) { return "too_little_time" }

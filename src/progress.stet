@@ -605,23 +605,16 @@ pub proof fn pause_starts_no_new_work(
     == :hold(Hold { reason: :paused, until: none })
 }
 
-// A pause makes no difference to a step that has begun, or to a stretch's next step if that's due
-// before its contact ends.
-pub proof fn pause_leaves_work_in_hand_alone(
+// A spacecraft that isn't safe gets the same advice whether or not its rollout is paused. So does
+// one whose run is over.
+pub proof fn unsafe_run_ignores_a_pause(
   progress: Progress,
   procedure: Procedure,
   timetable: Timetable,
   staffing: Staffing,
   now: Moment,
 ) {
-  require progress.is_in(procedure)
-
-  spec due = max(now, progress.wait_ends(procedure))
-  claim if progress.phase is not :waiting
-      or (not progress.is_safe(procedure)
-        and progress.is_same_contact(due)
-        and timetable.is_in_contact(due)) {
-    progress.advise(procedure, timetable, staffing, is_paused: true, now)
-      == progress.advise(procedure, timetable, staffing, is_paused: false, now)
-  }
+  require progress.is_in(procedure), progress.is_over() or not progress.is_safe(procedure)
+  claim progress.advise(procedure, timetable, staffing, is_paused: true, now)
+    == progress.advise(procedure, timetable, staffing, is_paused: false, now)
 }
