@@ -1,12 +1,7 @@
 # Notes
 
 ## Open questions
-1. Should a pause stop a stretch that's under way? The ticket "Pause a rollout" holds every run that's
-   waiting to begin a step, but rule 5 forbids that short of a safe point while the stretch's contact
-   lasts. Rule 5 is kept, so such a run goes on to its next safe point, even if that loads the patch.
-2. Should a pause hold a spacecraft that isn't safe, once its stretch's contact has ended? It does, as
-   the ticket says, since no rule below forbids it. But the spacecraft then stays unsafe until an engineer
-   resumes the whole rollout, or makes it safe in some other way and cancels its run.
+None.
 
 ## Rules that must always hold
 1. A stretch of steps begins only if its longest branch reaches a safe point before contact ends.
@@ -32,8 +27,8 @@
     has a seat free, even when operators act at once.
 15. The roster never holds up a spacecraft that isn't safe.
 16. A team that does just what the plan supposes is never refused, and finishes when it says.
-17. A paused rollout starts no new work until an engineer resumes it, even after a restart. Going on
-    with a stretch while its contact lasts isn't new work (rule 5).
+17. A pause never holds up a spacecraft that isn't safe, and never lets a safe one start a stretch. It
+    lasts until an engineer resumes the rollout, even after a restart.
 18. A pause loses no satellite's place, and holds no run of another rollout.
 
 ## Other rules
@@ -90,7 +85,5 @@
 - Where the plan's branches tie, "listed first" goes by the procedure's steps, not a reading's options.
 - The plan has no entry for a seat that's already held at `as_of`. A run that can't finish still has
   entries, and takes seats, for the stretches that it can do.
-- In a paused rollout, a stretch whose contact lasts still shows its required waits as `required_wait`.
-  If the wait outlasts that contact, `until` is null, and the reason becomes `paused` when contact ends.
 - Confirming or verifying a step that hasn't begun is refused with the reason for any hold, so that may
   be `paused`.

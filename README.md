@@ -85,10 +85,9 @@ null. A rollout's forecast is exact if all of its runs' are.
 An operator may pause a rollout, and an engineer may resume it. Each gets `id` and `paused`, even if it
 was in that state already. `GET /rollouts` and `GET /rollouts/:id` show `paused` too.
 
-- Its runs that are waiting to begin a step hold with `paused` until null, and begin gets 409 `paused`.
-- **A stretch that's under way goes on to its next safe point while its contact lasts,** so that a pause
-  doesn't stop an operator with the spacecraft unsafe. If that contact ends first, the pause does hold
-  the run, which shows `safe: false`.
+- Its runs that are waiting at a safe point hold with `paused` until null, and begin gets 409 `paused`.
+- **A run that isn't safe goes on to its next safe point,** in a later pass if need be. Until then it
+  gets the advice that it would without the pause.
 - Steps are still confirmed and verified, runs may be canceled, and required waits go on counting.
   Pausing and resuming add nothing to a run's log.
 - Forecasts and the plan suppose that a pause is never lifted. So a run that it holds has null times and
@@ -184,9 +183,9 @@ Beginning a step:
   each step begins at once and takes its stated time. It's allowed exactly its longest branch's time.
 - No step is offered before its required wait is over. Nothing else holds up a stretch that's under way,
   not even a pause.
-- Any other step whose wait is over is offered exactly when the rest of its stretch fits the pass and the
-  rollout isn't paused. With a roster, a stretch that starts from a safe point also needs one shift that
-  covers every branch and has a seat free.
+- Any other step whose wait is over is offered exactly when the rest of its stretch fits the pass. A
+  stretch that starts from a safe point also needs a rollout that isn't paused and, with a roster, one
+  shift that covers every branch and has a seat free.
 - A run that isn't safe gets the same advice under any roster or none, whoever holds the seats.
 - A run counts as holding a seat exactly when its stretch is under way. A roster's shifts never overlap.
 
@@ -197,10 +196,8 @@ Passing a step:
   it lets it be repeated or passed. Canceling can't, and nor can a new timetable.
 
 Pausing:
-- A run that's waiting to begin a step holds with `paused` until null, **unless its stretch is under
-  way.** So a pause can hold a spacecraft that isn't safe, once its contact has ended.
-- A pause doesn't change the advice for a step that has begun, or for the next step of a stretch that
-  will still be under way when that step is due.
+- A run that's waiting at a safe point holds with `paused` until null.
+- Any other run gets the same advice as it would without the pause.
 
 What an operator is told:
 - A hold gives the true `reason`, and its `until` is the first moment at which there's something to

@@ -146,12 +146,12 @@ fn resume(
 ) -> Moment? {
   if place == procedure.end() {
     ready
+  } else if not procedure.is_safe(place) {
+    timetable.first_slot(ready, procedure.longest[place])
   } else if is_paused {
     none
-  } else if procedure.is_safe(place) {
-    timetable.first_staffed_slot(staffing, ready, procedure.longest[place])
   } else {
-    timetable.first_slot(ready, procedure.longest[place])
+    timetable.first_staffed_slot(staffing, ready, procedure.longest[place])
   }
 }
 

@@ -187,17 +187,17 @@ test "a paused rollout has a finish if all that's left is a stretch that's under
   })
 }
 
-test "a stretch whose contact ends during a pause isn't taken up again until the resume" {
+test "a stretch whose contact ends during a pause is taken up again in the next pass" {
   steps: List<Step> = [step("open", 30), Step { ..step("close", 30), wait_before_seconds: 20 }]
   with_procedure(steps, ["a"], team => {
     team.set_passes("a", [("Svalbard", 0, 100), ("Svalbard", 200, 600)])
     team.at(10).act("a", "begin", "open")
     team.pause()
     team.at(90).act("a", "confirm", "open")
-    expect team.hold("a") == ("required_wait", none) and team.forecast("a") == (none, none, true)
-    for now in [100, 200] { expect team.at(now).hold("a") == ("paused", none) }
-    expect team.desk("a").show().json_at("safe") == "false" and planned(team) == ([], [none])
-    team.resume()
+    expect team.hold("a") == ("required_wait", 200) and team.forecast("a") == (230, 230, true)
+    expect team.at(100).hold("a") == ("required_wait", 200)
+    expect team.at(200).desk("a").show().json_at("safe") == "false"
+    expect planned(team) == (["a close Svalbard 200-230"], [230])
     team.act("a", "begin", "close")
   })
 }

@@ -142,8 +142,8 @@ pub type HoldReason =
   | paused
 
 // Whether the step's wait, the timetable and any pause of the rollout let it begin. A stretch
-// that's under way goes on for as long as its contact does, even if it has fallen behind or is
-// paused, because stopping would be sure to leave the spacecraft unsafe.
+// that's under way goes on for as long as its contact does, even if it has fallen behind, because
+// stopping would be sure to leave the spacecraft unsafe.
 pub spec fn Progress.is_ready(
   self,
   procedure: Procedure,
@@ -155,7 +155,7 @@ pub spec fn Progress.is_ready(
   step = procedure.steps[@place]
   is_under_way = @place > 0 and not step.safe_before and @contact_ends is some(end) and now < end
   now >= @arrived_at + step.wait_before_seconds * 1s
-    and (is_under_way or not is_paused)
+    and not (is_paused and procedure.is_safe(@place))
     and timetable.has_room(now, if is_under_way { 0s } else { procedure.longest[@place] })
 }
 
@@ -212,7 +212,7 @@ pub fn Progress.next_begin(
   }
 
   if timetable.first_slot(earliest, 0s) is some(slot) and @is_same_contact(slot) { return slot }
-  if is_paused { none } else { timetable.first_slot(earliest, needed) }
+  timetable.first_slot(earliest, needed)
 }
 
 // Whether this is the reason to give for a hold. A wait is named even when there's no contact.
@@ -229,8 +229,7 @@ pub spec fn Progress.is_held_for(
   has_waited = now >= @arrived_at + procedure.steps[@place].wait_before_seconds * 1s
   needed = procedure.longest[@place]
   needs_staff = @is_ready(procedure, timetable, is_paused, now) and procedure.is_safe(@place)
-  is_stopped = is_paused and (procedure.is_safe(@place) or not @is_same_contact(now))
-  if @phase is :waiting and is_stopped { return reason is :paused }
+  if @phase is :waiting and is_paused and procedure.is_safe(@place) { return reason is :paused }
   match reason {
     :paused => false
     :unconfirmed => @phase is :begun and not timetable.is_in_contact(now)
@@ -281,13 +280,12 @@ pub fn Progress.advise(
     :waiting => {
       until = @next_begin(procedure, timetable, staffing, is_paused, now)
       needed = procedure.longest[@place]
-      is_under_way = not procedure.is_safe(@place) and @is_same_contact(now)
 
       // A seat that's overdue is expected to be freed now, but nobody can take it until it is.
       is_staffed =
         not procedure.is_safe(@place) or staffing.roster.admits(now, needed, staffing.held())
       if until == now and is_staffed and contact is some(end) { return :begin(end) }
-      reason: HoldReason = if is_paused and not is_under_way {
+      reason: HoldReason = if is_paused and procedure.is_safe(@place) {
         :paused
       } else if now < @wait_ends(procedure) {
         :required_wait
@@ -591,7 +589,7 @@ pub proof fn unsafe_run_ignores_the_roster(
     == progress.advise(procedure, timetable, other, is_paused, now)
 }
 
-// A paused rollout takes no spacecraft away from a safe point, and begins nothing in a new contact.
+// A paused rollout takes no spacecraft away from a safe point.
 pub proof fn pause_starts_no_new_work(
   progress: Progress,
   procedure: Procedure,
@@ -599,8 +597,7 @@ pub proof fn pause_starts_no_new_work(
   staffing: Staffing,
   now: Moment,
 ) {
-  require progress.is_in(procedure), progress.phase is :waiting
-  require progress.is_safe(procedure) or not progress.is_same_contact(now)
+  require progress.is_in(procedure), progress.phase is :waiting, progress.is_safe(procedure)
   claim progress.advise(procedure, timetable, staffing, is_paused: true, now)
     == :hold(Hold { reason: :paused, until: none })
 }
