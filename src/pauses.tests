@@ -5,7 +5,7 @@ import server/scenarios { power_loss, Reply, start, TestClient }
 import ./samples { step }
 import ./scenes { jump_to, member, second_at }
 import ./steps { Step }
-import ./team { forecast_in, planned, Team, with_procedure, with_team }
+import ./team { forecast_in, planned, Team, with_passes, with_procedure, with_team }
 
 with scenarios
 
@@ -30,10 +30,6 @@ fn ask(client: TestClient, action: Str, team: Team) -> Reply {
 fn Team.pause(self) { expect ask(@engineer, "pause", self).status() == 200 }
 
 fn Team.resume(self) { expect ask(@engineer, "resume", self).status() == 200 }
-
-fn Team.forecast(self, satellite: Str) -> (Int?, Int?, Bool) {
-  forecast_in(@desk(satellite).show())
-}
 
 // Requests take time, so a wait ends a little after its whole second.
 fn Team.after_wait(self, satellite: Str, second: Int) -> Team {
@@ -238,9 +234,7 @@ test "a pause holds a run that was left unsafe as soon as it's safe" {
 }
 
 test "a pause holds a stretch that was cut off in its first step only if that wasn't done" {
-  with_team(["a"], team => {
-    team.delete_roster()
-    team.set_passes("a", [("Svalbard", 0, 100), ("Svalbard", 200, 600)])
+  with_passes([("Svalbard", 0, 100), ("Svalbard", 200, 600)], team => {
     team.at(10).act("a", "begin", "open")
     team.at(20).pause()
     expect team.at(150).forecast("a") == (230, none, true) and planned(team) == ([], [none])

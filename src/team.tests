@@ -38,6 +38,15 @@ pub fn with_team(rollouts: [Str], scene: fn(Team)) {
   with_procedure([step("open", 30), step("close", 30)], rollouts, scene)
 }
 
+// The same on one satellite, "a", with these passes and no roster.
+pub fn with_passes(listed: [(Str, Int, Int)], scene: fn(Team)) {
+  with_team(["a"], team => {
+    team.delete_roster()
+    team.set_passes("a", listed)
+    scene(team)
+  })
+}
+
 // Moves the clock on to that second, unless it's there already.
 pub fn Team.at(self, now: Int) -> Team {
   if Moment.from_ms(scenarios.checkpoint().at) < moment(now) { jump_to(moment(now)) }
@@ -89,6 +98,10 @@ pub fn Team.show_rollout(self, position: Size = 0) -> Reply {
 pub fn forecast_in(reply: Reply, path: Str = "forecast") -> (Int?, Int?, Bool) {
   exact = json.decode<Bool>(reply.json_at("{path}.exact"))
   (second_at(reply, "{path}.earliest"), second_at(reply, "{path}.latest"), exact)
+}
+
+pub fn Team.forecast(self, satellite: Str) -> (Int?, Int?, Bool) {
+  forecast_in(@desk(satellite).show())
 }
 
 // Each stretch in words, and then each rollout's finish.
