@@ -130,6 +130,9 @@ pub fn Model.usable_passes(self) -> List<ModelPass> {
 // Whether contact hasn't broken since the last step began.
 fn Model.is_linked(self) -> Bool { not @carriers.is_empty() }
 
+// When the stated time of the step that's open is up.
+pub fn Model.time_is_up(self) -> Int { @began_at + @steps[@place].duration }
+
 // Whether the roster lets the next step begin then, with that many seats taken.
 fn Model.is_staffed(self, time: Int, taken: Int) -> Bool {
   shifts = @shifts else return true
@@ -290,7 +293,11 @@ fn Model.finishes(self, edit times: List<Int>, edit cut_off: Int) {
     ("hold", none) => return times.push(unfinished)
     ("hold", some(until)) => next.move_to(until)
     ("begin", _) => next.begin()
-    ("confirm", _) => next.move_to(max(@now, @began_at + @steps[@place].duration))
+    ("confirm", _) => next.move_to(max(@now, @time_is_up()))
+    ("verify", _) if @now < @time_is_up() => {
+      next.move_to(@time_is_up())
+      return next.finishes(edit times, edit cut_off)
+    }
     else => next.is_open = false
   }
 
@@ -490,6 +497,11 @@ pub fn Model.check_forecast(self, sent: Str, seconds: fn(Moment) -> Int) {
   if @is_crowded() { expect shown.latest is none }
   if not @is_behind() { expect cut_off == 0 and times.min() == earliest }
   if shown.exact { expect times.max() == latest }
+
+  // Nothing is left to bound once the step that's open is sure to be cut off.
+  if @is_open and @carriers.all(pass => pass.end <= @time_is_up()) {
+    expect times.min() == earliest and (@is_crowded() or times.max() == latest)
+  }
 }
 
 pub fn Model.is_crowded(self) -> Bool {
@@ -549,6 +561,38 @@ fn compare_one_run(edit rng: random.Rng) {
         now,
       ) fails _
     }
+  }
+}
+
+// This compares the code with itself, so it can't share a mistake in what a forecast supposes.
+test "a forecast's times stay as they are while a step runs, even if it's cut off" (seed: u64) {
+  var rng = random.new(seed)
+  for _ in 0..10 { compare_while_steps_run(edit rng) }
+}
+
+fn compare_while_steps_run(edit rng: random.Rng) {
+  var model = Model { steps: draw_steps(edit rng), passes: draw_passes(edit rng) }
+  procedure = Procedure.new("Drawn", written(model.steps))
+  var timetable = Timetable.new(), progress = Progress.new(at(0))
+  timetable.replace_passes(written_passes(model.passes, at), at(0))
+
+  for _ in 0..60 {
+    if model.is_over() { break }
+    move = draw_move(edit rng, model)
+    if model.refusal(move) is not none { continue }
+    (now, staffing) = (at(model.now), Staffing(model.roster()))
+    make_in_code(move, edit progress, procedure, edit timetable, staffing, model.is_paused, now)
+    model.make(move)
+    if not model.is_open { continue }
+
+    var times = List<(Moment?, Moment?)>()
+    for time in model.now..=model.time_is_up() {
+      shown =
+        forecast.of(progress, procedure, timetable, model.roster(), 1, model.is_paused, at(time))
+      times.push_unique((shown?.earliest, shown?.latest))
+    }
+
+    expect times.size <= 1
   }
 }
 

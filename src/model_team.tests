@@ -118,10 +118,10 @@ fn Fleet.play_out(edit self) -> List<Stretch> {
     @make(0, :wait_until(now))
     for who in everyone {
       run = @runs[who]
-      if not run.is_open or run.usable_passes().is_empty() { continue }
+      if not run.is_open or now < run.time_is_up() or run.usable_passes().is_empty() { continue }
       if run.carriers.is_empty() {
         @make(who, :verify_not_done)
-      } else if now >= run.began_at + run.steps[run.place].duration {
+      } else {
         @make(who, :confirm(slowest_answer(run)))
       }
     }
