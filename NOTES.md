@@ -1,7 +1,9 @@
 # Notes
 
 ## Open questions
-None.
+1. Should `earliest` allow for a cut-off in a step that hasn't begun? It does so only for the step that's
+   open. With one pass, 0–600, and `close` (30 s) offered at 580, `earliest` is still 610, as an earlier
+   ticket's case has it, and becomes null once `close` begins. Either is a true bound.
 
 ## Rules that must always hold
 1. A stretch of steps begins only if its longest branch reaches a safe point before contact ends.
@@ -71,7 +73,9 @@ None.
 - A rollout starts on all of its satellites or on none, even if their timetables have no room for it.
   Its forecast leaves out canceled runs, and is null if all were canceled.
 - A forecast takes verifying to need no time.
-- If a stretch has fallen behind, `earliest` supposes that it's never cut off, so it may be
+- If the step that's open won't end before its contact does, the forecast already has the times that it
+  will have after the cut-off, though it isn't `exact` until then.
+- In any other stretch that has fallen behind, `earliest` supposes that it's never cut off, so it may be
   after the last pass. `latest` supposes that what's left is done again, so it may be null for a run
   that's sure to finish. If the stretch's first step is still open, doing it again needs a shift.
 - A shift includes its start but not its end, as a pass does. Shifts that touch aren't joined, and

@@ -71,7 +71,8 @@ and `attempt`, whether the spacecraft is `safe` to leave, a `forecast`, and `adv
 
 A forecast has the `earliest` and `latest` finish over all branches, if each step takes its stated
 time and begins as soon as it may. It allows for shifts, but not for other runs. A null means that
-passes or shifts run out first, or that a pause holds the run.
+passes or shifts run out first, or that a pause holds the run. A step that's cut off still takes its
+stated time, and is verified, either way, at the first moment of contact from then on.
 
 `exact` is false when the stretch has fallen behind: the longest branch from the step that's to
 be confirmed, or from the next step when it may begin, doesn't reach a safe point before that step's
@@ -117,7 +118,7 @@ Shifts have 1 to 1,000 `seats`, and may touch but not overlap. At first, and aft
 
 - Each step begins as soon as it's offered and takes its stated time, or ends now if it's overdue.
 - A reading takes the longest branch to a safe point. Ties go to the earliest step, with the end last.
-- A step that's cut off is verified as not done as soon as there's contact.
+- A step that's cut off is verified as not done as soon as its time is up and there's contact.
 - At each moment, seats are freed first. Then unsafe runs begin before safe ones, each by soonest
   contact end, and then by satellite name. Names sort by bytes.
 

@@ -96,29 +96,35 @@ fn first_steps(
     ]
   }
 
+  // A step that's overdue is taken to end as soon as there's contact.
   contact = timetable.first_slot(now, 0s) else return [(place, exactly(none))]
-  if progress.advise(procedure, timetable, staffing, is_paused, contact) is :confirm(contact_ends) {
-    // A step that's overdue is taken to end as soon as it can be confirmed.
-    begin = max(progress.began_at, contact - procedure.steps[place].duration())
+  step_ends = progress.step_ends(procedure, contact)
+  if progress.contact_ends is some(contact_ends) and step_ends < contact_ends {
+    begin = step_ends - procedure.steps[place].duration()
     return [
       (place, under_way(place, begin, contact_ends, procedure, timetable, staffing, is_paused)),
     ]
   }
 
-  // The step is verified as soon as there's contact, and then it's either repeated or passed.
+  // A step that's cut off still takes its time. It's verified in the first contact after that, and
+  // then it's either repeated or passed. Until it's cut off, its stretch counts as behind.
+  verified = Forecast {
+    ..exactly(timetable.first_slot(step_ends, 0s)),
+    exact: not progress.is_same_contact(contact),
+  }
+
   var ways = List<(Size, Forecast)>()
-  ways.push((place, exactly(resume(place, contact, procedure, timetable, staffing, is_paused))))
-  for to in procedure.exits[place] {
-    ready = contact + procedure.wait_at(to)
-    ways.push((to, exactly(resume(to, ready, procedure, timetable, staffing, is_paused))))
+  for (to, wait) in [(place, 0s)] + procedure.exits[place].map(it => (it, procedure.wait_at(it))) {
+    when = verified.map(time => resume(to, time + wait, procedure, timetable, staffing, is_paused))
+    ways.push((to, when))
   }
 
   ways
 }
 
-// A stretch that has fallen behind may be cut off at any step. Its forecast is then only a bound:
-// at best it's never cut off, and at worst all that's left of it is done again. If that's from its
-// safe point, it needs a shift again too.
+// A stretch that has fallen behind may be cut off at any step that's still to begin. Its forecast
+// is then only a bound: at best it's never cut off, and at worst all that's left of it is done
+// again. If that's from its safe point, it needs a shift again too.
 fn under_way(
   place: Size,
   begin: Moment,

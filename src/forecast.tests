@@ -52,5 +52,5 @@ test "a first step that may be cut off and repeated may have to wait for the nex
   progress.follow_timetable(before, timetable, at(10))
   roster = roster_of([(0, 100, 1), (900, 1000, 1)])
   expect of(progress, procedure, timetable, roster, 1, is_paused: false, at(10))
-    == between(30, 930, exact: false)
+    == between(200, 930, exact: false)
 }

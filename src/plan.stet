@@ -106,7 +106,7 @@ fn Playout.attend(edit self, state: State, position: Size, turn: Turn? = none) {
   })
 }
 
-// Confirms a step that has ended, or verifies one that was cut off, and returns what to do next.
+// Confirms a step that has ended, or verifies it if it was cut off, and returns what to do next.
 fn settle(
   edit progress: Progress,
   procedure: Procedure,
@@ -125,7 +125,8 @@ fn settle(
       now,
       procedure.slowest_reading(progress.place),
     )
-    :verify(_) => progress.verify(procedure, timetable, staffing, is_paused, now, :not_done)
+    :verify(_) if progress.step_ends(procedure, now) == now =>
+      progress.verify(procedure, timetable, staffing, is_paused, now, :not_done)
     else => return advice
   } catch _ {
     panic("what's advised isn't refused")
@@ -166,8 +167,7 @@ fn Playout.queue(edit self, position: Size, procedure: Procedure, advice: Advice
       turn = Turn { is_safe: progress.is_safe(procedure), contact_ends, position }
       return @turns.push(turn, (a, b) => a < b)
     }
-    :confirm(_) => progress.step_ends(procedure, @now)
-    :verify(_) => panic("a step that was cut off has been settled")
+    :confirm(_) | :verify(_) => progress.step_ends(procedure, @now)
     :hold(hold) => hold.until
     :nothing => none
   }
