@@ -250,6 +250,15 @@ test "a pause holds a stretch that was cut off in its first step only if that wa
   })
 }
 
+test "a pause doesn't change the forecast of a last stretch whose first step is overdue" {
+  with_passes([("Svalbard", 0, 100), ("Svalbard", 200, 600)], team => {
+    team.at(10).act("a", "begin", "open")
+    expect team.at(90).forecast("a") == (120, 260, false)
+    team.pause()
+    expect team.forecast("a") == (120, 260, false)
+  })
+}
+
 test "an operator who begins just as another pauses is either refused or has a step to confirm" {
   with_patch(["a b"], team => {
     desks = ["a", "b"].map(name => team.desk(name))
