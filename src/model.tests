@@ -499,9 +499,19 @@ pub fn Model.check_forecast(self, sent: Str, seconds: fn(Moment) -> Int) {
   if shown.exact { expect times.max() == latest }
 
   // Nothing is left to bound once the step that's open is sure to be cut off.
-  if @is_open and @carriers.all(pass => pass.end <= @time_is_up()) {
+  if @will_need_verifying() {
     expect times.min() == earliest and (@is_crowded() or times.max() == latest)
   }
+}
+
+fn Model.will_need_verifying(self) -> Bool {
+  @is_open and @carriers.all(pass => pass.end <= @time_is_up())
+}
+
+// Whether a prompt operator has no safe point left at which a pause could hold them.
+fn Model.is_unsafe_to_the_end(self) -> Bool {
+  first = if @is_open and not @will_need_verifying() { @place + 1 } else { @place }
+  not @steps[first..].any(step => @is_safe(step.place))
 }
 
 pub fn Model.is_crowded(self) -> Bool {
@@ -545,6 +555,11 @@ fn compare_one_run(edit rng: random.Rng) {
     )
     model.check_forecast(sent, time => time.seconds())
     if model.is_over() { break }
+    if model.is_unsafe_to_the_end() {
+      other =
+        forecast.of(progress, procedure, timetable, staffing.roster, 1, not model.is_paused, now)
+      expect json.encode(other) == sent
+    }
 
     move = draw_move(edit rng, model)
     if model.refusal(move) is none {
