@@ -91,9 +91,7 @@ fn first_steps(
     begin = progress.next_begin(procedure, timetable, staffing, is_paused, now)
       else return [(place, exactly(none))]
     contact_ends = timetable.contact_end(begin) else panic("a step begins in contact")
-    return [
-      (place, under_way(place, begin, contact_ends, procedure, timetable, staffing, is_paused)),
-    ]
+    return [(place, under_way(place, begin, contact_ends, procedure, timetable, staffing))]
   }
 
   // A step that's overdue is taken to end as soon as there's contact.
@@ -101,9 +99,7 @@ fn first_steps(
   step_ends = progress.step_ends(procedure, contact)
   if progress.contact_ends is some(contact_ends) and step_ends < contact_ends {
     begin = step_ends - procedure.steps[place].duration()
-    return [
-      (place, under_way(place, begin, contact_ends, procedure, timetable, staffing, is_paused)),
-    ]
+    return [(place, under_way(place, begin, contact_ends, procedure, timetable, staffing))]
   }
 
   // A step that's cut off still takes its time. It's verified in the first contact after that, and
@@ -132,11 +128,12 @@ fn under_way(
   procedure: Procedure,
   timetable: Timetable,
   staffing: Staffing,
-  is_paused: Bool,
 ) -> Forecast {
   needed = procedure.longest[place]
   if begin + needed < contact_ends { return exactly(begin) }
-  latest = resume(place, begin + needed, procedure, timetable, staffing, is_paused)
+
+  // It can only be cut off short of a safe point, where a pause doesn't hold it.
+  latest = resume(place, begin + needed, procedure, timetable, staffing, is_paused: false)
   Forecast { earliest: begin, latest, exact: false }
 }
 
