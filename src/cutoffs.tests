@@ -1,5 +1,7 @@
 // Scenes in which a step is cut off, and contact comes back before its stated time is up.
-import server/scenarios
+import json
+import server/scenarios { power_loss, Reply, start }
+import ./scenes { jump_to }
 import ./team { planned, Team, with_passes }
 
 with scenarios
@@ -20,6 +22,8 @@ test "a step takes its stated time in the forecast and the plan, before and afte
       expect team.at(now).forecast("a") == (120, 150, exact)
       expect planned(team) == (["a close Troll 120-150"], [150])
     }
+
+    expect team.due("a", "not_done_from") == ("verify", 600, 120)
   })
 }
 
@@ -29,5 +33,58 @@ test "a step that outlasts the last pass has no finish, before or after it's cut
       expect team.at(now).forecast("a") == (none, none, exact)
       expect planned(team) == ([], [none])
     }
+  })
+}
+
+fn verify_not_done(team: Team) -> Reply { team.desk("a").send("verify", "open", `,"done":false`) }
+
+// `open` begins at 100, and the link is down from 105 to 110.
+fn with_dropout(scene: fn(Team)) {
+  with_passes([("Svalbard", 0, 600)], team => {
+    team.at(100).act("a", "begin", "open")
+    expect verify_not_done(team).text_at("error") == "in_progress"
+    team.at(105).report("a", "lost")
+    expect verify_not_done(team.at(107)).text_at("error") == "unconfirmed"
+    team.at(110).report("a", "regained")
+    scene(team)
+  })
+}
+
+test "a step isn't verified as not done until its stated time is up, even after a restart" {
+  with_dropout(team => {
+    desk = team.desk("a")
+    for now in [110, 129] {
+      refused = verify_not_done(team.at(now))
+      expect refused.status() == 409 and refused.text_at("error") == "too_soon"
+      power_loss()
+      start([])
+    }
+
+    expect desk.show().json_at("safe") == "false"
+    expect desk.client.get("/runs/{desk.run}/log").int_at("items.size") == 1
+
+    jump_to(json.decode<Moment>(desk.show().json_at("advice.not_done_from")))
+    repeat = verify_not_done(team)
+    expect repeat.text_at("advice.action") == "begin" and repeat.int_at("attempt") == 2
+  })
+}
+
+test "a step that may still be running says until when, and may be verified as done at once" {
+  with_dropout(team => {
+    expect team.due("a", "not_done_from") == ("verify", 600, 130)
+    expect team.forecast("a") == (160, 190, true)
+    expect planned(team) == (["a open Svalbard 130-190"], [190])
+
+    passed = team.desk("a").send("verify", "open", `,"done":true`)
+    expect passed.text_at("advice.action") == "begin" and passed.text_at("step.name") == "close"
+  })
+}
+
+test "a wrong step or a reading is refused as that, though it's also too soon" {
+  with_dropout(team => {
+    desk = team.desk("a")
+    expect desk.send("verify", "close", `,"done":false`).text_at("error") == "wrong_step"
+    expect desk.send("verify", "open", `,"done":false,"reading":1`).text_at("error")
+      == "bad_reading"
   })
 }

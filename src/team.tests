@@ -75,6 +75,11 @@ pub fn Team.act(self, satellite: Str, action: Str, name: Str, more: Str = "") {
   expect @desk(satellite).send(action, name, more).status() == 200
 }
 
+// `news` is "lost" or "regained".
+pub fn Team.report(self, satellite: Str, news: Str, body: Str = "") {
+  expect @engineer.post("/satellites/{satellite}/contact/{news}", body).status() == 200
+}
+
 pub fn Team.cancel(self, satellite: Str) {
   expect @engineer.post("/runs/{@desk(satellite).run}/cancel", `{"reason":"No need."}`).status()
     == 200
@@ -82,6 +87,13 @@ pub fn Team.cancel(self, satellite: Str) {
 
 pub fn Team.action(self, satellite: Str) -> Text {
   @desk(satellite).show().text_at("advice.action")
+}
+
+// The satellite's advice, as its action, its `contact_ends` and its time of this name.
+pub fn Team.due(self, satellite: Str, name: Str) -> (Text, Int?, Int?) {
+  shown = @desk(satellite).show()
+  contact_ends = second_at(shown, "advice.contact_ends")
+  (shown.text_at("advice.action"), contact_ends, second_at(shown, "advice.{name}"))
 }
 
 // The reason for the satellite's hold, and its `until`.
