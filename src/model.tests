@@ -182,7 +182,9 @@ pub fn Model.advice_json(self, stamp: fn(Int) -> Moment) -> Text {
     "finished" => sent.put("at", stamp(@passed_at))
     "canceled" => sent.put("at", @canceled_at.map(time => stamp(time)))
     "confirm" => sent.put("contact_ends", @carriers.map(pass => stamp(pass.end)).max())
-    "verify" => sent.put("contact_ends", stamp(@contact_ends(@now)))
+    "verify" => sent
+      .put("contact_ends", stamp(@contact_ends(@now)))
+      .put("not_done_from", stamp(@time_is_up()))
     "hold" => sent.put("reason", @hold_reason()).put("until", until.map(time => stamp(time)))
     else => {
       lengths = @branches(@place)
@@ -252,6 +254,7 @@ pub fn Model.refusal(self, move: Move) -> Text? {
   }
 
   match @advice().0 {
+    "verify" if move is :verify_not_done and @now < @time_is_up() => "too_soon"
     due if due == wanted => if answer is some(given) and @steps[@place].after(given) is none {
       "bad_reading"
     } else {

@@ -392,6 +392,11 @@ pub fn Progress.verify(
       and @repeats == old @repeats + 1
   }
 
+  // No other method lets a step begin again, so two attempts never run at once.
+  claim if succeeds and @place == old @place {
+    now >= @began_at + procedure.steps[@place].duration_seconds * 1s
+  }
+
   claim if fails { self == old self }
 
   advice = @advise(procedure, timetable, staffing, is_paused, now)
