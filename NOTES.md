@@ -32,6 +32,7 @@
 17. A pause never holds up a spacecraft that isn't safe, and never lets a safe one start a stretch. It
     lasts until an engineer resumes the rollout, even after a restart.
 18. A pause loses no satellite's place, and holds no run of another rollout.
+19. No step is repeated before its last attempt's stated time is up, in fact, in a forecast or in the plan.
 
 ## Other rules
 - One server is one team's, and every member sees everything. Only admins add members. They may remove
@@ -59,6 +60,7 @@
 - A step may be confirmed sooner or later than its duration, as long as its contact lasts.
 - Verifying needs contact. A step that's verified as not done is taken to have had no effect, and its
   wait isn't served again.
+- A hold for `unconfirmed` ends at the next contact, even if that's before `not_done_from`.
 - After a step that's verified as done, the next wait counts from the verification.
 - A first step's wait counts from the start of the rollout.
 - A run is canceled short of a safe point only if an engineer states that the spacecraft has been made

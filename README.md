@@ -65,7 +65,7 @@ and `attempt`, whether the spacecraft is `safe` to leave, a `forecast`, and `adv
 |-|-|
 | `begin` | Sends begin, and then does the step. `at_risk` warns that the stretch has fallen behind |
 | `confirm` | Sends confirm, with any reading, before `contact_ends` |
-| `verify` | Checks whether the step that was cut off was done, and sends verify |
+| `verify` | Checks whether the step that was cut off was done, and sends verify. `not_done_from` is when it began plus its stated time. Until then it may still be running, so verifying it as not done gets 409 `too_soon` |
 | `hold` | Waits `until` then, which is null if no pass or shift will do, or a pause is in the way. The `reason` is the first that applies of `unconfirmed`, `paused`, `required_wait`, `no_contact`, `too_little_time`, `no_shift` and `no_seat` |
 | `finished`, `canceled` | Has nothing more to do. The run is `safe`, even if it was canceled with `made_safe` |
 
@@ -195,6 +195,7 @@ Passing a step:
   engineer named for it. A new procedure has no branch that no reading could take.
 - A step that has begun is confirmed only in the contact that it began in. After that, only verifying
   it lets it be repeated or passed. Canceling can't, and nor can a new timetable.
+- A step that's to be verified is accepted as not done exactly when its stated time is up.
 
 Pausing:
 - A run that's waiting at a safe point holds with `paused` until null.
@@ -204,8 +205,8 @@ What an operator is told:
 - A hold gives the true `reason`, and its `until` is the first moment at which there's something to
   do. That supposes that the timetable, the roster and the pause stay as they are, no seat is taken, and
   each is freed when it's expected to be. Working out those expected times is only tested.
-- `contact_ends` and `safe_point_by` are exact, and `at_risk` is set exactly when the longest branch
-  no longer fits.
+- `contact_ends`, `safe_point_by` and `not_done_from` are exact, and `at_risk` is set exactly when the
+  longest branch no longer fits.
 - A run is `safe` exactly when it's canceled, or is at a safe point with no step open.
 
 Contact, as the timetable and operators' reports give it. "Limits" above says how a new timetable can

@@ -8,7 +8,7 @@ import ./timetable { Timetable }
 pub type Guidance =
   | begin(Offer)
   | confirm(Contact)
-  | verify(Contact)
+  | verify(ToVerify)
   | hold(Hold)
   | finished(Ended)
   | canceled(Ended)
@@ -18,6 +18,7 @@ pub Guidance is Json { tag = :member("action") }
 // `at_risk` warns that a stretch has fallen behind, so that its longest branch no longer fits.
 pub data Offer { contact_ends: Moment, safe_point_by: Moment, at_risk: Bool }
 pub data Contact { contact_ends: Moment }
+pub data ToVerify { contact_ends: Moment, not_done_from: Moment }
 pub data Ended { at: Moment }
 
 pub fn of(
@@ -41,7 +42,9 @@ pub fn of(
       and offer.safe_point_by == now + procedure.longest[progress.place]
       and offer.at_risk == not timetable.has_room(now, procedure.longest[progress.place])
     :confirm(contact) => contact.contact_ends == progress.contact_ends
-    :verify(contact) => contact.contact_ends == timetable.contact_end(now)
+    :verify(due) => due.contact_ends == timetable.contact_end(now)
+      and due.not_done_from
+        == progress.began_at + procedure.steps[progress.place].duration_seconds * 1s
     :hold(hold) => progress.is_held_for(hold.reason, procedure, timetable, staffing, is_paused, now)
     :finished(ended) => ended.at == progress.arrived_at
     :canceled(ended) => progress.phase == :canceled(ended.at)
@@ -53,7 +56,8 @@ pub fn of(
       :begin(Offer { contact_ends, safe_point_by, at_risk: safe_point_by >= contact_ends })
     }
     :confirm(contact_ends) => :confirm(Contact { contact_ends })
-    :verify(contact_ends) => :verify(Contact { contact_ends })
+    :verify(contact_ends) =>
+      :verify(ToVerify { contact_ends, not_done_from: progress.not_done_from(procedure) })
     :hold(hold) => :hold(hold)
     :nothing => if progress.phase is :canceled(at) {
       :canceled(Ended { at })

@@ -38,6 +38,7 @@ fn set_up_team(name: Str) -> Customer {
     expect operator.post("/satellites/{name}-2/contact/{change}", "").status() == 200
   }
 
+  scenarios.move_clock(30s)  // The step's stated time has to be up.
   expect desks[1].send("verify", "heat", `,"done":false`).status() == 200
   expect engineer.post("/runs/{desks[2].run}/cancel", `{"reason":"Not needed."}`).status() == 200
 

@@ -98,9 +98,14 @@ pub fn Progress.holds_seat(self, procedure: Procedure, now: Moment) -> Bool {
   not @is_over() and not @is_safe(procedure) and @is_same_contact(now)
 }
 
+// When the stated time of the step in progress is up. Until then, it may still take effect.
+pub fn Progress.not_done_from(self, procedure: Procedure) -> Moment {
+  @began_at + procedure.steps[@place].duration()
+}
+
 // When the step in progress is expected to end. One that's overdue is taken to end now.
 pub fn Progress.step_ends(self, procedure: Procedure, now: Moment) -> Moment {
-  max(now, @began_at + procedure.steps[@place].duration())
+  max(now, @not_done_from(procedure))
 }
 
 // When the run is expected to free its seat, or none if it holds none.
@@ -367,6 +372,9 @@ pub fn Progress.confirm(
 // What an operator found on checking a step that was left unconfirmed.
 pub type Finding = done(Reading?) | not_done
 
+// The step may still be running, so nobody can tell yet that it wasn't done.
+pub data TooSoon {}
+
 // A step that was done is passed. Nobody knows when it took effect, so the next wait counts from
 // now. One that wasn't done goes back to waiting, and is offered again once its stretch fits.
 pub fn Progress.verify(
@@ -381,7 +389,11 @@ pub fn Progress.verify(
   require @is_in(procedure)
   claim succeeds
     == ((old self).advise(procedure, timetable, staffing, is_paused, now) is :verify(_)
-      and if finding is :done(reading) { procedure.steps[old @place].accepts(reading) })
+      and match finding {
+        :done(reading) => procedure.steps[old @place].accepts(reading)
+        :not_done => now >= @began_at + procedure.steps[old @place].duration_seconds * 1s
+      })
+
   claim if fails NotNow {
     (old self).advise(procedure, timetable, staffing, is_paused, now) is not :verify(_)
   }
@@ -404,6 +416,7 @@ pub fn Progress.verify(
   match finding {
     :done(reading) => self = @moved_to(procedure, procedure.place_after(@place, reading), now)
     :not_done => {
+      if now < @not_done_from(procedure) { fail TooSoon {} }
       @phase = :waiting
       @repeats += 1
     }

@@ -10,7 +10,7 @@ import ./forecast { Forecast }
 import ./guidance { Guidance }
 import ./names { Name, Prose }
 import ./procedure { Procedure }
-import ./progress { Advice, CantCancel, Finding, NotNow, Progress }
+import ./progress { Advice, CantCancel, Finding, NotNow, Progress, TooSoon }
 import ./readings { BadReading, Reading }
 import ./staffing { Staffing }
 import ./state { database, Entry, Event, Run, State }
@@ -127,6 +127,7 @@ fn act(
     apply(edit run.progress, action, procedure, timetable, staffing, is_paused, tx.now) catch why {
       match why {
         NotNow(not_now) => fail not_now_error(not_now.advice)
+        TooSoon(_) => fail error.conflict("the step may still be running", code: "too_soon")
         BadReading(bad) => fail bad_reading_error(bad)
       }
     }

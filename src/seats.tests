@@ -92,7 +92,7 @@ test "losing contact frees a seat, and a first step that wasn't done needs one a
     }
 
     team.at(20).act("b", "begin", "open")
-    team.act("a", "verify", "open", `,"done":false`)
+    team.at(45).act("a", "verify", "open", `,"done":false`)
     expect team.hold("a") == ("no_seat", 80)
   })
 }

@@ -64,6 +64,13 @@ fn due(action: Str, contact_ends: Int) -> Text {
   json.object().put("action", action).put("contact_ends", moment(contact_ends)).finish()
 }
 
+// The advice to verify `open`. Requests take time, so only the log says just when that began.
+fn Valve.to_verify(self, contact_ends: Int) -> Text {
+  began_at = json.decode<Moment>(@desk.client.get("/runs/{@desk.run}/log").json_at("items.0.at"))
+  advice = json.object().put("action", "verify").put("contact_ends", moment(contact_ends))
+  advice.put("not_done_from", began_at + 30s).finish()
+}
+
 fn unconfirmed(until: Int?) -> Text {
   hold = json.object().put("action", "hold").put("reason", "unconfirmed")
   hold.put("until", until.map(moment)).finish()
@@ -103,7 +110,7 @@ test "a pass that started after the step did doesn't take over its contact" {
     valve.upload(110, [("Svalbard", 110, 600), ("Troll", 110, 900)])
     expect valve.advice(110) == due("confirm", 600)
     valve.upload(120, [("Troll", 120, 900)])
-    expect valve.advice(120) == due("verify", 900)
+    expect valve.advice(120) == valve.to_verify(900)
   })
 }
 
@@ -112,7 +119,7 @@ test "a timetable in which the pass has yet to start ends the contact" {
     valve.act(100, "begin", "open")
     valve.upload(110, [("Svalbard", 115, 600)])
     expect valve.advice(110) == unconfirmed(115)
-    expect valve.advice(115) == due("verify", 600)
+    expect valve.advice(115) == valve.to_verify(600)
   })
 }
 
@@ -123,7 +130,7 @@ test "a fresh prediction doesn't bring back a contact that was reported lost" {
     valve.upload(110, [("Svalbard", 110, 600)])
     expect valve.advice(110) == unconfirmed(none)
     valve.report(120, "regained")
-    expect valve.advice(120) == due("verify", 600)
+    expect valve.advice(120) == valve.to_verify(600)
     expect valve.at(120).send("confirm", "open").text_at("error") == "unconfirmed"
   })
 }
@@ -132,7 +139,7 @@ test "a fresh prediction doesn't bring back a contact that has just ended" {
   with_valve(valve => {
     valve.act(500, "begin", "open")
     valve.upload(600, [("Svalbard", 600, 900)])
-    expect valve.advice(600) == due("verify", 900)
+    expect valve.advice(600) == valve.to_verify(900)
   })
 }
 
@@ -145,9 +152,9 @@ test "a new timetable moves the end of a step's contact, but can't undo it" {
 
     // The second pass is in progress, but the step didn't begin in it.
     valve.upload(200, [("Svalbard", 0, 190), ("Troll", 150, 900)])
-    expect valve.advice(200) == due("verify", 900)
+    expect valve.advice(200) == valve.to_verify(900)
     valve.upload(200, [("Svalbard", 0, 900)])
-    expect valve.advice(200) == due("verify", 900)
+    expect valve.advice(200) == valve.to_verify(900)
   })
 }
 
@@ -178,7 +185,7 @@ test "a pass that was down when the step began doesn't carry its contact on bein
     valve.upload(110, [("Svalbard", 0, 600), ("Troll", 110, 300)])
     valve.report(120, "regained")
     expect valve.advice(120) == due("confirm", 300)
-    expect valve.advice(300) == due("verify", 600)
+    expect valve.advice(300) == valve.to_verify(600)
   })
 }
 
