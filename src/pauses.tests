@@ -1,9 +1,8 @@
 // Scenes in which a rollout is paused.
-import json
 import tasks
 import server/scenarios { power_loss, Reply, start, TestClient }
 import ./samples { step }
-import ./scenes { jump_to, member, second_at }
+import ./scenes { member }
 import ./steps { Step }
 import ./team { forecast_in, planned, Team, with_passes, with_procedure, with_team }
 
@@ -30,14 +29,6 @@ fn ask(client: TestClient, action: Str, team: Team) -> Reply {
 fn Team.pause(self) { expect ask(@engineer, "pause", self).status() == 200 }
 
 fn Team.resume(self) { expect ask(@engineer, "resume", self).status() == 200 }
-
-// Requests take time, so a wait ends a little after its whole second.
-fn Team.after_wait(self, satellite: Str, second: Int) -> Team {
-  shown = @desk(satellite).show()
-  expect second_at(shown, "advice.until") == second
-  jump_to(json.decode<Moment>(shown.json_at("advice.until")))
-  self
-}
 
 fn expect_paused(team: Team, paused: Bool) {
   expect team.show_rollout().json_at("paused") == "{paused}"

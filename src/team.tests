@@ -53,6 +53,14 @@ pub fn Team.at(self, now: Int) -> Team {
   self
 }
 
+// Requests take time, so a wait ends a little after its whole second.
+pub fn Team.after_wait(self, satellite: Str, second: Int) -> Team {
+  shown = @desk(satellite).show()
+  expect second_at(shown, "advice.until") == second
+  jump_to(json.decode<Moment>(shown.json_at("advice.until")))
+  self
+}
+
 pub fn Team.set_passes(self, satellite: Str, listed: [(Str, Int, Int)]) {
   passes =
     listed.map(((station, from, to)) => Pass { station, start: moment(from), end: moment(to) })
