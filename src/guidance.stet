@@ -114,3 +114,29 @@ pub proof fn offer_warns_of_any_overrun(
 
   procedure.no_branch_is_longer(plan, path)
 }
+
+// If an operator confirms before the time that they're given, no readings can take the rest of the
+// stretch to the end of the contact that they're shown. If they're any later, some do.
+pub proof fn confirming_in_time_leaves_room(
+  progress: Progress,
+  plan: Procedure,
+  timetable: Timetable,
+  staffing: Staffing,
+  is_paused: Bool,
+  now: Moment,
+  confirmed: Moment,
+  path: [Size],
+) {
+  require progress.is_in(plan), plan.is_branch(path), path[0] == progress.place
+
+  spec rest = plan.time_along(path) - plan.steps[progress.place].duration_seconds * 1s
+  claim if of(progress, plan, timetable, staffing, is_paused, now) is :confirm(due) {
+    if confirmed < due.contact_ends {
+      confirmed + rest < due.contact_ends
+    } else if path == procedure.longest_branch(plan, progress.place) {
+      confirmed + rest >= due.contact_ends
+    }
+  }
+
+  procedure.no_branch_is_longer(plan, path)
+}
