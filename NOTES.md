@@ -33,6 +33,8 @@
     lasts until an engineer resumes the rollout, even after a restart.
 18. A pause loses no satellite's place, and holds no run of another rollout.
 19. No step is repeated before its last attempt's stated time is up, in fact, in a forecast or in the plan.
+20. If a step is confirmed before `confirm_before`, and later steps begin promptly and take their stated
+    times, every branch reaches a safe point before `contact_ends`.
 
 ## Other rules
 - One server is one team's, and every member sees everything. Only admins add members. They may remove

@@ -64,7 +64,7 @@ and `attempt`, whether the spacecraft is `safe` to leave, a `forecast`, and `adv
 | `advice.action` | The operator |
 |-|-|
 | `begin` | Sends begin, and then does the step. `at_risk` warns that the stretch has fallen behind |
-| `confirm` | Sends confirm, with any reading, before `contact_ends` |
+| `confirm` | Sends confirm, with any reading, before `confirm_before`. That's `contact_ends`, less the longest time from the end of this step to a safe point, with its waits. It's only a warning and may be past, since confirming is accepted until `contact_ends` |
 | `verify` | Checks whether the step that was cut off was done, and sends verify. `not_done_from` is when it began plus its stated time. Until then it may still be running, so verifying it as not done gets 409 `too_soon` |
 | `hold` | Waits `until` then, which is null if no pass or shift will do, or a pause is in the way. The `reason` is the first that applies of `unconfirmed`, `paused`, `required_wait`, `no_contact`, `too_little_time`, `no_shift` and `no_seat` |
 | `finished`, `canceled` | Has nothing more to do. The run is `safe`, even if it was canceled with `made_safe` |
@@ -207,6 +207,8 @@ What an operator is told:
   each is freed when it's expected to be. Working out those expected times is only tested.
 - `contact_ends`, `safe_point_by` and `not_done_from` are exact, and `at_risk` is set exactly when the
   longest branch no longer fits.
+- Every branch after a step fits before `contact_ends` exactly when that step is confirmed before
+  `confirm_before`, supposing that each later one begins at once and takes its stated time.
 - A run is `safe` exactly when it's canceled, or is at a safe point with no step open.
 
 Contact, as the timetable and operators' reports give it. "Limits" above says how a new timetable can

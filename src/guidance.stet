@@ -7,7 +7,7 @@ import ./timetable { Timetable }
 
 pub type Guidance =
   | begin(Offer)
-  | confirm(Contact)
+  | confirm(ToConfirm)
   | verify(ToVerify)
   | hold(Hold)
   | finished(Ended)
@@ -17,7 +17,9 @@ pub Guidance is Json { tag = :member("action") }
 
 // `at_risk` warns that a stretch has fallen behind, so that its longest branch no longer fits.
 pub data Offer { contact_ends: Moment, safe_point_by: Moment, at_risk: Bool }
-pub data Contact { contact_ends: Moment }
+
+// From `confirm_before` on, the longest branch after this step no longer fits. It may be past.
+pub data ToConfirm { contact_ends: Moment, confirm_before: Moment }
 pub data ToVerify { contact_ends: Moment, not_done_from: Moment }
 pub data Ended { at: Moment }
 
@@ -41,7 +43,7 @@ pub fn of(
     :begin(offer) => offer.contact_ends == timetable.contact_end(now)
       and offer.safe_point_by == now + procedure.longest[progress.place]
       and offer.at_risk == not timetable.has_room(now, procedure.longest[progress.place])
-    :confirm(contact) => contact.contact_ends == progress.contact_ends
+    :confirm(due) => due.contact_ends == progress.contact_ends
     :verify(due) => due.contact_ends == timetable.contact_end(now)
       and due.not_done_from
         == progress.began_at + procedure.steps[progress.place].duration_seconds * 1s
@@ -55,7 +57,10 @@ pub fn of(
       safe_point_by = now + procedure.longest[progress.place]
       :begin(Offer { contact_ends, safe_point_by, at_risk: safe_point_by >= contact_ends })
     }
-    :confirm(contact_ends) => :confirm(Contact { contact_ends })
+    :confirm(contact_ends) => {
+      rest = procedure.longest[progress.place] - procedure.steps[progress.place].duration()
+      :confirm(ToConfirm { contact_ends, confirm_before: contact_ends - rest })
+    }
     :verify(contact_ends) =>
       :verify(ToVerify { contact_ends, not_done_from: progress.not_done_from(procedure) })
     :hold(hold) => :hold(hold)
@@ -131,7 +136,7 @@ pub proof fn confirming_in_time_leaves_room(
 
   spec rest = plan.time_along(path) - plan.steps[progress.place].duration_seconds * 1s
   claim if of(progress, plan, timetable, staffing, is_paused, now) is :confirm(due) {
-    if confirmed < due.contact_ends {
+    if confirmed < due.confirm_before {
       confirmed + rest < due.contact_ends
     } else if path == procedure.longest_branch(plan, progress.place) {
       confirmed + rest >= due.contact_ends

@@ -181,7 +181,11 @@ pub fn Model.advice_json(self, stamp: fn(Int) -> Moment) -> Text {
   whole_advice = match action {
     "finished" => sent.put("at", stamp(@passed_at))
     "canceled" => sent.put("at", @canceled_at.map(time => stamp(time)))
-    "confirm" => sent.put("contact_ends", @carriers.map(pass => stamp(pass.end)).max())
+    "confirm" => {
+      end = @carriers.map(pass => pass.end).max() else panic("it's linked")
+      deadlines = @branches(@place).map(length => stamp(end - length + @steps[@place].duration))
+      sent.put("contact_ends", stamp(end)).put("confirm_before", deadlines.min())
+    }
     "verify" => sent
       .put("contact_ends", stamp(@contact_ends(@now)))
       .put("not_done_from", stamp(@time_is_up()))

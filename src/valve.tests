@@ -60,8 +60,10 @@ fn Valve.expect_forecast(self, now: Int, earliest: Int?, latest: Int?, exact: Bo
   }
 }
 
-fn due(action: Str, contact_ends: Int) -> Text {
-  json.object().put("action", action).put("contact_ends", moment(contact_ends)).finish()
+// The advice to confirm `open`.
+fn to_confirm(contact_ends: Int) -> Text {
+  advice = json.object().put("action", "confirm").put("contact_ends", moment(contact_ends))
+  advice.put("confirm_before", moment(contact_ends - 30)).finish()
 }
 
 // The advice to verify `open`. Requests take time, so only the log says just when that began.
@@ -80,11 +82,11 @@ test "a step's contact lasts through restarts and timetables that list what's le
   with_valve(valve => {
     valve.act(100, "begin", "open")
     valve.upload(110, [("Svalbard", 110, 700)])
-    expect valve.advice(110) == due("confirm", 700)
+    expect valve.advice(110) == to_confirm(700)
     power_loss()
     start([])
     valve.upload(120, [("Svalbard", 120, 500)])
-    expect valve.advice(120) == due("confirm", 500)
+    expect valve.advice(120) == to_confirm(500)
     valve.act(130, "confirm", "open")
   })
 }
@@ -108,7 +110,7 @@ test "a pass that started after the step did doesn't take over its contact" {
     valve.upload(0, [("Svalbard", 0, 600), ("Troll", 105, 900)])
     valve.act(100, "begin", "open")
     valve.upload(110, [("Svalbard", 110, 600), ("Troll", 110, 900)])
-    expect valve.advice(110) == due("confirm", 600)
+    expect valve.advice(110) == to_confirm(600)
     valve.upload(120, [("Troll", 120, 900)])
     expect valve.advice(120) == valve.to_verify(900)
   })
@@ -148,7 +150,7 @@ test "a new timetable moves the end of a step's contact, but can't undo it" {
     valve.upload(0, [("Svalbard", 0, 100)])
     valve.act(0, "begin", "open")
     valve.upload(0, [("Svalbard", 0, 300), ("Troll", 150, 900)])
-    expect valve.advice(200) == due("confirm", 300)
+    expect valve.advice(200) == to_confirm(300)
 
     // The second pass is in progress, but the step didn't begin in it.
     valve.upload(200, [("Svalbard", 0, 190), ("Troll", 150, 900)])
@@ -162,9 +164,9 @@ test "a second pass over the same station carries the contact on after a new tim
   with_valve(valve => {
     valve.act(0, "begin", "open")
     valve.upload(0, [("Svalbard", 0, 300), ("Svalbard", 150, 900)])
-    expect valve.advice(200) == due("confirm", 300)
+    expect valve.advice(200) == to_confirm(300)
     valve.upload(200, [("Svalbard", 0, 190), ("Svalbard", 150, 900)])
-    expect valve.advice(200) == due("confirm", 900)
+    expect valve.advice(200) == to_confirm(900)
   })
 }
 
@@ -173,7 +175,7 @@ test "a station whose pass has ended no longer carries the contact" {
     valve.upload(0, [("Svalbard", 0, 600), ("Troll", 50, 110)])
     valve.act(100, "begin", "open")
     valve.upload(110, [("Svalbard", 110, 600), ("Troll", 110, 900)])
-    expect valve.advice(110) == due("confirm", 600)
+    expect valve.advice(110) == to_confirm(600)
   })
 }
 
@@ -184,7 +186,7 @@ test "a pass that was down when the step began doesn't carry its contact on bein
     valve.act(100, "begin", "open")
     valve.upload(110, [("Svalbard", 0, 600), ("Troll", 110, 300)])
     valve.report(120, "regained")
-    expect valve.advice(120) == due("confirm", 300)
+    expect valve.advice(120) == to_confirm(300)
     expect valve.advice(300) == valve.to_verify(600)
   })
 }
@@ -205,7 +207,7 @@ test "a forecast stays true if the clock is set back to before a refreshed pass 
     valve.upload(110, [("Svalbard", 110, 600)])
     jump_to(moment(109))
     valve.expect_forecast(109, 160, 160, exact: true)
-    expect valve.advice(110) == due("confirm", 600)
+    expect valve.advice(110) == to_confirm(600)
     valve.expect_forecast(110, 160, 160, exact: true)
   })
 }
