@@ -239,6 +239,7 @@ pub type Move =
   | cancel(was_made_safe: Bool)
   | wait_until(Int)
   | lose_contact
+  | lose_station(Int)
   | regain_contact
   | replace_passes(List<ModelPass>)
   | replace_shifts(List<ModelShift>?)
@@ -254,6 +255,7 @@ pub fn Model.refusal(self, move: Move) -> Text? {
     :verify_not_done => ("verify", none)
     :cancel(_) if @is_open => return "step_open"
     :cancel(false) if not @is_safe(@place) => return "not_safe"
+    :lose_station(lost) if not @passes.any(pass => pass.station == lost) => return "unknown_station"
     else => return none
   }
 
@@ -281,6 +283,10 @@ pub fn Model.make(edit self, move: Move) {
     :cancel(_) => @canceled_at = @now
     :wait_until(time) => @move_to(time)
     :lose_contact => self = Model { ..self, lost_at: List.filled(stations, @now), carriers: [] }
+    :lose_station(lost) => {
+      @lost_at[lost] = @now
+      @carriers.retain(pass => pass.station != lost)
+    }
     :regain_contact => @lost_at = List.filled(stations, -1)
     :replace_passes(passes) => @replace_passes(passes)
     :replace_shifts(shifts) => @shifts = shifts
@@ -409,7 +415,7 @@ pub fn draw_shifts(edit rng: random.Rng) -> List<ModelShift>? {
 // Cancels are rare and pauses are short, so that most runs get far.
 pub fn draw_move(edit rng: random.Rng, model: Model) -> Move {
   answer = draw_answer(edit rng, model.steps[model.place])
-  match rng.below(if model.is_paused { 66 } else { 59 }) {
+  match rng.below(if model.is_paused { 69 } else { 62 }) {
     0..=9 => :begin
     10..=17 => :confirm(answer)
     18..=20 => :verify_done(answer)
@@ -422,6 +428,7 @@ pub fn draw_move(edit rng: random.Rng, model: Model) -> Move {
     52..=54 => :replace_shifts(draw_shifts(edit rng))
     55 => :cancel(rng.below(4) == 0)
     56 | 57 => :pause
+    58..=60 => :lose_station(rng.below(stations))
     else => :resume
   }
 }
@@ -635,7 +642,8 @@ fn compare_with_refreshed_twin(edit rng: random.Rng) {
   for _ in 0..60 {
     if model.is_over() { break }
     move = draw_move(edit rng, model)
-    if move is :lose_contact | :replace_passes(_) or model.refusal(move) is not none { continue }
+    if move is :lose_contact | :lose_station(_) | :replace_passes(_) { continue }
+    if model.refusal(move) is not none { continue }
     make_in_code(
       move,
       edit progress,
@@ -710,12 +718,12 @@ pub fn make_in_code(
     :verify_not_done => progress.verify(procedure, timetable, staffing, is_paused, now, :not_done)
     :cancel(was_made_safe) => progress.cancel(procedure, now, was_made_safe)
     :wait_until(_) | :replace_shifts(_) | :pause | :resume => {}
-    :lose_contact => timetable.lose_contact(now)
+    :lose_contact | :lose_station(_) => timetable.lose_contact(now)
     :regain_contact => timetable.regain_contact()
     :replace_passes(passes) => timetable.replace_passes(written_passes(passes, at), now)
   }
 
-  if move is :lose_contact | :replace_passes(_) {
+  if move is :lose_contact | :lose_station(_) | :replace_passes(_) {
     progress.follow_timetable(before, timetable, now)
   }
 }

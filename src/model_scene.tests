@@ -63,6 +63,10 @@ fn Served.send(self, move: Move, model: Model) -> Reply? {
     :cancel(made_safe) =>
       ("cancel", json.object().put("reason", "Drawn.").put("made_safe", made_safe))
     :lose_contact => return @engineer.post("/satellites/boreal/contact/lost", "")
+    :lose_station(lost) => {
+      report = json.object().put("station", "station {lost}").finish()
+      return @engineer.post("/satellites/boreal/contact/lost", report)
+    }
     :regain_contact => return @engineer.post("/satellites/boreal/contact/regained", "")
     :pause => return @engineer.post("/rollouts/{@rollout}/pause", "")
     :resume => return @engineer.post("/rollouts/{@rollout}/resume", "")
