@@ -55,8 +55,10 @@
 - A new timetable replaces the old one whole. While the contact lasts, a usable pass in progress in it
   carries the contact on if it covers the time since the last step began, or is over the same station
   as a pass that was still carrying it. If none does, the contact is lost.
-- Reporting lost contact gives up every pass that starts by then, until it's reported regained. A step
-  that had begun still has to be verified, and what's left of its stretch has to fit again.
+- Once a step's contact has been reported lost, regaining it changes nothing for that step. It still has
+  to be verified, and what's left of its stretch has to fit again.
+- A report's `station` has to be spelled just as in the timetable. A null one counts as none, and other
+  fields are ignored, even a misspelled `station`. A body that can't be read is refused.
 - If a new timetable comes during a pass that was given up, any pass in it that has already started
   over that station is given up too, unless the station had another that could be used.
 - A step may be confirmed sooner or later than its duration, as long as its contact lasts.

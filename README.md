@@ -81,6 +81,15 @@ be too soon, and `latest` too late or null. The only other case is while the run
 outnumber the seats of any shift that hasn't ended. Each of them then has `exact` false and `latest`
 null. A rollout's forecast is exact if all of its runs' are.
 
+## Losing contact
+
+A report of lost contact gives up every pass that has started, or with a `station`, only that
+station's. Earlier reports stand, until a report that contact is regained brings every pass back.
+
+- A step's contact goes on if a pass over another station was still carrying it, until the last of
+  those ends.
+- A station that's nowhere in the satellite's timetable gets 400 `unknown_station`.
+
 ## Pausing a rollout
 
 An operator may pause a rollout, and an engineer may resume it. Each gets `id` and `paused`, even if it
@@ -158,7 +167,8 @@ Each role may also do what those above it in this table may. A body's optional f
 | operator | `POST /runs/:id/begin` | `step`, `attempt?` (1 by default) |
 | | `POST /runs/:id/confirm` | `step`, `attempt?`, `reading?` |
 | | `POST /runs/:id/verify` | `step`, `attempt?`, `done`, `reading?` |
-| | `POST /satellites/:name/contact/lost`, `…/contact/regained` | |
+| | `POST /satellites/:name/contact/lost` | none, or `station?` |
+| | `POST /satellites/:name/contact/regained` | |
 | | `POST /rollouts/:id/pause` | |
 | engineer | `POST /satellites` | `name` |
 | | `PUT /satellites/:name/passes` | up to 2,000 `passes` |
@@ -221,6 +231,9 @@ still end a live contact, or bring back a lost pass.
   the station of one that still carried it, or had started when the step began. Those passes then carry
   it. No timetable brings back a step's contact that had ended or was reported lost.
 - Reporting lost contact gives up no later pass, and regaining it brings every pass back.
+- A report for one station gives up just its passes that have started, beside those that were lost
+  before. It's refused, and gives up nothing, exactly when the timetable has no pass there. A step's
+  contact is then carried by just those passes that still carried it and aren't lost.
 - A lost pass in progress stays lost if a new timetable moves its start up to the present, unless its
   station has another pass in progress that wasn't lost.
 
@@ -232,7 +245,9 @@ still end a live contact, or bring back a lost pass.
   time of the change.
 - Each of those adds one entry to the run's log, with its time, step, attempt and event, and the
   reading that chose the branch. Nothing else adds one.
-- A run's contact follows each change to its satellite's passes, and each report of lost contact.
+- A run's contact follows each change to its satellite's passes, and each report of lost contact. If
+  the passes stay the same, that's by the rule for a new timetable or the one for a lost station, and
+  it's only tested that a route picks the right one.
 - Procedures and logs are never rewritten, and satellites are never removed. A rollout's procedure and
   start time never change.
 - Only `POST /login` and `GET /healthz` can be called without signing in.

@@ -718,12 +718,16 @@ pub fn make_in_code(
     :verify_not_done => progress.verify(procedure, timetable, staffing, is_paused, now, :not_done)
     :cancel(was_made_safe) => progress.cancel(procedure, now, was_made_safe)
     :wait_until(_) | :replace_shifts(_) | :pause | :resume => {}
-    :lose_contact | :lose_station(_) => timetable.lose_contact(now)
+    :lose_contact => timetable.lose_contact(now)
+    :lose_station(lost) => {
+      timetable.lose_station("station {lost}", now)
+      progress.drop_lost_carriers(before, timetable, now)
+    }
     :regain_contact => timetable.regain_contact()
     :replace_passes(passes) => timetable.replace_passes(written_passes(passes, at), now)
   }
 
-  if move is :lose_contact | :lose_station(_) | :replace_passes(_) {
+  if move is :lose_contact | :replace_passes(_) {
     progress.follow_timetable(before, timetable, now)
   }
 }

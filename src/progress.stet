@@ -21,7 +21,7 @@ pub type Progress {
   pub readonly began_at: Moment,  // when a step last began
   pub readonly contact_ends: Moment? = none,  // the end of the contact in which it did
 
-  // The passes that have carried that contact since the last begin or new timetable.
+  // The passes that have carried that contact since the last begin, new timetable or loss.
   pub readonly carriers: List<Pass> = [],
 }
   // Nothing else passes a step, restarts a wait or forgets that a step began.
@@ -32,7 +32,7 @@ pub type Progress {
       and if (old @phase) is :begun { @phase == old @phase }
   }
   // Nothing else changes a step's contact.
-  claim every method except [begin, follow_timetable] {
+  claim every method except [begin, follow_timetable, drop_lost_carriers] {
     @contact_ends == old @contact_ends and @carriers == old @carriers
   }
   // Nothing else begins a step.
@@ -455,8 +455,8 @@ spec fn Progress.is_carried_on_by(
   }
 }
 
-// Call this when `timetable` replaces `before`, or contact is reported lost. The contact in which a
-// step began may get shorter or longer, but once it has ended, nothing brings it back.
+// Call this when `timetable` replaces `before`, or all contact is reported lost. The contact in
+// which a step began may get shorter or longer, but once it has ended, nothing brings it back.
 pub fn Progress.follow_timetable(edit self, before: Timetable, timetable: Timetable, now: Moment) {
   claim self == Progress { ..old self, contact_ends: @contact_ends, carriers: @carriers }
   claim if not (old self).is_same_contact(now) { @contact_ends is none }
@@ -474,7 +474,7 @@ pub fn Progress.follow_timetable(edit self, before: Timetable, timetable: Timeta
   }
 
   // So nobody has to verify a step, or leave a stretch, while its pass goes on.
-  claim if (old self).is_same_contact(now) and timetable.lost_at is none {
+  claim if (old self).is_same_contact(now) and not timetable.has_losses() {
     every pass in timetable.passes {
       if pass.start <= @began_at <= now < pass.end { @is_same_contact(now) }
     }
@@ -493,6 +493,36 @@ pub fn Progress.follow_timetable(edit self, before: Timetable, timetable: Timeta
   @contact_ends = @carriers.map(pass => pass.end).max()
 }
 
+// Call this when one station is reported lost. Unlike a new timetable, that lets no other pass take
+// the contact over.
+pub fn Progress.drop_lost_carriers(
+  edit self,
+  before: Timetable,
+  timetable: Timetable,
+  now: Moment,
+) {
+  claim self == Progress { ..old self, contact_ends: @contact_ends, carriers: @carriers }
+  claim every pass: Pass {
+    @carriers.has(pass)
+      == ((old self).is_carried_by(pass, before, now) and not timetable.gives_up(pass))
+  }
+
+  claim every later: Moment {
+    @is_same_contact(later) == any pass in @carriers { later < pass.end }
+  }
+
+  @carriers = @carriers_left(before, now).filter(pass => not timetable.is_lost(pass))
+  @contact_ends = @carriers.map(pass => pass.end).max()
+}
+
+fn Progress.carriers_left(self, timetable: Timetable, now: Moment) -> List<Pass> {
+  claim every pass: Pass { result.has(pass) == @is_carried_by(pass, timetable, now) }
+
+  if not @is_same_contact(now) { return [] }
+  carriers = if @carriers.is_empty() { timetable.usable_passes(@began_at) } else { @carriers }
+  carriers.filter(pass => now < pass.end)
+}
+
 // A pass that's predicted from now on no longer reaches back to when the step began, so it's known
 // by its station.
 fn Progress.carriers_in(self, before: Timetable, timetable: Timetable, now: Moment) -> List<Pass> {
@@ -501,8 +531,9 @@ fn Progress.carriers_in(self, before: Timetable, timetable: Timetable, now: Mome
   }
 
   if not @is_same_contact(now) { return [] }
-  carriers = if @carriers.is_empty() { before.usable_passes(@began_at) } else { @carriers }
-  stations = Set.of(carriers.filter(pass => now < pass.end).map(pass => pass.station))
+  carriers = @carriers_left(before, now)
+  prove every carrier in carriers { @is_carried_by(carrier, before, now) }
+  stations = Set.of(carriers.map(pass => pass.station))
   timetable.usable_passes(now).filter(pass => {
     pass.start <= @began_at < pass.end or stations.has(pass.station)
   })

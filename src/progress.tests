@@ -132,3 +132,16 @@ test "a run that was saved without its carriers keeps its contact over the same 
   run.upload(110, station, 700)
   expect run.advice(at(110)) == due
 }
+
+test "a run that was saved without its carriers keeps its contact over a station that isn't lost" {
+  var run = flight([(0, 600)])
+  troll = Pass { station: "Troll", start: at(0), end: at(200) }
+  run.timetable.replace_passes(run.timetable.passes + [troll], at(0))
+  run.begin(100)
+  run.progress.carriers = []
+
+  before = run.timetable
+  run.timetable.lose_station("Svalbard", at(110))
+  run.progress.drop_lost_carriers(before, run.timetable, at(110))
+  expect run.advice(at(110)) == :confirm(at(200))
+}

@@ -7,7 +7,7 @@ import ./access { Engineer, Observer, Operator }
 import ./api { large_body, Page, Paging }
 import ./names { Name }
 import ./state { database, Satellite, State }
-import ./timetable { Pass, Timetable }
+import ./timetable { Pass, Timetable, UnknownStation }
 
 pub fn add_routes(edit router: http.Router<Text>) {
   router.write("POST /satellites", create)
@@ -15,8 +15,10 @@ pub fn add_routes(edit router: http.Router<Text>) {
   router.read("GET /satellites/:name", show)
   router.read("GET /satellites/:name/passes", show_passes)
   router.with(large_body, group => group.write("PUT /satellites/:name/passes", replace_passes))
-  router.write("POST /satellites/:name/contact/lost", lose_contact)
   router.write("POST /satellites/:name/contact/regained", regain_contact)
+  router.with(http.Options { ignores_unknown_names: true }, group => {
+    group.write("POST /satellites/:name/contact/lost", lose_contact)
+  })
 }
 
 data SatelliteView { name: Text, contact_ends: Moment?, run: Text? }
@@ -70,15 +72,24 @@ fn replace_passes(engineer: Engineer, request: Request, name: Str, new: PassList
   change_timetable(engineer.caller, request, name, :replace(new.passes))
 }
 
-fn lose_contact(operator: Operator, request: Request, name: Str) -> Response {
-  change_timetable(operator.caller, request, name, :lose_contact)
+data Loss is Json { station: Text? = none }
+
+fn lose_contact(
+  operator: Operator,
+  request: Request,
+  name: Str,
+  body: http.Body,
+  loss: http.Later<Loss>,
+) -> Response {
+  station = if body.bytes.is_empty() { none } else { loss.read().station }
+  change_timetable(operator.caller, request, name, :lose_contact(station))
 }
 
 fn regain_contact(operator: Operator, request: Request, name: Str) -> Response {
   change_timetable(operator.caller, request, name, :regain_contact)
 }
 
-type Change = replace(Passes) | lose_contact | regain_contact
+type Change = replace(Passes) | lose_contact(station: Text?) | regain_contact
 
 fn change_timetable(
   caller: SignedIn<Text>,
@@ -91,7 +102,13 @@ fn change_timetable(
     match change {
       :replace(passes) =>
         state.edit_timetable(name, tx.now, it => it.replace_passes(passes, tx.now))
-      :lose_contact => state.edit_timetable(name, tx.now, it => it.lose_contact(tx.now))
+      :lose_contact(none) => state.edit_timetable(name, tx.now, it => it.lose_contact(tx.now))
+      :lose_contact(some(station)) => state.lose_station(
+        name, station, tx.now,
+      ) catch UnknownStation(_) {
+        unknown = error.bad_request("isn't in the satellite's timetable", code: "unknown_station")
+        fail error.with_field(unknown, "station")
+      }
       :regain_contact => state.regain_contact(name)
     }
 

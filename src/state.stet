@@ -164,6 +164,18 @@ pub fn State.edit_timetable(edit self, name: Str, now: Moment, change: fn(edit T
   @satellites.put(name, Satellite { timetable })
 }
 
+// Gives up a satellite's passes over one station, and tells its run.
+pub fn State.lose_station(edit self, name: Str, station: Str, now: Moment) {
+  before = @timetable(name)
+  var timetable = before
+  timetable.lose_station(station, now)
+  if @active_run(name) is some((id, _)) {
+    _ = @runs.update(id, run => run.progress.drop_lost_carriers(before, timetable, now))
+  }
+
+  @satellites.put(name, Satellite { timetable })
+}
+
 // The run isn't told, since a pass that was down when its step began doesn't carry its contact.
 pub fn State.regain_contact(edit self, name: Str) {
   var timetable = @timetable(name)
@@ -198,12 +210,15 @@ fn State.replay(self, run: Run, entry: Entry, staffing: Staffing) -> Progress? {
   progress
 }
 
-// Where a run stands once it has been told how its satellite's timetable changed since `before`.
-fn State.with_timetable(self, before: State, run: Run, now: Moment) -> Progress? {
-  (was, satellite) = (try before.satellites.get(run.satellite), try @satellites.get(run.satellite))
-  var progress = run.progress
-  progress.follow_timetable(was.timetable, satellite.timetable, now)
-  progress
+// Whether `told` is where a run stands once it has been told how its satellite's timetable changed
+// since `before`. If the passes are the same, that may have been by the loss of a station.
+fn State.has_told(self, before: State, run: Run, told: Progress, now: Moment) -> Bool {
+  was = before.satellites.get(run.satellite) else return false
+  satellite = @satellites.get(run.satellite) else return false
+  var followed = run.progress, dropped = run.progress
+  followed.follow_timetable(was.timetable, satellite.timetable, now)
+  dropped.drop_lost_carriers(was.timetable, satellite.timetable, now)
+  told == followed or (told == dropped and was.timetable.passes == satellite.timetable.passes)
 }
 
 // Whether a run that has just begun a step has the shift and the seat that it needs, if any.
@@ -277,11 +292,10 @@ pub State is saved_state.Stored {
       (some(satellite), some((id, run))) = (row, after.active_run(name)) else return true
 
       // Regaining contact takes no pass away, and leaves the run as it is.
-      keeps_every_pass = satellite.timetable.lost_at is none
+      keeps_every_pass = not satellite.timetable.has_losses()
         and old_row?.timetable.passes == satellite.timetable.passes
       keeps_every_pass
-        or (before.runs.get(id) is some(was)
-          and after.with_timetable(before, was, tx.now) == run.progress)
+        or (before.runs.get(id) is some(was) and after.has_told(before, was, run.progress, tx.now))
     })
 
     kept_follows_timetable =
@@ -297,9 +311,7 @@ pub State is saved_state.Stored {
     moves_as_logged = runs.all_changes(before.runs, (id, old_run, new_run) => {
       (some(was), some(run)) = (old_run, new_run) else return true
       logged = before.log.count_under(id)
-      if log.count_under(id) == logged {
-        return after.with_timetable(before, was, tx.now) == run.progress
-      }
+      if log.count_under(id) == logged { return after.has_told(before, was, run.progress, tx.now) }
 
       log.get((id, logged)) is some(entry)
         and entry.at == tx.now

@@ -160,6 +160,15 @@ test "a run's contact ends when its timetable says" {
   expect is_allowed(state => state.regain_contact("aurora"))
 }
 
+test "a run's contact ends when its only station is lost" {
+  var before = sample_state(), timetable = timetable_of([(0, 100)])
+  before.satellites.put("aurora", Satellite { timetable })
+  timetable.lose_station("Svalbard", at(0))
+  expect broken_by(state => state.satellites.put("aurora", Satellite { timetable }), before)
+    == "a run's contact ends when its timetable says"
+  expect broken_by(state => state.lose_station("aurora", "Svalbard", at(0)), before) is none
+}
+
 // The sample run's wait ends at 630, and its stretch takes 200 s.
 const passes: List<(Int, Int)> = [(0, 100), (600, 1000)]
 

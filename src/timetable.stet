@@ -15,7 +15,8 @@ pub type Timetable {
   pub readonly passes: List<Pass> = [],
   pub readonly lost_at: Moment? = none,  // No pass that had started by then can be used.
 
-  // The same for one station, if its lost pass was still in progress when a new timetable came.
+  // The same for one station, if a report named it, or its lost pass was still in progress when a
+  // new timetable came.
   pub readonly still_lost_at: Map<Text, Moment> = Map(),
 }
   claim every i in 1..@passes.size { @passes[i - 1].start <= @passes[i].start }
@@ -31,9 +32,12 @@ pub spec fn Pass.has_room(self, begin: Moment, length: Duration) -> Bool {
 
 // Whether a report of lost contact keeps this pass from being used.
 pub spec fn Timetable.gives_up(self, pass: Pass) -> Bool {
-  lost_at = @lost_at else return false
-  pass.start <= lost_at or (@still_lost_at.get(pass.station) is some(later) and pass.start <= later)
+  (@lost_at is some(everywhere) and pass.start <= everywhere)
+    or (@still_lost_at.get(pass.station) is some(there) and pass.start <= there)
 }
+
+// Whether any report of lost contact stands.
+pub fn Timetable.has_losses(self) -> Bool { @lost_at is not none or not @still_lost_at.is_empty() }
 
 // Whether some pass that hasn't been given up has room for that work.
 pub spec fn Timetable.has_room(self, begin: Moment, length: Duration) -> Bool {
@@ -115,6 +119,21 @@ pub fn Timetable.lose_contact(edit self, now: Moment) {
   @still_lost_at = Map()
 }
 
+pub data UnknownStation {}
+
+// Gives up one station's passes that have started, beside any that were given up before.
+pub fn Timetable.lose_station(edit self, station: Str, now: Moment) {
+  claim succeeds == any pass in old @passes { pass.station == station }
+  claim @passes == old @passes
+  claim every pass: Pass {
+    @gives_up(pass)
+      == ((old self).gives_up(pass) or (succeeds and pass.station == station and pass.start <= now))
+  }
+
+  if not @passes.any(pass => pass.station == station) { fail UnknownStation {} }
+  @still_lost_at[station] = max(@still_lost_at.get(station) else now, now)
+}
+
 // Every pass can be used again.
 pub fn Timetable.regain_contact(edit self) {
   claim @passes == old @passes
@@ -128,9 +147,8 @@ pub fn Timetable.regain_contact(edit self) {
   @still_lost_at = Map()
 }
 
-fn Timetable.is_lost(self, pass: Pass) -> Bool {
-  @lost_at is some(lost_at)
-    and pass.start <= max(lost_at, @still_lost_at.get(pass.station) else lost_at)
+pub fn Timetable.is_lost(self, pass: Pass) -> Bool {
+  [@lost_at, @still_lost_at.get(pass.station)].any(lost => lost is some(at) and pass.start <= at)
 }
 
 pub fn Timetable.usable_passes(self, now: Moment) -> List<Pass> {
