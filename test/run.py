@@ -89,6 +89,15 @@ def carry_a_contact_by_the_most_passes():
     assert seconds_of(call("GET", run)["advice"]["contact_ends"]) == now + 900
     call("POST", run + "/confirm", {"step": "open"})
 
+    # The others carry the contact when one is lost, even through a new timetable.
+    run = "/runs/" + roll_out(steps, ["boreal"])["runs"][0]["id"]
+    call("POST", run + "/begin", {"step": "open"})
+    _, took = timed("POST", "/satellites/boreal/contact/lost", {"station": "0".rjust(LONGEST_LABEL, "x")})
+    print(f"losing one of the most stations took {took:.2f} s")
+    upload(now, now + 800)
+    assert seconds_of(call("GET", run)["advice"]["confirm_before"]) == now + 800
+    call("POST", run + "/confirm", {"step": "open"})
+
 
 def set_shifts(spans, seats):
     shifts = [{"start": timestamp(a), "end": timestamp(b), "seats": seats} for a, b in spans]
