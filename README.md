@@ -205,7 +205,7 @@ Passing a step:
   engineer named for it. A new procedure has no branch that no reading could take.
 - A step that has begun is confirmed only in the contact that it began in. After that, only verifying
   it lets it be repeated or passed. Canceling can't, and nor can a new timetable.
-- A step that's to be verified is accepted as not done exactly when its stated time is up.
+- A step that's to be verified is accepted as not done once its stated time is up, and never before.
 
 Pausing:
 - A run that's waiting at a safe point holds with `paused` until null.
@@ -256,8 +256,9 @@ All but the last are also checked on every change.
 
 **Where the proofs stop.** They take the machine's clock, and the library's store and sign-in, on
 trust. They don't show that a route does what its request asked, so it's only tested that pausing
-saves a pause, and that only resuming lifts it. Nor do they cover replies: that the advice shown is
-worked out from the right run, timetable, pause and seats is only tested.
+saves a pause, that only resuming lifts it, and that a report's `station` is the one that's given up.
+Nor do they cover replies: that the advice shown is worked out from the right run, timetable, pause and
+seats is only tested.
 
 **Only checked on every change:** a satellite has one run at a time, one change doesn't give the same
 seat to several runs, and only an engineer or an admin lifts a pause.
@@ -270,6 +271,7 @@ seat to several runs, and only an engineer or an admin lifts a pause.
 - Against the same model, with several runs: the plan, that a team that follows it is never refused and
   finishes when it says, that each run then finishes within its forecast, and that a pause moves no run
   and holds none of another rollout.
+- On drawn runs: that a forecast's times stay as they are while a step runs, even if it's cut off.
 - By examples and simulation: the other routes and refusals, a whole rollout's forecast, roles, whose
   name a log entry has, that a late or repeated request isn't taken for the next step, operators who
-  act at once, and that runs and pauses survive crashes and power failures.
+  act at once, and that runs, pauses and lost passes survive crashes and power failures.
