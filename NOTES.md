@@ -1,40 +1,32 @@
 # Notes
 
-## Open questions
-1. Should `earliest` allow for a cut-off in a step that hasn't begun? It does so only for the step that's
-   open. With one pass, 0–600, and `close` (30 s) offered at 580, `earliest` is still 610, as an earlier
-   ticket's case has it, and becomes null once `close` begins. Either is a true bound.
-
 ## Rules that must always hold
 1. A stretch of steps begins only if its longest branch reaches a safe point before contact ends.
-2. No step is begun, confirmed or verified while the satellite is out of contact.
-3. A required wait is never cut short, or made longer, whatever passes or restarts come in between.
-4. A step left unconfirmed by lost contact is verified before it's repeated or passed.
-5. An operator is never told to stop short of a safe point while the stretch's contact lasts, except
-   for a required wait.
-6. A satellite keeps its place: it runs one procedure at a time, that procedure doesn't change under
-   it, and a step that was acknowledged is never lost or counted twice.
-7. Only the team sees anything, and only those with the role command a satellite or write procedures.
-8. A reading leads to the step that the engineer named for it.
-9. A run that's finished or canceled never starts again.
-10. A run's log has an entry for each step that's begun, confirmed or verified, and for a cancel. It
+2. A required wait is never cut short, or made longer, whatever passes or restarts come in between.
+3. Once a step's contact has ended or been reported lost, the step can't be confirmed, and is verified
+   before it's repeated or passed. No new timetable changes that.
+4. No step is begun, confirmed or verified while the satellite is out of contact.
+5. No step is repeated before its last attempt's stated time is up, in fact, in a forecast or in the plan.
+6. Neither the roster nor a pause ever holds up a spacecraft that isn't safe. While its stretch's contact
+   lasts, nothing does but a required wait.
+7. A new timetable that still shows the pass in progress, usable and over the same station, never
+   interrupts a step or a stretch.
+8. If a step is confirmed before `confirm_before`, and later steps begin promptly and take their stated
+   times, every branch reaches a safe point before `contact_ends`.
+9. A reading leads to the step that the engineer named for it.
+10. A satellite keeps its place, even through a pause: it runs one procedure at a time, that procedure
+    doesn't change under it, and a step that was acknowledged is never lost or counted twice. A run
+    that's finished or canceled never starts again.
+11. A run's log has an entry for each step that's begun, confirmed or verified, and for a cancel. It
     has no others, and is never rewritten.
-11. A new timetable that still shows the pass in progress, usable and over the same station, never
-    interrupts a step or a stretch.
-12. Once a step's contact has ended or been reported lost, no timetable lets it be confirmed, repeated
-    or passed without verifying it.
-13. A forecast that says it's exact gives the true earliest and latest finish, if each step takes its
-    stated time and begins as soon as it may. One that isn't exact gives true bounds.
-14. With a roster, no stretch starts from a safe point unless one shift covers its longest branch and
+12. With a roster, no stretch starts from a safe point unless one shift covers its longest branch and
     has a seat free, even when operators act at once.
-15. The roster never holds up a spacecraft that isn't safe.
-16. A team that does just what the plan supposes is never refused, and finishes when it says.
-17. A pause never holds up a spacecraft that isn't safe, and never lets a safe one start a stretch. It
-    lasts until an engineer resumes the rollout, even after a restart.
-18. A pause loses no satellite's place, and holds no run of another rollout.
-19. No step is repeated before its last attempt's stated time is up, in fact, in a forecast or in the plan.
-20. If a step is confirmed before `confirm_before`, and later steps begin promptly and take their stated
-    times, every branch reaches a safe point before `contact_ends`.
+13. A pause never lets a safe spacecraft of its rollout start a stretch, and holds no run of another
+    rollout. It lasts until an engineer resumes the rollout, even after a restart.
+14. A forecast that says it's exact gives the true earliest and latest finish, if each step takes its
+    stated time and begins as soon as it may. One that isn't exact gives true bounds.
+15. A team that does just what the plan supposes is never refused, and finishes when it says.
+16. Only the team sees anything, and only those with the role command a satellite or write procedures.
 
 ## Other rules
 - One server is one team's, and every member sees everything. Only admins add members. They may remove
@@ -81,9 +73,10 @@
 - A forecast takes verifying to need no time.
 - If the step that's open won't end before its contact does, the forecast already has the times that it
   will have after the cut-off, though it isn't `exact` until then.
-- In any other stretch that has fallen behind, `earliest` supposes that it's never cut off, so it may be
-  after the last pass. `latest` supposes that what's left is done again, so it may be null for a run
-  that's sure to finish. If the stretch's first step is still open, doing it again needs a shift.
+- `earliest` allows for a cut-off only in the step that's open, so in any other stretch that has fallen
+  behind it may be after the last pass. There `latest` supposes that what's left is done again, so it
+  may be null for a run that's sure to finish. If the stretch's first step is still open, doing it
+  again needs a shift.
 - A shift includes its start but not its end, as a pass does. Shifts that touch aren't joined, and
   reaching a safe point at the very moment that the shift ends is too late.
 - Seats are only counted. They aren't tied to members, so any operator may act for any run.
