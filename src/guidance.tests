@@ -9,7 +9,6 @@ with scenarios
 test "the advice to confirm warns of when the rest of the stretch stops fitting" {
   steps: List<Step> = [step("open", 30), Step { ..step("close", 30), wait_before_seconds: 90 }]
   with_procedure(steps, ["a"], team => {
-    team.delete_roster()
     team.at(400).act("a", "begin", "open")
     for now in [400, 500] {
       expect team.at(now).due("a", "confirm_before") == ("confirm", 600, 480)
@@ -29,7 +28,6 @@ test "the time to confirm allows for the longest branch, but not for a wait at a
   ]
 
   with_procedure(steps, ["a"], team => {
-    team.delete_roster()
     team.at(10).act("a", "begin", "check")
     expect team.due("a", "confirm_before") == ("confirm", 600, 400)
     team.at(15).set_passes("a", [("Svalbard", 15, 500)])

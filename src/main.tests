@@ -29,7 +29,7 @@ fn set_up_team(name: Str) -> Customer {
   expect engineer.post("/procedures", every_kind_of_branch).status() == 201
   expect put_shifts(engineer, [(-7200, 7200)], seats: 10).status() == 200
   satellites: List<Text> = ["{name}-1", "{name}-2", "{name}-3"]
-  for satellite in satellites { add_satellite(engineer, satellite, [(-7200, 7200)]) }
+  for satellite in satellites { add_satellite(engineer, satellite, [("Troll", -7200, 7200)]) }
   started = roll_out(engineer, satellites)
   desks = [0, 1, 2].map(i => Desk { client: operator, run: started.text_at("runs.{i}.id") })
   for desk in desks[..2] { expect desk.send("begin", "heat").status() == 200 }

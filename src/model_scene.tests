@@ -11,7 +11,9 @@ import ./model {
   draw_move, draw_passes, draw_steps, Model, ModelPass, Move, written, written_passes,
 }
 import ./roster { Shift }
-import ./scenes { add_satellite, jump_to, member, moment, procedure_json, with_server }
+import ./scenes {
+  add_procedure, add_satellite, jump_to, member, moment, put_passes, start_rollout, with_server,
+}
 import ./steps { Step }
 
 with scenarios
@@ -28,27 +30,22 @@ fn in_whole_minutes(sent: Str) -> Text {
     .join("\"")
 }
 
-fn passes_json(passes: [ModelPass]) -> Text {
-  json.object().put("passes", written_passes(passes, stamp)).finish()
-}
-
 // The run is the second of its rollout. The first is on a satellite with another timetable.
 data Served { engineer: TestClient, rollout: Text, run: Text }
 
 fn serve(model: Model) -> Served {
   engineer = member("ann", "engineer")
-  for name in ["aurora", "boreal"] { add_satellite(engineer, name, [(0, 100_000)]) }
-  expect engineer.put("/satellites/boreal/passes", passes_json(model.passes)).status() == 200
+  for name in ["aurora", "boreal"] { add_satellite(engineer, name, [("Troll", 0, 100_000)]) }
+  expect put_passes(engineer, "boreal", written_passes(model.passes, stamp)).status() == 200
   steps = written(model.steps).map(step => Step {
     ..step,
     duration_seconds: step.duration_seconds * 60,
     wait_before_seconds: step.wait_before_seconds * 60,
   })
 
-  id = engineer.post("/procedures", procedure_json(steps)).text_at("id")
+  procedure = add_procedure(engineer, steps)
   jump_to(stamp(0))
-  started =
-    engineer.post("/rollouts", "\{\"procedure\":\"{id}\",\"satellites\":[\"aurora\",\"boreal\"]}")
+  started = start_rollout(engineer, procedure, ["aurora", "boreal"])
   Served { engineer, rollout: started.text_at("id"), run: started.text_at("runs.1.id") }
 }
 
@@ -70,8 +67,7 @@ fn Served.send(self, move: Move, model: Model) -> Reply? {
     :regain_contact => return @engineer.post("/satellites/boreal/contact/regained", "")
     :pause => return @engineer.post("/rollouts/{@rollout}/pause", "")
     :resume => return @engineer.post("/rollouts/{@rollout}/resume", "")
-    :replace_passes(passes) =>
-      return @engineer.put("/satellites/boreal/passes", passes_json(passes))
+    :replace_passes(passes) => return put_passes(@engineer, "boreal", written_passes(passes, stamp))
     :replace_shifts(none) => return @engineer.delete("/roster")
     :replace_shifts(some(drawn)) => {
       shifts =

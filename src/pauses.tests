@@ -1,24 +1,21 @@
 // Scenes in which a rollout is paused.
 import tasks
 import server/scenarios { power_loss, Reply, start, TestClient }
-import ./samples { step }
+import ./samples { step, valve }
 import ./scenes { member }
 import ./steps { Step }
-import ./team { forecast_in, planned, Team, with_passes, with_procedure, with_team }
+import ./team { forecast_in, planned, Team, with_passes, with_one_seat, with_procedure }
 
 with scenarios
 
-// A patch is loaded, and after a safe wait of 100 s it's switched to. There's no roster.
+// A patch is loaded, and after a safe wait of 100 s it's switched to.
 fn with_patch(rollouts: [Str], scene: fn(Team)) {
   steps: List<Step> = [
     step("load", 30),
     Step { ..step("switch", 30), safe_before: true, wait_before_seconds: 100 },
   ]
 
-  with_procedure(steps, rollouts, team => {
-    team.delete_roster()
-    scene(team)
-  })
+  with_procedure(steps, rollouts, team => { scene(team) })
 }
 
 // Pauses or resumes the first rollout.
@@ -154,7 +151,7 @@ test "a stretch that's under way goes on to its safe point during a pause, and f
     Step { ..step("report", 10), safe_before: true },
   ]
 
-  with_procedure(steps, ["a", "b"], team => {
+  with_one_seat(steps, ["a", "b"], team => {
     team.at(10).act("a", "begin", "open")
     team.at(20).pause()
     team.at(40).act("a", "confirm", "open")
@@ -167,7 +164,7 @@ test "a stretch that's under way goes on to its safe point during a pause, and f
 }
 
 test "a paused rollout has a finish if all that's left is a stretch that's under way" {
-  with_team(["a"], team => {
+  with_one_seat(valve(), ["a"], team => {
     team.at(10).act("a", "begin", "open")
     team.pause()
     expect team.forecast("a") == (70, 70, true) and planned(team) == ([], [70])
@@ -176,7 +173,7 @@ test "a paused rollout has a finish if all that's left is a stretch that's under
 
 test "a stretch whose contact ends during a pause is taken up again in the next pass" {
   steps: List<Step> = [step("open", 30), Step { ..step("close", 30), wait_before_seconds: 20 }]
-  with_procedure(steps, ["a"], team => {
+  with_one_seat(steps, ["a"], team => {
     team.set_passes("a", [("Svalbard", 0, 100), ("Svalbard", 200, 600)])
     team.at(10).act("a", "begin", "open")
     team.pause()
@@ -192,8 +189,7 @@ test "a stretch whose contact ends during a pause is taken up again in the next 
 // The valve is opened in the first pass, and the rollout is paused before it's closed. The second
 // pass is too short to close it. `rest` is the steps after that.
 fn with_valve_left_open(rest: List<Step>, scene: fn(Team)) {
-  with_procedure([step("open", 30), step("close", 30)] + rest, ["a"], team => {
-    team.delete_roster()
+  with_procedure(valve() + rest, ["a"], team => {
     team.set_passes("a", [("Svalbard", 0, 100), ("Svalbard", 200, 220), ("Svalbard", 300, 600)])
     team.at(10).act("a", "begin", "open")
     team.at(40).act("a", "confirm", "open")

@@ -1,13 +1,13 @@
 import server/scenarios
 import ./readings { Gauge, YesNo }
-import ./samples { step }
+import ./samples { step, valve }
 import ./steps { Step }
-import ./team { forecast_in, planned, Team, with_procedure, with_team }
+import ./team { forecast_in, planned, Team, with_one_seat, with_procedure }
 
 with scenarios
 
 test "a stretch that has fallen behind keeps its seat until it's cut off, and resumes at once" {
-  with_team(["a b c"], team => {
+  with_one_seat(valve(), ["a b c"], team => {
     team.set_passes("a", [("Svalbard", 0, 100), ("Svalbard", 200, 600)])
     team.at(10).act("a", "begin", "open")
     expect planned(team.at(90))
@@ -16,7 +16,7 @@ test "a stretch that has fallen behind keeps its seat until it's cut off, and re
 }
 
 fn with_three_timetables(scene: fn(Team)) {
-  with_team(["a b c"], team => {
+  with_one_seat(valve(), ["a b c"], team => {
     team.set_passes("a", [("Svalbard", 100, 600)])
     team.set_passes("b", [("Troll", 100, 300)])
     team.set_passes("c", [("Troll", 110, 200), ("Svalbard", 2000, 2600)])
@@ -47,7 +47,7 @@ test "a limit only shortens the list" {
 }
 
 test "a plan shows 100 stretches unless it's asked for more" {
-  with_procedure(
+  with_one_seat(
     List.filled_by(101, i => Step { ..step("s{i}", 1), safe_before: true }),
     ["a"],
     team => {
@@ -76,7 +76,7 @@ test "two satellites take turns to vent their tanks" {
     Step { ..step("close", 30), wait_before_seconds: 90 },
   ]
 
-  with_procedure(steps, ["a b"], team => {
+  with_one_seat(steps, ["a b"], team => {
     for name in ["a", "b"] {
       team.set_passes(name, [
         ("Svalbard", 10, 480),
@@ -106,7 +106,7 @@ test "ties go to the first name by bytes and the first step, and the oldest roll
     Step { ..step("log", 20), safe_before: true },
   ]
 
-  with_procedure(steps, ["a", "B"], team => {
+  with_one_seat(steps, ["a", "B"], team => {
     team.set_passes("B", [("Awarua", 0, 500), ("esrange", 0, 600), ("Troll", 0, 600)])
     (stretches, finishes) = planned(team)
     expect stretches[..2] == ["B ask Troll 0-10", "B fix Troll 10-15"] and finishes == [70, 35]

@@ -34,15 +34,15 @@ test "of the rollouts that want a satellite at once, only one gets it" {
 test "a rollout finishes when its last satellite does" {
   with_server(() => {
     ann = member("ann", "engineer")
-    add_satellite(ann, "aurora", [(0, 1000)])
-    add_satellite(ann, "boreal", [(0, 100)])
+    add_satellite(ann, "aurora", [("Troll", 0, 1000)])
+    add_satellite(ann, "boreal", [("Troll", 0, 100)])
     started = roll_out(ann, ["aurora", "boreal"])
     path = "/rollouts/{started.text_at("id")}"
     aurora = json.encode(Forecast { earliest: moment(750), latest: moment(840), exact: true })
     expect ann.get(path).json_at("runs.0.forecast") == aurora
     expect ann.get(path).json_at("forecast") == `{"earliest":null,"latest":null,"exact":true}`
 
-    set_passes(ann, "boreal", [(0, 100), (5000, 5600)])
+    set_passes(ann, "boreal", [("Troll", 0, 100), ("Troll", 5000, 5600)])
     boreal = json.encode(Forecast { earliest: moment(5120), latest: moment(5210), exact: true })
     expect ann.get(path).json_at("forecast") == boreal
     expect ann.get("/runs/{started.text_at("runs.1.id")}").json_at("forecast") == boreal

@@ -156,7 +156,7 @@ test "a lost pass stays lost when a new timetable lists what's left of it" {
     desk = open_desk(ann, [(0, 600), (2000, 2600)])
     expect desk.client.post("/satellites/aurora/contact/lost", "").status() == 200
     jump_to(moment(200))
-    set_passes(ann, "aurora", [(200, 600), (2000, 2600)])
+    set_passes(ann, "aurora", [("Troll", 200, 600), ("Troll", 2000, 2600)])
     expect desk.show().text_at("advice.action") == "hold"
     power_loss()
     start([])

@@ -25,6 +25,10 @@ pub fn step(name: Str, seconds: Int) -> Step {
   Step { name, instruction: "Do {name}.", duration_seconds: seconds }
 }
 
+// The shortest stretch that can be left unsafe: a valve is opened and then closed, with no safe
+// point between.
+pub fn valve() -> List<Step> { [step("open", 30), step("close", 30)] }
+
 // Heats for ten minutes, which is safe, and then vents, which isn't. The stretch from "open" takes
 // 110 s if the valve closes, and 200 s if it has to be forced.
 pub fn venting() -> List<Step> {

@@ -43,16 +43,22 @@ pub fn second_at(reply: Reply, path: Str) -> Int? {
 
 pub fn jump_to(when: Moment) { move_clock(when - Moment.from_ms(scenarios.checkpoint().at)) }
 
-pub fn set_passes(engineer: TestClient, satellite: Str, spans: [(Int, Int)]) {
-  passes =
-    spans.map(((start, end)) => Pass { station: "Troll", start: moment(start), end: moment(end) })
-  body = json.object().put("passes", passes).finish()
-  expect engineer.put("/satellites/{satellite}/passes", body).status() == 200
+pub fn put_passes(client: TestClient, satellite: Str, passes: List<Pass>) -> Reply {
+  client.put("/satellites/{satellite}/passes", json.object().put("passes", passes).finish())
 }
 
-pub fn add_satellite(engineer: TestClient, name: Str, spans: [(Int, Int)]) {
+// Uploads a timetable, and checks that it's read back. Each pass is its station, start and end.
+pub fn set_passes(engineer: TestClient, satellite: Str, listed: [(Str, Int, Int)]) {
+  passes =
+    listed.map(((station, from, to)) => Pass { station, start: moment(from), end: moment(to) })
+  expect put_passes(engineer, satellite, passes).status() == 200
+  expect engineer.get("/satellites/{satellite}/passes").json_at("passes")
+    == json.encode(passes.sorted_by(pass => pass.start))
+}
+
+pub fn add_satellite(engineer: TestClient, name: Str, listed: [(Str, Int, Int)]) {
   expect engineer.post("/satellites", json.object().put("name", name).finish()).status() == 201
-  set_passes(engineer, name, spans)
+  set_passes(engineer, name, listed)
 }
 
 // The shifts needn't be valid.
@@ -68,21 +74,28 @@ pub fn put_shifts(client: TestClient, spans: [(Int, Int)], seats: Int = 1) -> Re
   client.put("/roster", "\{\"shifts\":{shifts_json(spans, seats)}}")
 }
 
+// Returns the procedure's id.
+pub fn add_procedure(engineer: TestClient, steps: List<Step>) -> Text {
+  engineer.post("/procedures", procedure_json(steps)).text_at("id")
+}
+
+pub fn start_rollout(engineer: TestClient, procedure: Str, satellites: List<Text>) -> Reply {
+  body = json.object().put("procedure", procedure).put("satellites", satellites).finish()
+  engineer.post("/rollouts", body)
+}
+
 // Rolls the sample procedure out.
 pub fn roll_out(engineer: TestClient, satellites: List<Text>) -> Reply {
-  id = engineer.post("/procedures", procedure_json(venting())).text_at("id")
-  engineer.post(
-    "/rollouts",
-    json.object().put("procedure", id).put("satellites", satellites).finish(),
-  )
+  start_rollout(engineer, add_procedure(engineer, venting()), satellites)
 }
 
 // An operator's desk for one run.
 pub data Desk { client: TestClient, run: Text }
 
-// Starts the sample procedure on a satellite named aurora, and moves the clock to 0.
+// Starts the sample procedure on a satellite named aurora, with passes over Troll, and moves the
+// clock to 0.
 pub fn open_desk(engineer: TestClient, spans: [(Int, Int)]) -> Desk {
-  add_satellite(engineer, "aurora", spans)
+  add_satellite(engineer, "aurora", spans.map(((from, to)) => ("Troll", from, to)))
   run = roll_out(engineer, ["aurora"]).text_at("runs.0.id")
   client = member("bo", "operator")
   jump_to(moment(0))

@@ -1,14 +1,14 @@
 // Scenes in which runs wait for a shift or a seat.
 import tasks
 import server/scenarios { power_loss, start }
-import ./samples { step }
+import ./samples { step, valve }
 import ./steps { Step }
-import ./team { forecast_in, with_procedure, with_team }
+import ./team { forecast_in, with_one_seat, with_procedure }
 
 with scenarios
 
 test "all rollouts share a seat, which is held until its run is safe" {
-  with_team(["a", "b"], team => {
+  with_one_seat(valve(), ["a", "b"], team => {
     team.at(10).act("a", "begin", "open")
     for _ in 0..2 {
       expect team.at(20).hold("b") == ("no_seat", 70)
@@ -29,7 +29,7 @@ test "all rollouts share a seat, which is held until its run is safe" {
 }
 
 test "a stretch has to fit one shift" {
-  with_team(["a"], team => {
+  with_one_seat(valve(), ["a"], team => {
     team.set_passes("a", [("Svalbard", 0, 600), ("Svalbard", 5000, 5600)])
     team.set_shifts([(0, 100), (100, 160), (5200, 6000)])
     expect team.at(39).action("a") == "begin"
@@ -42,7 +42,7 @@ test "a stretch has to fit one shift" {
 }
 
 test "a stretch that's under way goes on with nobody on shift" {
-  with_team(["a b"], team => {
+  with_one_seat(valve(), ["a b"], team => {
     team.at(10).act("a", "begin", "open")
     team.at(20).set_shifts([])
     team.at(40).act("a", "confirm", "open")
@@ -54,7 +54,7 @@ test "a stretch that's under way goes on with nobody on shift" {
 }
 
 test "a seat is freed when contact ends, and an unsafe run takes one even if it's one too many" {
-  with_team(["a b c"], team => {
+  with_one_seat(valve(), ["a b c"], team => {
     team.set_passes("a", [("Svalbard", 0, 100), ("Svalbard", 200, 600)])
     team.at(10).act("a", "begin", "open")
     expect team.at(90).hold("b") == ("no_seat", 100)
@@ -71,7 +71,6 @@ test "a seat is freed when contact ends, and an unsafe run takes one even if it'
 test "a seat is held through a required wait, even if it was taken before there was a roster" {
   steps: List<Step> = [step("open", 30), Step { ..step("close", 30), wait_before_seconds: 100 }]
   with_procedure(steps, ["a b"], team => {
-    team.delete_roster()
     team.at(10).act("a", "begin", "open")
     team.at(20).act("a", "confirm", "open")
     team.set_shifts([(0, 9000)])
@@ -85,7 +84,7 @@ test "a seat is held through a required wait, even if it was taken before there 
 }
 
 test "losing contact frees a seat, and a first step that wasn't done needs one again" {
-  with_team(["a b"], team => {
+  with_one_seat(valve(), ["a b"], team => {
     team.at(10).act("a", "begin", "open")
     for news in ["lost", "regained"] {
       expect team.engineer.post("/satellites/a/contact/{news}", "").status() == 200
@@ -98,7 +97,7 @@ test "losing contact frees a seat, and a first step that wasn't done needs one a
 }
 
 test "operators who begin at once take only the seats that there are" {
-  with_team(["a b", "c d"], team => {
+  with_one_seat(valve(), ["a b", "c d"], team => {
     team.set_shifts([(0, 9000)], seats: 2)
     desks = ["a", "b", "c", "d"].map(name => team.desk(name))
     statuses = simulate(only: [], () => tasks.map(desks, it => it.send("begin", "open").status()))
@@ -107,7 +106,7 @@ test "operators who begin at once take only the seats that there are" {
 }
 
 test "forecasts are only bounds while the runs outnumber the seats of a shift that hasn't ended" {
-  with_team(["a b", "c"], team => {
+  with_one_seat(valve(), ["a b", "c"], team => {
     team.set_shifts([(0, 100)])
     for name in ["open", "close"] {
       for action in ["begin", "confirm"] { team.at(10).act("a", action, name) }

@@ -1,47 +1,43 @@
-// Helpers for scenes in which several satellites share the team's seats.
+// Helpers for scenes that follow runs second by second. They build on those in scenes.tests, and
+// know each run by its satellite's name.
 import json
 import server/scenarios { Reply, TestClient }
-import ./samples { step }
+import ./samples { valve }
 import ./scenes {
-  Desk, jump_to, member, moment, procedure_json, put_shifts, second_at, with_server,
+  add_procedure, add_satellite, Desk, jump_to, member, moment, put_shifts, second_at, start_rollout,
+  with_server,
 }
 import ./steps { Step }
-import ./timetable { Pass }
 
 pub data Team { engineer: TestClient, rollouts: List<Text> }
 
 // Each of `rollouts` names its satellites, with spaces between them. A scene starts at 0, with a
-// pass over Svalbard until 600 for each satellite, and one seat until 9000.
+// pass over Svalbard until 600 for each satellite, and no roster.
 pub fn with_procedure(steps: List<Step>, rollouts: [Str], scene: fn(Team)) {
   with_server(() => {
     ann = member("ann", "engineer")
-    var team = Team { engineer: ann, rollouts: [] }
-    procedure = ann.post("/procedures", procedure_json(steps)).text_at("id")
-    for listed in rollouts {
+    procedure = add_procedure(ann, steps)
+    ids = rollouts.map(listed => {
       names = listed.words().map(name => Text(name))
-      for name in names {
-        expect ann.post("/satellites", json.object().put("name", name).finish()).status() == 201
-        team.set_passes(name, [("Svalbard", 0, 600)])
-      }
+      for name in names { add_satellite(ann, name, [("Svalbard", 0, 600)]) }
+      start_rollout(ann, procedure, names).text_at("id")
+    })
 
-      body = json.object().put("procedure", procedure).put("satellites", names).finish()
-      team.rollouts.push(ann.post("/rollouts", body).text_at("id"))
-    }
-
-    team.set_shifts([(0, 9000)])
-    scene(team.at(0))
+    scene(Team { engineer: ann, rollouts: ids }.at(0))
   })
 }
 
-// A valve is opened and then closed, in 30 s each, with no safe point between.
-pub fn with_team(rollouts: [Str], scene: fn(Team)) {
-  with_procedure([step("open", 30), step("close", 30)], rollouts, scene)
+// The same, with one seat until 9000.
+pub fn with_one_seat(steps: List<Step>, rollouts: [Str], scene: fn(Team)) {
+  with_procedure(steps, rollouts, team => {
+    team.set_shifts([(0, 9000)])
+    scene(team)
+  })
 }
 
-// The same on one satellite, "a", with these passes and no roster.
+// The valve's procedure on one satellite, "a", with these passes and no roster.
 pub fn with_passes(listed: [(Str, Int, Int)], scene: fn(Team)) {
-  with_team(["a"], team => {
-    team.delete_roster()
+  with_procedure(valve(), ["a"], team => {
     team.set_passes("a", listed)
     scene(team)
   })
@@ -62,10 +58,7 @@ pub fn Team.after_wait(self, satellite: Str, second: Int) -> Team {
 }
 
 pub fn Team.set_passes(self, satellite: Str, listed: [(Str, Int, Int)]) {
-  passes =
-    listed.map(((station, from, to)) => Pass { station, start: moment(from), end: moment(to) })
-  body = json.object().put("passes", passes).finish()
-  expect @engineer.put("/satellites/{satellite}/passes", body).status() == 200
+  scenes.set_passes(@engineer, satellite, listed)
 }
 
 pub fn Team.set_shifts(self, spans: [(Int, Int)], seats: Int = 1) {
