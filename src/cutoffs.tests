@@ -61,7 +61,7 @@ test "a step isn't verified as not done until its stated time is up, even after 
     }
 
     expect desk.show().json_at("safe") == "false"
-    expect desk.client.get("/runs/{desk.run}/log").int_at("items.size") == 1
+    expect desk.log().int_at("items.size") == 1
 
     jump_to(json.decode<Moment>(desk.show().json_at("advice.not_done_from")))
     repeat = verify_not_done(team)

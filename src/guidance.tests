@@ -1,8 +1,9 @@
+// Scenes about the warnings that an operator is shown.
 import server/scenarios
 import ./readings { YesNo }
 import ./samples { step }
 import ./steps { Step }
-import ./team { with_procedure }
+import ./team { with_passes, with_procedure }
 
 with scenarios
 
@@ -32,5 +33,31 @@ test "the time to confirm allows for the longest branch, but not for a wait at a
     expect team.due("a", "confirm_before") == ("confirm", 600, 400)
     team.at(15).set_passes("a", [("Svalbard", 15, 500)])
     expect team.due("a", "confirm_before") == ("confirm", 500, 300)
+  })
+}
+
+test "a forecast says that it isn't exact for as long as its stretch is behind" {
+  with_passes([("Svalbard", 0, 600)], team => {
+    team.at(500).act("a", "begin", "open")
+    expect team.at(510).forecast("a") == (560, 560, true)
+    team.at(575).act("a", "confirm", "open")
+    expect team.at(580).forecast("a") == (610, none, false)
+    expect team.at(600).forecast("a") == (none, none, true)
+  })
+}
+
+test "a run that's canceled as made safe is shown as safe" {
+  with_passes([("Svalbard", 0, 600)], team => {
+    team.at(100).act("a", "begin", "open")
+    team.at(130).act("a", "confirm", "open")
+    (ann, path) = (team.engineer, "/runs/{team.desk("a").run}")
+    expect ann.post("{path}/cancel", `{"reason":"Leak."}`).text_at("error") == "not_safe"
+    expect ann.get(path).json_at("safe") == "false"
+
+    expect ann.post("{path}/cancel", `{"reason":"Closed.","made_safe":true}`).status() == 200
+    expect ann.get("{path}/log").text_at("items.2.event") == "canceled_as_made_safe"
+    for (reply, run) in [(ann.get(path), ""), (team.show_rollout(), "runs.0.")] {
+      expect reply.json_at("{run}safe") == "true" and reply.json_at("forecast") == "null"
+    }
   })
 }

@@ -92,7 +92,7 @@ test "a step is confirmed and a wait counts during a pause, which isn't logged" 
     expect team.hold("a") == ("paused", none)
     team.at(100).resume()
     expect team.hold("a") == ("required_wait", 140) and team.forecast("a") == (170, 170, true)
-    expect team.engineer.get("/runs/{team.desk("a").run}/log").int_at("items.size") == 2
+    expect team.desk("a").log().int_at("items.size") == 2
   })
 }
 

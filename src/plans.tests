@@ -111,8 +111,7 @@ test "ties go to the first name by bytes and the first step, and the oldest roll
     (stretches, finishes) = planned(team)
     expect stretches[..2] == ["B ask Troll 0-10", "B fix Troll 10-15"] and finishes == [70, 35]
 
-    expect team.engineer.post("/runs/{team.desk("B").run}/cancel", `{"reason":"No need."}`).status()
-      == 200
+    team.cancel("B")
     expect planned(team).1 == [35]
     expect team.engineer.get("/plan").text_at("rollouts.0.id") == team.rollouts[0]
   })

@@ -37,7 +37,7 @@ test "an operator is guided through a procedure over three passes" {
     expect desk.send("begin", "report").text_at("error") == "run_over"
 
     // The log has what was done, and nothing that was refused.
-    log = desk.client.get("/runs/{desk.run}/log")
+    log = desk.log()
     expect log.int_at("items.size") == 8 and log.text_at("items.5.by") == "bo"
     expect log.text_at("items.5.event") == "confirmed" and log.json_at("items.5.reading") == "true"
   })
@@ -184,7 +184,7 @@ test "whatever fails, an acknowledged step is kept and a retry doesn't pass it t
 
     for (action, it) in keyed { expect it.send(action, "heat").status() == 200 }
     expect desk.show().text_at("step.name") == "open"
-    expect desk.client.get("/runs/{desk.run}/log").int_at("items.size") == 2
+    expect desk.log().int_at("items.size") == 2
   })
 }
 

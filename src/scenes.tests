@@ -104,6 +104,8 @@ pub fn open_desk(engineer: TestClient, spans: [(Int, Int)]) -> Desk {
 
 pub fn Desk.show(self) -> Reply { @client.get("/runs/{@run}") }
 
+pub fn Desk.log(self) -> Reply { @client.get("/runs/{@run}/log") }
+
 // `more` is any other fields of the body, each after a comma.
 pub fn Desk.send(self, action: Str, step: Str, more: Str = "") -> Reply {
   @client.post("/runs/{@run}/{action}", "\{\"step\":\"{step}\"{more}}")

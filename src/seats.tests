@@ -24,7 +24,7 @@ test "all rollouts share a seat, which is held until its run is safe" {
     expect team.at(80).hold("b") == ("no_seat", 80)
     team.at(85).act("a", "confirm", "close")
     expect team.action("b") == "begin"
-    expect forecast_in(team.desk("b").show()) == (145, 145, true)
+    expect team.forecast("b") == (145, 145, true)
   })
 }
 
@@ -34,7 +34,7 @@ test "a stretch has to fit one shift" {
     team.set_shifts([(0, 100), (100, 160), (5200, 6000)])
     expect team.at(39).action("a") == "begin"
     expect team.at(40).hold("a") == ("no_shift", 5200)
-    expect forecast_in(team.desk("a").show()) == (5260, 5260, true)
+    expect team.forecast("a") == (5260, 5260, true)
     expect team.desk("a").send("begin", "open").text_at("error") == "no_shift"
     expect team.at(550).hold("a") == ("too_little_time", 5200)
     expect team.at(700).hold("a") == ("no_contact", 5200)
@@ -77,8 +77,7 @@ test "a seat is held through a required wait, even if it was taken before there 
     expect team.at(50).hold("b") == ("no_seat", 150)
     expect team.at(130).hold("b") == ("no_seat", 160)
 
-    body = `{"reason":"Closed by hand.","made_safe":true}`
-    expect team.engineer.post("/runs/{team.desk("a").run}/cancel", body).status() == 200
+    team.cancel("a", made_safe: true)
     expect team.action("b") == "begin"
   })
 }
@@ -86,10 +85,7 @@ test "a seat is held through a required wait, even if it was taken before there 
 test "losing contact frees a seat, and a first step that wasn't done needs one again" {
   with_one_seat(valve(), ["a b"], team => {
     team.at(10).act("a", "begin", "open")
-    for news in ["lost", "regained"] {
-      expect team.engineer.post("/satellites/a/contact/{news}", "").status() == 200
-    }
-
+    for news in ["lost", "regained"] { team.report("a", news) }
     team.at(20).act("b", "begin", "open")
     team.at(45).act("a", "verify", "open", `,"done":false`)
     expect team.hold("a") == ("no_seat", 80)
@@ -114,7 +110,7 @@ test "forecasts are only bounds while the runs outnumber the seats of a shift th
 
     expect forecast_in(team.show_rollout(), "runs.0.forecast") == (10, 10, true)
     expect forecast_in(team.show_rollout()) == (70, none, false)
-    expect forecast_in(team.desk("c").show()) == (70, none, false)
+    expect team.forecast("c") == (70, none, false)
     expect forecast_in(team.at(99).show_rollout()) == (none, none, false)
     expect forecast_in(team.at(100).show_rollout()) == (none, none, true)
     team.set_shifts([(0, 9000)], seats: 2)

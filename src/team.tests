@@ -81,10 +81,13 @@ pub fn Team.report(self, satellite: Str, news: Str, body: Str = "") {
   expect @engineer.post("/satellites/{satellite}/contact/{news}", body).status() == 200
 }
 
-pub fn Team.cancel(self, satellite: Str) {
-  expect @engineer.post("/runs/{@desk(satellite).run}/cancel", `{"reason":"No need."}`).status()
-    == 200
+pub fn Team.cancel(self, satellite: Str, made_safe: Bool = false) {
+  body = json.object().put("reason", "No need.").put("made_safe", made_safe).finish()
+  expect @engineer.post("/runs/{@desk(satellite).run}/cancel", body).status() == 200
 }
+
+// The whole of the satellite's advice, in JSON.
+pub fn Team.advice(self, satellite: Str) -> Text { @desk(satellite).show().json_at("advice") }
 
 pub fn Team.action(self, satellite: Str) -> Text {
   @desk(satellite).show().text_at("advice.action")
@@ -113,8 +116,18 @@ pub fn forecast_in(reply: Reply, path: Str = "forecast") -> (Int?, Int?, Bool) {
   (second_at(reply, "{path}.earliest"), second_at(reply, "{path}.latest"), exact)
 }
 
+// The forecast for the satellite's run. This also checks that its rollout lists the same one, and
+// has that as its own if there's no other run.
 pub fn Team.forecast(self, satellite: Str) -> (Int?, Int?, Bool) {
-  forecast_in(@desk(satellite).show())
+  run = @desk(satellite).show()
+  rollout = @engineer.get("/rollouts/{run.text_at("rollout")}")
+  ids = List.filled_by(rollout.int_at("runs.size"), i => rollout.text_at("runs.{i}.id"))
+  position = ids.find(run.text_at("id")) else panic("a rollout lists its runs")
+
+  shown = forecast_in(run)
+  expect forecast_in(rollout, "runs.{position}.forecast") == shown
+  if ids.size == 1 { expect forecast_in(rollout) == shown }
+  shown
 }
 
 // Each stretch in words, and then each rollout's finish.
