@@ -36,7 +36,9 @@ test "a step that outlasts the last pass has no finish, before or after it's cut
   })
 }
 
-fn verify_not_done(team: Team) -> Reply { team.desk("a").send("verify", "open", `,"done":false`) }
+fn verify_not_done(team: Team, attempt: Int = 1) -> Reply {
+  team.desk("a").send("verify", "open", ",\"attempt\":{attempt},\"done\":false")
+}
 
 // `open` begins at 100, and the link is down from 105 to 110.
 fn with_dropout(scene: fn(Team)) {
@@ -86,5 +88,37 @@ test "a wrong step or a reading is refused as that, though it's also too soon" {
     expect desk.send("verify", "close", `,"done":false`).text_at("error") == "wrong_step"
     expect desk.send("verify", "open", `,"done":false,"reading":1`).text_at("error")
       == "bad_reading"
+  })
+}
+
+test "the forecast and the plan skip a contact that ends before a cut-off step's time is up" {
+  with_passes([("Svalbard", 0, 100), ("Troll", 105, 110), ("Svalbard", 300, 600)], team => {
+    team.at(10).act("a", "begin", "open")
+    team.at(90).act("a", "confirm", "open")
+    team.act("a", "begin", "close")
+    expect team.at(102).hold("a") == ("unconfirmed", 105)
+    for now in [102, 105] {
+      expect team.at(now).forecast("a") == (300, 330, true)
+      expect planned(team) == (["a close Svalbard 300-330"], [330])
+    }
+
+    expect team.due("a", "not_done_from") == ("verify", 110, 120)
+  })
+}
+
+test "a second attempt's stated time counts from when that attempt began" {
+  with_passes([("Svalbard", 0, 600)], team => {
+    team.at(100).act("a", "begin", "open")
+    for news in ["lost", "regained"] { team.at(105).report("a", news) }
+    expect verify_not_done(team.at(140)).status() == 200
+    team.at(150).act("a", "begin", "open", `,"attempt":2`)
+    for news in ["lost", "regained"] { team.at(155).report("a", news) }
+    expect team.due("a", "not_done_from") == ("verify", 600, 180)
+
+    refused = verify_not_done(team.at(170), attempt: 2)
+    expect refused.status() == 409 and refused.text_at("error") == "too_soon"
+    repeat = verify_not_done(team.at(185), attempt: 2)
+    expect repeat.text_at("advice.action") == "begin" and repeat.int_at("attempt") == 3
+    expect team.desk("a").log().int_at("items.size") == 4
   })
 }

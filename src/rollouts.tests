@@ -1,5 +1,5 @@
 import tasks
-import server/scenarios
+import server/scenarios { TestClient }
 import ./forecast { Forecast }
 import ./scenes { add_satellite, member, moment, set_passes, roll_out, with_server }
 
@@ -50,4 +50,30 @@ test "a rollout finishes when its last satellite does" {
     _ = ann.post("/runs/{started.text_at("runs.1.id")}/cancel", `{"reason":"Not needed."}`)
     expect ann.get(path).json_at("forecast") == aurora and ann.get(path).int_at("canceled") == 1
   })
+}
+
+test "satellites are listed by name and rollouts from the newest, a page at a time" {
+  with_server(() => {
+    ann = member("ann", "engineer")
+    var ids = Map<Text, Text>()
+    for name in ["a", "c", "b"] {
+      add_satellite(ann, name, [])
+      ids[name] = roll_out(ann, [name]).text_at("id")
+    }
+
+    expect_two_pages(ann, "/satellites", "name", ["a", "b", "c"])
+    expect_two_pages(ann, "/rollouts", "id", [ids["b"], ids["c"], ids["a"]])
+  })
+}
+
+// `values` has that field of each of the list's three items.
+fn expect_two_pages(client: TestClient, path: Str, field: Str, values: [Str]) {
+  first = client.get("{path}?limit=2")
+  rest = client.get("{path}?limit=2&from={first.text_at("next")}")
+  expect first.int_at("items.size") == 2 and rest.int_at("items.size") == 1
+  for i in 0..2 { expect first.text_at("items.{i}.{field}") == values[i] }
+  expect rest.text_at("items.0.{field}") == values[2] and rest.json_at("next") == "null"
+
+  expect client.get("{path}?limit=200").int_at("items.size") == 3
+  for limit in [0, 201] { expect client.get("{path}?limit={limit}").status() == 400 }
 }

@@ -2,8 +2,9 @@
 import json
 import tasks
 import server/scenarios { power_loss, Reply, start }
-import ./scenes { second_at }
-import ./team { Team, with_passes }
+import ./samples { valve }
+import ./scenes { add_procedure, add_satellite, second_at, start_rollout }
+import ./team { Team, with_one_seat, with_passes, with_procedure }
 
 with scenarios
 
@@ -94,5 +95,65 @@ test "reports of two stations that come at once both stand" {
     team.at(100).act("a", "begin", "open")
     simulate(only: [], () => { _ = tasks.map(["Svalbard", "Troll"], it => lose(team, it)) })
     expect contact_ends(team) == 200 and team.due("a", "confirm_before") == ("confirm", 200, 170)
+  })
+}
+
+test "a seat is freed as soon as losing a station ends its run's contact" {
+  with_one_seat(valve(), ["a b"], team => {
+    team.set_passes("a", [("Svalbard", 0, 600), ("Troll", 0, 50)])
+    team.at(10).act("a", "begin", "open")
+    expect team.hold("b") == ("no_seat", 70)
+    lose(team.at(20), "Svalbard")
+    expect team.due("a", "confirm_before") == ("confirm", 50, 20)
+    expect team.hold("b") == ("no_seat", 50)
+    lose(team.at(30), "Troll")
+    expect team.action("b") == "begin" and team.desk("b").show().text_at("step.name") == "open"
+  })
+}
+
+test "losing a station whose pass has yet to start changes nothing" {
+  with_passes([("Svalbard", 0, 100), ("Troll", 200, 600)], team => {
+    team.at(10).act("a", "begin", "open")
+    lose(team.at(20), "Troll")
+    expect team.due("a", "confirm_before") == ("confirm", 100, 70)
+    expect team.at(200).due("a", "not_done_from") == ("verify", 600, 40)
+  })
+}
+
+test "a report has to be an object, and gives up every pass if `station` is misspelled" {
+  with_passes([("Svalbard", 0, 600), ("Troll", 0, 200)], team => {
+    for body in [`[]`, `"Troll"`] {
+      expect send_loss(team, body).status() == 400 and contact_ends(team) == 600
+    }
+
+    team.report("a", "lost", `{"staton":"Troll"}`)
+    expect contact_ends(team) is none
+  })
+}
+
+test "a station that was lost before a rollout is lost for its run too" {
+  with_procedure(valve(), [], team => {
+    ann = team.engineer
+    add_satellite(ann, "a", [("Svalbard", 0, 600), ("Troll", 0, 50)])
+    lose(team.at(5), "Svalbard")
+    expect start_rollout(team.at(10).engineer, add_procedure(ann, valve()), ["a"]).status() == 201
+    expect team.hold("a") == ("too_little_time", none)
+    team.at(20).report("a", "regained")
+    expect team.due("a", "safe_point_by") == ("begin", 600, 80)
+    expect team.desk("a").show().text_at("step.name") == "open"
+  })
+}
+
+test "a pass that's moved to before a report is only lost if the report named no other station" {
+  with_passes([("Svalbard", 0, 100), ("Troll", 60, 600)], team => {
+    names_station = each(true, false)
+    if names_station { lose(team.at(50), "Svalbard") } else { team.at(50).report("a", "lost") }
+    team.at(100).act("a", "begin", "open")
+    team.at(110).set_passes("a", [("Troll", 40, 600)])
+    if names_station {
+      expect team.due("a", "confirm_before") == ("confirm", 600, 570)
+    } else {
+      expect team.hold("a") == ("unconfirmed", none)
+    }
   })
 }
