@@ -1,18 +1,10 @@
-// Compares the guide with a slow model that's written from SPEC.md and NOTES.md. The model counts
-// in whole seconds, tries every branch and every second, and calls nothing of the code's.
+// A slow model of one run, which is written from SPEC.md, README.md and NOTES.md. It counts in
+// whole seconds, and tries every branch and every second. It imports nothing of the code's, so that
+// it can't share a mistake with it.
+//
+// model_draws.tests makes up its inputs, and model_translation.tests gives them to the code. The
+// two are compared in model_run.tests, model_team.tests and model_scene.tests.
 import json { Json }
-import random
-import ./forecast
-import ./guidance
-import ./names { Name }
-import ./procedure { Procedure }
-import ./progress { Progress }
-import ./readings { Choice, Gauge, Limit, Number, Option, Question, Reading, YesNo }
-import ./roster { Roster }
-import ./samples { at, roster_of }
-import ./staffing { Staffing }
-import ./steps { BadStep, Step }
-import ./timetable { Pass, Timetable }
 
 pub const horizon = 300  // Every pass has ended by then.
 
@@ -59,7 +51,7 @@ pub fn ModelStep.after(self, answer: Answer) -> Int? {
   branch else @next else (@place + 1)
 }
 
-const stations = 3
+pub const stations = 3
 
 pub data ModelPass { station: Int, start: Int, end: Int }
 
@@ -152,7 +144,7 @@ pub fn Model.may_begin(self, time: Int) -> Bool {
 }
 
 // The action, and for a hold, when it ends.
-fn Model.advice(self) -> (Text, Int?) {
+pub fn Model.advice(self) -> (Text, Int?) {
   if @canceled_at is not none { return ("canceled", none) }
   if @place == @steps.size { return ("finished", none) }
   if @is_open and @is_linked() { return ("confirm", none) }
@@ -326,171 +318,6 @@ fn Model.finishes(self, edit times: List<Int>, edit cut_off: Int) {
   }
 }
 
-fn draw_branch(edit rng: random.Rng, place: Int, count: Int) -> Int? {
-  if rng.below(2) == 0 { none } else { place + 1 + rng.below(count - place) }
-}
-
-fn draw_step(edit rng: random.Rng, place: Int, count: Int) -> ModelStep {
-  branches = List.filled_by(4, _ => draw_branch(edit rng, place, count))
-  var step = ModelStep {
-    place,
-    duration: 1 + rng.below(6),
-    wait: if rng.below(3) == 0 { rng.below(15) } else { 0 },
-    is_safe: rng.below(3) == 0,
-    next: branches[3],
-    asks: match rng.below(4) {
-      0 => :nothing
-      1 => :yes_no(branches[0], branches[1])
-      2 => :choice(copy branches[..1 + rng.below(3)])
-      else => :number(ModelGauge {
-        high: 3 + rng.below(2),
-        has_bounds: rng.below(2) == 0,
-        if_below: branches[0],
-        if_above: branches[1],
-      })
-    },
-  }
-
-  step.exits = Set.of(answers.filter_map(answer => step.after(answer))).keys()
-  step
-}
-
-// A draft that leaves a step unreachable has to be refused, and is then drawn again.
-pub fn draw_steps(edit rng: random.Rng) -> List<ModelStep> {
-  count = 1 + rng.below(6)
-  loop {
-    draft = List.filled_by(count, place => draw_step(edit rng, place, count))
-    stray = draft.find_where(
-      step => step.place > 0 and not draft.any(it => it.exits.has(step.place))
-    ) else return draft
-    expect Procedure.new("Drawn", written(draft)) fails BadStep(bad)
-      and bad == BadStep { at: stray, flaw: :unreachable }
-  }
-}
-
-// It's usually one that the step takes.
-fn draw_answer(edit rng: random.Rng, step: ModelStep) -> Answer {
-  is_slip = rng.below(5) == 0
-  choices = answers.filter(answer => is_slip or step.after(answer) is not none)
-  choices[rng.below(choices.size)]
-}
-
-// In no order, and often overlapping.
-pub fn draw_passes(edit rng: random.Rng) -> List<ModelPass> {
-  List.filled_by(rng.below(16), _ => {
-    start = rng.below(horizon - 50)
-    ModelPass { station: rng.below(stations), start, end: start + 1 + rng.below(45) }
-  })
-}
-
-// The same passes, predicted again. Each starts and ends a little sooner or later, and may be cut
-// to start now.
-fn draw_revision(edit rng: random.Rng, model: Model) -> List<ModelPass> {
-  revised = model.passes.map(pass => ModelPass {
-    ..pass,
-    start: if rng.below(2) == 0 {
-      max(pass.start, model.now)
-    } else {
-      max(pass.start + rng.below(5) - 2, 0)
-    },
-    end: pass.end + rng.below(5) - 2,
-  })
-
-  revised.filter(pass => pass.start < pass.end <= horizon)
-}
-
-// They often touch, and are listed from last to first. Sometimes there's no roster.
-pub fn draw_shifts(edit rng: random.Rng) -> List<ModelShift>? {
-  if rng.below(4) == 0 { return none }
-  var shifts = List<ModelShift>(), end = 0
-  for _ in 0..rng.below(12) {
-    start = end + rng.below(2) * rng.below(30)
-    end = start + 1 + rng.below(60)
-    shifts.push(ModelShift { start, end, seats: 1 + rng.below(2) * rng.below(4) })
-  }
-
-  shifts.reversed()
-}
-
-// Cancels are rare and pauses are short, so that most runs get far.
-pub fn draw_move(edit rng: random.Rng, model: Model) -> Move {
-  answer = draw_answer(edit rng, model.steps[model.place])
-  match rng.below(if model.is_paused { 69 } else { 62 }) {
-    0..=9 => :begin
-    10..=17 => :confirm(answer)
-    18..=20 => :verify_done(answer)
-    21..=23 => :verify_not_done
-    24..=41 => :wait_until(model.advice().1 else (model.now + rng.below(9)))
-    42 | 43 => :lose_contact
-    44 | 45 => :regain_contact
-    46 | 47 => :replace_passes(draw_passes(edit rng))
-    48..=51 => :replace_passes(draw_revision(edit rng, model))
-    52..=54 => :replace_shifts(draw_shifts(edit rng))
-    55 => :cancel(rng.below(4) == 0)
-    56 | 57 => :pause
-    58..=60 => :lose_station(rng.below(stations))
-    else => :resume
-  }
-}
-
-// The steps as an engineer would write them.
-pub fn written(steps: [ModelStep]) -> List<Step> {
-  steps.map(step => Step {
-    ..samples.step("s{step.place}", step.duration),
-    wait_before_seconds: step.wait,
-    safe_before: step.is_safe,
-    reading: step.asks.question(steps.size),
-    next: name_of(step.next, steps.size),
-  })
-}
-
-// The passes as an engineer would send them. `stamp` gives each second's moment.
-pub fn written_passes(passes: [ModelPass], stamp: fn(Int) -> Moment) -> List<Pass> {
-  passes.map(pass => {
-    Pass { station: "station {pass.station}", start: stamp(pass.start), end: stamp(pass.end) }
-  })
-}
-
-pub fn Model.roster(self) -> Roster {
-  shifts = @shifts else return Roster.unlimited()
-  roster_of(shifts.map(shift => (shift.start, shift.end, shift.seats)))
-}
-
-fn name_of(branch: Int?, end: Int) -> Name? {
-  place = try branch
-  if place == end { "end" } else { "s{place}" }
-}
-
-fn whole(n: Int) -> Number { Number.units(n * 1_000_000) }
-
-fn Asks.question(self, end: Int) -> Question? {
-  match self {
-    :nothing => none
-    :yes_no(if_yes, if_no) =>
-      :yes_no(YesNo { if_yes: name_of(if_yes, end), if_no: name_of(if_no, end) })
-    :number(gauge) => :number(Gauge {
-      min: if gauge.has_bounds { whole(1) } else { none },
-      max: if gauge.has_bounds { whole(6) } else { none },
-      if_below: name_of(gauge.if_below, end).map(next => Limit { limit: whole(3), next }),
-      if_above: name_of(gauge.if_above, end).map(next => Limit { limit: whole(gauge.high), next }),
-    })
-    :choice(branches) => :choice(Choice {
-      options: List.filled_by(branches.size, n => {
-        Option { value: "option {n}", next: name_of(branches[n], end) }
-      }),
-    })
-  }
-}
-
-pub fn Answer.reading(self) -> Reading? {
-  match self {
-    :nothing => none
-    :yes_no(is_yes) => :yes_no(is_yes)
-    :number(n) => :number(whole(n))
-    :choice(n) => :choice("option {n}")
-  }
-}
-
 data SentForecast is Json { earliest: Moment?, latest: Moment?, exact: Bool }
 
 // `sent` is the forecast in JSON, and `seconds` gives each moment's second.
@@ -523,7 +350,7 @@ fn Model.will_need_verifying(self) -> Bool {
 }
 
 // Whether a prompt operator has no safe point left at which a pause could hold them.
-fn Model.is_unsafe_to_the_end(self) -> Bool {
+pub fn Model.is_unsafe_to_the_end(self) -> Bool {
   first = if @is_open and not @will_need_verifying() { @place + 1 } else { @place }
   not @steps[first..].any(step => @is_safe(step.place))
 }
@@ -545,189 +372,4 @@ pub fn Model.is_behind(self) -> Bool {
   if @is_open or (action != "begin" and until is none) { return false }
   begin = until else @now
   @branches(@place).any(length => not @covers(begin, begin + length))
-}
-
-test "advice and forecasts agree with the model, whatever operators and timetables do" (seed: u64) {
-  var rng = random.new(seed)
-  for _ in 0..10 { compare_one_run(edit rng) }
-}
-
-fn compare_one_run(edit rng: random.Rng) {
-  var model = Model { steps: draw_steps(edit rng), passes: draw_passes(edit rng) }
-  procedure = Procedure.new("Drawn", written(model.steps))
-  var timetable = Timetable.new(), progress = Progress.new(at(0))
-  timetable.replace_passes(written_passes(model.passes, at), at(0))
-
-  for _ in 0..60 {
-    (now, staffing) = (at(model.now), Staffing(model.roster()))
-    expect json.encode(guidance.of(progress, procedure, timetable, staffing, model.is_paused, now))
-      == model.advice_json(at)
-    expect progress.is_safe(procedure) == model.can_be_left()
-    expect progress.place == model.place and progress.attempt() == model.attempt
-    sent = json.encode(
-      forecast.of(progress, procedure, timetable, staffing.roster, 1, model.is_paused, now)
-    )
-    model.check_forecast(sent, time => time.seconds())
-    if model.is_over() { break }
-    if model.is_unsafe_to_the_end() {
-      other =
-        forecast.of(progress, procedure, timetable, staffing.roster, 1, not model.is_paused, now)
-      expect json.encode(other) == sent
-    }
-
-    move = draw_move(edit rng, model)
-    if model.refusal(move) is none {
-      make_in_code(move, edit progress, procedure, edit timetable, staffing, model.is_paused, now)
-      model.make(move)
-    } else {
-      expect make_in_code(
-        move,
-        edit progress,
-        procedure,
-        edit timetable,
-        staffing,
-        model.is_paused,
-        now,
-      ) fails _
-    }
-  }
-}
-
-// This compares the code with itself, so it can't share a mistake in what a forecast supposes.
-test "a forecast's times stay as they are while a step runs, even if it's cut off" (seed: u64) {
-  var rng = random.new(seed)
-  for _ in 0..10 { compare_while_steps_run(edit rng) }
-}
-
-fn compare_while_steps_run(edit rng: random.Rng) {
-  var model = Model { steps: draw_steps(edit rng), passes: draw_passes(edit rng) }
-  procedure = Procedure.new("Drawn", written(model.steps))
-  var timetable = Timetable.new(), progress = Progress.new(at(0))
-  timetable.replace_passes(written_passes(model.passes, at), at(0))
-
-  for _ in 0..60 {
-    if model.is_over() { break }
-    move = draw_move(edit rng, model)
-    if model.refusal(move) is not none { continue }
-    (now, staffing) = (at(model.now), Staffing(model.roster()))
-    make_in_code(move, edit progress, procedure, edit timetable, staffing, model.is_paused, now)
-    model.make(move)
-    if not model.is_open { continue }
-
-    var times = List<(Moment?, Moment?)>()
-    for time in model.now..=model.time_is_up() {
-      shown =
-        forecast.of(progress, procedure, timetable, model.roster(), 1, model.is_paused, at(time))
-      times.push_unique((shown?.earliest, shown?.latest))
-    }
-
-    expect times.size <= 1
-  }
-}
-
-// This doesn't go by the model's rule for contact, so it can't share a mistake in that. The model
-// only draws the moves.
-test "a run goes the same way if its passes are cut to start now after every move" (seed: u64) {
-  var rng = random.new(seed)
-  for _ in 0..10 { compare_with_refreshed_twin(edit rng) }
-}
-
-fn compare_with_refreshed_twin(edit rng: random.Rng) {
-  var model = Model { steps: draw_steps(edit rng), passes: draw_passes(edit rng) }
-  procedure = Procedure.new("Drawn", written(model.steps))
-  var timetable = Timetable.new(), progress = Progress.new(at(0))
-  timetable.replace_passes(written_passes(model.passes, at), at(0))
-  var refreshed = copy timetable, twin = copy progress
-
-  for _ in 0..60 {
-    if model.is_over() { break }
-    move = draw_move(edit rng, model)
-    if move is :lose_contact | :lose_station(_) | :replace_passes(_) { continue }
-    if model.refusal(move) is not none { continue }
-    make_in_code(
-      move,
-      edit progress,
-      procedure,
-      edit timetable,
-      Staffing(model.roster()),
-      model.is_paused,
-      at(model.now),
-    )
-    make_in_code(
-      move,
-      edit twin,
-      procedure,
-      edit refreshed,
-      Staffing(model.roster()),
-      model.is_paused,
-      at(model.now),
-    )
-    model.make(move)
-
-    (now, staffing) = (at(model.now), Staffing(model.roster()))
-    left = model.passes.filter(pass => model.now < pass.end)
-    cut = left.map(pass => ModelPass { ..pass, start: max(pass.start, model.now) })
-    make_in_code(
-      :replace_passes(cut),
-      edit twin,
-      procedure,
-      edit refreshed,
-      staffing,
-      model.is_paused,
-      now,
-    )
-
-    // Any new timetable joins passes that overlap at one station, even if it's the same as before.
-    overhead = model.usable_passes().map(pass => pass.station)
-    if Set.of(overhead).size < overhead.size {
-      make_in_code(
-        :replace_passes(model.passes),
-        edit progress,
-        procedure,
-        edit timetable,
-        staffing,
-        model.is_paused,
-        now,
-      )
-      model.make(:replace_passes(model.passes))
-    }
-
-    expect guidance.of(twin, procedure, refreshed, staffing, model.is_paused, now)
-      == guidance.of(progress, procedure, timetable, staffing, model.is_paused, now)
-    expect forecast.of(twin, procedure, refreshed, staffing.roster, 1, model.is_paused, now)
-      == forecast.of(progress, procedure, timetable, staffing.roster, 1, model.is_paused, now)
-  }
-}
-
-pub fn make_in_code(
-  move: Move,
-  edit progress: Progress,
-  procedure: Procedure,
-  edit timetable: Timetable,
-  staffing: Staffing,
-  is_paused: Bool,
-  now: Moment,
-) {
-  before = timetable
-  match move {
-    :begin => progress.begin(procedure, timetable, staffing, is_paused, now)
-    :confirm(answer) =>
-      progress.confirm(procedure, timetable, staffing, is_paused, now, answer.reading())
-    :verify_done(answer) =>
-      progress.verify(procedure, timetable, staffing, is_paused, now, :done(answer.reading()))
-    :verify_not_done => progress.verify(procedure, timetable, staffing, is_paused, now, :not_done)
-    :cancel(was_made_safe) => progress.cancel(procedure, now, was_made_safe)
-    :wait_until(_) | :replace_shifts(_) | :pause | :resume => {}
-    :lose_contact => timetable.lose_contact(now)
-    :lose_station(lost) => {
-      timetable.lose_station("station {lost}", now)
-      progress.drop_lost_carriers(before, timetable, now)
-    }
-    :regain_contact => timetable.regain_contact()
-    :replace_passes(passes) => timetable.replace_passes(written_passes(passes, at), now)
-  }
-
-  if move is :lose_contact | :replace_passes(_) {
-    progress.follow_timetable(before, timetable, now)
-  }
 }

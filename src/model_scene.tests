@@ -7,9 +7,9 @@ import json
 import random
 import time
 import server/scenarios { move_clock, power_loss, Reply, start, TestClient }
-import ./model {
-  draw_move, draw_passes, draw_steps, Model, ModelPass, Move, written, written_passes,
-}
+import ./model { Model, Move }
+import ./model_draws { draw_move, draw_passes, draw_steps }
+import ./model_translation { reading_of, written, written_passes }
 import ./roster { Shift }
 import ./scenes {
   add_procedure, add_satellite, jump_to, member, moment, put_passes, start_rollout, with_server,
@@ -54,8 +54,8 @@ fn Served.send(self, move: Move, model: Model) -> Reply? {
   turn = json.object().put("step", "s{model.place}").put("attempt", model.attempt)
   (action, body) = match move {
     :begin => ("begin", turn)
-    :confirm(answer) => ("confirm", turn.put("reading", answer.reading()))
-    :verify_done(answer) => ("verify", turn.put("done", true).put("reading", answer.reading()))
+    :confirm(answer) => ("confirm", turn.put("reading", reading_of(answer)))
+    :verify_done(answer) => ("verify", turn.put("done", true).put("reading", reading_of(answer)))
     :verify_not_done => ("verify", turn.put("done", false))
     :cancel(made_safe) =>
       ("cancel", json.object().put("reason", "Drawn.").put("made_safe", made_safe))
@@ -100,8 +100,8 @@ fn entry_json(move: Move, model: Model) -> Text? {
     .put("attempt", model.attempt)
   (event, reading) = match move {
     :begin => ("begun", none)
-    :confirm(answer) => ("confirmed", answer.reading())
-    :verify_done(answer) => ("verified_done", answer.reading())
+    :confirm(answer) => ("confirmed", reading_of(answer))
+    :verify_done(answer) => ("verified_done", reading_of(answer))
     :verify_not_done => ("verified_not_done", none)
     :cancel(made_safe) => {
       ending = if made_safe { "canceled_as_made_safe" } else { "canceled" }

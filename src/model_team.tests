@@ -4,10 +4,9 @@ import json
 import random
 import ./forecast
 import ./guidance
-import ./model {
-  Answer, answers, draw_move, draw_passes, draw_shifts, draw_steps, horizon, make_in_code, Model,
-  Move, written,
-}
+import ./model { Answer, answers, horizon, Model, Move }
+import ./model_draws { draw_move, draw_passes, draw_shifts, draw_steps }
+import ./model_translation { make_in_code, written, written_roster }
 import ./plan { Finish, Plan, Stretch }
 import ./procedure { Procedure }
 import ./progress { Progress }
@@ -101,7 +100,7 @@ fn Fleet.make(edit self, who: Size, move: Move) {
   }
 
   _ = @state.rollouts.update(run.rollout, rollout => { rollout.paused = @runs[who].is_paused })
-  @state.set_roster(@runs[who].roster())
+  @state.set_roster(written_roster(@runs[who]))
   (seats, active) = (@runs.map(it => seat_of(it)), @runs.count(it => not it.is_over()))
   for i in 0..@runs.size {
     @runs[i].other_seats = (seats[..i] + seats[i + 1..]).filter_map(seat => seat)
