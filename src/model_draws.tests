@@ -93,23 +93,52 @@ pub fn draw_shifts(edit rng: random.Rng) -> List<ModelShift>? {
   shifts.reversed()
 }
 
-// Cancels are rare and pauses are short, so that most runs get far.
+// The odds of each kind of move. Cancels are rare, so that most runs get far.
+table MoveKind    | weight: Size {
+  begin           | 10
+  confirm         | 8
+  verify_done     | 3
+  verify_not_done | 3
+  wait            | 18
+  lose_contact    | 2
+  regain_contact  | 2
+  new_passes      | 2
+  revised_passes  | 4
+  new_shifts      | 3
+  cancel          | 1
+  pause           | 2
+  lose_station    | 3
+  resume          | 1
+}
+
+// Pauses are short, for the same reason.
+const resume_weight_while_paused = 8
+
+fn draw_kind(edit rng: random.Rng, is_paused: Bool) -> MoveKind {
+  lots = MoveKind.all.flat_map(kind => {
+    weight = if is_paused and kind is :resume { resume_weight_while_paused } else { kind.weight }
+    List.filled(weight, kind)
+  })
+
+  lots[rng.below(lots.size)]
+}
+
 pub fn draw_move(edit rng: random.Rng, model: Model) -> Move {
   answer = draw_answer(edit rng, model.steps[model.place])
-  match rng.below(if model.is_paused { 69 } else { 62 }) {
-    0..=9 => :begin
-    10..=17 => :confirm(answer)
-    18..=20 => :verify_done(answer)
-    21..=23 => :verify_not_done
-    24..=41 => :wait_until(model.advice().1 else (model.now + rng.below(9)))
-    42 | 43 => :lose_contact
-    44 | 45 => :regain_contact
-    46 | 47 => :replace_passes(draw_passes(edit rng))
-    48..=51 => :replace_passes(draw_revision(edit rng, model))
-    52..=54 => :replace_shifts(draw_shifts(edit rng))
-    55 => :cancel(rng.below(4) == 0)
-    56 | 57 => :pause
-    58..=60 => :lose_station(rng.below(stations))
-    else => :resume
+  match draw_kind(edit rng, model.is_paused) {
+    :begin => :begin
+    :confirm => :confirm(answer)
+    :verify_done => :verify_done(answer)
+    :verify_not_done => :verify_not_done
+    :wait => :wait_until(model.advice().1 else (model.now + rng.below(9)))
+    :lose_contact => :lose_contact
+    :regain_contact => :regain_contact
+    :new_passes => :replace_passes(draw_passes(edit rng))
+    :revised_passes => :replace_passes(draw_revision(edit rng, model))
+    :new_shifts => :replace_shifts(draw_shifts(edit rng))
+    :cancel => :cancel(rng.below(4) == 0)
+    :pause => :pause
+    :lose_station => :lose_station(rng.below(stations))
+    :resume => :resume
   }
 }

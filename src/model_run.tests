@@ -1,9 +1,9 @@
 // Takes one run through drawn moves, and compares it with the model in model.tests or with itself.
 import json
 import random
-import ./forecast
-import ./guidance
-import ./model { Model, ModelPass }
+import ./forecast { Forecast }
+import ./guidance { Guidance }
+import ./model { Model, ModelPass, Move }
 import ./model_draws { draw_move, draw_passes, draw_steps }
 import ./model_translation { make_in_code, written, written_passes, written_roster }
 import ./procedure { Procedure }
@@ -12,48 +12,57 @@ import ./samples { at }
 import ./staffing { Staffing }
 import ./timetable { Timetable }
 
+// A run in the code. The model supplies its roster, its pause and the time.
+data CodeRun { procedure: Procedure, timetable: Timetable, progress: Progress }
+
+// The same new run, in the model and in the code.
+fn draw_run(edit rng: random.Rng) -> (Model, CodeRun) {
+  model = Model { steps: draw_steps(edit rng), passes: draw_passes(edit rng) }
+  procedure = Procedure.new("Drawn", written(model.steps))
+  var timetable = Timetable.new()
+  timetable.replace_passes(written_passes(model.passes, at), at(0))
+  (model, CodeRun { procedure, timetable, progress: Progress.new(at(0)) })
+}
+
+fn CodeRun.make(edit self, move: Move, model: Model) {
+  (staffing, now) = (Staffing(written_roster(model)), at(model.now))
+  make_in_code(move, edit @progress, @procedure, edit @timetable, staffing, model.is_paused, now)
+}
+
+fn CodeRun.advice(self, model: Model) -> Guidance {
+  staffing = Staffing(written_roster(model))
+  guidance.of(@progress, @procedure, @timetable, staffing, model.is_paused, at(model.now))
+}
+
+fn CodeRun.forecast(self, model: Model) -> Forecast? {
+  roster = written_roster(model)
+  forecast.of(@progress, @procedure, @timetable, roster, 1, model.is_paused, at(model.now))
+}
+
 test "advice and forecasts agree with the model, whatever operators and timetables do" (seed: u64) {
   var rng = random.new(seed)
   for _ in 0..10 { compare_one_run(edit rng) }
 }
 
 fn compare_one_run(edit rng: random.Rng) {
-  var model = Model { steps: draw_steps(edit rng), passes: draw_passes(edit rng) }
-  procedure = Procedure.new("Drawn", written(model.steps))
-  var timetable = Timetable.new(), progress = Progress.new(at(0))
-  timetable.replace_passes(written_passes(model.passes, at), at(0))
-
+  var (model, run) = draw_run(edit rng)
   for _ in 0..60 {
-    (now, staffing) = (at(model.now), Staffing(written_roster(model)))
-    expect json.encode(guidance.of(progress, procedure, timetable, staffing, model.is_paused, now))
-      == model.advice_json(at)
-    expect progress.is_safe(procedure) == model.can_be_left()
-    expect progress.place == model.place and progress.attempt() == model.attempt
-    sent = json.encode(
-      forecast.of(progress, procedure, timetable, staffing.roster, 1, model.is_paused, now)
-    )
-    model.check_forecast(sent, time => time.seconds())
+    expect json.encode(run.advice(model)) == model.advice_json(at)
+    expect run.progress.is_safe(run.procedure) == model.can_be_left()
+    expect run.progress.place == model.place and run.progress.attempt() == model.attempt
+    shown = run.forecast(model)
+    model.check_forecast(json.encode(shown), time => time.seconds())
     if model.is_over() { break }
     if model.is_unsafe_to_the_end() {
-      other =
-        forecast.of(progress, procedure, timetable, staffing.roster, 1, not model.is_paused, now)
-      expect json.encode(other) == sent
+      expect run.forecast(Model { ..model, is_paused: not model.is_paused }) == shown
     }
 
     move = draw_move(edit rng, model)
     if model.refusal(move) is none {
-      make_in_code(move, edit progress, procedure, edit timetable, staffing, model.is_paused, now)
+      run.make(move, model)
       model.make(move)
     } else {
-      expect make_in_code(
-        move,
-        edit progress,
-        procedure,
-        edit timetable,
-        staffing,
-        model.is_paused,
-        now,
-      ) fails _
+      expect run.make(move, model) fails _
     }
   }
 }
@@ -65,31 +74,18 @@ test "a forecast's times stay as they are while a step runs, even if it's cut of
 }
 
 fn compare_while_steps_run(edit rng: random.Rng) {
-  var model = Model { steps: draw_steps(edit rng), passes: draw_passes(edit rng) }
-  procedure = Procedure.new("Drawn", written(model.steps))
-  var timetable = Timetable.new(), progress = Progress.new(at(0))
-  timetable.replace_passes(written_passes(model.passes, at), at(0))
-
+  var (model, run) = draw_run(edit rng)
   for _ in 0..60 {
     if model.is_over() { break }
     move = draw_move(edit rng, model)
     if model.refusal(move) is not none { continue }
-    (now, staffing) = (at(model.now), Staffing(written_roster(model)))
-    make_in_code(move, edit progress, procedure, edit timetable, staffing, model.is_paused, now)
+    run.make(move, model)
     model.make(move)
     if not model.is_open { continue }
 
     var times = List<(Moment?, Moment?)>()
-    for time in model.now..=model.time_is_up() {
-      shown = forecast.of(
-        progress,
-        procedure,
-        timetable,
-        written_roster(model),
-        1,
-        model.is_paused,
-        at(time),
-      )
+    for now in model.now..=model.time_is_up() {
+      shown = run.forecast(Model { ..model, now })
       times.push_unique((shown?.earliest, shown?.latest))
     }
 
@@ -105,68 +101,29 @@ test "a run goes the same way if its passes are cut to start now after every mov
 }
 
 fn compare_with_refreshed_twin(edit rng: random.Rng) {
-  var model = Model { steps: draw_steps(edit rng), passes: draw_passes(edit rng) }
-  procedure = Procedure.new("Drawn", written(model.steps))
-  var timetable = Timetable.new(), progress = Progress.new(at(0))
-  timetable.replace_passes(written_passes(model.passes, at), at(0))
-  var refreshed = copy timetable, twin = copy progress
-
+  var (model, run) = draw_run(edit rng)
+  var twin = copy run
   for _ in 0..60 {
     if model.is_over() { break }
     move = draw_move(edit rng, model)
     if move is :lose_contact | :lose_station(_) | :replace_passes(_) { continue }
     if model.refusal(move) is not none { continue }
-    make_in_code(
-      move,
-      edit progress,
-      procedure,
-      edit timetable,
-      Staffing(written_roster(model)),
-      model.is_paused,
-      at(model.now),
-    )
-    make_in_code(
-      move,
-      edit twin,
-      procedure,
-      edit refreshed,
-      Staffing(written_roster(model)),
-      model.is_paused,
-      at(model.now),
-    )
+    run.make(move, model)
+    twin.make(move, model)
     model.make(move)
 
-    (now, staffing) = (at(model.now), Staffing(written_roster(model)))
     left = model.passes.filter(pass => model.now < pass.end)
     cut = left.map(pass => ModelPass { ..pass, start: max(pass.start, model.now) })
-    make_in_code(
-      :replace_passes(cut),
-      edit twin,
-      procedure,
-      edit refreshed,
-      staffing,
-      model.is_paused,
-      now,
-    )
+    twin.make(:replace_passes(cut), model)
 
     // Any new timetable joins passes that overlap at one station, even if it's the same as before.
     overhead = model.usable_passes().map(pass => pass.station)
     if Set.of(overhead).size < overhead.size {
-      make_in_code(
-        :replace_passes(model.passes),
-        edit progress,
-        procedure,
-        edit timetable,
-        staffing,
-        model.is_paused,
-        now,
-      )
+      run.make(:replace_passes(model.passes), model)
       model.make(:replace_passes(model.passes))
     }
 
-    expect guidance.of(twin, procedure, refreshed, staffing, model.is_paused, now)
-      == guidance.of(progress, procedure, timetable, staffing, model.is_paused, now)
-    expect forecast.of(twin, procedure, refreshed, staffing.roster, 1, model.is_paused, now)
-      == forecast.of(progress, procedure, timetable, staffing.roster, 1, model.is_paused, now)
+    expect twin.advice(model) == run.advice(model)
+    expect twin.forecast(model) == run.forecast(model)
   }
 }
