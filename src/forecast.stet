@@ -7,8 +7,8 @@ import ./roster { Roster }
 import ./staffing { Staffing }
 import ./timetable { Timetable }
 
-// When something happens, by the quickest branches and by the slowest. None means that the
-// timetable runs out first, or a pause holds the run, so it's later than any time. If it isn't
+// When something happens, by the quickest branches and by the slowest. None means that the passes
+// or the shifts run out first, or a pause holds the run, so it's later than any time. If it isn't
 // `exact`, they're only bounds.
 pub data Forecast { earliest: Moment?, latest: Moment?, exact: Bool }
 pub Forecast is Json { writes_null = true }
@@ -91,7 +91,7 @@ fn first_steps(
     begin = progress.next_begin(procedure, timetable, staffing, is_paused, now)
       else return [(place, exactly(none))]
     contact_ends = timetable.contact_end(begin) else panic("a step begins in contact")
-    return [(place, under_way(place, begin, contact_ends, procedure, timetable, staffing))]
+    return [(place, begin_bounds(place, begin, contact_ends, procedure, timetable, staffing))]
   }
 
   // A step that's overdue is taken to end as soon as there's contact.
@@ -99,7 +99,7 @@ fn first_steps(
   step_ends = progress.step_ends(procedure, contact)
   if progress.contact_ends is some(contact_ends) and step_ends < contact_ends {
     begin = step_ends - procedure.steps[place].duration()
-    return [(place, under_way(place, begin, contact_ends, procedure, timetable, staffing))]
+    return [(place, begin_bounds(place, begin, contact_ends, procedure, timetable, staffing))]
   }
 
   // A step that's cut off still takes its time. It's verified in the first contact after that, and
@@ -111,17 +111,21 @@ fn first_steps(
 
   var ways = List<(Size, Forecast)>()
   for (to, wait) in [(place, 0s)] + procedure.exits[place].map(it => (it, procedure.wait_at(it))) {
-    when = verified.map(time => resume(to, time + wait, procedure, timetable, staffing, is_paused))
+    when =
+      verified.map(time => next_start(to, time + wait, procedure, timetable, staffing, is_paused))
     ways.push((to, when))
   }
 
   ways
 }
 
+// The times to count from, for a step that began or will begin at `begin`. That's exactly `begin`
+// if the rest of its stretch fits the contact.
+//
 // A stretch that has fallen behind may be cut off at any step that's still to begin. Its forecast
 // is then only a bound: at best it's never cut off, and at worst all that's left of it is done
 // again. If that's from its safe point, it needs a shift again too.
-fn under_way(
+fn begin_bounds(
   place: Size,
   begin: Moment,
   contact_ends: Moment,
@@ -133,13 +137,13 @@ fn under_way(
   if begin + needed < contact_ends { return exactly(begin) }
 
   // It can only be cut off short of a safe point, where a pause doesn't hold it.
-  latest = resume(place, begin + needed, procedure, timetable, staffing, is_paused: false)
+  latest = next_start(place, begin + needed, procedure, timetable, staffing, is_paused: false)
   Forecast { earliest: begin, latest, exact: false }
 }
 
 // When a run that's ready at a place can begin a stretch there. The end needs no contact, and a
 // pause doesn't hold it.
-fn resume(
+fn next_start(
   place: Size,
   ready: Moment,
   procedure: Procedure,
@@ -172,7 +176,7 @@ fn finish(
   for place in 0..=procedure.end() {
     begins = copy ready[place]
     if begins is some(when) and procedure.is_safe(place) {
-      begins = when.map(time => resume(place, time, procedure, timetable, staffing, is_paused))
+      begins = when.map(time => next_start(place, time, procedure, timetable, staffing, is_paused))
     }
 
     // These have been fitted to a pass already, and may be in the past.

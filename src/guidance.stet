@@ -1,6 +1,6 @@
 // Advice in the form that an operator is sent it.
 import json { Json }
-import ./procedure { Procedure }
+import ./procedure { longest_branch, no_branch_is_longer, Procedure }
 import ./progress { Hold, Progress }
 import ./staffing { Staffing }
 import ./timetable { Timetable }
@@ -78,7 +78,7 @@ pub fn of(
 // expected to be.
 pub proof fn hold_ends_when_it_says(
   progress: Progress,
-  plan: Procedure,
+  procedure: Procedure,
   timetable: Timetable,
   staffing: Staffing,
   is_paused: Bool,
@@ -86,11 +86,11 @@ pub proof fn hold_ends_when_it_says(
   later: Moment,
   later_staffing: Staffing,
 ) {
-  require progress.is_in(plan), now <= later
+  require progress.is_in(procedure), now <= later
   require later_staffing.roster == staffing.roster, later_staffing.held() == staffing.held_at(later)
 
-  spec then = of(progress, plan, timetable, later_staffing, is_paused, later)
-  claim if of(progress, plan, timetable, staffing, is_paused, now) is :hold(hold) {
+  spec then = of(progress, procedure, timetable, later_staffing, is_paused, later)
+  claim if of(progress, procedure, timetable, staffing, is_paused, now) is :hold(hold) {
     if hold.until is some(until) and later >= until {
       if later == until { then is :begin(_) | :confirm(_) | :verify(_) }
     } else {
@@ -103,28 +103,28 @@ pub proof fn hold_ends_when_it_says(
 // they're shown. And a stretch is never offered at risk from a safe point.
 pub proof fn offer_warns_of_any_overrun(
   progress: Progress,
-  plan: Procedure,
+  procedure: Procedure,
   timetable: Timetable,
   staffing: Staffing,
   is_paused: Bool,
   now: Moment,
   path: [Size],
 ) {
-  require progress.is_in(plan), plan.is_branch(path), path[0] == progress.place
-  claim if of(progress, plan, timetable, staffing, is_paused, now) is :begin(offer) {
-    now + plan.time_along(path) <= offer.safe_point_by
-      and (offer.at_risk or now + plan.time_along(path) < offer.contact_ends)
-      and not (offer.at_risk and progress.is_safe(plan))
+  require progress.is_in(procedure), procedure.is_branch(path), path[0] == progress.place
+  claim if of(progress, procedure, timetable, staffing, is_paused, now) is :begin(offer) {
+    now + procedure.time_along(path) <= offer.safe_point_by
+      and (offer.at_risk or now + procedure.time_along(path) < offer.contact_ends)
+      and not (offer.at_risk and progress.is_safe(procedure))
   }
 
-  procedure.no_branch_is_longer(plan, path)
+  no_branch_is_longer(procedure, path)
 }
 
 // If an operator confirms before the time that they're given, no readings can take the rest of the
 // stretch to the end of the contact that they're shown. If they're any later, some do.
 pub proof fn confirming_in_time_leaves_room(
   progress: Progress,
-  plan: Procedure,
+  procedure: Procedure,
   timetable: Timetable,
   staffing: Staffing,
   is_paused: Bool,
@@ -132,16 +132,16 @@ pub proof fn confirming_in_time_leaves_room(
   confirmed: Moment,
   path: [Size],
 ) {
-  require progress.is_in(plan), plan.is_branch(path), path[0] == progress.place
+  require progress.is_in(procedure), procedure.is_branch(path), path[0] == progress.place
 
-  spec rest = plan.time_along(path) - plan.steps[progress.place].duration_seconds * 1s
-  claim if of(progress, plan, timetable, staffing, is_paused, now) is :confirm(due) {
+  spec rest = procedure.time_along(path) - procedure.steps[progress.place].duration_seconds * 1s
+  claim if of(progress, procedure, timetable, staffing, is_paused, now) is :confirm(due) {
     if confirmed < due.confirm_before {
       confirmed + rest < due.contact_ends
-    } else if path == procedure.longest_branch(plan, progress.place) {
+    } else if path == longest_branch(procedure, progress.place) {
       confirmed + rest >= due.contact_ends
     }
   }
 
-  procedure.no_branch_is_longer(plan, path)
+  no_branch_is_longer(procedure, path)
 }

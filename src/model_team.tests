@@ -108,7 +108,7 @@ fn Fleet.make(edit self, who: Size, move: Move) {
   }
 }
 
-// Does just what the ticket says that a plan supposes, and returns each taking of a seat. The code
+// Does just what README.md says that a plan supposes, and returns each taking of a seat. The code
 // has to accept every move.
 fn Fleet.play_out(edit self) -> List<Stretch> {
   var stretches = List<Stretch>()

@@ -7,7 +7,7 @@ import ./plan { Plan }
 import ./state { database }
 
 pub fn add_routes(edit router: http.Router<Text>) {
-  // The largest plans take about half a minute. A run's copy takes up to 0.5 MB, if all of its
+  // The largest plans can take a minute. A run's copy takes up to 0.5 MB, if all of its
   // satellite's passes are in progress at once.
   limits = http.Options { time_limit: 2m, memory: 1 << 30 }
   router.with(limits, group => group.read("GET /plan", show))

@@ -98,18 +98,25 @@ pub fn Procedure.slowest_reading(self, at: Size) -> Reading? {
 
 // The exits are just the places to which the written steps could send some reading. So what's
 // proved below about branches holds of the procedure that the engineer wrote.
-pub proof fn no_reading_leaves_the_exits(plan: Procedure, at: Size, reading: Reading?, to: Size) {
-  require has_distinct_names(plan.steps), leads_to(plan.steps, at, reading, to)
-  claim plan.exits[at].has(to)
+pub proof fn no_reading_leaves_the_exits(
+  procedure: Procedure,
+  at: Size,
+  reading: Reading?,
+  to: Size,
+) {
+  require has_distinct_names(procedure.steps), leads_to(procedure.steps, at, reading, to)
+  claim procedure.exits[at].has(to)
 }
 
-pub proof fn each_exit_has_a_reading(plan: Procedure, at: Size, branch: Size) {
-  require at < plan.end(), branch < plan.exits[at].size, plan.steps[at].can_take_each_branch()
+pub proof fn each_exit_has_a_reading(procedure: Procedure, at: Size, branch: Size) {
+  require at < procedure.end(),
+    branch < procedure.exits[at].size,
+    procedure.steps[at].can_take_each_branch()
 
-  spec reading = plan.steps[at].reading_for(branch)
-  claim leads_to(plan.steps, at, reading, plan.exits[at][branch])
+  spec reading = procedure.steps[at].reading_for(branch)
+  claim leads_to(procedure.steps, at, reading, procedure.exits[at][branch])
 
-  if plan.steps[at].reading is some(question) {
+  if procedure.steps[at].reading is some(question) {
     readings.each_branch_has_a_reading(question, branch)
   }
 }

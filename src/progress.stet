@@ -4,7 +4,7 @@
 // time.
 import json { Json }
 import server/store
-import ./procedure { Procedure }
+import ./procedure { no_branch_is_longer, Procedure }
 import ./readings { Reading }
 import ./staffing { Staffing }
 import ./steps { leads_to, Step }
@@ -565,20 +565,23 @@ spec fn Progress.has_passed(
 // its contact ended, is over before the pass is.
 pub proof fn offered_stretch_ends_in_contact(
   progress: Progress,
-  plan: Procedure,
+  procedure: Procedure,
   timetable: Timetable,
   staffing: Staffing,
   is_paused: Bool,
   now: Moment,
   path: [Size],
 ) {
-  require progress.is_in(plan), progress.is_safe(plan) or not progress.is_same_contact(now)
-  require plan.is_branch(path), path[0] == progress.place
-  claim if progress.advise(plan, timetable, staffing, is_paused, now) is :begin(_) {
-    any pass in timetable.passes { pass.start <= now and now + plan.time_along(path) < pass.end }
+  require progress.is_in(procedure),
+    progress.is_safe(procedure) or not progress.is_same_contact(now)
+  require procedure.is_branch(path), path[0] == progress.place
+  claim if progress.advise(procedure, timetable, staffing, is_paused, now) is :begin(_) {
+    any pass in timetable.passes {
+      pass.start <= now and now + procedure.time_along(path) < pass.end
+    }
   }
 
-  procedure.no_branch_is_longer(plan, path)
+  no_branch_is_longer(procedure, path)
 }
 
 // Short of a safe point, and while the stretch's contact lasts, only a required wait stops a step,
@@ -601,25 +604,25 @@ pub proof fn stretch_is_never_abandoned(
 // operators go home, and one of them is free to attend to it.
 pub proof fn offered_stretch_is_attended(
   progress: Progress,
-  plan: Procedure,
+  procedure: Procedure,
   timetable: Timetable,
   staffing: Staffing,
   is_paused: Bool,
   now: Moment,
   path: [Size],
 ) {
-  require progress.is_in(plan), progress.is_safe(plan)
-  require plan.is_branch(path), path[0] == progress.place
+  require progress.is_in(procedure), progress.is_safe(procedure)
+  require procedure.is_branch(path), path[0] == progress.place
   claim if staffing.roster.shifts is some(shifts)
-      and progress.advise(plan, timetable, staffing, is_paused, now) is :begin(_) {
+      and progress.advise(procedure, timetable, staffing, is_paused, now) is :begin(_) {
     any shift in shifts {
       shift.start <= now
-        and now + plan.time_along(path) < shift.end
+        and now + procedure.time_along(path) < shift.end
         and staffing.freed_at.size < shift.seats
     }
   }
 
-  procedure.no_branch_is_longer(plan, path)
+  no_branch_is_longer(procedure, path)
 }
 
 // A spacecraft that isn't safe gets the same advice under any roster or none, whoever has the

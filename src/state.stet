@@ -210,15 +210,24 @@ fn State.replay(self, run: Run, entry: Entry, staffing: Staffing) -> Progress? {
   progress
 }
 
-// Whether `told` is where a run stands once it has been told how its satellite's timetable changed
-// since `before`. If the passes are the same, that may have been by the loss of a station.
-fn State.has_told(self, before: State, run: Run, told: Progress, now: Moment) -> Bool {
+// Whether `progress` is the run's own, with just its contact brought into line with how its
+// satellite's timetable has changed since `before`. That's by the rule for a new timetable or, if
+// the passes are the same, by the one for a lost station. Like `replay`, this is for the rules
+// alone.
+fn State.contact_follows_timetable(
+  self,
+  before: State,
+  run: Run,
+  progress: Progress,
+  now: Moment,
+) -> Bool {
   was = before.satellites.get(run.satellite) else return false
   satellite = @satellites.get(run.satellite) else return false
   var followed = run.progress, dropped = run.progress
   followed.follow_timetable(was.timetable, satellite.timetable, now)
   dropped.drop_lost_carriers(was.timetable, satellite.timetable, now)
-  told == followed or (told == dropped and was.timetable.passes == satellite.timetable.passes)
+  progress == followed
+    or (progress == dropped and was.timetable.passes == satellite.timetable.passes)
 }
 
 // Whether a run that has just begun a step has the shift and the seat that it needs, if any.
@@ -295,7 +304,8 @@ pub State is saved_state.Stored {
       keeps_every_pass = not satellite.timetable.has_losses()
         and old_row?.timetable.passes == satellite.timetable.passes
       keeps_every_pass
-        or (before.runs.get(id) is some(was) and after.has_told(before, was, run.progress, tx.now))
+        or (before.runs.get(id) is some(was)
+          and after.contact_follows_timetable(before, was, run.progress, tx.now))
     })
 
     kept_follows_timetable =
@@ -311,7 +321,9 @@ pub State is saved_state.Stored {
     moves_as_logged = runs.all_changes(before.runs, (id, old_run, new_run) => {
       (some(was), some(run)) = (old_run, new_run) else return true
       logged = before.log.count_under(id)
-      if log.count_under(id) == logged { return after.has_told(before, was, run.progress, tx.now) }
+      if log.count_under(id) == logged {
+        return after.contact_follows_timetable(before, was, run.progress, tx.now)
+      }
 
       log.get((id, logged)) is some(entry)
         and entry.at == tx.now
