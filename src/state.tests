@@ -3,6 +3,7 @@
 import system { FakeDisk }
 import server/rules
 import ./samples { at, no_roster, roster_of, step, timetable_of, venting }
+import ./timetable { Pass }
 
 // It's past its first step.
 fn sample_run() -> Run {
@@ -282,28 +283,60 @@ test "a stretch starts only in a shift that has a seat for it" {
     == "a stretch starts only in a shift that has a seat for it"
 }
 
-// What was saved of a rollout before it could be paused.
+// What earlier builds saved: a rollout before it could be paused, and a timetable before
+// `station_lost_at` had that name.
 data OlderRollout { procedure: Text, started_at: Moment }
-type OlderState { rollouts: store.Table<Text, OlderRollout> = store.Table() }
+
+data OlderTimetable {
+  passes: List<Pass> = [],
+  lost_at: Moment? = none,
+  still_lost_at: Map<Text, Moment> = Map(),
+}
+
+data OlderSatellite { timetable: OlderTimetable }
+
+type OlderState {
+  satellites: store.Table<Text, OlderSatellite> = store.Table(),
+  rollouts: store.Table<Text, OlderRollout> = store.Table(),
+}
+
 OlderState is store.Tables
 
 OlderState is saved_state.Stored {
   fn rules(_before: OlderState, _after: OlderState, edit _tx: Tx) {}
 }
 
-test "a rollout that was saved before there were pauses isn't paused"
-    with Fs, Disk, FileInfo, FileControl = FakeDisk.new() {
+// Saves a change as an earlier build would have, and returns what this one reads.
+fn reopened(change: fn(edit OlderState)) -> State {
   older = saved_state.Database<OlderState>.new()
   with saved_state.Store = older.open_in("data") {
-    older.change(rules.no_caller(), (state, _) => {
-      state.rollouts.insert("rollout", OlderRollout { procedure: "vent", started_at: at(0) })
-    })
-
+    older.change(rules.no_caller(), (state, _) => change(edit state))
     older.close()
   }
 
   with saved_state.Store = database.open_in("data") {
-    expect database.state().rollouts.get("rollout") == sample_rollout(paused: false)
+    state: State = database.state()
     database.close()
+    copy state
   }
+}
+
+test "a rollout that was saved before there were pauses isn't paused"
+    with Fs, Disk, FileInfo, FileControl = FakeDisk.new() {
+  rollout = OlderRollout { procedure: "vent", started_at: at(0) }
+  state = reopened(older => older.rollouts.insert("rollout", rollout))
+  expect state.rollouts.get("rollout") == sample_rollout(paused: false)
+}
+
+test "a station that an earlier build saved as lost is still lost"
+    with Fs, Disk, FileInfo, FileControl = FakeDisk.new() {
+  var lost = timetable_of([(0, 100)])
+  lost.lose_station("Svalbard", at(10))
+  timetable = OlderTimetable {
+    passes: lost.passes,
+    still_lost_at: Map.of_pairs([("Svalbard", at(10))]),
+  }
+
+  state = reopened(older => older.satellites.insert("aurora", OlderSatellite { timetable }))
+  expect state.timetable("aurora") == lost
 }

@@ -17,11 +17,11 @@ pub type Timetable {
 
   // The same for one station, if a report named it, or its lost pass was still in progress when a
   // new timetable came.
-  pub readonly still_lost_at: Map<Text, Moment> = Map(),
+  pub readonly station_lost_at: Map<Text, Moment> = Map(),
 }
   claim every i in 1..@passes.size { @passes[i - 1].start <= @passes[i].start }
 
-pub Timetable is store.Row
+pub Timetable is store.Row { station_lost_at as "still_lost_at" }
 
 pub fn Timetable.new() -> Timetable { Timetable {} }
 
@@ -33,11 +33,13 @@ pub spec fn Pass.has_room(self, begin: Moment, length: Duration) -> Bool {
 // Whether a report of lost contact keeps this pass from being used.
 pub spec fn Timetable.gives_up(self, pass: Pass) -> Bool {
   (@lost_at is some(everywhere) and pass.start <= everywhere)
-    or (@still_lost_at.get(pass.station) is some(there) and pass.start <= there)
+    or (@station_lost_at.get(pass.station) is some(there) and pass.start <= there)
 }
 
 // Whether any report of lost contact stands.
-pub fn Timetable.has_losses(self) -> Bool { @lost_at is not none or not @still_lost_at.is_empty() }
+pub fn Timetable.has_losses(self) -> Bool {
+  @lost_at is not none or not @station_lost_at.is_empty()
+}
 
 // Whether some pass that hasn't been given up has room for that work.
 pub spec fn Timetable.has_room(self, begin: Moment, length: Duration) -> Bool {
@@ -86,7 +88,7 @@ pub fn Timetable.replace_passes(edit self, passes: [Pass], now: Moment) {
           or (other.start <= now and any done in 0..at { lost[done].station == other.station }))
     }
 
-    @still_lost_at[pass.station] = max(@still_lost_at.get(pass.station) else now, now)
+    @station_lost_at[pass.station] = max(@station_lost_at.get(pass.station) else now, now)
   }
 
   @passes = passes.sorted_by(pass => pass.start)
@@ -116,7 +118,7 @@ pub fn Timetable.lose_contact(edit self, now: Moment) {
   }
 
   @lost_at = now
-  @still_lost_at = Map()
+  @station_lost_at = Map()
 }
 
 pub data UnknownStation {}
@@ -131,7 +133,7 @@ pub fn Timetable.lose_station(edit self, station: Str, now: Moment) {
   }
 
   if not @passes.any(pass => pass.station == station) { fail UnknownStation {} }
-  @still_lost_at[station] = max(@still_lost_at.get(station) else now, now)
+  @station_lost_at[station] = max(@station_lost_at.get(station) else now, now)
 }
 
 // Every pass can be used again.
@@ -144,11 +146,11 @@ pub fn Timetable.regain_contact(edit self) {
   }
 
   @lost_at = none
-  @still_lost_at = Map()
+  @station_lost_at = Map()
 }
 
 pub fn Timetable.is_lost(self, pass: Pass) -> Bool {
-  [@lost_at, @still_lost_at.get(pass.station)].any(lost => lost is some(at) and pass.start <= at)
+  [@lost_at, @station_lost_at.get(pass.station)].any(lost => lost is some(at) and pass.start <= at)
 }
 
 pub fn Timetable.usable_passes(self, now: Moment) -> List<Pass> {
