@@ -1,11 +1,9 @@
 // When a run will finish, if each step takes its stated time and begins as soon as it's offered.
 // That allows for the shifts, but not for other runs. A pause is taken to last forever.
 import json { Json }
-import ./procedure { Procedure }
 import ./progress { Progress }
-import ./roster { Roster }
+import ./situation { Situation }
 import ./staffing { Staffing }
-import ./timetable { Timetable }
 
 // When something happens, by the quickest branches and by the slowest. None means that the passes
 // or the shifts run out first, or a pause holds the run, so it's later than any time. If it isn't
@@ -50,25 +48,18 @@ fn Forecast.map(self, f: fn(Moment) -> Moment?) -> Forecast {
 
 // Returns none for a run that was canceled. `active_runs` counts all of the team's that aren't
 // over.
-pub fn of(
-  progress: Progress,
-  procedure: Procedure,
-  timetable: Timetable,
-  roster: Roster,
-  active_runs: Size,
-  is_paused: Bool,
-  now: Moment,
-) -> Forecast? {
+pub fn of(progress: Progress, situation: Situation, active_runs: Size) -> Forecast? {
   match progress.phase {
     :canceled(_) => none
     :finished => exactly(progress.arrived_at)
     :waiting | :begun => {
-      staffing = Staffing(roster)
-      starts = first_steps(progress, procedure, timetable, staffing, is_paused, now)
-      alone = finish(starts, procedure, timetable, staffing, is_paused)
+      roster = situation.staffing.roster
+      no_seats_held = Staffing(roster)
+      by_itself = Situation { ..situation, staffing: no_seats_held }
+      alone = finish(first_steps(progress, by_itself), by_itself)
 
       // Other runs can only delay this one, so `earliest` is still a bound.
-      if roster.is_short_of_seats(active_runs, now) {
+      if roster.is_short_of_seats(active_runs, situation.now) {
         Forecast { ..alone, latest: none, exact: false }
       } else {
         alone
@@ -78,20 +69,13 @@ pub fn of(
 }
 
 // The places that the run may go on from, and when it does so at each.
-fn first_steps(
-  progress: Progress,
-  procedure: Procedure,
-  timetable: Timetable,
-  staffing: Staffing,
-  is_paused: Bool,
-  now: Moment,
-) -> List<(Size, Forecast)> {
+fn first_steps(progress: Progress, situation: Situation) -> List<(Size, Forecast)> {
+  Situation { procedure, timetable, now, .. } = situation
   place = progress.place
   if progress.phase is :waiting {
-    begin = progress.next_begin(procedure, timetable, staffing, is_paused, now)
-      else return [(place, exactly(none))]
+    begin = progress.next_begin(situation) else return [(place, exactly(none))]
     contact_ends = timetable.contact_end(begin) else panic("a step begins in contact")
-    return [(place, begin_bounds(place, begin, contact_ends, procedure, timetable, staffing))]
+    return [(place, begin_bounds(place, begin, contact_ends, situation))]
   }
 
   // A step that's overdue is taken to end as soon as there's contact.
@@ -99,7 +83,7 @@ fn first_steps(
   step_ends = progress.step_ends(procedure, contact)
   if progress.contact_ends is some(contact_ends) and step_ends < contact_ends {
     begin = step_ends - procedure.steps[place].duration()
-    return [(place, begin_bounds(place, begin, contact_ends, procedure, timetable, staffing))]
+    return [(place, begin_bounds(place, begin, contact_ends, situation))]
   }
 
   // A step that's cut off still takes its time. It's verified in the first contact after that, and
@@ -111,8 +95,7 @@ fn first_steps(
 
   var ways = List<(Size, Forecast)>()
   for (to, wait) in [(place, 0s)] + procedure.exits[place].map(it => (it, procedure.wait_at(it))) {
-    when =
-      verified.map(time => next_start(to, time + wait, procedure, timetable, staffing, is_paused))
+    when = verified.map(time => next_start(to, time + wait, situation))
     ways.push((to, when))
   }
 
@@ -129,28 +112,20 @@ fn begin_bounds(
   place: Size,
   begin: Moment,
   contact_ends: Moment,
-  procedure: Procedure,
-  timetable: Timetable,
-  staffing: Staffing,
+  situation: Situation,
 ) -> Forecast {
-  needed = procedure.longest[place]
+  needed = situation.procedure.longest[place]
   if begin + needed < contact_ends { return exactly(begin) }
 
   // It can only be cut off short of a safe point, where a pause doesn't hold it.
-  latest = next_start(place, begin + needed, procedure, timetable, staffing, is_paused: false)
+  latest = next_start(place, begin + needed, Situation { ..situation, is_paused: false })
   Forecast { earliest: begin, latest, exact: false }
 }
 
 // When a run that's ready at a place can begin a stretch there. The end needs no contact, and a
 // pause doesn't hold it.
-fn next_start(
-  place: Size,
-  ready: Moment,
-  procedure: Procedure,
-  timetable: Timetable,
-  staffing: Staffing,
-  is_paused: Bool,
-) -> Moment? {
+fn next_start(place: Size, ready: Moment, situation: Situation) -> Moment? {
+  Situation { procedure, timetable, staffing, is_paused, .. } = situation
   if place == procedure.end() {
     ready
   } else if not procedure.is_safe(place) {
@@ -164,19 +139,14 @@ fn next_start(
 
 // Reaching a place later never lets a run leave it sooner. So it's enough to keep the first and the
 // last time at each place, however many branches lead there.
-fn finish(
-  starts: [(Size, Forecast)],
-  procedure: Procedure,
-  timetable: Timetable,
-  staffing: Staffing,
-  is_paused: Bool,
-) -> Forecast {
+fn finish(starts: [(Size, Forecast)], situation: Situation) -> Forecast {
+  procedure = situation.procedure
   var ready = List<Forecast?>.filled(procedure.end() + 1, none)
   var begins: Forecast? = none
   for place in 0..=procedure.end() {
     begins = copy ready[place]
     if begins is some(when) and procedure.is_safe(place) {
-      begins = when.map(time => next_start(place, time, procedure, timetable, staffing, is_paused))
+      begins = when.map(time => next_start(place, time, situation))
     }
 
     // These have been fitted to a pass already, and may be in the past.

@@ -1,4 +1,5 @@
-import ./samples { at, no_roster, roster_of, timetable_of, venting }
+import ./samples { at, roster_of, situation_of, timetable_of, venting }
+import ./procedure
 
 fn between(earliest: Int?, latest: Int?, exact: Bool = true) -> Forecast {
   Forecast { earliest: earliest.map(at), latest: latest.map(at), exact }
@@ -6,10 +7,10 @@ fn between(earliest: Int?, latest: Int?, exact: Bool = true) -> Forecast {
 
 // The forecast at `now` for the sample procedure, whose first step began at 0.
 fn once_begun(spans: [(Int, Int)], now: Int) -> Forecast? {
-  (procedure, timetable) = (Procedure.new("Vent", venting()), timetable_of(spans))
+  (procedure, timetable) = (procedure.Procedure.new("Vent", venting()), timetable_of(spans))
   var progress = Progress.new(at(0))
-  progress.begin(procedure, timetable, no_roster(), is_paused: false, at(0))
-  of(progress, procedure, timetable, Roster.unlimited(), 1, is_paused: false, at(now))
+  progress.begin(situation_of(procedure, timetable, at(0)))
+  of(progress, situation_of(procedure, timetable, at(now)), active_runs: 1)
 }
 
 test "a slow branch can push the last stretch to another pass, or off the timetable" {
@@ -36,21 +37,21 @@ test "all of them finish when the last does" {
 }
 
 test "a stretch whose first step is overdue may still finish in this pass by its quicker branch" {
-  procedure = Procedure.new("Vent", copy venting()[1..])
+  procedure = procedure.Procedure.new("Vent", copy venting()[1..])
   timetable = timetable_of([(600, 810), (2000, 2600)])
   var progress = Progress.new(at(0))
-  progress.begin(procedure, timetable, no_roster(), is_paused: false, at(600))
-  expect of(progress, procedure, timetable, Roster.unlimited(), 1, is_paused: false, at(650))
+  progress.begin(situation_of(procedure, timetable, at(600)))
+  expect of(progress, situation_of(procedure, timetable, at(650)), active_runs: 1)
     == between(750, 2210, exact: false)
 }
 
 test "a first step that may be cut off and repeated may have to wait for the next shift" {
-  procedure = Procedure.new("Open", [samples.step("open", 30)])
+  procedure = procedure.Procedure.new("Open", [samples.step("open", 30)])
   (before, timetable) = (timetable_of([(0, 100)]), timetable_of([(0, 20), (200, 300), (900, 1000)]))
   var progress = Progress.new(at(0))
-  progress.begin(procedure, before, no_roster(), is_paused: false, at(0))
+  progress.begin(situation_of(procedure, before, at(0)))
   progress.follow_timetable(before, timetable, at(10))
-  roster = roster_of([(0, 100, 1), (900, 1000, 1)])
-  expect of(progress, procedure, timetable, roster, 1, is_paused: false, at(10))
-    == between(200, 930, exact: false)
+  staffing = Staffing(roster_of([(0, 100, 1), (900, 1000, 1)]))
+  situation = Situation { ..situation_of(procedure, timetable, at(10)), staffing }
+  expect of(progress, situation, active_runs: 1) == between(200, 930, exact: false)
 }

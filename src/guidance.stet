@@ -1,9 +1,9 @@
 // Advice in the form that an operator is sent it.
 import json { Json }
-import ./procedure { longest_branch, no_branch_is_longer, Procedure }
+import ./procedure { longest_branch, no_branch_is_longer }
 import ./progress { Hold, Progress }
+import ./situation { Situation }
 import ./staffing { Staffing }
-import ./timetable { Timetable }
 
 pub type Guidance =
   | begin(Offer)
@@ -23,36 +23,33 @@ pub data ToConfirm { contact_ends: Moment, confirm_before: Moment }
 pub data ToVerify { contact_ends: Moment, not_done_from: Moment }
 pub data Ended { at: Moment }
 
-pub fn of(
-  progress: Progress,
-  procedure: Procedure,
-  timetable: Timetable,
-  staffing: Staffing,
-  is_paused: Bool,
-  now: Moment,
-) -> Guidance {
-  require progress.is_in(procedure)
-  claim (result is :begin(_)) == progress.may_begin(procedure, timetable, staffing, is_paused, now)
-  claim (result is :confirm(_))
-    == (progress.advise(procedure, timetable, staffing, is_paused, now) is :confirm(_))
-  claim (result is :verify(_))
-    == (progress.advise(procedure, timetable, staffing, is_paused, now) is :verify(_))
+pub fn of(progress: Progress, situation: Situation) -> Guidance {
+  require progress.is_in(situation.procedure)
+  claim (result is :begin(_)) == progress.may_begin(situation)
+  claim (result is :confirm(_)) == (progress.advise(situation) is :confirm(_))
+  claim (result is :verify(_)) == (progress.advise(situation) is :verify(_))
   claim (result is :finished(_)) == (progress.phase is :finished)
   claim (result is :canceled(_)) == (progress.phase is :canceled(_))
+
+  spec pass_ends = situation.timetable.contact_end(situation.now)
   claim match result {
-    :begin(offer) => offer.contact_ends == timetable.contact_end(now)
-      and offer.safe_point_by == now + procedure.longest[progress.place]
-      and offer.at_risk == not timetable.has_room(now, procedure.longest[progress.place])
+    :begin(offer) => {
+      needed = situation.procedure.longest[progress.place]
+      offer.contact_ends == pass_ends
+        and offer.safe_point_by == situation.now + needed
+        and offer.at_risk == not situation.timetable.has_room(situation.now, needed)
+    }
     :confirm(due) => due.contact_ends == progress.contact_ends
-    :verify(due) => due.contact_ends == timetable.contact_end(now)
+    :verify(due) => due.contact_ends == pass_ends
       and due.not_done_from
-        == progress.began_at + procedure.steps[progress.place].duration_seconds * 1s
-    :hold(hold) => progress.is_held_for(hold.reason, procedure, timetable, staffing, is_paused, now)
+        == progress.began_at + situation.procedure.steps[progress.place].duration_seconds * 1s
+    :hold(hold) => progress.is_held_for(hold.reason, situation)
     :finished(ended) => ended.at == progress.arrived_at
     :canceled(ended) => progress.phase == :canceled(ended.at)
   }
 
-  match progress.advise(procedure, timetable, staffing, is_paused, now) {
+  Situation { procedure, now, .. } = situation
+  match progress.advise(situation) {
     :begin(contact_ends) => {
       safe_point_by = now + procedure.longest[progress.place]
       :begin(Offer { contact_ends, safe_point_by, at_risk: safe_point_by >= contact_ends })
@@ -78,19 +75,16 @@ pub fn of(
 // expected to be.
 pub proof fn hold_ends_when_it_says(
   progress: Progress,
-  procedure: Procedure,
-  timetable: Timetable,
-  staffing: Staffing,
-  is_paused: Bool,
-  now: Moment,
+  situation: Situation,
   later: Moment,
   later_staffing: Staffing,
 ) {
-  require progress.is_in(procedure), now <= later
-  require later_staffing.roster == staffing.roster, later_staffing.held() == staffing.held_at(later)
+  require progress.is_in(situation.procedure), situation.now <= later
+  require later_staffing.roster == situation.staffing.roster
+  require later_staffing.held() == situation.staffing.held_at(later)
 
-  spec then = of(progress, procedure, timetable, later_staffing, is_paused, later)
-  claim if of(progress, procedure, timetable, staffing, is_paused, now) is :hold(hold) {
+  spec then = of(progress, Situation { ..situation, staffing: later_staffing, now: later })
+  claim if of(progress, situation) is :hold(hold) {
     if hold.until is some(until) and later >= until {
       if later == until { then is :begin(_) | :confirm(_) | :verify(_) }
     } else {
@@ -101,17 +95,13 @@ pub proof fn hold_ends_when_it_says(
 
 // Unless an operator is warned, no readings can take the stretch to the end of the contact that
 // they're shown. And a stretch is never offered at risk from a safe point.
-pub proof fn offer_warns_of_any_overrun(
-  progress: Progress,
-  procedure: Procedure,
-  timetable: Timetable,
-  staffing: Staffing,
-  is_paused: Bool,
-  now: Moment,
-  path: [Size],
-) {
+pub proof fn offer_warns_of_any_overrun(progress: Progress, situation: Situation, path: [Size]) {
+  spec procedure = situation.procedure
+  spec now = situation.now
+
   require progress.is_in(procedure), procedure.is_branch(path), path[0] == progress.place
-  claim if of(progress, procedure, timetable, staffing, is_paused, now) is :begin(offer) {
+
+  claim if of(progress, situation) is :begin(offer) {
     now + procedure.time_along(path) <= offer.safe_point_by
       and (offer.at_risk or now + procedure.time_along(path) < offer.contact_ends)
       and not (offer.at_risk and progress.is_safe(procedure))
@@ -124,18 +114,16 @@ pub proof fn offer_warns_of_any_overrun(
 // stretch to the end of the contact that they're shown. If they're any later, some do.
 pub proof fn confirming_in_time_leaves_room(
   progress: Progress,
-  procedure: Procedure,
-  timetable: Timetable,
-  staffing: Staffing,
-  is_paused: Bool,
-  now: Moment,
+  situation: Situation,
   confirmed: Moment,
   path: [Size],
 ) {
+  spec procedure = situation.procedure
+
   require progress.is_in(procedure), procedure.is_branch(path), path[0] == progress.place
 
   spec rest = procedure.time_along(path) - procedure.steps[progress.place].duration_seconds * 1s
-  claim if of(progress, procedure, timetable, staffing, is_paused, now) is :confirm(due) {
+  claim if of(progress, situation) is :confirm(due) {
     if confirmed < due.confirm_before {
       confirmed + rest < due.contact_ends
     } else if path == longest_branch(procedure, progress.place) {

@@ -9,6 +9,7 @@ import ./model_translation { make_in_code, written, written_passes, written_rost
 import ./procedure { Procedure }
 import ./progress { Progress }
 import ./samples { at }
+import ./situation { Situation }
 import ./staffing { Staffing }
 import ./timetable { Timetable }
 
@@ -24,19 +25,23 @@ fn draw_run(edit rng: random.Rng) -> (Model, CodeRun) {
   (model, CodeRun { procedure, timetable, progress: Progress.new(at(0)) })
 }
 
+fn CodeRun.situation(self, staffing: Staffing, model: Model) -> Situation {
+  (is_paused, now) = (model.is_paused, at(model.now))
+  Situation { procedure: @procedure, timetable: @timetable, staffing, is_paused, now }
+}
+
 fn CodeRun.make(edit self, move: Move, model: Model) {
-  (staffing, now) = (Staffing(written_roster(model)), at(model.now))
-  make_in_code(move, edit @progress, @procedure, edit @timetable, staffing, model.is_paused, now)
+  var progress = @progress
+  @timetable = make_in_code(move, edit progress, @situation(Staffing(written_roster(model)), model))
+  @progress = progress
 }
 
 fn CodeRun.advice(self, model: Model) -> Guidance {
-  staffing = Staffing(written_roster(model))
-  guidance.of(@progress, @procedure, @timetable, staffing, model.is_paused, at(model.now))
+  guidance.of(@progress, @situation(Staffing(written_roster(model)), model))
 }
 
 fn CodeRun.forecast(self, model: Model) -> Forecast? {
-  roster = written_roster(model)
-  forecast.of(@progress, @procedure, @timetable, roster, 1, model.is_paused, at(model.now))
+  forecast.of(@progress, @situation(Staffing(written_roster(model)), model), active_runs: 1)
 }
 
 test "advice and forecasts agree with the model, whatever operators and timetables do" (seed: u64) {

@@ -2,8 +2,8 @@
 // model's plan asks every run at every second.
 import json
 import random
-import ./forecast
-import ./guidance
+import ./forecast { Forecast }
+import ./guidance { Guidance }
 import ./model { Answer, answers, horizon, Model, Move }
 import ./model_draws { draw_move, draw_passes, draw_shifts, draw_steps }
 import ./model_translation { make_in_code, written, written_roster }
@@ -75,19 +75,14 @@ fn draw_fleet(edit rng: random.Rng) -> Fleet {
 // Fails, and changes nothing, if the code refuses the move.
 fn Fleet.make(edit self, who: Size, move: Move) {
   now = at(@runs[who].now)
-  var run = @state.runs.get("run {who}") else panic("it was added")
-  var timetable = @state.timetable(run.satellite)
-  make_in_code(
-    move,
-    edit run.progress,
-    @state.procedure(names[who]),
-    edit timetable,
-    @state.staffing(now),
-    @state.is_paused(run.rollout),
-    now,
-  )
+  run = @state.runs.get("run {who}") else panic("it was added")
+  var progress = run.progress
+  timetable = @state.read_situation(run, @state.staffing(now), now, situation => {
+    make_in_code(move, edit progress, situation)
+  })
+
   @state.satellites.put(run.satellite, Satellite { timetable })
-  @state.runs.put("run {who}", run)
+  @state.runs.put("run {who}", Run { ..run, progress })
 
   for i in 0..@runs.size {
     is_reached = match move {
@@ -150,34 +145,20 @@ fn stretch_of(who: Size, run: Model) -> Stretch {
   }
 }
 
-fn Fleet.forecast(self, who: Size) -> forecast.Forecast? {
+// The code's advice and forecast for a run.
+fn Fleet.shown(self, who: Size) -> (Guidance, Forecast?) {
   run = @state.runs.get("run {who}") else panic("it was added")
-  (procedure, timetable) = (@state.procedure(run.procedure), @state.timetable(run.satellite))
-  forecast.of(
-    run.progress,
-    procedure,
-    timetable,
-    @state.roster(),
-    @state.active_runs(),
-    @state.is_paused(run.rollout),
-    at(@runs[who].now),
-  )
+  now = at(@runs[who].now)
+  @state.read_situation(run, @state.staffing(now), now, situation => {
+    advice = guidance.of(run.progress, situation)
+    (advice, forecast.of(run.progress, situation, @state.active_runs()))
+  })
 }
 
 fn Fleet.check_run(self, who: Size) {
-  run = @state.runs.get("run {who}") else panic("it was added")
-  (procedure, timetable) = (@state.procedure(run.procedure), @state.timetable(run.satellite))
-  now = at(@runs[who].now)
-  advice = guidance.of(
-    run.progress,
-    procedure,
-    timetable,
-    @state.staffing(now),
-    @state.is_paused(run.rollout),
-    now,
-  )
+  (advice, bounds) = @shown(who)
   expect json.encode(advice) == @runs[who].advice_json(at)
-  @runs[who].check_forecast(json.encode(@forecast(who)), time => time.seconds())
+  @runs[who].check_forecast(json.encode(bounds), time => time.seconds())
 }
 
 fn Fleet.check_plan(self) {
@@ -192,7 +173,7 @@ fn Fleet.check_plan(self) {
     finishes[rollout_of(who)] = max(finishes.get(rollout_of(who)) else finish, finish)
 
     // However the others delay a run, it finishes within its forecast.
-    bounds = @forecast(who) else panic("it isn't canceled")
+    bounds = @shown(who).1 else panic("it isn't canceled")
     if run.is_over() {
       expect bounds.earliest is some(earliest) and earliest <= at(finish)
     }

@@ -1,12 +1,11 @@
 // Turns the values and moves of the model in model.tests into the code's.
 import ./model { Answer, Asks, Model, ModelPass, ModelStep, Move }
 import ./names { Name }
-import ./procedure { Procedure }
 import ./progress { Progress }
 import ./readings { Choice, Gauge, Limit, Number, Option, Question, Reading, YesNo }
 import ./roster { Roster }
 import ./samples { at, roster_of }
-import ./staffing { Staffing }
+import ./situation { Situation }
 import ./steps { Step }
 import ./timetable { Pass, Timetable }
 
@@ -68,23 +67,16 @@ pub fn reading_of(answer: Answer) -> Reading? {
   }
 }
 
-pub fn make_in_code(
-  move: Move,
-  edit progress: Progress,
-  procedure: Procedure,
-  edit timetable: Timetable,
-  staffing: Staffing,
-  is_paused: Bool,
-  now: Moment,
-) {
-  before = timetable
+// `situation` is the run's before the move. Returns its timetable afterward, or fails if the code
+// refuses.
+pub fn make_in_code(move: Move, edit progress: Progress, situation: Situation) -> Timetable {
+  Situation { procedure, timetable: before, now, .. } = situation
+  var timetable: Timetable = before
   match move {
-    :begin => progress.begin(procedure, timetable, staffing, is_paused, now)
-    :confirm(answer) =>
-      progress.confirm(procedure, timetable, staffing, is_paused, now, reading_of(answer))
-    :verify_done(answer) =>
-      progress.verify(procedure, timetable, staffing, is_paused, now, :done(reading_of(answer)))
-    :verify_not_done => progress.verify(procedure, timetable, staffing, is_paused, now, :not_done)
+    :begin => progress.begin(situation)
+    :confirm(answer) => progress.confirm(situation, reading_of(answer))
+    :verify_done(answer) => progress.verify(situation, :done(reading_of(answer)))
+    :verify_not_done => progress.verify(situation, :not_done)
     :cancel(was_made_safe) => progress.cancel(procedure, now, was_made_safe)
     :wait_until(_) | :replace_shifts(_) | :pause | :resume => {}
     :lose_contact => timetable.lose_contact(now)
@@ -99,4 +91,6 @@ pub fn make_in_code(
   if move is :lose_contact | :replace_passes(_) {
     progress.follow_timetable(before, timetable, now)
   }
+
+  timetable
 }

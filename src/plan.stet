@@ -5,9 +5,9 @@ import json { Json }
 import ./forecast { later, sooner }
 import ./procedure { Procedure }
 import ./progress { Advice, Progress }
+import ./situation { Situation }
 import ./staffing { Staffing }
 import ./state { Run, State }
-import ./timetable { Timetable }
 
 // `stretches` has the first few of `total`.
 pub data Plan { as_of: Moment, stretches: List<Stretch>, total: Int, rollouts: List<Finish> }
@@ -35,7 +35,8 @@ pub fn of(state: State, as_of: Moment, limit: Size) -> Plan {
     PlayedRun { id: row.key(), is_paused: state.is_paused(run.rollout), run }
   })
 
-  var playout = Playout { staffing: Staffing(state.roster()), limit, now: as_of, runs }
+  staffing = Staffing(state.roster())
+  var playout = Playout { staffing, limit, now: as_of, runs }
   for position in 0..playout.runs.size { playout.attend(state, position) }
   loop {
     playout.begin_what_can(state)
@@ -53,7 +54,7 @@ Turn is Ordered
 
 // A run is known by its position in `runs`. It's in one of the two queues until it can do no more.
 type Playout {
-  staffing: Staffing,  // This has no seats held, since `held` counts them.
+  staffing: read Staffing,  // This has no seats held, since `held` counts them.
   limit: Size,
   now: Moment,
   runs: List<PlayedRun>,
@@ -92,13 +93,14 @@ fn Playout.attend(edit self, state: State, position: Size, turn: Turn? = none) {
   satellite = copy @runs[position].run.satellite
   is_paused = @runs[position].is_paused
   state.read_both(procedure_id, satellite, (procedure, timetable) => {
-    var advice =
-      settle(edit @runs[position].run.progress, procedure, timetable, @staffing, is_paused, @now)
+    // `read_situation` would copy the run, which is edited here, and look its pause up each time.
+    situation = Situation { procedure, timetable, staffing: @staffing, is_paused, now: @now }
+    var advice = settle(edit @runs[position].run.progress, situation)
 
     // While a run waits for a seat, its stretch may stop fitting, or a longer pass may start.
     // Neither moves it up the queue, so it's enough to notice that when it reaches the front.
     if advice is :begin(contact_ends) and contact_ends == turn?.contact_ends {
-      @begin(position, procedure, timetable)
+      @begin(position, situation)
       advice = :confirm(contact_ends)
     }
 
@@ -107,39 +109,25 @@ fn Playout.attend(edit self, state: State, position: Size, turn: Turn? = none) {
 }
 
 // Confirms a step that has ended, or verifies it if it was cut off, and returns what to do next.
-fn settle(
-  edit progress: Progress,
-  procedure: Procedure,
-  timetable: Timetable,
-  staffing: Staffing,
-  is_paused: Bool,
-  now: Moment,
-) -> Advice {
-  advice = progress.advise(procedure, timetable, staffing, is_paused, now)
+fn settle(edit progress: Progress, situation: Situation) -> Advice {
+  Situation { procedure, now, .. } = situation
+  advice = progress.advise(situation)
   match advice {
-    :confirm(_) if progress.step_ends(procedure, now) == now => progress.confirm(
-      procedure,
-      timetable,
-      staffing,
-      is_paused,
-      now,
-      procedure.slowest_reading(progress.place),
-    )
-    :verify(_) if progress.step_ends(procedure, now) == now =>
-      progress.verify(procedure, timetable, staffing, is_paused, now, :not_done)
+    :confirm(_) if progress.step_ends(procedure, now) == now =>
+      progress.confirm(situation, procedure.slowest_reading(progress.place))
+    :verify(_) if progress.step_ends(procedure, now) == now => progress.verify(situation, :not_done)
     else => return advice
   } catch _ {
     panic("what's advised isn't refused")
   }
 
-  progress.advise(procedure, timetable, staffing, is_paused, now)
+  progress.advise(situation)
 }
 
-fn Playout.begin(edit self, position: Size, procedure: Procedure, timetable: Timetable) {
+fn Playout.begin(edit self, position: Size, situation: Situation) {
+  Situation { procedure, timetable, .. } = situation
   edit played = @runs[position]
-  played.run.progress.begin(procedure, timetable, @staffing, played.is_paused, @now) catch _ {
-    panic("what's advised isn't refused")
-  }
+  played.run.progress.begin(situation) catch _ { panic("what's advised isn't refused") }
 
   if played.is_seated { return }
   @total += 1

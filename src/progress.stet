@@ -6,6 +6,7 @@ import json { Json }
 import server/store
 import ./procedure { no_branch_is_longer, Procedure }
 import ./readings { Reading }
+import ./situation { Situation }
 import ./staffing { Staffing }
 import ./steps { leads_to, Step }
 import ./timetable { Pass, Timetable }
@@ -149,13 +150,8 @@ pub type HoldReason =
 // Whether the step's wait, the timetable and any pause of the rollout let it begin. A stretch
 // that's under way goes on for as long as its contact does, even if it has fallen behind, because
 // stopping would be sure to leave the spacecraft unsafe.
-pub spec fn Progress.is_ready(
-  self,
-  procedure: Procedure,
-  timetable: Timetable,
-  is_paused: Bool,
-  now: Moment,
-) -> Bool {
+pub spec fn Progress.is_ready(self, situation: Situation) -> Bool {
+  Situation { procedure, timetable, is_paused, now, .. } = situation
   if @phase is not :waiting or @place >= procedure.steps.size { return false }
   step = procedure.steps[@place]
   is_under_way = @place > 0 and not step.safe_before and @contact_ends is some(end) and now < end
@@ -165,52 +161,34 @@ pub spec fn Progress.is_ready(
 }
 
 // The rule for beginning a step. Only one that leaves a safe point needs a shift and a seat.
-pub spec fn Progress.may_begin(
-  self,
-  procedure: Procedure,
-  timetable: Timetable,
-  staffing: Staffing,
-  is_paused: Bool,
-  now: Moment,
-) -> Bool {
-  @is_ready(procedure, timetable, is_paused, now)
+pub spec fn Progress.may_begin(self, situation: Situation) -> Bool {
+  Situation { procedure, staffing, now, .. } = situation
+  @is_ready(situation)
     and if procedure.is_safe(@place) { staffing.has_room(now, procedure.longest[@place]) }
 }
 
 // The same, once the seats that are expected to be freed by `then` have been.
-pub spec fn Progress.may_begin_later(
-  self,
-  procedure: Procedure,
-  timetable: Timetable,
-  staffing: Staffing,
-  is_paused: Bool,
-  then: Moment,
-) -> Bool {
-  @is_ready(procedure, timetable, is_paused, then)
+pub spec fn Progress.may_begin_later(self, situation: Situation, then: Moment) -> Bool {
+  Situation { procedure, staffing, .. } = situation
+  @is_ready(Situation { ..situation, now: then })
     and if procedure.is_safe(@place) { staffing.will_have_room(then, procedure.longest[@place]) }
 }
 
-// The first moment from `now` on at which the current step is expected to be offered. A pause is
+// The first moment from now on at which the current step is expected to be offered. A pause is
 // taken to last forever.
-pub fn Progress.next_begin(
-  self,
-  procedure: Procedure,
-  timetable: Timetable,
-  staffing: Staffing,
-  is_paused: Bool,
-  now: Moment,
-) -> Moment? {
-  require @phase is :waiting and @is_in(procedure)
+pub fn Progress.next_begin(self, situation: Situation) -> Moment? {
+  require @phase is :waiting and @is_in(situation.procedure)
   claim if result is some(begin) {
-    begin >= now and @may_begin_later(procedure, timetable, staffing, is_paused, begin)
+    begin >= situation.now and @may_begin_later(situation, begin)
   }
 
   claim every other: Moment {
-    if other >= now and @may_begin_later(procedure, timetable, staffing, is_paused, other) {
+    if other >= situation.now and @may_begin_later(situation, other) {
       result is some(begin) and begin <= other
     }
   }
 
+  Situation { procedure, timetable, staffing, is_paused, now } = situation
   (earliest, needed) = (max(now, @wait_ends(procedure)), procedure.longest[@place])
   if procedure.is_safe(@place) {
     return if is_paused { none } else { timetable.first_staffed_slot(staffing, earliest, needed) }
@@ -221,19 +199,12 @@ pub fn Progress.next_begin(
 }
 
 // Whether this is the reason to give for a hold. A wait is named even when there's no contact.
-pub spec fn Progress.is_held_for(
-  self,
-  reason: HoldReason,
-  procedure: Procedure,
-  timetable: Timetable,
-  staffing: Staffing,
-  is_paused: Bool,
-  now: Moment,
-) -> Bool {
+pub spec fn Progress.is_held_for(self, reason: HoldReason, situation: Situation) -> Bool {
+  Situation { procedure, timetable, staffing, is_paused, now } = situation
   if @place >= procedure.steps.size { return false }
   has_waited = now >= @arrived_at + procedure.steps[@place].wait_before_seconds * 1s
   needed = procedure.longest[@place]
-  needs_staff = @is_ready(procedure, timetable, is_paused, now) and procedure.is_safe(@place)
+  needs_staff = @is_ready(situation) and procedure.is_safe(@place)
   if @phase is :waiting and is_paused and procedure.is_safe(@place) { return reason is :paused }
   match reason {
     :paused => false
@@ -251,29 +222,19 @@ pub spec fn Progress.is_held_for(
   }
 }
 
-pub fn Progress.advise(
-  self,
-  procedure: Procedure,
-  timetable: Timetable,
-  staffing: Staffing,
-  is_paused: Bool,
-  now: Moment,
-) -> Advice {
-  require @is_in(procedure)
-  claim (result is :begin(_)) == @may_begin(procedure, timetable, staffing, is_paused, now)
+pub fn Progress.advise(self, situation: Situation) -> Advice {
+  require @is_in(situation.procedure)
+  claim (result is :begin(_)) == @may_begin(situation)
   claim (result is :confirm(_))
-    == (@phase is :begun and @is_same_contact(now) and timetable.is_in_contact(now))
+    == (@phase is :begun and @is_same_contact(situation.now) and situation.is_in_contact())
   claim (result is :verify(_))
-    == (@phase is :begun and not @is_same_contact(now) and timetable.is_in_contact(now))
-  claim if @phase is :waiting and result is :hold(hold) {
-    hold.until == @next_begin(procedure, timetable, staffing, is_paused, now)
-  }
+    == (@phase is :begun and not @is_same_contact(situation.now) and situation.is_in_contact())
+  claim if @phase is :waiting and result is :hold(hold) { hold.until == @next_begin(situation) }
 
   claim (result is :nothing) == (@phase is :finished | :canceled(_))
-  claim if result is :hold(hold) {
-    @is_held_for(hold.reason, procedure, timetable, staffing, is_paused, now)
-  }
+  claim if result is :hold(hold) { @is_held_for(hold.reason, situation) }
 
+  Situation { procedure, timetable, staffing, is_paused, now } = situation
   contact = timetable.contact_end(now)
   match @phase {
     :finished | :canceled(_) => :nothing
@@ -283,7 +244,7 @@ pub fn Progress.advise(
       if @contact_ends is some(end) and now < end { :confirm(end) } else { :verify(pass_ends) }
     }
     :waiting => {
-      until = @next_begin(procedure, timetable, staffing, is_paused, now)
+      until = @next_begin(situation)
       needed = procedure.longest[@place]
 
       // A seat that's overdue is expected to be freed now, but nobody can take it until it is.
@@ -312,61 +273,47 @@ pub fn Progress.advise(
 // An action that was refused, with what the operator should do in its place.
 pub data NotNow { advice: Advice }
 
-pub fn Progress.begin(
-  edit self,
-  procedure: Procedure,
-  timetable: Timetable,
-  staffing: Staffing,
-  is_paused: Bool,
-  now: Moment,
-) {
-  require @is_in(procedure)
-  claim succeeds == (old self).may_begin(procedure, timetable, staffing, is_paused, now)
+pub fn Progress.begin(edit self, situation: Situation) {
+  require @is_in(situation.procedure)
+  claim succeeds == (old self).may_begin(situation)
   claim if succeeds {
-    @phase is :begun and @began_at == now and @contact_ends == timetable.contact_end(now)
+    @phase is :begun
+      and @began_at == situation.now
+      and @contact_ends == situation.timetable.contact_end(situation.now)
   }
 
   claim if succeeds {
     every pass: Pass {
-      @is_carried_by(pass, timetable, now) == timetable.can_use(pass, now)
+      @is_carried_by(pass, situation.timetable, situation.now)
+        == situation.timetable.can_use(pass, situation.now)
     }
   }
 
   claim if fails { self == old self }
 
-  advice = @advise(procedure, timetable, staffing, is_paused, now)
+  advice = @advise(situation)
   :begin(end) = advice else fail NotNow { advice }
   @phase = :begun
-  @began_at = now
+  @began_at = situation.now
   @contact_ends = end
-  @carriers = timetable.usable_passes(now)
+  @carriers = situation.timetable.usable_passes(situation.now)
 }
 
-pub fn Progress.confirm(
-  edit self,
-  procedure: Procedure,
-  timetable: Timetable,
-  staffing: Staffing,
-  is_paused: Bool,
-  now: Moment,
-  reading: Reading?,
-) {
-  require @is_in(procedure)
+pub fn Progress.confirm(edit self, situation: Situation, reading: Reading?) {
+  require @is_in(situation.procedure)
   claim succeeds
     == ((old self).phase is :begun
-      and (old self).is_same_contact(now)
-      and timetable.is_in_contact(now)
-      and procedure.steps[old @place].accepts(reading))
+      and (old self).is_same_contact(situation.now)
+      and situation.is_in_contact()
+      and situation.procedure.steps[old @place].accepts(reading))
 
-  claim if fails NotNow {
-    (old self).advise(procedure, timetable, staffing, is_paused, now) is not :confirm(_)
-  }
+  claim if fails NotNow { (old self).advise(situation) is not :confirm(_) }
 
-  claim if succeeds { @has_passed(old self, procedure, now, reading) } else { self == old self }
+  claim if succeeds { @has_passed(old self, situation, reading) } else { self == old self }
 
-  advice = @advise(procedure, timetable, staffing, is_paused, now)
+  advice = @advise(situation)
   if advice is not :confirm(_) { fail NotNow { advice } }
-  self = @moved_to(procedure, procedure.place_after(@place, reading), now)
+  self = @moved_to(situation.procedure.place_after(@place, reading), situation)
 }
 
 // What an operator found on checking a step that was left unconfirmed.
@@ -377,28 +324,18 @@ pub data TooSoon {}
 
 // A step that was done is passed. Nobody knows when it took effect, so the next wait counts from
 // now. One that wasn't done goes back to waiting, and is offered again once its stretch fits.
-pub fn Progress.verify(
-  edit self,
-  procedure: Procedure,
-  timetable: Timetable,
-  staffing: Staffing,
-  is_paused: Bool,
-  now: Moment,
-  finding: Finding,
-) {
-  require @is_in(procedure)
+pub fn Progress.verify(edit self, situation: Situation, finding: Finding) {
+  require @is_in(situation.procedure)
   claim succeeds
-    == ((old self).advise(procedure, timetable, staffing, is_paused, now) is :verify(_)
-      and match finding {
-        :done(reading) => procedure.steps[old @place].accepts(reading)
-        :not_done => now >= @began_at + procedure.steps[old @place].duration_seconds * 1s
-      })
+    == ((old self).advise(situation) is :verify(_) and match finding {
+      :done(reading) => situation.procedure.steps[old @place].accepts(reading)
+      :not_done =>
+        situation.now >= @began_at + situation.procedure.steps[old @place].duration_seconds * 1s
+    })
 
-  claim if fails NotNow {
-    (old self).advise(procedure, timetable, staffing, is_paused, now) is not :verify(_)
-  }
+  claim if fails NotNow { (old self).advise(situation) is not :verify(_) }
 
-  claim if succeeds and finding is :done(reading) { @has_passed(old self, procedure, now, reading) }
+  claim if succeeds and finding is :done(reading) { @has_passed(old self, situation, reading) }
   claim if succeeds and finding is :not_done {
     self == Progress { ..old self, phase: :waiting, repeats: @repeats }
       and @repeats == old @repeats + 1
@@ -406,17 +343,17 @@ pub fn Progress.verify(
 
   // No other method lets a step begin again, so two attempts never run at once.
   claim if succeeds and @place == old @place {
-    now >= @began_at + procedure.steps[@place].duration_seconds * 1s
+    situation.now >= @began_at + situation.procedure.steps[@place].duration_seconds * 1s
   }
 
   claim if fails { self == old self }
 
-  advice = @advise(procedure, timetable, staffing, is_paused, now)
+  advice = @advise(situation)
   if advice is not :verify(_) { fail NotNow { advice } }
   match finding {
-    :done(reading) => self = @moved_to(procedure, procedure.place_after(@place, reading), now)
+    :done(reading) => self = @moved_to(situation.procedure.place_after(@place, reading), situation)
     :not_done => {
-      if now < @not_done_from(procedure) { fail TooSoon {} }
+      if situation.now < @not_done_from(situation.procedure) { fail TooSoon {} }
       @phase = :waiting
       @repeats += 1
     }
@@ -539,20 +476,20 @@ fn Progress.carriers_in(self, before: Timetable, timetable: Timetable, now: Mome
   })
 }
 
-fn Progress.moved_to(take self, procedure: Procedure, place: Size, now: Moment) -> Progress {
-  phase: Phase = if place == procedure.end() { :finished } else { :waiting }
-  Progress { ..self, place, arrived_at: now, phase, repeats: 0 }
+fn Progress.moved_to(take self, place: Size, situation: Situation) -> Progress {
+  phase: Phase = if place == situation.procedure.end() { :finished } else { :waiting }
+  Progress { ..self, place, arrived_at: situation.now, phase, repeats: 0 }
 }
 
 // Whether this is where the reading leads from the step that `before` was at, with the next wait
-// counting from `now`.
+// counting from now.
 spec fn Progress.has_passed(
   self,
   before: Progress,
-  procedure: Procedure,
-  now: Moment,
+  situation: Situation,
   reading: Reading?,
 ) -> Bool {
+  Situation { procedure, now, .. } = situation
   leads_to(procedure.steps, before.place, reading, @place)
     and procedure.exits[before.place].has(@place)
     and @repeats == 0
@@ -565,18 +502,18 @@ spec fn Progress.has_passed(
 // its contact ended, is over before the pass is.
 pub proof fn offered_stretch_ends_in_contact(
   progress: Progress,
-  procedure: Procedure,
-  timetable: Timetable,
-  staffing: Staffing,
-  is_paused: Bool,
-  now: Moment,
+  situation: Situation,
   path: [Size],
 ) {
+  spec procedure = situation.procedure
+  spec now = situation.now
+
   require progress.is_in(procedure),
     progress.is_safe(procedure) or not progress.is_same_contact(now)
   require procedure.is_branch(path), path[0] == progress.place
-  claim if progress.advise(procedure, timetable, staffing, is_paused, now) is :begin(_) {
-    any pass in timetable.passes {
+
+  claim if progress.advise(situation) is :begin(_) {
+    any pass in situation.timetable.passes {
       pass.start <= now and now + procedure.time_along(path) < pass.end
     }
   }
@@ -586,38 +523,28 @@ pub proof fn offered_stretch_ends_in_contact(
 
 // Short of a safe point, and while the stretch's contact lasts, only a required wait stops a step,
 // even in a rollout that's paused.
-pub proof fn stretch_is_never_abandoned(
-  progress: Progress,
-  procedure: Procedure,
-  timetable: Timetable,
-  staffing: Staffing,
-  is_paused: Bool,
-  now: Moment,
-) {
+pub proof fn stretch_is_never_abandoned(progress: Progress, situation: Situation) {
+  spec procedure = situation.procedure
+
   require progress.is_in(procedure), progress.phase is :waiting, not progress.is_safe(procedure)
-  require progress.is_same_contact(now), timetable.is_in_contact(now)
-  claim progress.advise(procedure, timetable, staffing, is_paused, now) is :begin(_)
-    or now < progress.wait_ends(procedure)
+  require progress.is_same_contact(situation.now), situation.is_in_contact()
+
+  claim progress.advise(situation) is :begin(_) or situation.now < progress.wait_ends(procedure)
 }
 
 // Whatever the readings turn out to be, a stretch that's offered at a safe point is over before the
 // operators go home, and one of them is free to attend to it.
-pub proof fn offered_stretch_is_attended(
-  progress: Progress,
-  procedure: Procedure,
-  timetable: Timetable,
-  staffing: Staffing,
-  is_paused: Bool,
-  now: Moment,
-  path: [Size],
-) {
+pub proof fn offered_stretch_is_attended(progress: Progress, situation: Situation, path: [Size]) {
+  spec procedure = situation.procedure
+  spec staffing = situation.staffing
+
   require progress.is_in(procedure), progress.is_safe(procedure)
   require procedure.is_branch(path), path[0] == progress.place
-  claim if staffing.roster.shifts is some(shifts)
-      and progress.advise(procedure, timetable, staffing, is_paused, now) is :begin(_) {
+
+  claim if staffing.roster.shifts is some(shifts) and progress.advise(situation) is :begin(_) {
     any shift in shifts {
-      shift.start <= now
-        and now + procedure.time_along(path) < shift.end
+      shift.start <= situation.now
+        and situation.now + procedure.time_along(path) < shift.end
         and staffing.freed_at.size < shift.seats
     }
   }
@@ -629,41 +556,25 @@ pub proof fn offered_stretch_is_attended(
 // seats.
 pub proof fn unsafe_run_ignores_the_roster(
   progress: Progress,
-  procedure: Procedure,
-  timetable: Timetable,
-  one: Staffing,
+  situation: Situation,
   other: Staffing,
-  is_paused: Bool,
-  now: Moment,
 ) {
-  require progress.is_in(procedure), not progress.is_safe(procedure)
-  claim progress.advise(procedure, timetable, one, is_paused, now)
-    == progress.advise(procedure, timetable, other, is_paused, now)
+  require progress.is_in(situation.procedure), not progress.is_safe(situation.procedure)
+  claim progress.advise(situation) == progress.advise(Situation { ..situation, staffing: other })
 }
 
 // A paused rollout takes no spacecraft away from a safe point.
-pub proof fn pause_starts_no_new_work(
-  progress: Progress,
-  procedure: Procedure,
-  timetable: Timetable,
-  staffing: Staffing,
-  now: Moment,
-) {
-  require progress.is_in(procedure), progress.phase is :waiting, progress.is_safe(procedure)
-  claim progress.advise(procedure, timetable, staffing, is_paused: true, now)
-    == :hold(Hold { reason: :paused, until: none })
+pub proof fn pause_starts_no_new_work(progress: Progress, situation: Situation) {
+  require progress.is_in(situation.procedure), situation.is_paused
+  require progress.phase is :waiting, progress.is_safe(situation.procedure)
+  claim progress.advise(situation) == :hold(Hold { reason: :paused, until: none })
 }
 
 // A spacecraft that isn't safe gets the same advice whether or not its rollout is paused. So does
 // one whose run is over.
-pub proof fn unsafe_run_ignores_a_pause(
-  progress: Progress,
-  procedure: Procedure,
-  timetable: Timetable,
-  staffing: Staffing,
-  now: Moment,
-) {
-  require progress.is_in(procedure), progress.is_over() or not progress.is_safe(procedure)
-  claim progress.advise(procedure, timetable, staffing, is_paused: true, now)
-    == progress.advise(procedure, timetable, staffing, is_paused: false, now)
+pub proof fn unsafe_run_ignores_a_pause(progress: Progress, situation: Situation) {
+  require progress.is_in(situation.procedure)
+  require progress.is_over() or not progress.is_safe(situation.procedure)
+  claim progress.advise(Situation { ..situation, is_paused: true })
+    == progress.advise(Situation { ..situation, is_paused: false })
 }

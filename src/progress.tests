@@ -1,5 +1,5 @@
 import ./readings { BadReading }
-import ./samples { at, no_roster, timetable_of, venting }
+import ./samples { at, situation_of, timetable_of, venting }
 
 // A run of the sample procedure, with times in seconds.
 type Flight { procedure: Procedure, timetable: Timetable, progress: Progress }
@@ -10,19 +10,19 @@ fn flight(spans: [(Int, Int)]) -> Flight {
 }
 
 fn Flight.advice(self, now: Moment) -> Advice {
-  @progress.advise(@procedure, @timetable, no_roster(), is_paused: false, now)
+  @progress.advise(situation_of(@procedure, @timetable, now))
 }
 
 fn Flight.begin(edit self, now: Int) {
-  @progress.begin(@procedure, @timetable, no_roster(), is_paused: false, at(now))
+  @progress.begin(situation_of(@procedure, @timetable, at(now)))
 }
 
 fn Flight.confirm(edit self, now: Int, reading: Reading? = none) {
-  @progress.confirm(@procedure, @timetable, no_roster(), is_paused: false, at(now), reading)
+  @progress.confirm(situation_of(@procedure, @timetable, at(now)), reading)
 }
 
 fn Flight.verify(edit self, now: Int, finding: Finding) {
-  @progress.verify(@procedure, @timetable, no_roster(), is_paused: false, at(now), finding)
+  @progress.verify(situation_of(@procedure, @timetable, at(now)), finding)
 }
 
 fn Flight.upload(edit self, now: Int, station: Str, end: Int) {

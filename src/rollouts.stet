@@ -121,23 +121,18 @@ fn show(_: Observer, request: Request, id: Str) -> RolloutView {
   now = api.now()
   database.read(request, state => {
     rollout = error.found(state.rollouts.get(id))
-    procedure = state.procedure(rollout.procedure)
     (staffing, active_runs) = (state.staffing(now), state.active_runs())
-    var runs = List<Place>()
-    for row in state.runs.all_with_key(it => it.rollout, id) {
-      Run { satellite, progress, .. } = row.value()
-      timetable = state.timetable(satellite)
-      runs.push(Place {
+    runs = state.runs.all_with_key(it => it.rollout, id).map(row => {
+      run = row.value()
+      state.read_situation(run, staffing, now, situation => Place {
         id: row.key(),
-        satellite,
-        step: progress.step(procedure)?.name,
-        safe: progress.is_safe(procedure),
-        advice: guidance.of(progress, procedure, timetable, staffing, rollout.paused, now),
-        forecast: forecast.of(
-          progress, procedure, timetable, staffing.roster, active_runs, rollout.paused, now,
-        ),
+        satellite: run.satellite,
+        step: run.progress.step(situation.procedure)?.name,
+        safe: run.progress.is_safe(situation.procedure),
+        advice: guidance.of(run.progress, situation),
+        forecast: forecast.of(run.progress, situation, active_runs),
       })
-    }
+    })
 
     RolloutView {
       id,

@@ -9,13 +9,11 @@ import ./api { Page, Paging }
 import ./forecast { Forecast }
 import ./guidance { Guidance }
 import ./names { Name, Prose }
-import ./procedure { Procedure }
 import ./progress { Advice, CantCancel, Finding, NotNow, Progress, TooSoon }
 import ./readings { BadReading, Reading }
-import ./staffing { Staffing }
+import ./situation { Situation }
 import ./state { database, Entry, Event, Run, State }
 import ./steps { Step }
-import ./timetable { Timetable }
 
 pub fn add_routes(edit router: http.Router<Text>) {
   router.read("GET /runs/:id", show)
@@ -42,27 +40,17 @@ RunView is Json { writes_null = true }
 
 fn view(state: State, id: Str, now: Moment) -> RunView {
   run = error.found(state.runs.get(id))
-  (procedure, timetable) = (state.procedure(run.procedure), state.timetable(run.satellite))
-  (staffing, is_paused) = (state.staffing(now), state.is_paused(run.rollout))
-  RunView {
+  state.read_situation(run, state.staffing(now), now, situation => RunView {
     id,
     rollout: run.rollout,
     satellite: run.satellite,
     as_of: now,
-    safe: run.progress.is_safe(procedure),
-    advice: guidance.of(run.progress, procedure, timetable, staffing, is_paused, now),
-    step: run.progress.step(procedure),
+    safe: run.progress.is_safe(situation.procedure),
+    advice: guidance.of(run.progress, situation),
+    step: run.progress.step(situation.procedure),
     attempt: run.progress.attempt(),
-    forecast: forecast.of(
-      run.progress,
-      procedure,
-      timetable,
-      staffing.roster,
-      state.active_runs(),
-      is_paused,
-      now,
-    ),
-  }
+    forecast: forecast.of(run.progress, situation, state.active_runs()),
+  })
 }
 
 fn show(_: Observer, request: Request, id: Str) -> RunView {
@@ -117,20 +105,9 @@ fn act(
 ) -> Response {
   database.write(request, operator.caller, (state, tx) => {
     var run = error.found(state.runs.get(id))
-    (procedure, timetable) = (state.procedure(run.procedure), state.timetable(run.satellite))
-    if run.progress.step(procedure) is some(step)
-        and turn != (step.name[..], run.progress.attempt()) {
-      fail error.conflict("the run is at another step or attempt", code: "wrong_step")
-    }
-
-    (staffing, is_paused) = (state.staffing(tx.now), state.is_paused(run.rollout))
-    apply(edit run.progress, action, procedure, timetable, staffing, is_paused, tx.now) catch why {
-      match why {
-        NotNow(not_now) => fail not_now_error(not_now.advice)
-        TooSoon(_) => fail error.conflict("the step may still be running", code: "too_soon")
-        BadReading(bad) => fail bad_reading_error(bad)
-      }
-    }
+    run.progress = state.read_situation(run, state.staffing(tx.now), tx.now, situation => {
+      after_action(run.progress, situation, turn, action)
+    })
 
     state.runs.put(id, run)
     (step, attempt) = turn
@@ -140,20 +117,31 @@ fn act(
   })
 }
 
-fn apply(
-  edit progress: Progress,
+// Where the run stands after the action. If that's refused, this fails with the reply.
+fn after_action(
+  take progress: Progress,
+  situation: Situation,
+  turn: (Str, Int),
   action: Action,
-  procedure: Procedure,
-  timetable: Timetable,
-  staffing: Staffing,
-  is_paused: Bool,
-  now: Moment,
-) {
-  match action {
-    :begin => progress.begin(procedure, timetable, staffing, is_paused, now)
-    :confirm(reading) => progress.confirm(procedure, timetable, staffing, is_paused, now, reading)
-    :verify(finding) => progress.verify(procedure, timetable, staffing, is_paused, now, finding)
+) -> Progress {
+  if progress.step(situation.procedure) is some(step)
+      and turn != (step.name[..], progress.attempt()) {
+    fail error.conflict("the run is at another step or attempt", code: "wrong_step")
   }
+
+  match action {
+    :begin => progress.begin(situation)
+    :confirm(reading) => progress.confirm(situation, reading)
+    :verify(finding) => progress.verify(situation, finding)
+  } catch why {
+    match why {
+      NotNow(not_now) => fail not_now_error(not_now.advice)
+      TooSoon(_) => fail error.conflict("the step may still be running", code: "too_soon")
+      BadReading(bad) => fail bad_reading_error(bad)
+    }
+  }
+
+  progress
 }
 
 data Cancel is Json { reason: Prose, made_safe: Bool = false }

@@ -1,6 +1,8 @@
 // Values that several modules' tests start from. Times are in seconds since 1970.
+import ./procedure { Procedure }
 import ./readings { YesNo }
 import ./roster { Roster, Shift }
+import ./situation { Situation }
 import ./staffing { Staffing }
 import ./steps { Step }
 import ./timetable { Pass, Timetable }
@@ -19,7 +21,12 @@ pub fn roster_of(shifts: [(Int, Int, Int)]) -> Roster {
   Roster.new(shifts.map(((start, end, seats)) => Shift { start: at(start), end: at(end), seats }))
 }
 
-pub fn no_roster() -> Staffing { Staffing(Roster.unlimited()) }
+const no_roster = Staffing(Roster.unlimited())
+
+// There's no roster and no pause.
+pub fn situation_of(procedure: Procedure, timetable: Timetable, now: Moment) -> Situation {
+  Situation { procedure, timetable, staffing: no_roster, is_paused: false, now }
+}
 
 pub fn step(name: Str, seconds: Int) -> Step {
   Step { name, instruction: "Do {name}.", duration_seconds: seconds }

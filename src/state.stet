@@ -8,6 +8,7 @@ import ./procedure { Procedure }
 import ./progress { Progress }
 import ./readings { Reading }
 import ./roster { Roster }
+import ./situation { Situation }
 import ./staffing { Staffing }
 import ./timetable { Timetable }
 
@@ -84,11 +85,31 @@ pub fn State.is_paused(self, rollout: Str) -> Bool {
 }
 
 // Looks up a procedure and a timetable without copying either.
-pub fn State.read_both(self, procedure_id: Str, name: Str, f: fn(Procedure, Timetable)) {
+pub fn State.read_both<R: Owned, E>(
+  self,
+  procedure_id: Str,
+  name: Str,
+  f: fn(Procedure, Timetable) -> R fails E,
+) -> R {
   @procedures.read(procedure_id, procedure => {
     @satellites.read(name, satellite => f(procedure, satellite.timetable))
       else panic("a satellite is never removed")
   }) else panic("a procedure is never removed")
+}
+
+// Calls `f` on a stored run's situation. The caller passes `staffing(now)`, so that it can count
+// the seats once for many runs.
+pub fn State.read_situation<R: Owned, E>(
+  self,
+  run: Run,
+  staffing: Staffing,
+  now: Moment,
+  f: fn(Situation) -> R fails E,
+) -> R {
+  is_paused = @is_paused(run.rollout)
+  @read_both(run.procedure, run.satellite, (procedure, timetable) => {
+    f(Situation { procedure, timetable, staffing, is_paused, now })
+  })
 }
 
 // The roster is a table's only row, since every change would copy it if it were a field.
@@ -192,15 +213,13 @@ fn State.replay(self, run: Run, entry: Entry, staffing: Staffing) -> Progress? {
   step = try procedure.steps.get(run.progress.place)
   if entry.step != step.name or entry.attempt != run.progress.attempt() { return none }
 
+  situation = Situation { procedure, timetable, staffing, is_paused, now: entry.at }
   var progress = run.progress
   match entry.event {
-    :begun => progress.begin(procedure, timetable, staffing, is_paused, entry.at)
-    :confirmed =>
-      progress.confirm(procedure, timetable, staffing, is_paused, entry.at, entry.reading)
-    :verified_done =>
-      progress.verify(procedure, timetable, staffing, is_paused, entry.at, :done(entry.reading))
-    :verified_not_done =>
-      progress.verify(procedure, timetable, staffing, is_paused, entry.at, :not_done)
+    :begun => progress.begin(situation)
+    :confirmed => progress.confirm(situation, entry.reading)
+    :verified_done => progress.verify(situation, :done(entry.reading))
+    :verified_not_done => progress.verify(situation, :not_done)
     :canceled => progress.cancel(procedure, entry.at, was_made_safe: false)
     :canceled_as_made_safe => progress.cancel(procedure, entry.at, was_made_safe: true)
   } catch _ {

@@ -2,15 +2,15 @@
 // would notice if a rule were weakened or removed.
 import system { FakeDisk }
 import server/rules
-import ./samples { at, no_roster, roster_of, step, timetable_of, venting }
+import ./samples { at, roster_of, situation_of, step, timetable_of, venting }
 import ./timetable { Pass }
 
 // It's past its first step.
 fn sample_run() -> Run {
   (procedure, timetable) = (Procedure.new("Vent", venting()), timetable_of([(0, 100)]))
   var progress = Progress.new(at(0))
-  progress.begin(procedure, timetable, no_roster(), is_paused: false, at(0))
-  progress.confirm(procedure, timetable, no_roster(), is_paused: false, at(30), none)
+  progress.begin(situation_of(procedure, timetable, at(0)))
+  progress.confirm(situation_of(procedure, timetable, at(30)), none)
   Run { rollout: "rollout", procedure: "vent", satellite: "aurora", progress }
 }
 
@@ -127,8 +127,8 @@ test "a run that's finished or canceled never changes" {
   (procedure, timetable) = (Procedure.new("Heat", [step("heat", 1)]), timetable_of([(0, 100)]))
   var ended = new_run(), before = sample_state()
   if each(true, false) {
-    ended.progress.begin(procedure, timetable, no_roster(), is_paused: false, at(0))
-    ended.progress.confirm(procedure, timetable, no_roster(), is_paused: false, at(0), none)
+    ended.progress.begin(situation_of(procedure, timetable, at(0)))
+    ended.progress.confirm(situation_of(procedure, timetable, at(0)), none)
   } else {
     ended.progress.cancel(procedure, at(0), false)
   }
@@ -176,13 +176,8 @@ const passes: List<(Int, Int)> = [(0, 100), (600, 1000)]
 // The sample run once it has begun "open".
 fn begun(time: Int, spans: [(Int, Int)] = passes) -> Progress {
   var progress = sample_run().progress
-  progress.begin(
-    Procedure.new("Vent", venting()),
-    timetable_of(spans),
-    no_roster(),
-    is_paused: false,
-    at(time),
-  )
+  (procedure, timetable) = (Procedure.new("Vent", venting()), timetable_of(spans))
+  progress.begin(situation_of(procedure, timetable, at(time)))
   progress
 }
 
