@@ -64,14 +64,8 @@ pub fn Progress.follow_timetable(edit self, before: Timetable, timetable: Timeta
     @is_same_contact(later) == any pass in @carriers { later < pass.end }
   }
 
-  // So nobody has to verify a step, or leave a stretch, while its pass goes on.
-  claim if (old self).is_same_contact(now) and not timetable.has_losses() {
-    every pass in timetable.passes {
-      if pass.start <= @began_at <= now < pass.end { @is_same_contact(now) }
-    }
-  }
-
-  // That holds wherever the new timetable puts the start of that pass.
+  // So nobody has to verify a step, or leave a stretch, while its pass goes on, wherever the new
+  // timetable puts the start of that pass.
   claim every carrier: Pass {
     every pass in timetable.usable_passes(now) {
       if (old self).is_carried_by(carrier, before, now) and pass.station == carrier.station {
