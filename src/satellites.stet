@@ -6,7 +6,7 @@ import server/verbs { Verbs }
 import ./access { Engineer, Observer, Operator }
 import ./api { large_body, Page, Paging }
 import ./names { Name }
-import ./state { database, Satellite, State }
+import ./state { database, Satellite, State, TimetableChange }
 import ./timetable { Pass, Timetable, UnknownStation }
 
 pub fn add_routes(edit router: http.Router<Text>) {
@@ -69,7 +69,7 @@ fn show_passes(_: Observer, request: Request, name: Str) -> PassList {
 }
 
 fn replace_passes(engineer: Engineer, request: Request, name: Str, new: PassList) -> Response {
-  change_timetable(engineer.caller, request, name, :replace(new.passes))
+  change_timetable(engineer.caller, request, name, :replace_passes(new.passes))
 }
 
 data Loss is Json { station: Text? = none }
@@ -82,34 +82,25 @@ fn lose_contact(
   loss: http.Later<Loss>,
 ) -> Response {
   station = if body.bytes.is_empty() { none } else { loss.read().station }
-  change_timetable(operator.caller, request, name, :lose_contact(station))
+  change: TimetableChange = if station is some(lost) { :lose_station(lost) } else { :lose_contact }
+  change_timetable(operator.caller, request, name, change)
 }
 
 fn regain_contact(operator: Operator, request: Request, name: Str) -> Response {
   change_timetable(operator.caller, request, name, :regain_contact)
 }
 
-type Change = replace(Passes) | lose_contact(station: Text?) | regain_contact
-
 fn change_timetable(
   caller: SignedIn<Text>,
   request: Request,
   name: Str,
-  change: Change,
+  change: TimetableChange,
 ) -> Response {
   database.write(request, caller, (state, tx) => {
     if not state.satellites.has(name) { fail error.not_found() }
-    match change {
-      :replace(passes) =>
-        state.edit_timetable(name, tx.now, it => it.replace_passes(passes, tx.now))
-      :lose_contact(none) => state.edit_timetable(name, tx.now, it => it.lose_contact(tx.now))
-      :lose_contact(some(station)) => state.lose_station(
-        name, station, tx.now,
-      ) catch UnknownStation(_) {
-        unknown = error.bad_request("isn't in the satellite's timetable", code: "unknown_station")
-        fail error.with_field(unknown, "station")
-      }
-      :regain_contact => state.regain_contact(name)
+    state.change_timetable(name, change, tx.now) catch UnknownStation(_) {
+      unknown = error.bad_request("isn't in the satellite's timetable", code: "unknown_station")
+      fail error.with_field(unknown, "station")
     }
 
     http.json_of(200, view(state, name, error.found(state.satellites.get(name)), tx.now))

@@ -10,7 +10,7 @@ import ./readings { Reading }
 import ./roster { Roster }
 import ./situation { Situation }
 import ./staffing { Staffing }
-import ./timetable { Timetable }
+import ./timetable { Pass, Timetable }
 
 pub data Satellite { timetable: Timetable }
 
@@ -173,35 +173,49 @@ pub fn State.add_to_log(edit self, run: Str, take entry: Entry) {
   @log.insert((run, @log.count_under(run)), entry)
 }
 
-// Edits a satellite's timetable, and tells its run.
-pub fn State.edit_timetable(edit self, name: Str, now: Moment, change: fn(edit Timetable)) {
+pub type TimetableChange =
+  | replace_passes(List<Pass>)
+  | lose_contact
+  | lose_station(Text)
+  | regain_contact
+
+// Changes a satellite's timetable, and with it the contact in which its run's last step began.
+pub fn State.change_timetable(edit self, name: Str, change: TimetableChange, now: Moment) {
   before = @timetable(name)
   var timetable = before
-  change(edit timetable)
-  if @active_run(name) is some((id, _)) {
-    _ = @runs.update(id, run => run.progress.follow_timetable(before, timetable, now))
+  match change {
+    // The link may well be up, with its pass listed under new times. So the contact goes on by any
+    // pass that stands for one that carried it, and may get longer or shorter.
+    :replace_passes(passes) => {
+      timetable.replace_passes(passes, now)
+      @edit_active_run(name, progress => progress.follow_timetable(before, timetable, now))
+    }
+
+    // No usable pass is left in progress, so following the timetable ends the contact.
+    :lose_contact => {
+      timetable.lose_contact(now)
+      @edit_active_run(name, progress => progress.follow_timetable(before, timetable, now))
+    }
+
+    // The contact goes on only by its carriers over other stations. Following the timetable would
+    // let a pass that never carried it take it over.
+    :lose_station(station) => {
+      timetable.lose_station(station, now)
+      @edit_active_run(name, progress => progress.drop_lost_carriers(before, timetable, now))
+    }
+
+    // The contact stays as it is. A step that was cut off still has to be verified, and a pass that
+    // was down at any time since the step began can't have carried it.
+    :regain_contact => timetable.regain_contact()
   }
 
   @satellites.put(name, Satellite { timetable })
 }
 
-// Gives up a satellite's passes over one station, and tells its run.
-pub fn State.lose_station(edit self, name: Str, station: Str, now: Moment) {
-  before = @timetable(name)
-  var timetable = before
-  timetable.lose_station(station, now)
-  if @active_run(name) is some((id, _)) {
-    _ = @runs.update(id, run => run.progress.drop_lost_carriers(before, timetable, now))
-  }
-
-  @satellites.put(name, Satellite { timetable })
-}
-
-// The run isn't told, since a pass that was down when its step began doesn't carry its contact.
-pub fn State.regain_contact(edit self, name: Str) {
-  var timetable = @timetable(name)
-  timetable.regain_contact()
-  @satellites.put(name, Satellite { timetable })
+// Edits the progress of the satellite's run that isn't over, if it has one.
+fn State.edit_active_run(edit self, satellite: Str, change: fn(edit Progress)) {
+  (id, _) = @active_run(satellite) else return
+  _ = @runs.update(id, run => change(edit run.progress))
 }
 
 // Where a run stands after what this entry says was done, or none if that couldn't have been done.
@@ -335,7 +349,7 @@ pub State is saved_state.Stored {
     kept_log_fixed = tx.keeps_rule("the log is never rewritten", log_fixed)
     proved require kept_log_fixed
 
-    // This carries what's proved in progress.stet over to every route, for the run's own procedure
+    // This carries what's proved of `Progress` over to every route, for the run's own procedure
     // and timetable, its rollout's pause, the seats that were held and the real time.
     moves_as_logged = runs.all_changes(before.runs, (id, old_run, new_run) => {
       (some(was), some(run)) = (old_run, new_run) else return true

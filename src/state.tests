@@ -153,12 +153,13 @@ test "a run's contact ends when its timetable says" {
   rule = "a run's contact ends when its timetable says"
   shorter = Satellite { timetable: timetable_of([(0, 50)]) }
   expect breaks(rule, state => state.satellites.put("aurora", shorter))
-  expect is_allowed(state => state.edit_timetable("aurora", at(0), it => it = shorter.timetable))
+  upload = TimetableChange.replace_passes(shorter.timetable.passes)
+  expect is_allowed(state => state.change_timetable("aurora", upload, at(0)))
 
   var lost = Timetable.new()
   lost.lose_contact(at(0))
   expect breaks(rule, state => state.satellites.put("aurora", Satellite { timetable: lost }))
-  expect is_allowed(state => state.regain_contact("aurora"))
+  expect is_allowed(state => state.change_timetable("aurora", :regain_contact, at(0)))
 }
 
 test "a run's contact ends when its only station is lost" {
@@ -167,7 +168,8 @@ test "a run's contact ends when its only station is lost" {
   timetable.lose_station("Svalbard", at(0))
   expect broken_by(state => state.satellites.put("aurora", Satellite { timetable }), before)
     == "a run's contact ends when its timetable says"
-  expect broken_by(state => state.lose_station("aurora", "Svalbard", at(0)), before) is none
+  report = TimetableChange.lose_station("Svalbard")
+  expect broken_by(state => state.change_timetable("aurora", report, at(0)), before) is none
 }
 
 // The sample run's wait ends at 630, and its stretch takes 200 s.

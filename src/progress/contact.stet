@@ -2,7 +2,8 @@
 //
 // That contact is *carried* by the usable passes that are in progress when the step begins, and
 // ends when the last of them does. `begin` records them in `carriers`, and their end in
-// `contact_ends`. Until the next step begins, only this file changes either.
+// `contact_ends`. Until the next step begins, only this file changes either, as
+// `State.change_timetable` asks.
 part of progress
 
 // Whether the contact in which a step last began still lasts. It doesn't at the moment that it
