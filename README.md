@@ -1,21 +1,30 @@
 # Procedures Across Short Passes
 
-An HTTP service that guides satellite operators through branching procedures. It fits steps into
-brief radio contacts, and either offers the next step or says to hold, why, and until when. It keeps
-each satellite's place, and forecasts when a procedure will finish across the constellation. Given a
-roster, it also plans the work around the operators who are on shift.
+Operators can talk to a satellite only during a *pass*, the few minutes when it's over a ground station.
+A procedure, such as venting a tank, may need several passes, and it mustn't be cut off with a valve left
+open. So the engineer who writes it marks the *safe points*, where the spacecraft can be left as it is.
+The steps from one safe point to the next are a *stretch*.
 
-## Running it
+This HTTP service guides operators through such procedures. From a timetable of passes and the readings
+that they type, it either offers the next step, or says to hold, why, and until when. It only starts a
+stretch that will reach a safe point before the pass ends. It also keeps each satellite's place, forecasts
+when a procedure will finish across the constellation, and plans the work around the operators' shifts.
+
+## Taking a satellite through a procedure
+
+Build the server, and start it with a first admin:
 
     stet build
     ADMIN_NAME=ann ADMIN_PASSWORD='a long password' tmp/main
 
 It listens on 127.0.0.1:8080 (`HOST`, `PORT`) and saves in data/ (`DATA`). Waits and passes go by the
-machine's clock, so keep that synchronized. Then, in another shell:
+machine's clock, so keep that synchronized. The rest goes in another shell, and needs curl, Python and
+GNU date. Sign in, and add a satellite with one pass now and another in 50 minutes:
 
 ```sh
 api() { curl -s "127.0.0.1:8080$1" -H "Authorization: Bearer $TOKEN" -X "${2:-GET}" ${3:+--json "$3"}; echo; }
 field() { python3 -c "import json, sys; print(json.load(sys.stdin)$1)"; }
+advice() { python3 -c "import json, sys; print(json.dumps(json.load(sys.stdin)['advice']))"; }
 utc() { date -u -d "$1" +%FT%TZ; }
 
 TOKEN=$(curl -s 127.0.0.1:8080/login --json '{"name": "ann", "password": "a long password"}' | field '["token"]')
@@ -23,7 +32,12 @@ api /satellites POST '{"name": "aurora"}'
 api /satellites/aurora/passes PUT '{"passes": [
   {"station": "Svalbard", "start": "'$(utc now)'", "end": "'$(utc '8 minutes')'"},
   {"station": "Troll", "start": "'$(utc '50 minutes')'", "end": "'$(utc '59 minutes')'"}]}'
+```
 
+This procedure has two stretches. The first checks a valve, and heats it if it's below 5 C. After a wait
+of ten minutes, the second opens and closes it. Start it on the satellite, and do its first step:
+
+```sh
 PROCEDURE=$(api /procedures POST '{"title": "Vent the tank", "steps": [
   {"name": "check", "instruction": "Read the valve temperature.", "duration_seconds": 20,
    "reading": {"type": "number", "unit": "C", "if_below": {"limit": 5, "next": "heat"}}, "next": "open"},
@@ -34,10 +48,22 @@ PROCEDURE=$(api /procedures POST '{"title": "Vent the tank", "steps": [
    "wait_before_seconds": 90, "how_to_verify": "The tank pressure is steady."}]}' | field '["id"]')
 RUN=$(api /rollouts POST '{"procedure": "'$PROCEDURE'", "satellites": ["aurora"]}' | field '["runs"][0]["id"]')
 
-api /runs/$RUN                                                # the advice is to begin
-api /runs/$RUN/begin POST '{"step": "check"}'
-api /runs/$RUN/confirm POST '{"step": "check", "reading": 12.5}'  # hold until the pass over Troll
+api /runs/$RUN | advice
+api /runs/$RUN/begin POST '{"step": "check"}' | advice
+api /runs/$RUN/confirm POST '{"step": "check", "reading": 12.5}' | advice
 ```
+
+If you run that at 10:00, this is the advice that comes back:
+
+```json
+{"action": "begin", "contact_ends": "2027-01-08T10:08:00.000Z", "safe_point_by": "2027-01-08T10:02:20.000Z", "at_risk": false}
+{"action": "confirm", "contact_ends": "2027-01-08T10:08:00.000Z", "confirm_before": "2027-01-08T10:06:00.000Z"}
+{"action": "hold", "reason": "required_wait", "until": "2027-01-08T10:50:00.000Z"}
+```
+
+The first step is offered because its stretch fits the pass, even with the heater. It should be confirmed
+before 10:06, to leave time for heating. The valve turns out to be warm, but the wait outlasts this pass,
+so the operator is told to hold until the one over Troll.
 
 ## Procedures
 
@@ -137,12 +163,14 @@ Shifts have 1 to 1,000 `seats`, and may touch but not overlap. At first, and aft
 | `total` | How many there are. Only the first `?limit=` are shown (1 to 1,000, and 100 by default) |
 | `rollouts` | Those with a run that isn't over, oldest first: `id` and `finish`, which is null if passes or shifts run out first, or a pause will hold a run |
 
-Planning 1,000 satellites with 250 passes each, 40 steps and 20 seats takes about a second at most. With
-2,000 passes and 500 steps it can take half a minute, or more if hundreds of a satellite's passes
-overlap. A plan is stopped after two minutes. Operators' actions don't wait for it.
-
 ## Limits
 
+- Procedures, runs and logs are kept in memory and never deleted. When that's full (`STET_MEMORY` sets
+  the limit), an operator's action gets 507, even short of a safe point.
+- The largest plan, of 1,000 satellites with 2,000 passes each and 500 steps, can take a minute, even with
+  no passes overlapping. It can take more if hundreds of a satellite's passes overlap, and is stopped
+  after two minutes. With 250 passes each, 40 steps and 20 seats, it takes about a second at most.
+  Operators' actions don't wait for a plan.
 - A pass is known only by its station and its times.
 - A new timetable may list the pass in progress from the present on, over the same station, and its
   contact goes on. One that leaves that pass out ends its contact.
