@@ -29,35 +29,19 @@
 16. Only the team sees anything, and only those with the role command a satellite or write procedures.
 
 ## Other rules
-- One server is one team's, and every member sees everything. Only admins add members. They may remove
-  each other, but not themselves. To change someone's role, remove them and add them again.
-- The machine's clock is trusted, so waits and passes move with it. If it's set back, a contact that
-  had ended may go on. After a step back of up to a minute, actions keep the time of the last change
-  until the clock catches up, so they may be accepted while a read says to hold.
+- One server is one team's, and every member sees everything. Admins may remove each other, but not
+  themselves. To change someone's role, remove them and add them again.
+- If the machine's clock is set back, a contact that had ended may go on. After a step back of up to a
+  minute, actions keep the time of the last change until the clock catches up, so they may be accepted
+  while a read says to hold.
 - A pass includes its start but not its end. Each satellite's timetable is taken as given, so two
   satellites never compete for a station.
 - A stretch has to fit one pass, even if passes overlap, since a handover may fail. Reaching a safe
   point at the very moment that contact ends is too late. There's no other margin, so a step's duration
   has to include the operator's time.
-- A stretch that falls behind is still offered while its contact lasts, marked `at_risk`. If contact
-  ends first, the run shows `safe: false`, and what's left has to fit a pass before it resumes.
+- A stretch that falls behind is still offered while its contact lasts, marked `at_risk`.
 - Advice doesn't name the station. Where passes overlap, it goes by the one that lasts longest.
-- The usable passes in progress when a step begins *carry* its contact, which ends when the last of
-  them does. Regaining a pass that was lost at the time doesn't add it to them.
-- A new timetable replaces the old one whole. While the contact lasts, a usable pass in progress in it
-  carries the contact on if it covers the time since the last step began, or is over the same station
-  as a pass that was still carrying it. If none does, the contact is lost.
-- Once a step's contact has been reported lost, regaining it changes nothing for that step. It still has
-  to be verified, and what's left of its stretch has to fit again.
-- A report's `station` has to be spelled just as in the timetable. A null one counts as none, and other
-  fields are ignored, even a misspelled `station`. A body that can't be read is refused.
-- If a new timetable comes during a pass that was given up, any pass in it that has already started
-  over that station is given up too, unless the station had another that could be used.
 - A step may be confirmed sooner or later than its duration, as long as its contact lasts.
-- Verifying needs contact. A step that's verified as not done is taken to have had no effect, and its
-  wait isn't served again.
-- A hold for `unconfirmed` ends at the next contact, even if that's before `not_done_from`.
-- After a step that's verified as done, the next wait counts from the verification.
 - A first step's wait counts from the start of the rollout.
 - A run is canceled short of a safe point only if an engineer states that the spacecraft has been made
   safe in some other way. That's logged, and taken on trust.
@@ -84,9 +68,6 @@
   before there was a roster.
 - A stretch's first step that's verified as not done leaves the run safe, so repeating it needs a
   shift and a seat.
-- A finished run's forecast stays exact, however few seats there are.
-- Where the plan's branches tie, "listed first" goes by the procedure's steps, not a reading's options.
 - The plan has no entry for a seat that's already held at `as_of`. A run that can't finish still has
   entries, and takes seats, for the stretches that it can do.
-- Confirming or verifying a step that hasn't begun is refused with the reason for any hold, so that may
-  be `paused`.
+- Confirming or verifying a step that hasn't begun is refused with the reason for any hold.

@@ -107,14 +107,42 @@ be too soon, and `latest` too late or null. The only other case is while the run
 outnumber the seats of any shift that hasn't ended. Each of them then has `exact` false and `latest`
 null. A rollout's forecast is exact if all of its runs' are.
 
-## Losing contact
+## Lost contact and new timetables
 
-A report of lost contact gives up every pass that has started, or with a `station`, only that
-station's. Earlier reports stand, until a report that contact is regained brings every pass back.
+A pass is *usable* unless it has been given up as lost. The usable passes that are in progress when a
+step begins *carry* that step's contact, which ends when the last of them does.
 
-- A step's contact goes on if a pass over another station was still carrying it, until the last of
-  those ends.
-- A station that's nowhere in the satellite's timetable gets 400 `unknown_station`.
+**When a step's contact ends,** no report or timetable brings it back.
+- If the step wasn't confirmed, the run holds with `unconfirmed` until the next contact, even if that's
+  before `not_done_from`. The operator then verifies whether the step was done.
+- If it was done, the next wait counts from the verification. If it wasn't, it's taken to have had no
+  effect, and is repeated without serving its wait again.
+- A run that's left short of a safe point shows `safe: false`, and what's left of its stretch has to fit
+  a pass before it goes on.
+
+**A report of lost contact** gives up every pass that has started, and so ends the step's contact.
+- A report with a `station` gives up only that station's passes that have started. The step's contact
+  goes on by any others that were still carrying it.
+- The station has to be spelled just as in the timetable, or the report gets 400 `unknown_station`. A body
+  that isn't a JSON object gets 400 too. A null `station` counts as none, and other fields are ignored, so
+  a report with a misspelled key gives up every station.
+- Reports stand until a report that contact is regained brings every pass back. That changes nothing for a
+  step that has begun: one that was cut off still has to be verified, and a regained pass doesn't start to
+  carry its contact.
+
+**A new timetable** replaces the old one whole.
+- While a step's contact lasts, a usable pass in progress in the new timetable carries it on if that pass
+  had started when the step began, or is over the same station as one that was still carrying it. So a
+  timetable may list the live pass from the present on. If no pass carries the contact on, it ends, as
+  when the timetable has only future passes.
+- If it comes during a pass that was given up, its passes that have already started over that station are
+  given up too, unless the station had a usable one in progress.
+
+**Take care with uploads,** because a pass is known only by its station and its times.
+- A pass that was reported lost can come back under another station name, with a future start, or after
+  a timetable that left it out.
+- A live pass counts as lost if its start is moved to before a report that named its station or none, so
+  its step or stretch is interrupted. Reporting contact regained before the upload avoids that.
 
 ## Pausing a rollout
 
@@ -171,13 +199,6 @@ Shifts have 1 to 1,000 `seats`, and may touch but not overlap. At first, and aft
   no passes overlapping. It can take more if hundreds of a satellite's passes overlap, and is stopped
   after two minutes. With 250 passes each, 40 steps and 20 seats, it takes about a second at most.
   Operators' actions don't wait for a plan.
-- A pass is known only by its station and its times.
-- A new timetable may list the pass in progress from the present on, over the same station, and its
-  contact goes on. One that leaves that pass out ends its contact.
-- A pass that was reported lost can come back under another station name, with a future start, or after
-  a timetable that left it out.
-- A live pass whose start is moved to before a report of lost contact counts as lost, so its step or
-  stretch is interrupted. Reporting contact regained before the upload avoids that.
 - A required wait ends with its run, so an engineer can cancel during one and start another run at once.
 
 ## Routes
