@@ -233,94 +233,66 @@ Lists of satellites, procedures, rollouts and log entries take `?limit=` and `?f
 last page's `next`. A refusal looks like `{"error": "required_wait", "message": "…"}`. To retry a
 write safely, send it with an `idempotency-key` header.
 
-## What's proved, and what isn't
+## What's proved, and what's only tested
 
-**Proved,** of the code that advises and moves one run, for any procedure, timetable, roster and time,
-paused or not. A stretch is *under way* if the run isn't safe and its last step's contact lasts.
+SPEC.md's three promises are proved, for any procedure, timetable, roster and time:
 
-Beginning a step:
-- A stretch begins only if every branch of it reaches a safe point before the pass ends, supposing that
-  each step begins at once and takes its stated time. It's allowed exactly its longest branch's time.
-- No step is offered before its required wait is over. Nothing else holds up a stretch that's under way,
-  not even a pause.
-- Any other step whose wait is over is offered exactly when the rest of its stretch fits the pass. A
-  stretch that starts from a safe point also needs a rollout that isn't paused and, with a roster, one
-  shift that covers every branch and has a seat free.
-- A run that isn't safe gets the same advice under any roster or none, whoever holds the seats.
-- A run counts as holding a seat exactly when its stretch is under way. A roster's shifts never overlap.
+1. **A stretch begins only if its longest branch reaches a safe point before contact ends.** That
+   supposes that each step begins as soon as it may, and takes no more than its stated time.
+2. **Required waits hold to the second across passes.** No step begins before its wait is over. From then
+   on it's offered whenever the rest of its stretch fits a usable pass, unless the run is at a safe point
+   and a pause or the roster holds it there.
+3. **A step left unconfirmed by lost contact must be verified before it's repeated or passed.** Neither
+   canceling nor a new timetable gets around that. It can't be verified as not done until its stated time
+   is up.
 
-Passing a step:
+It's also proved that no route, including any that's added later, saves an action that breaks them.
+
+**These are proved too:**
+- A step is begun, confirmed or verified only during a usable pass.
+- Neither a pause nor the roster changes the advice for a spacecraft that isn't safe. While its contact
+  lasts and it's in a usable pass, only a required wait holds up its next step.
+- No stretch starts from a safe point while its rollout is paused. With a roster, it also needs one shift
+  that covers every branch and has a seat free.
 - A reading is accepted exactly when it's one that the step asks for, and leads to the step that the
-  engineer named for it. A new procedure has no branch that no reading could take.
-- A step that has begun is confirmed only in the contact that it began in. After that, only verifying
-  it lets it be repeated or passed. Canceling can't, and nor can a new timetable.
-- A step that's to be verified is accepted as not done once its stated time is up, and never before.
-
-Pausing:
-- A run that's waiting at a safe point holds with `paused` until null.
-- Any other run gets the same advice as it would without the pause.
-
-What an operator is told:
-- A hold gives the true `reason`, and its `until` is the first moment at which there's something to
-  do. That supposes that the timetable, the roster and the pause stay as they are, no seat is taken, and
-  each is freed when it's expected to be. Working out those expected times is only tested.
-- `contact_ends`, `safe_point_by` and `not_done_from` are exact, and `at_risk` is set exactly when the
-  longest branch no longer fits.
-- Every branch after a step fits before `contact_ends` exactly when that step is confirmed before
-  `confirm_before`, supposing that each later one begins at once and takes its stated time.
-- A run is `safe` exactly when it's canceled, or is at a safe point with no step open.
-
-Contact, as the timetable and operators' reports give it. "Limits" above says how a new timetable can
-still end a live contact, or bring back a lost pass.
-- A step is begun, confirmed or verified only during a *usable* pass, which is one that hasn't been
-  given up as lost.
-- A step's contact is *carried* by the usable passes in progress when it begins, and ends when the last
-  of them does.
-- A new timetable keeps that contact going exactly when it has a usable pass in progress that's over
-  the station of one that still carried it, or had started when the step began. Those passes then carry
-  it. No timetable brings back a step's contact that had ended or was reported lost.
-- Reporting lost contact gives up no later pass, and regaining it brings every pass back.
-- A report for one station gives up just its passes that have started, beside those that were lost
-  before. It's refused, and gives up nothing, exactly when the timetable has no pass there. A step's
-  contact is then carried by just those passes that still carried it and aren't lost.
-- A lost pass in progress stays lost if a new timetable moves its start up to the present, unless its
-  station has another pass in progress that wasn't lost.
-
-**Proved of every route,** including any that's added later:
-- A run starts at the first step of its rollout's procedure, and never goes back or changes its
-  procedure or its satellite. Once it's finished or canceled, it never changes.
-- A run is begun, confirmed, verified or canceled only as the code above allows, for its own
-  procedure and timetable, its own rollout's pause, the roster and the seats that were held, and at the
-  time of the change.
-- Each of those adds one entry to the run's log, with its time, step, attempt and event, and the
-  reading that chose the branch. Nothing else adds one.
-- A run's contact follows each change to its satellite's passes, and each report of lost contact. If
-  the passes stay the same, that's by the rule for a new timetable or the one for a lost station, and
-  it's only tested that a route picks the right one.
-- Procedures and logs are never rewritten, and satellites are never removed. A rollout's procedure and
-  start time never change.
+  engineer named for it.
+- The advice has the right times, `at_risk` and `reason`, and a hold's `until` is the first moment at which
+  there's something to do. That supposes that nothing changes meanwhile, and that each seat is freed when
+  it's expected to be. Working out those expected times is only tested.
+- Reports of lost contact and new timetables give up just the passes that are described above. Each keeps or
+  ends a step's contact as it says there.
+- A run starts at its first step, keeps its satellite and its procedure, never goes back, and never changes
+  once it's over. Each action adds one entry to its log, with its time, step, attempt and event. Logs and
+  procedures are never rewritten.
 - Only `POST /login` and `GET /healthz` can be called without signing in.
 
-All but the last are also checked on every change.
+The proofs take the machine's clock, and the library's store and sign-in, on trust.
+`stet prove --list-claims` prints every claim.
 
-**Where the proofs stop.** They take the machine's clock, and the library's store and sign-in, on
-trust. They don't show that a route does what its request asked, so it's only tested that pausing
-saves a pause, that only resuming lifts it, and that a report's `station` is the one that's given up.
-Nor do they cover replies: that the advice shown is worked out from the right run, timetable, pause and
-seats is only tested.
+**These are checked on every change, but not proved:** a satellite has one run at a time, one change
+doesn't give the same seat to several runs, and only an engineer or an admin lifts a pause.
 
-**Only checked on every change:** a satellite has one run at a time, one change doesn't give the same
-seat to several runs, and only an engineer or an admin lifts a pause.
+**The rest is only tested,** by examples, by simulated failures, and against a slow model:
+- Forecasts are right, and a team that follows the plan is never refused and finishes when it says.
+- A route does what its request asked. For example, pausing saves a pause that only resuming lifts, a report
+  gives up the station that it names, and a run's contact follows the rule for the change that was sent,
+  and is left alone when contact is regained.
+- A reply shows the advice for the right run, timetable, pause and seats, and a refusal has the right code.
+- Each role may do just what's listed above, and a log entry has the right member's name.
+- A well-formed procedure is accepted, and a late or repeated request isn't taken for the next step.
+- The rules hold when operators act at once, and runs, waits, pauses and lost passes survive crashes and
+  power failures.
 
-**Only tested:**
-- Against a slow model, directly or through the server: forecasts and whether they're `exact`, that
-  regaining contact leaves a step's contact as it is, the JSON of the advice and the log, the code of
-  an action's refusal, and that a well-formed procedure is accepted unless it has a step that can't be
-  reached.
-- Against the same model, with several runs: the plan, that a team that follows it is never refused and
-  finishes when it says, that each run then finishes within its forecast, and that a pause moves no run
-  and holds none of another rollout.
-- On drawn runs: that a forecast's times stay as they are while a step runs, even if it's cut off.
-- By examples and simulation: the other routes and refusals, a whole rollout's forecast, roles, whose
-  name a log entry has, that a late or repeated request isn't taken for the next step, operators who
-  act at once, and that runs, pauses and lost passes survive crashes and power failures.
+## Finding your way in the code
+
+| In src/ | What's there |
+|-|-|
+| progress.stet, progress/ | One run's place, with its advice, its actions, its contact and the proofs about them |
+| situation.stet | Everything else that decides what a run may do |
+| guidance.stet, forecast.stet, plan.stet | What operators are shown |
+| state.stet | The stored data, each change of timetable, and the rules that every change has to keep |
+| main.stet | The start of the server, which lists the modules that have routes |
+| scenes.tests, team.tests | Helpers for the tests that run the whole server |
+| model.tests, model_*.tests | The slow model, and the tests that compare the code with it |
+
+Before a change lands, run `stet prove --thorough` and then `stet test --thorough --scripts`.
